@@ -1,0 +1,71 @@
+// The vector loops over a run of readings, each beside the plain loop that it has to agree with.
+import ./units { Reflectance, Wavelength }
+
+pub data Summary {
+  lowest: Reflectance,
+  highest: Reflectance,
+  widest_gap: i32,   // between the wavelengths of two readings in a row
+  double_area: Int,  // under the straight lines that join the readings. Twice, so that it's whole.
+}
+
+fn plain_summarize(wavelengths: [Wavelength], values: [Reflectance]) -> Summary {
+  require wavelengths.size == values.size, values.size > 0
+
+  var lowest = values[0], highest = values[0], widest_gap: i32 = 0, double_area = 0
+  for i in 1..values.size {
+    gap = wavelengths[i] - wavelengths[i - 1]
+    if values[i] < lowest { lowest = values[i] }
+    if values[i] > highest { highest = values[i] }
+    if gap > widest_gap { widest_gap = gap }
+    double_area += Int(gap) * Int(values[i - 1] + values[i])
+  }
+
+  Summary { lowest, highest, widest_gap, double_area }
+}
+
+// Finds all four figures in one pass. The wavelengths have to be in rising order.
+pub simd fn summarize(wavelengths: [Wavelength], values: [Reflectance]) -> Summary {
+  require wavelengths.size == values.size, values.size > 0
+  tested claim same as plain_summarize
+
+  var lowest = values[0], highest = values[0], widest_gap: i32 = 0, double_area = 0
+  for i in 1..values.size {
+    gap = wavelengths[i] - wavelengths[i - 1]
+    lowest = min(lowest, values[i])
+    highest = max(highest, values[i])
+    widest_gap = max(widest_gap, gap)
+
+    // Rising wavelengths have gaps that add up to at most 10^9, so this stays within 2 * 10^18 and
+    // never wraps. An overflow guard here would keep the loop from being vectorized.
+    double_area = double_area +% Int(gap) * Int(values[i - 1] + values[i])
+  }
+
+  Summary { lowest, highest, widest_gap, double_area }
+}
+
+fn plain_find_first(values: [Reflectance], wanted: Reflectance) -> Int? {
+  for i, value in values {
+    if value == wanted { return i }
+  }
+
+  none
+}
+
+const block_size = 32
+
+pub simd fn find_first(values: [Reflectance], wanted: Reflectance) -> Int? {
+  tested claim same as plain_find_first
+
+  var at: Size = 0
+  while at + block_size <= values.size {
+    var matches: u32 = 0
+    for k in 0..block_size {
+      matches |= if values[at + k] == wanted { u32(1) << k } else { 0 }
+    }
+
+    if matches != 0 { return at + matches.trailing_zeros() }
+    at += block_size
+  }
+
+  at + try plain_find_first(values[at..], wanted)
+}
