@@ -1,0 +1,33 @@
+// The layout of the files that people write by hand: lines of words, with # before a comment.
+import ./units { Percentage, Wavelength }
+
+pub data Line { number: Int, words: List<Str> }
+pub data Mistake { line_number: Int?, message: Text }
+
+// Leaves out the lines that have no words.
+pub fn lines(text: Str) -> List<Line> {
+  var found = List<Line>()
+  for index, line in text.lines() {
+    (code, _) = line.cut('#')
+    if not code.is_blank() {
+      found.push(Line { number: index + 1, words: code.words().list() })
+    }
+  }
+
+  found
+}
+
+pub fn Line.mistake(self, message: Str) -> Mistake { Mistake { line_number: @number, message } }
+
+pub fn Line.wavelength(self, word: Str) -> Wavelength {
+  units.read_wavelength(word)
+    else fail @mistake("{word} isn't a number from 0 to 1000000, with at most 3 decimals")
+}
+
+pub fn Line.percentage(self, word: Str) -> Percentage {
+  units.read_percentage(word)
+    else fail @mistake("{word} isn't a number from 0 to 100, with at most 6 decimals")
+}
+
+// A mistake that isn't on any one line.
+pub fn omission(message: Str) -> Mistake { Mistake { line_number: none, message } }
