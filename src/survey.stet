@@ -1,0 +1,163 @@
+// What one spectrum shows about one band, before any limit is applied.
+import ./order { Statistic }
+import ./scan { Summary }
+import ./spectrum { Spectrum }
+import ./units { Reflectance, Wavelength, full_reflection }
+
+// A band's wavelengths, including both ends. A shift can move them below zero.
+pub data Window { from: Int, to: Int } where from < to
+
+pub data Tolerances {
+  max_gap: Wavelength,
+  uncertainty: Size,  // how far any reading may be from the truth, in either direction
+}
+
+// Why a band doesn't count as fully measured.
+pub type Flaw =
+  | no_readings
+  | starts_at(Wavelength)
+  | stops_at(Wavelength)
+  | gap(width: Int)
+  | impossible(Reflectance)
+
+pub data Bounds { low: Int, high: Int }
+
+// Each figure is a range, since the readings leave some things open: the parts of the band that
+// they miss, and its edges when those fall between two of them. The uncertainty isn't included.
+pub data Survey { flaw: Flaw?, average: Bounds, peak: Bounds, dip: Bounds, ripple: Bounds }
+
+pub fn Survey.bounds(self, statistic: Statistic) -> Bounds {
+  match statistic {
+    :average => @average
+    :peak => @peak
+    :dip => @dip
+    :ripple => @ripple
+  }
+}
+
+pub data Reading { wavelength: Wavelength, value: Reflectance }
+pub data Extremes { lowest: Reading, highest: Reading }
+
+// The lowest and highest readings in the window. A tie goes to the shortest wavelength.
+pub fn extremes(spectrum: Spectrum, window: Window) -> Extremes? {
+  (first, end) = indexes_inside(spectrum.wavelengths, window)
+  if first >= end { return none }
+
+  wavelengths = spectrum.wavelengths[first..end]
+  values = spectrum.values[first..end]
+  summary = scan.summarize(wavelengths, values)
+  Extremes {
+    lowest: first_reading(wavelengths, values, summary.lowest),
+    highest: first_reading(wavelengths, values, summary.highest),
+  }
+}
+
+fn first_reading(wavelengths: [Wavelength], values: [Reflectance], value: Reflectance) -> Reading {
+  at = scan.find_first(values, value) else panic("the value came from these readings")
+  Reading { wavelength: wavelengths[at], value }
+}
+
+fn indexes_inside(wavelengths: [Wavelength], window: Window) -> (Int, Int) {
+  first = wavelengths.partition_point(wavelength => wavelength < window.from)
+  end = wavelengths.partition_point(wavelength => wavelength <= window.to)
+  (first, end)
+}
+
+pub fn measure(spectrum: Spectrum, window: Window, tolerances: Tolerances) -> Survey {
+  wavelengths = spectrum.wavelengths
+  (first, end) = indexes_inside(wavelengths, window)
+  if first >= end { return unknown(:no_readings) }
+
+  inside = scan.summarize(wavelengths[first..end], spectrum.values[first..end])
+  for value in [inside.lowest, inside.highest] {
+    if is_impossible(value, tolerances) { return unknown(:impossible(value)) }
+  }
+
+  // These are the nearest readings that are at or beyond the band's edges.
+  last = end - 1
+  before = if wavelengths[first] == window.from { first } else { first - 1 }
+  after = if wavelengths[last] == window.to { last } else { last + 1 }
+  if before < 0 { return partial(inside, :starts_at(wavelengths[first])) }
+  if after == wavelengths.size { return partial(inside, :stops_at(wavelengths[last])) }
+
+  left = edge_at(window.from, reading_at(spectrum, first), reading_at(spectrum, before))
+  right = edge_at(window.to, reading_at(spectrum, last), reading_at(spectrum, after))
+  widest_gap = max(Int(inside.widest_gap), max(left.gap, right.gap))
+  if widest_gap > tolerances.max_gap { return partial(inside, :gap(widest_gap)) }
+  for value in [spectrum.values[before], spectrum.values[after]] {
+    if is_impossible(value, tolerances) { return partial(inside, :impossible(value)) }
+  }
+
+  complete(inside, left, right, window)
+}
+
+// No surface reflects less than nothing, or more than everything. A dropout that's logged as -999
+// mustn't pull an average under its limit, nor a spike scrap a good lens.
+fn is_impossible(value: Reflectance, tolerances: Tolerances) -> Bool {
+  value < -tolerances.uncertainty or value > full_reflection + tolerances.uncertainty
+}
+
+fn reading_at(spectrum: Spectrum, at: Int) -> Reading {
+  Reading { wavelength: spectrum.wavelengths[at], value: spectrum.values[at] }
+}
+
+// The strip between an edge of the band and the nearest reading inside it. It may have no width.
+data Edge {
+  gap: Int,       // between the readings on either side
+  value: Bounds,  // on the straight line between those, rounded down and up
+  double_area: Bounds,
+}
+
+fn edge_at(wavelength: Int, inner: Reading, outer: Reading) -> Edge {
+  gap = (Int(outer.wavelength) - inner.wavelength).abs()
+  width = (wavelength - inner.wavelength).abs()
+  rise = if gap == 0 {
+    Bounds { low: 0, high: 0 }
+  } else {
+    scaled_rise = (Int(outer.value) - inner.value) * width
+    Bounds { low: scaled_rise.floor_div(gap), high: scaled_rise.ceil_div(gap) }
+  }
+
+  value = Bounds { low: inner.value + rise.low, high: inner.value + rise.high }
+  double_area = Bounds {
+    low: width * (inner.value + value.low),
+    high: width * (inner.value + value.high),
+  }
+
+  Edge { gap, value, double_area }
+}
+
+fn complete(inside: Summary, left: Edge, right: Edge, window: Window) -> Survey {
+  double_width = 2 * (window.to - window.from)
+  least_area = left.double_area.low + inside.double_area + right.double_area.low
+  most_area = left.double_area.high + inside.double_area + right.double_area.high
+  top = max(Int(inside.highest), max(left.value.high, right.value.high))
+  bottom = min(Int(inside.lowest), min(left.value.low, right.value.low))
+  Survey {
+    flaw: none,
+    average: Bounds {
+      low: least_area.floor_div(double_width),
+      high: most_area.ceil_div(double_width),
+    },
+    peak: Bounds { low: inside.highest, high: top },
+    dip: Bounds { low: bottom, high: inside.lowest },
+    ripple: Bounds { low: Int(inside.highest) - inside.lowest, high: top - bottom },
+  }
+}
+
+const anything = Bounds { low: 0, high: full_reflection }
+
+fn unknown(flaw: Flaw) -> Survey {
+  Survey { flaw, average: anything, peak: anything, dip: anything, ripple: anything }
+}
+
+// More readings could raise the peak or lower the dip, but couldn't undo those that were taken.
+fn partial(inside: Summary, flaw: Flaw) -> Survey {
+  Survey {
+    flaw,
+    average: anything,
+    peak: Bounds { ..anything, low: inside.highest },
+    dip: Bounds { ..anything, high: inside.lowest },
+    ripple: Bounds { ..anything, low: Int(inside.highest) - inside.lowest },
+  }
+}
