@@ -1,0 +1,49 @@
+// A run's own sheet: the instrument's uncertainty, and where each sample piece sat in the chamber.
+import ./sheet { Line }
+import ./units { Percentage }
+
+pub data Run {
+  uncertainty: Percentage,
+  rows: List<List<Text?>>,  // The names of the positions. A none is a place that holds no piece.
+}
+
+// In reading order.
+pub fn Run.positions(self) -> List<Text> { @rows.flat_map(row => row.filter_map(name => name)) }
+
+pub fn parse(text: Str) -> Run {
+  var uncertainty: Percentage? = none, rows = List<List<Text?>>(), names = Set<Text>()
+  for line in sheet.lines(text) {
+    match line.words {
+      ["uncertainty", amount] => {
+        if uncertainty is not none { fail line.mistake("uncertainty is given twice") }
+        uncertainty = line.percentage(amount)
+      }
+      ["row", ..] => rows.push(read_row(line, edit names))
+      else => fail line.mistake("expected uncertainty PERCENT, or row and the names of positions")
+    }
+  }
+
+  if names.is_empty() { fail sheet.omission("the chamber has no positions") }
+  Run { uncertainty: uncertainty else fail sheet.omission("uncertainty is missing"), rows }
+}
+
+fn read_row(line: Line, edit names: Set<Text>) -> List<Text?> {
+  var row = List<Text?>()
+  for word in line.words[1..] {
+    if word == "." {
+      row.push(none)
+      continue
+    }
+
+    if not word.bytes.all(c => c.is_letter() or c.is_digit() or c is '-' | '_') {
+      fail line.mistake("{word} isn't a name made of letters, digits, - and _")
+    }
+
+    // On a disk that ignores case, a1 and A1 would be judged by the same file.
+    if names.has(word.lower_ascii()) { fail line.mistake("two positions are named {word}") }
+    names.add(word.lower_ascii())
+    row.push("{word}")
+  }
+
+  row
+}
