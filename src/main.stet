@@ -3,11 +3,11 @@ import cli
 import cores
 import io
 import system
+import ./assessment { Assessment }
 import ./order { Order }
 import ./report
 import ./run { Run }
 import ./sheet { Mistake }
-import ./spectrum
 import ./verdict { Verdict }
 
 // Checks a coating run's spectra against an order's limits, and maps the chamber.
@@ -16,6 +16,7 @@ import ./verdict { Verdict }
 data Options {
   order: cli.File,  // the customer's bands and limits
   run: cli.File,    // a folder with run.txt, and POSITION.csv for each position
+  all: Bool,        // also give the figures of the positions that pass
 }
 
 Options is cli.Cli { order as "ORDER", run as "RUN" }
@@ -45,24 +46,20 @@ fn read_run(folder: cli.File) -> Run {
   run.parse(text) catch mistake { fail bad_sheet("{folder.text()}/run.txt", mistake) }
 }
 
-fn judge_position(folder: Path, name: Str, wanted: Order, chamber: Run) -> Verdict {
-  file = io.read("{folder}/{name}.csv") catch io.Error { reason: :missing, .. } {
-    return :remeasure
-  }
-
-  readings = spectrum.parse(file) catch _ { return :remeasure }
-  verdict.judge(readings, wanted, chamber.uncertainty)
+fn assess_position(folder: Path, name: Str, wanted: Order, chamber: Run) -> Assessment {
+  file = io.read("{folder}/{name}.csv") catch io.Error { reason: :missing, .. } { return :missing }
+  assessment.assess(file, wanted, chamber.uncertainty)
 }
 
 fn check(options: Options) -> Verdict {
   wanted = read_order(options.order)
   chamber = read_run(options.run)
   folder = options.run.path()
-  verdicts = cores.map(chamber.positions(), name => judge_position(folder, name, wanted, chamber))
-  io.write_stdout("{report.chamber_map(chamber, verdicts)}\n{report.tally(verdicts)}")
+  results = cores.map(chamber.positions(), name => assess_position(folder, name, wanted, chamber))
+  io.write_stdout(report.render(chamber, results, options.all))
 
   var overall = Verdict.passing
-  for found in verdicts { overall = verdict.worse(overall, found) }
+  for found in results { overall = verdict.worse(overall, found.verdict()) }
   overall
 }
 

@@ -32,6 +32,15 @@ test "each position is mapped with its own verdict" with scenarios {
   })
 }
 
+test "--all adds the figures of the pieces that pass" with scenarios {
+  with_chamber("row A1", () => {
+    write_file("run/A1.csv", good)
+    summary = "A1 pass\n\n1 passing, 0 failing, 0 to measure again\n"
+    expect run_command("order.txt run") == CommandResult { stdout: summary }
+    expect run_command("order.txt run --all").stdout.starts_with("{summary}\nA1 pass\n  band ")
+  })
+}
+
 test "the exit code is the worst position's" with scenarios {
   (readings, code) = each((good, 0), (bad, 1), (marginal, 3))
   with_chamber("row A1 A2", () => {

@@ -1,6 +1,11 @@
 // The text that the command prints.
+import printf
 import unicode
+import ./assessment { Assessment, BandResult }
+import ./order { Limit }
 import ./run { Run }
+import ./survey { Bounds, Extremes, Flaw, Reading }
+import ./units { nm, percent }
 import ./verdict { Verdict }
 
 table label(verdict: Verdict) -> Str {
@@ -9,8 +14,20 @@ table label(verdict: Verdict) -> Str {
   :failing   => "FAIL"
 }
 
-// `verdicts` are in the order of the run's positions.
-pub fn chamber_map(run: Run, verdicts: [Verdict]) -> Text {
+// `results` are in the order of the run's positions.
+pub fn render(run: Run, results: [Assessment], shows_passing: Bool) -> Text {
+  verdicts = results.map(found => found.verdict())
+  var out = "{chamber_map(run, verdicts)}\n{tally(verdicts)}"
+  for i, name in run.positions() {
+    if verdicts[i] is :passing and not shows_passing { continue }
+    out.add("\n{name} {label(verdicts[i])}\n")
+    for line in details(name, results[i]).lines() { out.add("  {line}\n") }
+  }
+
+  out
+}
+
+fn chamber_map(run: Run, verdicts: [Verdict]) -> Text {
   var rows = List<List<Text>>(), next = 0
   for row in run.rows {
     var cells = List<Text>()
@@ -29,9 +46,85 @@ pub fn chamber_map(run: Run, verdicts: [Verdict]) -> Text {
   unicode.format_table(rows, [])
 }
 
-pub fn tally(verdicts: [Verdict]) -> Text {
+fn tally(verdicts: [Verdict]) -> Text {
   passing = verdicts.count(verdict => verdict is :passing)
   failing = verdicts.count(verdict => verdict is :failing)
   remeasure = verdicts.count(verdict => verdict is :remeasure)
   "{passing} passing, {failing} failing, {remeasure} to measure again\n"
+}
+
+fn details(name: Str, found: Assessment) -> Text {
+  match found {
+    :missing => "{name}.csv is missing."
+    :damaged(damage) => "{name}.csv, line {damage.line_number}: {damage.fault.message}."
+    :measured(findings) => limits_table(findings) + findings.bands.filter_map(flaw_line).join("")
+  }
+}
+
+fn limits_table(findings: assessment.Findings) -> Text {
+  heading: List<Text> = ["band", "limit", "measured", "worst case", "verdict", "worst reading"]
+  var rows: List<List<Text>> = [heading]
+  for found in findings.bands {
+    for limit in found.band.limits { rows.push(limit_row(found, limit, findings.uncertainty)) }
+  }
+
+  unicode.format_table(rows, [])
+}
+
+fn limit_row(found: BandResult, limit: Limit, uncertainty: Size) -> List<Text> {
+  range = verdict.true_range(found.survey, limit.statistic, uncertainty)
+  worst_case = if found.survey.flaw is none { worst_end(range, limit) } else { none }
+  [
+    found.band.name,
+    "{limit.statistic.name} {limit.direction.symbol} {percent(limit.value)}",
+    measured(found, limit).map(figure => percent(figure)) else "-",
+    worst_case.map(figure => percent(figure)) else "-",
+    label(verdict.judge_limit(found.survey, limit, uncertainty)),
+    found.extremes.map(extremes => worst_reading(extremes, limit)) else "-",
+  ]
+}
+
+fn worst_end(bounds: Bounds, limit: Limit) -> Int {
+  if limit.direction is :at_most { bounds.high } else { bounds.low }
+}
+
+// The figure that the readings give, with no uncertainty. Part of a band has no average.
+fn measured(found: BandResult, limit: Limit) -> Int? {
+  extremes = try found.extremes
+  match limit.statistic {
+    :average if found.survey.flaw is not none => none
+    :average => worst_end(found.survey.average, limit)
+    :peak => Int(extremes.highest.value)
+    :dip => Int(extremes.lowest.value)
+    :ripple => Int(extremes.highest.value) - extremes.lowest.value
+  }
+}
+
+fn worst_reading(extremes: Extremes, limit: Limit) -> Text {
+  match (limit.statistic, limit.direction) {
+    (:peak, _) | (:average, :at_most) => reading_text(extremes.highest)
+    (:dip, _) | (:average, :at_least) => reading_text(extremes.lowest)
+    (:ripple, _) => "{reading_text(extremes.highest)}, {reading_text(extremes.lowest)}"
+  }
+}
+
+fn reading_text(reading: Reading) -> Text {
+  "{percent(reading.value)} at {nm(reading.wavelength)} nm"
+}
+
+fn flaw_line(found: BandResult) -> Text? {
+  reason = flaw_text(try found.survey.flaw)
+  band = found.band
+  name = printf.replace_control_chars(band.name)
+  "Band {name} ({nm(band.from)} to {nm(band.to)} nm) wasn't fully measured: {reason}.\n"
+}
+
+fn flaw_text(flaw: Flaw) -> Text {
+  match flaw {
+    :no_readings => "it has no readings"
+    :starts_at(wavelength) => "the readings start at {nm(wavelength)} nm"
+    :stops_at(wavelength) => "the readings stop at {nm(wavelength)} nm"
+    :gap(width) => "a gap of {nm(width)} nm is wider than the order allows"
+    :impossible(value) => "a reading of {percent(value)}% is impossible"
+  }
 }

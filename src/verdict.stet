@@ -1,7 +1,7 @@
 // The rules of acceptance.
 import ./order { Band, Limit, Order, Statistic }
 import ./spectrum { Spectrum }
-import ./survey { Survey, Tolerances, Window }
+import ./survey { Bounds, Survey, Tolerances, Window }
 import ./units { Percentage }
 
 pub type Verdict = passing | remeasure | failing
@@ -13,21 +13,21 @@ pub table worse(a: Verdict, b: Verdict) -> Verdict {
   _        | _        => :remeasure
 }
 
-// Errors needn't cancel in an average, since the instrument may be biased. A ripple is the
-// difference of two readings, which may be off in opposite directions.
-pub fn margin(statistic: Statistic, uncertainty: Size) -> Int {
-  if statistic is :ripple { 2 * uncertainty } else { uncertainty }
+// Where the true figure may be. Errors needn't cancel in an average, since the instrument may be
+// biased. A ripple is the difference of two readings, which may be off in opposite directions.
+pub fn true_range(found: Survey, statistic: Statistic, uncertainty: Size) -> Bounds {
+  margin = if statistic is :ripple { 2 * uncertainty } else { uncertainty }
+  bounds = found.bounds(statistic)
+  Bounds { low: bounds.low - margin, high: bounds.high + margin }
 }
 
 pub fn judge_limit(found: Survey, limit: Limit, uncertainty: Size) -> Verdict {
   claim if found.flaw is not none { result is not :passing }
 
-  bounds = found.bounds(limit.statistic)
-  least = bounds.low - margin(limit.statistic, uncertainty)
-  most = bounds.high + margin(limit.statistic, uncertainty)
+  range = true_range(found, limit.statistic, uncertainty)
   (is_surely_met, is_surely_missed) = match limit.direction {
-    :at_most => (most <= limit.value, least > limit.value)
-    :at_least => (least >= limit.value, most < limit.value)
+    :at_most => (range.high <= limit.value, range.low > limit.value)
+    :at_least => (range.low >= limit.value, range.high < limit.value)
   }
 
   if is_surely_missed { return :failing }

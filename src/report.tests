@@ -1,0 +1,44 @@
+fn details_of(limits: Str, readings: Str) -> Text {
+  wanted = order.parse("max-gap 10\nband blue 400 420\n{limits}")
+  details("A1", assessment.assess(readings.replace(" ", "\n"), wanted, 20_000)).trim_end()
+}
+
+test "each limit has its figures and its worst reading" {
+  limits = "average <= 0.5\naverage >= 0.1\npeak <= 0.6\ndip >= 0.2\nripple <= 0.52"
+  expect details_of(limits, "400,0.2 410,0.6 420,0.1") == """
+    band  limit           measured  worst case  verdict  worst reading
+    blue  average <= 0.5  0.375     0.395       pass     0.6 at 410 nm
+    blue  average >= 0.1  0.375     0.355       pass     0.1 at 420 nm
+    blue  peak <= 0.6     0.6       0.62        RETEST   0.6 at 410 nm
+    blue  dip >= 0.2      0.1       0.08        FAIL     0.1 at 420 nm
+    blue  ripple <= 0.52  0.5       0.54        RETEST   0.6 at 410 nm, 0.1 at 420 nm
+    """
+}
+
+test "the worst case includes an edge that's between readings" {
+  expect details_of("peak <= 1", "400,0.1 410,0.1 419,0.2 421,5") == """
+    band  limit      measured  worst case  verdict  worst reading
+    blue  peak <= 1  0.2       2.62        RETEST   0.2 at 419 nm
+    """
+}
+
+test "part of a band has no average and no worst case" {
+  expect details_of("average <= 0.5\npeak <= 1", "400,0.2 410,3") == """
+    band  limit           measured  worst case  verdict  worst reading
+    blue  average <= 0.5  -         -           RETEST   3 at 410 nm
+    blue  peak <= 1       3         -           FAIL     3 at 410 nm
+    Band blue (400 to 420 nm) wasn't fully measured: the readings stop at 410 nm.
+    """
+}
+
+test "the report says why to measure again" {
+  (readings, reason) = each(
+    ("500,1", ": it has no readings."),
+    ("400.5,1 410,1 420,1", ": the readings start at 400.5 nm."),
+    ("400,1 420,1", ": a gap of 20 nm is wider than the order allows."),
+    ("400,1 410,-999 420,1", ": a reading of -999% is impossible."),
+    ("400,1 400,1", "A1.csv, line 2: the wavelength is repeated or out of order."),
+  )
+  expect details_of("peak <= 5", readings).ends_with(reason)
+  expect details("A1", :missing) == "A1.csv is missing."
+}
