@@ -1,12 +1,20 @@
 // Everything that the report says about one position. The readings themselves aren't kept.
 import ./order { Band, Order }
+import ./shift { Search }
 import ./spectrum { Damage }
 import ./survey { Extremes, Survey }
-import ./units { Percentage }
+import ./units { Percentage, Wavelength }
 import ./verdict { Verdict }
 
 pub data BandResult { band: Band, survey: Survey, extremes: Extremes? }
-pub data Findings { verdict: Verdict, uncertainty: Size, bands: List<BandResult> }
+
+pub data Findings {
+  verdict: Verdict,
+  uncertainty: Size,
+  bands: List<BandResult>,
+  shifts: Search?,  // only for a piece that fails
+}
+
 pub type Assessment = missing | damaged(Damage) | measured(Findings)
 
 pub fn Assessment.verdict(self) -> Verdict {
@@ -16,7 +24,16 @@ pub fn Assessment.verdict(self) -> Verdict {
   }
 }
 
-pub fn assess(file: [u8], order: Order, uncertainty: Percentage) -> Assessment {
+pub fn Assessment.shifts(self) -> Search? {
+  if self is :measured(findings) { findings.shifts } else { none }
+}
+
+pub fn assess(
+  file: [u8],
+  order: Order,
+  uncertainty: Percentage,
+  max_shift: Wavelength,
+) -> Assessment {
   piece = spectrum.parse(file) catch damage { return :damaged(damage) }
   tolerances = verdict.tolerances_for(piece, order, uncertainty)
   bands = order.bands.map(band => BandResult {
@@ -25,9 +42,12 @@ pub fn assess(file: [u8], order: Order, uncertainty: Percentage) -> Assessment {
     extremes: survey.extremes(piece, verdict.window_of(band)),
   })
 
-  :measured(Findings {
-    verdict: verdict.judge(piece, order, uncertainty),
-    uncertainty: tolerances.uncertainty,
-    bands,
-  })
+  outcome = verdict.judge(piece, order, uncertainty)
+  shifts = if outcome is :failing {
+    shift.search(piece, order, uncertainty, max_shift)
+  } else {
+    none
+  }
+
+  :measured(Findings { verdict: outcome, uncertainty: tolerances.uncertainty, bands, shifts })
 }

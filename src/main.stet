@@ -8,18 +8,24 @@ import ./order { Order }
 import ./report
 import ./run { Run }
 import ./sheet { Mistake }
+import ./units { Nanometers, Wavelength }
 import ./verdict { Verdict }
 
 // Checks a coating run's spectra against an order's limits, and maps the chamber.
 // Exits with 0 if every position passes, 1 if any fails, and otherwise 3 if any needs another
 // measurement. Exits with 2 if the check couldn't be done.
 data Options {
-  order: cli.File,  // the customer's bands and limits
-  run: cli.File,    // a folder with run.txt, and POSITION.csv for each position
-  all: Bool,        // also give the figures of the positions that pass
+  order: cli.File,           // the customer's bands and limits
+  run: cli.File,             // a folder with run.txt, and POSITION.csv for each position
+  all: Bool,                 // also give the figures of the positions that pass
+  max_shift: MaxShift = 20,  // how many nanometers each way to look for a shift
 }
 
-Options is cli.Cli { order as "ORDER", run as "RUN" }
+type MaxShift = Nanometers where 0 <= it <= 1_000_000
+
+Options is cli.Cli {
+  order as "ORDER", run as "RUN", max_shift as "--max-shift NM"
+}
 
 table exit_code(verdict: Verdict) -> u8 {
   :passing   => 0
@@ -46,17 +52,21 @@ fn read_run(folder: cli.File) -> Run {
   run.parse(text) catch mistake { fail bad_sheet("{folder.text()}/run.txt", mistake) }
 }
 
-fn assess_position(folder: Path, name: Str, wanted: Order, chamber: Run) -> Assessment {
-  file = io.read("{folder}/{name}.csv") catch io.Error { reason: :missing, .. } { return :missing }
-  assessment.assess(file, wanted, chamber.uncertainty)
+fn read_if_present(path: Path) -> List<u8>? {
+  io.read(path) catch io.Error { reason: :missing, .. } { none }
 }
 
 fn check(options: Options) -> Verdict {
   wanted = read_order(options.order)
   chamber = read_run(options.run)
   folder = options.run.path()
-  results = cores.map(chamber.positions(), name => assess_position(folder, name, wanted, chamber))
-  io.write_stdout(report.render(chamber, results, options.all))
+  max_shift = Wavelength(options.max_shift.units)
+  results = cores.map(chamber.positions(), name => {
+    file = read_if_present("{folder}/{name}.csv") else return Assessment.missing
+    assessment.assess(file, wanted, chamber.uncertainty, max_shift)
+  })
+
+  io.write_stdout(report.render(chamber, results, max_shift, options.all))
 
   var overall = Verdict.passing
   for found in results { overall = verdict.worse(overall, found.verdict()) }

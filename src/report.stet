@@ -4,8 +4,9 @@ import unicode
 import ./assessment { Assessment, BandResult }
 import ./order { Limit }
 import ./run { Run }
+import ./shift { Search }
 import ./survey { Bounds, Extremes, Flaw, Reading }
-import ./units { nm, percent }
+import ./units { Wavelength, nm, percent }
 import ./verdict { Verdict }
 
 table label(verdict: Verdict) -> Str {
@@ -15,13 +16,16 @@ table label(verdict: Verdict) -> Str {
 }
 
 // `results` are in the order of the run's positions.
-pub fn render(run: Run, results: [Assessment], shows_passing: Bool) -> Text {
+pub fn render(run: Run, results: [Assessment], max_shift: Wavelength, shows_passing: Bool) -> Text {
   verdicts = results.map(found => found.verdict())
   var out = "{chamber_map(run, verdicts)}\n{tally(verdicts)}"
+  searches = results.filter_map(found => found.shifts())
+  if not searches.is_empty() { out.add("{shift_summary(searches, max_shift)}\n") }
   for i, name in run.positions() {
     if verdicts[i] is :passing and not shows_passing { continue }
     out.add("\n{name} {label(verdicts[i])}\n")
     for line in details(name, results[i]).lines() { out.add("  {line}\n") }
+    if results[i].shifts() is some(search) { out.add("  {shift_line(search, max_shift)}\n") }
   }
 
   out
@@ -127,4 +131,42 @@ fn flaw_text(flaw: Flaw) -> Text {
     :gap(width) => "a gap of {nm(width)} nm is wider than the order allows"
     :impossible(value) => "a reading of {percent(value)}% is impossible"
   }
+}
+
+fn shift_summary(searches: [Search], max_shift: Wavelength) -> Text {
+  if shift.nearest_run(shift.common(searches)) is some(shifts) {
+    return "One shift explains every failure: each would pass if moved {movement(shifts)}."
+  }
+
+  explained = searches.count(search => not search.passing.is_empty())
+  if explained == searches.size {
+    return "A shift explains each failure, but no one shift suits all."
+  }
+
+  unclear = searches.count(search => search.passing.is_empty() and search.has_undecided)
+  share = "{explained} of {searches.size.with_noun("failure", "failures")}"
+  doubt = if unclear > 0 { ", and can't be ruled out for {unclear}" } else { "" }
+  "A shift of up to {nm(max_shift)} nm explains {share}{doubt}."
+}
+
+fn shift_line(search: Search, max_shift: Wavelength) -> Text {
+  if shift.nearest_run(search.passing) is some(shifts) {
+    "A shift explains it: it would pass if moved {movement(shifts)}."
+  } else if search.has_undecided {
+    "A shift can't be ruled out: none up to {nm(max_shift)} nm passes, but some don't clearly fail."
+  } else {
+    "No shift of up to {nm(max_shift)} nm explains it."
+  }
+}
+
+// The shifts are all on one side of zero, since the piece fails as it is.
+fn movement(shifts: Bounds) -> Text {
+  (least, most, side) = if shifts.low > 0 {
+    (shifts.low, shifts.high, "longer")
+  } else {
+    (-shifts.high, -shifts.low, "shorter")
+  }
+
+  distance = if least == most { nm(least) } else { "{nm(least)} to {nm(most)}" }
+  "{distance} nm toward {side} wavelengths"
 }

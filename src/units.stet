@@ -76,7 +76,7 @@ pub fn read_percentage(text: Str) -> Percentage? {
   Percentage.of(try read_exact(text, reflectance_places))
 }
 
-type Nanometers = Decimal(3)
+pub type Nanometers = Decimal(3)
 type Percent = Decimal(6)
 
 pub fn nm(units: Int) -> Text { Nanometers.units(units).text().without_trailing_zeros() }
