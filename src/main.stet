@@ -56,10 +56,22 @@ fn read_if_present(path: Path) -> List<u8>? {
   io.read(path) catch io.Error { reason: :missing, .. } { none }
 }
 
+// Otherwise a piece that was left off the sheet would go unjudged, and nobody would be told.
+fn warn_of_unplaced_spectra(folder: Path, chamber: Run) {
+  expected = Set.of(chamber.positions().map(name => "{name}.csv"))
+  for name in io.list_names(folder) {
+    if name.lower_ascii().ends_with(".csv") and not expected.has(name) {
+      Log.line("coatcheck: warning: {name} isn't the file of any position in run.txt")
+    }
+  }
+}
+
 fn check(options: Options) -> Verdict {
   wanted = read_order(options.order)
   chamber = read_run(options.run)
   folder = options.run.path()
+  warn_of_unplaced_spectra(folder, chamber)
+
   max_shift = Wavelength(options.max_shift.units)
   results = cores.map(chamber.positions(), name => {
     file = read_if_present("{folder}/{name}.csv") else return Assessment.missing

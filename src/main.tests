@@ -75,6 +75,16 @@ test "the exit code is the worst position's" with scenarios {
   })
 }
 
+test "a spectrum that belongs to no position is pointed out" with scenarios {
+  with_chamber("row A1", () => {
+    write_file("run/A1.csv", good)
+    write_file("run/A2.csv", bad)
+    result = run_command("order.txt run")
+    expect result.exit_code == 0
+    expect result.stderr == "coatcheck: warning: A2.csv isn't the file of any position in run.txt\n"
+  })
+}
+
 fn refusal(message: Str) -> CommandResult {
   CommandResult { exit_code: 2, stderr: "coatcheck: {message}\n" }
 }
