@@ -18,7 +18,7 @@ data Options {
   order: cli.File,           // the customer's bands and limits
   run: cli.File,             // a folder with run.txt, and POSITION.csv for each position
   all: Bool,                 // also give the figures of the positions that pass
-  max_shift: MaxShift = 20,  // how many nanometers each way to look for a shift
+  max_shift: MaxShift = 50,  // how many nanometers each way to look for a shift
 }
 
 type MaxShift = Nanometers where 0 <= it <= 1_000_000
