@@ -1,0 +1,89 @@
+#!/usr/bin/env python3
+"""Runs the built program on a full chamber, where its real vector code does the work, and checks
+every average, worst reading and verdict against a plain scan in exact arithmetic."""
+import os
+import pathlib
+import random
+import re
+import subprocess
+import time
+from decimal import Decimal
+from fractions import Fraction
+
+SIDE, READINGS, UNCERTAINTY = 14, 10_000, 20_000
+AVERAGE_LIMIT, PEAK_LIMIT = 600_000, 1_000_000
+rng = random.Random(2)
+
+# Wavelengths count thousandths of a nanometer, and values millionths of a percent.
+wavelengths = [300_000]
+while len(wavelengths) < READINGS:
+    wavelengths.append(wavelengths[-1] + rng.randint(1, 300))
+bands = {"wide": (700, 9300), "short": (1001, 1006), "odd": (4003, 6050)}  # as indexes
+
+
+def decimal(units, places):
+    return f"{units // 10**places}.{units % 10**places:0{places}}"
+
+
+def units_of(text, places):
+    return int(Decimal(text).scaleb(places))
+
+
+def verdict(figure, limit):
+    if figure + UNCERTAINTY <= limit:
+        return "pass"
+    return "FAIL" if figure - UNCERTAINTY > limit else "RETEST"
+
+
+def expected_rows(values):
+    for band, (first, last) in bands.items():
+        worst, area = first, 0
+        for i in range(first + 1, last + 1):
+            area += (wavelengths[i] - wavelengths[i - 1]) * (values[i] + values[i - 1])
+            if values[i] > values[worst]:
+                worst = i
+        average = Fraction(area, 2 * (wavelengths[last] - wavelengths[first]))
+        reading = (values[worst], wavelengths[worst])
+        yield (band, "average", -(-average // 1), verdict(average, AVERAGE_LIMIT), *reading)
+        yield (band, "peak", values[worst], verdict(values[worst], PEAK_LIMIT), *reading)
+
+
+def printed_row(line):
+    band, statistic, _, _, measured, _, outcome, value, _, nm, _ = line.split()
+    return (band, statistic, units_of(measured, 6), outcome, units_of(value, 6), units_of(nm, 3))
+
+
+order = "max-gap 0.3\n"
+for band, (first, last) in bands.items():
+    order += f"band {band} {decimal(wavelengths[first], 3)} {decimal(wavelengths[last], 3)}\n"
+    order += f"average <= {decimal(AVERAGE_LIMIT, 6)}\npeak <= {decimal(PEAK_LIMIT, 6)}\n"
+pathlib.Path("order.txt").write_text(order)
+
+folder = pathlib.Path("run")
+folder.mkdir()
+rows = [[f"{chr(65 + y)}{x + 1}" for x in range(SIDE)] for y in range(SIDE)]
+sheet = "".join(f"row {' '.join(row)}\n" for row in rows)
+(folder / "run.txt").write_text(f"uncertainty {decimal(UNCERTAINTY, 6)}\n{sheet}")
+
+expected, columns = {}, [decimal(wavelength, 3) for wavelength in wavelengths]
+for name in sum(rows, []):
+    ceiling, grain = rng.choice([900_000, 1_000_000, 1_100_000]), rng.choice([1, 10_000])
+    values = rng.choices(range(0, ceiling, grain), k=READINGS)  # A coarse grain makes ties.
+    lines = [f"{nm},{decimal(value, 6)}\n" for nm, value in zip(columns, values)]
+    (folder / f"{name}.csv").write_text("nm,%R\n" + "".join(lines[::rng.choice([1, -1])]))
+    expected[name] = list(expected_rows(values))
+
+start = time.monotonic()
+done = subprocess.run([os.environ["PROGRAM"], "order.txt", "run", "--all"],
+                      capture_output=True, text=True, timeout=60)
+print(f"{len(expected)} positions of {READINGS} readings took {time.monotonic() - start:.3f} s")
+assert (done.returncode, done.stderr) == (1, ""), done.stderr
+
+chamber_map, _, *sections = done.stdout.split("\n\n")
+mapped = dict(re.findall(r"(\w+) (pass|FAIL|RETEST)", chamber_map))
+assert set(mapped.values()) == {"pass", "FAIL", "RETEST"}
+for (name, wanted), section in zip(expected.items(), sections, strict=True):
+    title, _, *lines = section.splitlines()
+    overall = max((row[3] for row in wanted), key=["pass", "RETEST", "FAIL"].index)
+    assert title == f"{name} {overall}" and mapped[name] == overall, section
+    assert [printed_row(line) for line in lines[:len(wanted)]] == wanted, (section, wanted)
