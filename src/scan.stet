@@ -26,10 +26,18 @@ fn plain_summarize(wavelengths: [Wavelength], values: [Reflectance]) -> Summary 
 // Finds all four figures in one pass. The wavelengths have to be in rising order.
 pub simd fn summarize(wavelengths: [Wavelength], values: [Reflectance]) -> Summary {
   require wavelengths.size == values.size, values.size > 0
-  tested claim same as plain_summarize
+  claim same as plain_summarize
+  claim values.has(result.lowest) and values.has(result.highest)
+  claim every value in values { result.lowest <= value <= result.highest }
+  claim every i in 1..values.size { wavelengths[i] - wavelengths[i - 1] <= result.widest_gap }
 
   var lowest = values[0], highest = values[0], widest_gap: i32 = 0, double_area = 0
   for i in 1..values.size {
+    invariant lowest == plain_summarize.after(i - 1).lowest
+    invariant highest == plain_summarize.after(i - 1).highest
+    invariant widest_gap == plain_summarize.after(i - 1).widest_gap
+    invariant double_area == plain_summarize.after(i - 1).double_area
+
     gap = wavelengths[i] - wavelengths[i - 1]
     lowest = min(lowest, values[i])
     highest = max(highest, values[i])
@@ -54,7 +62,8 @@ fn plain_find_first(values: [Reflectance], wanted: Reflectance) -> Int? {
 const block_size = 32
 
 pub simd fn find_first(values: [Reflectance], wanted: Reflectance) -> Int? {
-  tested claim same as plain_find_first
+  claim same as plain_find_first
+  claim result == values.find(wanted)
 
   var at: Size = 0
   while at + block_size <= values.size {
