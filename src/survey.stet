@@ -38,8 +38,35 @@ pub fn Survey.bounds(self, statistic: Statistic) -> Bounds {
 pub data Reading { wavelength: Wavelength, value: Reflectance }
 pub data Extremes { lowest: Reading, highest: Reading }
 
+pub spec fn is_inside(spectrum: Spectrum, window: Window, i: Int) -> Bool {
+  0 <= i < spectrum.wavelengths.size and window.from <= spectrum.wavelengths[i] <= window.to
+}
+
+// It's one of the window's readings, and none at a shorter wavelength has the same value.
+spec fn is_first_with_value(spectrum: Spectrum, window: Window, reading: Reading) -> Bool {
+  any at in 0..spectrum.values.size {
+    is_inside(spectrum, window, at)
+      and spectrum.wavelengths[at] == reading.wavelength
+      and spectrum.values[at] == reading.value
+      and every i in 0..at {
+        not is_inside(spectrum, window, i) or spectrum.values[i] != reading.value
+      }
+  }
+}
+
 // The lowest and highest readings in the window. A tie goes to the shortest wavelength.
 pub fn extremes(spectrum: Spectrum, window: Window) -> Extremes? {
+  claim every i, value in spectrum.values {
+    if is_inside(spectrum, window, i) {
+      result is some(found) and found.lowest.value <= value <= found.highest.value
+    }
+  }
+
+  claim if result is some(found) {
+    is_first_with_value(spectrum, window, found.lowest)
+      and is_first_with_value(spectrum, window, found.highest)
+  }
+
   (first, end) = indexes_inside(spectrum.wavelengths, window)
   if first >= end { return none }
 
@@ -58,12 +85,37 @@ fn first_reading(wavelengths: [Wavelength], values: [Reflectance], value: Reflec
 }
 
 fn indexes_inside(wavelengths: [Wavelength], window: Window) -> (Int, Int) {
+  proved require every i in 1..wavelengths.size { wavelengths[i - 1] < wavelengths[i] }
+  claim 0 <= result.0 <= wavelengths.size and 0 <= result.1 <= wavelengths.size
+  claim every i, wavelength in wavelengths { (i < result.0) == (wavelength < window.from) }
+  claim every i, wavelength in wavelengths { (i < result.1) == (wavelength <= window.to) }
+
   first = wavelengths.partition_point(wavelength => wavelength < window.from)
   end = wavelengths.partition_point(wavelength => wavelength <= window.to)
   (first, end)
 }
 
+// The readings reach both edges of the window, and no gap that overlaps it is too wide.
+pub spec fn is_covered(wavelengths: [Wavelength], window: Window, max_gap: Int) -> Bool {
+  wavelengths.size > 0
+    and wavelengths[0] <= window.from
+    and wavelengths[wavelengths.size - 1] >= window.to
+    and every i in 1..wavelengths.size {
+      if wavelengths[i] > window.from and wavelengths[i - 1] < window.to {
+        wavelengths[i] - wavelengths[i - 1] <= max_gap
+      }
+    }
+}
+
 pub fn measure(spectrum: Spectrum, window: Window, tolerances: Tolerances) -> Survey {
+  claim if result.flaw is none { is_covered(spectrum.wavelengths, window, tolerances.max_gap) }
+  claim if result.flaw is none { result.ripple.high == result.peak.high - result.dip.low }
+  claim every i, value in spectrum.values {
+    if result.flaw is none and is_inside(spectrum, window, i) {
+      result.dip.low <= value <= result.peak.high
+    }
+  }
+
   wavelengths = spectrum.wavelengths
   (first, end) = indexes_inside(wavelengths, window)
   if first >= end { return unknown(:no_readings) }

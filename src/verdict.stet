@@ -21,8 +21,29 @@ pub fn true_range(found: Survey, statistic: Statistic, uncertainty: Size) -> Bou
   Bounds { low: bounds.low - margin, high: bounds.high + margin }
 }
 
+// By how much a limit is met, with the uncertainty against the piece and then in its favor. A
+// negative amount is a miss.
+spec data Slack { at_worst: Int, at_best: Int }
+
+spec fn slack_of(found: Survey, limit: Limit, uncertainty: Int) -> Slack {
+  (bounds, error) = match limit.statistic {
+    :average => (found.average, uncertainty)
+    :peak => (found.peak, uncertainty)
+    :dip => (found.dip, uncertainty)
+    :ripple => (found.ripple, uncertainty + uncertainty)
+  }
+
+  (low, high) = (bounds.low - error, bounds.high + error)
+  match limit.direction {
+    :at_most => Slack { at_worst: limit.value - high, at_best: limit.value - low }
+    :at_least => Slack { at_worst: low - limit.value, at_best: high - limit.value }
+  }
+}
+
 pub fn judge_limit(found: Survey, limit: Limit, uncertainty: Size) -> Verdict {
-  claim if found.flaw is not none { result is not :passing }
+  spec slack = slack_of(found, limit, uncertainty)
+  claim (result is :passing) == (found.flaw is none and slack.at_worst >= 0 and slack.at_best >= 0)
+  claim (result is :failing) == (slack.at_best < 0)
 
   range = true_range(found, limit.statistic, uncertainty)
   (is_surely_met, is_surely_missed) = match limit.direction {
@@ -36,24 +57,92 @@ pub fn judge_limit(found: Survey, limit: Limit, uncertainty: Size) -> Verdict {
 
 // Readings that were rounded as they were read may be off by part of one more unit.
 pub fn tolerances_for(spectrum: Spectrum, order: Order, uncertainty: Percentage) -> Tolerances {
+  claim uncertainty <= result.uncertainty <= uncertainty + 1
+
   Tolerances { max_gap: order.max_gap, uncertainty: Int(uncertainty) + Int(spectrum.is_rounded) }
 }
 
 // Moving a spectrum toward longer wavelengths is the same as moving the band toward shorter ones.
 pub fn window_of(band: Band, shift: Int = 0) -> Window {
+  claim result.from + shift == band.from and result.to + shift == band.to
+
   Window { from: band.from - shift, to: band.to - shift }
+}
+
+// No reading in the window breaks the limit, wherever in its uncertainty the truth is.
+spec fn readings_obey(spectrum: Spectrum, window: Window, limit: Limit, uncertainty: Int) -> Bool {
+  every i, value in spectrum.values {
+    if survey.is_inside(spectrum, window, i) {
+      match (limit.statistic, limit.direction) {
+        (:peak, :at_most) => value + uncertainty <= limit.value
+        (:dip, :at_least) => value - uncertainty >= limit.value
+        (:ripple, :at_most) => every j, other in spectrum.values {
+          if survey.is_inside(spectrum, window, j) {
+            (value + uncertainty) - (other - uncertainty) <= limit.value
+          }
+        }
+        else => true
+      }
+    }
+  }
+}
+
+fn judge_band(
+  spectrum: Spectrum,
+  window: Window,
+  limits: [Limit],
+  tolerances: Tolerances,
+) -> Verdict {
+  spec figures = survey.measure(spectrum, window, tolerances)
+  claim (result is :passing) == every limit in limits {
+    judge_limit(figures, limit, tolerances.uncertainty) is :passing
+  }
+
+  claim (result is :failing) == any limit in limits {
+    judge_limit(figures, limit, tolerances.uncertainty) is :failing
+  }
+
+  claim every limit in limits {
+    if result is :passing {
+      survey.is_covered(spectrum.wavelengths, window, tolerances.max_gap)
+        and readings_obey(spectrum, window, limit, tolerances.uncertainty)
+    }
+  }
+
+  found = survey.measure(spectrum, window, tolerances)
+  var verdict = Verdict.passing
+  for limit in limits {
+    verdict = worse(verdict, judge_limit(found, limit, tolerances.uncertainty))
+  }
+
+  verdict
 }
 
 // The verdict on a piece, or with a `shift`, on a piece whose wavelengths are all that much longer.
 pub fn judge(spectrum: Spectrum, order: Order, uncertainty: Percentage, shift: Int = 0) -> Verdict {
+  spec allowed = tolerances_for(spectrum, order, uncertainty)
+  claim (result is :passing) == every band in order.bands {
+    judge_band(spectrum, window_of(band, shift), band.limits, allowed) is :passing
+  }
+
+  claim (result is :failing) == any band in order.bands {
+    judge_band(spectrum, window_of(band, shift), band.limits, allowed) is :failing
+  }
+
+  // What the customer relies on, in terms of the readings themselves.
+  claim if result is :passing {
+    every band in order.bands {
+      every limit in band.limits {
+        survey.is_covered(spectrum.wavelengths, window_of(band, shift), order.max_gap)
+          and readings_obey(spectrum, window_of(band, shift), limit, uncertainty)
+      }
+    }
+  }
+
   tolerances = tolerances_for(spectrum, order, uncertainty)
   var verdict = Verdict.passing
   for band in order.bands {
-    found = survey.measure(spectrum, window_of(band, shift), tolerances)
-    for limit in band.limits {
-      verdict = worse(verdict, judge_limit(found, limit, tolerances.uncertainty))
-    }
-
+    verdict = worse(verdict, judge_band(spectrum, window_of(band, shift), band.limits, tolerances))
     if verdict is :failing { break }
   }
 
