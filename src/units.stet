@@ -35,8 +35,10 @@ pub fn read_number(text: [u8], places: Places) -> Number? {
   if whole.skip(0, digits) < whole.size or fraction.skip(0, digits) < fraction.size { return none }
 
   kept_digits = whole.size + exponent + places
+  written_digits = whole.size + fraction.size
   var units = 0, rounds_up = false, is_rounded = false
-  for at in 0..max(whole.size + fraction.size, kept_digits) {
+  for at in 0..max(written_digits, kept_digits) {
+    if at >= written_digits and units == 0 { break }  // Zero stays zero, whatever its exponent.
     digit = digit_at(whole, fraction, at)
     if at < kept_digits {
       units = units * 10 + digit

@@ -9,6 +9,7 @@ test read_number {
   "0.0005", 3              => Number { units: 1, is_rounded: true }
   "-0.0005", 3             => Number { units: -1, is_rounded: true }
   "9e-300", 6              => Number { units: 0, is_rounded: true }
+  "0e32767", 6             => Number { units: 0, is_rounded: false }
   "1000", 6                => Number { units: max_units, is_rounded: false }
   "1000.0000005", 6        => none
   "1e300", 6               => none
