@@ -13,3 +13,18 @@
 5. Taking more readings in one part of a band doesn't give that part more weight in the average.
 6. A shift is said to explain a failure only if the shifted spectrum would pass, and it never changes a verdict.
 7. Every position in the chamber is on the map, with the verdict on its own spectrum.
+
+## Other rules
+- A spectrum is read to the nearest 0.001 nm and 0.000001%. If any reflectance had to be rounded, that piece's uncertainty grows by 0.000001.
+- Numbers in an order or in run.txt are never rounded: one with more decimals than that is refused.
+- A figure that lands exactly on its limit, with the uncertainty counted, meets it. An average is rounded against the piece.
+- A band has to have some width. For a laser line, give a narrow band that holds at least one reading.
+- One bad line, repeated wavelength or change of direction makes the whole spectrum a RETEST. So does text below the readings, a wavelength above 1,000,000 nm, or a reflectance beyond ±1000%.
+- A band that wasn't fully measured can still fail on the peak, dip or ripple of the readings that it has, unless one of them is impossible. It never fails on its average.
+- When an edge falls between readings, the whole gap across it counts toward `max-gap`, and the reading just outside has to be possible too.
+- For a limit on the average, the worst reading is the highest under `<=` and the lowest under `>=`.
+- The shifts that are printed are the unbroken range nearest to zero, cut off at `--max-shift`. A tie goes to shorter wavelengths.
+- A shift "can't be ruled out" if none passes but one would be a RETEST. The summary's common shift only considers the failing pieces, and may not suit those that pass.
+- A position's name has letters, digits, `-` and `_`, and can't differ from another only in case.
+- A .csv file that belongs to no position gets a warning, and doesn't change the exit code.
+- A spectrum that exists but can't be opened, including a link that leaves the run's folder, stops the check with exit code 2.
