@@ -61,14 +61,14 @@ Shifts are tried every 0.1 nm. One explains a failure if the shifted spectrum wo
 ## What's proved, and what's tested
 
 These are proved for any spectrum and order, once they've been read:
-- A piece passes exactly when every band is fully measured and its figures meet every limit with the uncertainty against them. It fails exactly when a figure misses a limit with the uncertainty in its favor.
+- A piece passes exactly when every band was found to be fully measured and its figures meet every limit with the uncertainty against them. It fails exactly when a figure misses a limit with the uncertainty in its favor.
 - In a piece that passes, the readings reach both edges of each band with no gap that's too wide. No reading, moved by the uncertainty, breaks a `peak <=`, `dip >=` or `ripple <=` limit.
 - A band's highest and lowest readings are real ones, none in the band goes beyond them, and a tie goes to the shortest wavelength.
 - The SIMD loops give the same answers as the plain loops beside them.
 - Each shift that the search finds is in range, and the piece would pass with it.
 - An order that's accepted has a band, and each band has a limit.
 
-The rest is only tested. The weighted average, the values at the edges, the figures behind a failure, spotting impossible readings, and that the search misses no shift are compared with a plain model on random cases. Reading the files, the map and the wording of the report have example tests, and test/large.py checks a full chamber's printed figures in exact arithmetic. Overflow, indexes and the order of a spectrum's wavelengths are checked at run time where they aren't proved.
+The rest is only tested. The weighted average, the values at the edges, the figures behind a failure, spotting impossible readings, that a fully measured band is recognized as one, and that the search misses no shift are compared with a plain model on random cases. Reading the files, the map and the wording of the report have example tests, and test/large.py checks a full chamber's printed figures in exact arithmetic. Overflow, indexes and the order of a spectrum's wavelengths are checked at run time where they aren't proved.
 
 ## Speed
 
