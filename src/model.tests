@@ -105,7 +105,7 @@ pub fn any_case(edit rng: random.Rng, step: Int) -> Case {
   }
 
   Case {
-    spectrum: Spectrum { wavelengths, values },
+    spectrum: Spectrum(wavelengths, values),
     order: Order { max_gap: Wavelength(4 * step), bands },
     uncertainty: Percentage(rng.below(3)),
   }

@@ -8,6 +8,16 @@ pub data Summary {
   double_area: Int,  // under the straight lines that join the readings. Twice, so that it's whole.
 }
 
+// The last reading of `before` has to be the first of `after`.
+pub fn join(before: Summary, after: Summary) -> Summary {
+  Summary {
+    lowest: min(before.lowest, after.lowest),
+    highest: max(before.highest, after.highest),
+    widest_gap: max(before.widest_gap, after.widest_gap),
+    double_area: before.double_area + after.double_area,
+  }
+}
+
 fn plain_summarize(wavelengths: [Wavelength], values: [Reflectance]) -> Summary {
   require wavelengths.size == values.size, values.size > 0
 

@@ -1,14 +1,51 @@
 // One sample piece's readings, and the two-column file that an instrument writes them in.
+import ./scan { Summary }
 import ./units { Reflectance, Wavelength }
 
+// A block's last reading is also the next block's first, so that no gap falls between two blocks.
+const gaps_per_block = 256
+
 // The columns are separate lists, so that vectors can be loaded straight from them.
-pub data Spectrum {
-  wavelengths: List<Wavelength>,
-  values: List<Reflectance>,
-  is_rounded: Bool = false,  // whether the file had more digits than a Reflectance keeps
+pub type Spectrum {
+  pub readonly wavelengths: List<Wavelength>,
+  pub readonly values: List<Reflectance>,
+  pub readonly is_rounded: Bool,  // whether the file had more digits than a Reflectance keeps
+  blocks: List<Summary>,          // so that bands and shifts needn't scan the same readings again
 }
   where values.size == wavelengths.size,
     every i in 1..wavelengths.size { wavelengths[i - 1] < wavelengths[i] }
+
+pub fn Spectrum.new(
+  take wavelengths: List<Wavelength>,
+  take values: List<Reflectance>,
+  is_rounded: Bool = false,
+) -> Spectrum {
+  blocks = List.filled_by(max(values.size - 1, 0) / gaps_per_block, block => {
+    first = block * gaps_per_block
+    end = first + gaps_per_block + 1
+    scan.summarize(wavelengths[first..end], values[first..end])
+  })
+
+  Spectrum { wavelengths, values, is_rounded, blocks }
+}
+
+fn Spectrum.scan_through(self, first: Int, end: Int) -> Summary {
+  scan.summarize(@wavelengths[first..end], @values[first..end])
+}
+
+// Scans only the readings that aren't in a whole block.
+pub fn Spectrum.summarize(self, first: Int, end: Int) -> Summary {
+  require 0 <= first < end <= @values.size
+  tested claim result == @scan_through(first, end)
+
+  first_block = first.ceil_div(gaps_per_block)
+  end_block = (end - 1) / gaps_per_block
+  if first_block >= end_block { return @scan_through(first, end) }
+
+  var summary = @scan_through(first, first_block * gaps_per_block + 1)
+  for block in @blocks[first_block..end_block] { summary = scan.join(summary, block) }
+  scan.join(summary, @scan_through(end_block * gaps_per_block, end))
+}
 
 pub table Fault   | message: Str {
   not_two_columns | "expected a wavelength and a reflectance"
@@ -52,7 +89,7 @@ pub fn parse(file: [u8]) -> Spectrum {
     values.reverse()
   }
 
-  Spectrum { wavelengths, values, is_rounded }
+  Spectrum(wavelengths, values, is_rounded)
 }
 
 // Blank lines and comments can be anywhere, but headings only above the first reading.

@@ -1,3 +1,5 @@
+import random
+
 test "files from different instruments read alike" {
   file = each(
     "400,0.5\n400.5,12\n410,-0.01\n",
@@ -6,8 +8,7 @@ test "files from different instruments read alike" {
     "Sample 7\nnm,%R,\n400,0.5,\n400.5,12,\n410,-0.01,\n",
     "  400 \t 5E-1\n\n# lamp change\n400.5 1.2e1\n410 , -.01\n",
   )
-  expect parse(file)
-    == Spectrum { wavelengths: [400_000, 400_500, 410_000], values: [500_000, 12_000_000, -10_000] }
+  expect parse(file) == Spectrum([400_000, 400_500, 410_000], [500_000, 12_000_000, -10_000])
 }
 
 test "a file may have no readings" { expect parse(each("", "nm,%R\n")).values.is_empty() }
@@ -48,5 +49,28 @@ test "readings come back as they were written" (steps: [(u16, Reflectance)], is_
   }
 
   if is_falling { lines.reverse() }
-  expect parse(lines.join("")) == Spectrum { wavelengths, values: steps.map(step => step.1) }
+  expect parse(lines.join("")) == Spectrum(wavelengths, steps.map(step => step.1))
+}
+
+test "blocks give the same summary as a scan" (seed: u64) {
+  var rng = random.new(seed), wavelengths = List<Wavelength>(), values = List<Reflectance>()
+  for _ in 0..=rng.below(5) * gaps_per_block + rng.below(3) {
+    wavelengths.push(Wavelength((wavelengths.last() else 0) + 1 + rng.below(500_000)))
+    values.push(Reflectance(rng.below(2 * units.max_units + 1) - units.max_units))
+  }
+
+  piece = Spectrum(wavelengths, values)
+  for _ in 0..20 {
+    (a, b) = (any_index(edit rng, values.size), any_index(edit rng, values.size))
+    (first, end) = (min(a, b), max(a, b) + 1)
+    expect piece.summarize(first, end)
+      == scan.summarize(wavelengths[first..end], values[first..end])
+  }
+}
+
+// Half of these are at or beside the edge of a block.
+fn any_index(edit rng: random.Rng, size: Size) -> Int {
+  at = rng.below(size)
+  if rng.below(2) == 0 { return at }
+  (at.round_up(gaps_per_block) + rng.below(3) - 1).clamp(0, size - 1)
 }

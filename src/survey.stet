@@ -72,7 +72,7 @@ pub fn extremes(spectrum: Spectrum, window: Window) -> Extremes? {
 
   wavelengths = spectrum.wavelengths[first..end]
   values = spectrum.values[first..end]
-  summary = scan.summarize(wavelengths, values)
+  summary = spectrum.summarize(first, end)
   Extremes {
     lowest: first_reading(wavelengths, values, summary.lowest),
     highest: first_reading(wavelengths, values, summary.highest),
@@ -120,7 +120,7 @@ pub fn measure(spectrum: Spectrum, window: Window, tolerances: Tolerances) -> Su
   (first, end) = indexes_inside(wavelengths, window)
   if first >= end { return unknown(:no_readings) }
 
-  inside = scan.summarize(wavelengths[first..end], spectrum.values[first..end])
+  inside = spectrum.summarize(first, end)
   for value in [inside.lowest, inside.highest] {
     if is_impossible(value, tolerances) { return unknown(:impossible(value)) }
   }

@@ -1,7 +1,7 @@
 const tolerances = Tolerances { max_gap: 10, uncertainty: 2 }
 
 fn spectrum_of(readings: [(Wavelength, Reflectance)]) -> Spectrum {
-  Spectrum { wavelengths: readings.map(pair => pair.0), values: readings.map(pair => pair.1) }
+  Spectrum(readings.map(pair => pair.0), readings.map(pair => pair.1))
 }
 
 // Surveys the band from 100 to 120.
