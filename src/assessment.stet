@@ -1,7 +1,7 @@
 // Everything that the report says about one position. The readings themselves aren't kept.
 import ./order { Band, Order }
 import ./shift { Search }
-import ./spectrum { Damage }
+import ./reader { Damage }
 import ./survey { Extremes, Survey }
 import ./units { Percentage, Wavelength }
 import ./verdict { Verdict }
@@ -34,7 +34,7 @@ pub fn assess(
   uncertainty: Percentage,
   max_shift: Wavelength,
 ) -> Assessment {
-  piece = spectrum.parse(file) catch damage { return :damaged(damage) }
+  piece = reader.parse(file) catch damage { return :damaged(damage) }
   tolerances = verdict.tolerances_for(piece, order, uncertainty)
   bands = order.bands.map(band => BandResult {
     band,

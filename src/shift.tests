@@ -1,5 +1,6 @@
 import random
 import ./model
+import ./reader
 
 // A V-shaped curve from 400 to 600 nm, which rises by 0.1 for each nanometer from its bottom.
 fn search_valley(bottom_nm: Int, floor: Int, max_shift: Wavelength) -> Search {
@@ -8,7 +9,7 @@ fn search_valley(bottom_nm: Int, floor: Int, max_shift: Wavelength) -> Search {
     i => "{4000 + i}e-1,{floor * 100 + (4000 + i - bottom_nm * 10).abs()}e-2\n",
   )
   wanted = order.parse("max-gap 1\nband green 495 505\npeak <= 0.72")
-  search(spectrum.parse(lines.join("")), wanted, 20_000, max_shift)
+  search(reader.parse(lines.join("")), wanted, 20_000, max_shift)
 }
 
 test "a curve in the wrong place is moved back" {
@@ -28,7 +29,7 @@ test "a curve that's too high isn't explained" {
 
 test "a shift can't explain a failure by moving it where nothing was measured" {
   wanted = order.parse("max-gap 10\nband blue 400 420\npeak <= 1")
-  expect search(spectrum.parse("400,5\n410,0\n420,0\n"), wanted, 0, 20_000)
+  expect search(reader.parse("400,5\n410,0\n420,0\n"), wanted, 0, 20_000)
     == Search { passing: [], has_undecided: true }
 }
 

@@ -1,0 +1,112 @@
+// One line of a spectrum's file.
+import ./units { Number, Places, Reflectance, Units, Wavelength }
+
+pub table Fault   | message: Str {
+  not_two_columns | "expected a wavelength and a reflectance"
+  bad_wavelength  | "the wavelength isn't a number from 0 to 1000000"
+  bad_reflectance | "the reflectance isn't a number from -1000 to 1000"
+  out_of_order    | "the wavelength is repeated or out of order"
+}
+
+pub data Row { wavelength: Wavelength, value: Reflectance, is_rounded: Bool }
+
+const number_start = ascii_set("0123456789+-.")
+const punctuation = ascii_set(",;")
+const blanks = ascii_set(" \t")
+
+// Blank lines and comments can be anywhere, but headings only above the first reading.
+pub fn is_ignored(line: [u8], is_at_top: Bool) -> Bool {
+  first = line.first() else return true
+  first == '#' or (is_at_top and not number_start.has(first))
+}
+
+// This is the rule for a line, once it's trimmed. The faster ways to read one only take lines that
+// they're sure of, and leave the rest to it.
+pub fn read(line: [u8]) -> Row {
+  cells = line.strip_suffix(",") else line  // Some instruments end each line with a comma.
+  at = cells.find_in(punctuation) else cells.find_in(blanks) else fail Fault.not_two_columns
+  second = cells[at + 1..].trim()
+  if second.find_in(punctuation) is not none { fail Fault.not_two_columns }
+
+  position =
+    units.read_number(cells[..at].trim(), units.wavelength_places) else fail Fault.bad_wavelength
+  wavelength = Wavelength.of(position.units) else fail Fault.bad_wavelength
+  value = units.read_number(second, units.reflectance_places) else fail Fault.bad_reflectance
+  Row { wavelength, value: value.units, is_rounded: value.is_rounded }
+}
+
+// Reads the first line of `text` in one pass, and gives its size with its line feed. Returns none
+// unless it's an ordinary reading, and the line feed is there.
+pub inline fn read_first(text: [u8]) -> (Row, Size)? {
+  var cursor = Cursor { text }
+  cursor.skip_blanks()
+  position = try cursor.number(units.wavelength_places)
+  first_end = cursor.at
+  cursor.skip_blanks()
+  if cursor.skip(',') or cursor.skip(';') { cursor.skip_blanks() }
+  if cursor.at == first_end { return none }
+
+  value = try cursor.number(units.reflectance_places)
+  if not cursor.skip('\n') {
+    cursor.skip_blanks()
+    _ = cursor.skip(',')
+    _ = cursor.skip('\r')
+    if not cursor.skip('\n') { return none }
+  }
+
+  wavelength = try Wavelength.of(position.units)
+  (Row { wavelength, value: value.units, is_rounded: value.is_rounded }, cursor.at)
+}
+
+type Cursor { text: [u8], at: Size = 0 }
+
+inline fn Cursor.skip(edit self, byte: u8) -> Bool {
+  if @at >= @text.size or @text[@at] != byte { return false }
+  @at += 1
+  true
+}
+
+inline fn Cursor.skip_blanks(edit self) {
+  while @at < @text.size and @text[@at] is ' ' | '\t' { @at += 1 }
+}
+
+// Returns whether it was a minus.
+inline fn Cursor.skip_sign(edit self) -> Bool { not @skip('+') and @skip('-') }
+
+const powers_of_ten = List.filled_by(19, n => 10.pow(n))
+const too_long = 100_000_000_000_000_000
+
+// Appends digits to `number`, and returns how many. It stops short of any that might not fit, and
+// then the line isn't taken, since a digit isn't a separator.
+inline fn Cursor.add_digits(edit self, edit number: Int) -> Int {
+  start = @at
+  while @at < @text.size and @text[@at].is_digit() and 0 <= number < too_long {
+    number = number * 10 + (Int(@text[@at]) - '0')
+    @at += 1
+  }
+
+  @at - start
+}
+
+inline fn Cursor.number(edit self, places: Places) -> Number? {
+  is_negative = @skip_sign()
+  var digits = 0, exponent = 0
+  whole_size = @add_digits(edit digits)
+  fraction_size = if @skip('.') { @add_digits(edit digits) } else { 0 }
+  if whole_size + fraction_size == 0 { return none }
+  if @skip('e') or @skip('E') {
+    is_small = @skip_sign()
+    if not 1 <= @add_digits(edit exponent) <= 3 { return none }
+    if is_small { exponent = -exponent }
+  }
+
+  power = places - fraction_size + exponent
+  scale = try powers_of_ten.get(power.abs())
+  (size, rest) = if power >= 0 {
+    (try digits.checked_mul(scale), 0)
+  } else {
+    ((digits + scale / 2) / scale, digits % scale)
+  }
+
+  Number { units: try Units.of(if is_negative { -size } else { size }), is_rounded: rest != 0 }
+}

@@ -1,0 +1,67 @@
+// Random lines in the styles that instruments write, and random damage to them.
+import random
+
+pub type Notation = fixed(places: Int) | shortest | exponent
+
+pub data Style {
+  wavelength: Notation,
+  value: Notation,
+  width: Size,  // that each number is padded to
+  separator: Text,
+  ending: Text,
+}
+
+const separators: List<Text> = [",", ",", ";", " ", "\t", ", ", " ; "]
+const endings: List<Text> = ["\n", "\n", "\r\n", ",\n", " \n", ",\r\n"]
+
+pub fn any_style(edit rng: random.Rng) -> Style {
+  Style {
+    wavelength: any_notation(edit rng, 3),
+    value: any_notation(edit rng, 6),
+    width: Size(if rng.below(4) == 0 { rng.below(18) } else { 0 }),
+    separator: separators[rng.below(separators.size)],
+    ending: endings[rng.below(endings.size)],
+  }
+}
+
+fn any_notation(edit rng: random.Rng, places: Int) -> Notation {
+  match rng.below(10) {
+    0 => :shortest
+    1 => :exponent
+    2 => :fixed(places + 1 + rng.below(12))
+    else => :fixed(rng.below(places + 1))
+  }
+}
+
+// A percentage, with any number of digits, that's sometimes negative or out of range.
+pub fn any_value(edit rng: random.Rng) -> F64 { (rng.float() - 0.1) * 10.0.powi(rng.below(6) - 1) }
+
+// The wavelength is in thousandths of a nanometer.
+pub fn line_in(style: Style, wavelength: Int, value: F64) -> List<u8> {
+  first = written(style.wavelength, F64(wavelength) / 1000.0).pad_start(style.width)
+  second = written(style.value, value).pad_start(style.width)
+  concat([first, style.separator, second, style.ending])
+}
+
+fn written(notation: Notation, number: F64) -> Text {
+  match notation {
+    :fixed(places) => number.to_fixed(places)
+    :shortest => "{number}"
+    :exponent => "{(number / 100.0).to_fixed(6)}E+02"
+  }
+}
+
+// The last few are next to a digit, or differ from one in a single bit.
+const stray_bytes = "0159.,; \t\r\n+-eE#/:p\u{10}\u{b0}"
+
+// Changes, adds or removes one byte.
+pub fn spoil(edit rng: random.Rng, edit text: List<u8>) {
+  if text.is_empty() { return }
+  at = rng.below(text.size)
+  byte = stray_bytes[rng.below(stray_bytes.size)]
+  match rng.below(4) {
+    0 => text.insert(at, byte)
+    1 => { _ = text.remove(at) }
+    else => text[at] = byte
+  }
+}
