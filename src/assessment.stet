@@ -2,6 +2,7 @@
 import ./order { Band, Order }
 import ./shift { Search }
 import ./reader { Damage }
+import ./spectrum { Spectrum }
 import ./survey { Extremes, Survey }
 import ./units { Percentage, Wavelength }
 import ./verdict { Verdict }
@@ -29,12 +30,11 @@ pub fn Assessment.shifts(self) -> Search? {
 }
 
 pub fn assess(
-  file: [u8],
+  piece: Spectrum,
   order: Order,
   uncertainty: Percentage,
   max_shift: Wavelength,
 ) -> Assessment {
-  piece = reader.parse(file) catch damage { return :damaged(damage) }
   tolerances = verdict.tolerances_for(piece, order, uncertainty)
   bands = order.bands.map(band => BandResult {
     band,

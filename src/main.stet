@@ -5,9 +5,11 @@ import io
 import system
 import ./assessment { Assessment }
 import ./order { Order }
+import ./reader { Damage, Reader }
 import ./report
 import ./run { Run }
 import ./sheet { Mistake }
+import ./spectrum { Spectrum }
 import ./units { Nanometers, Wavelength }
 import ./verdict { Verdict }
 
@@ -52,8 +54,35 @@ fn read_run(folder: cli.File) -> Run {
   run.parse(text) catch mistake { fail bad_sheet("{folder.text()}/run.txt", mistake) }
 }
 
-fn read_if_present(path: Path) -> List<u8>? {
-  io.read(path) catch io.Error { reason: :missing, .. } { none }
+// Small enough to still be in the processor's nearest cache when it's parsed.
+const chunk_size = 32 * 1024
+
+fn read_in_chunks(file: io.File, size: Int) -> Spectrum {
+  var readings = Reader(), buffer = List.filled(min(size, chunk_size), u8(0)), at = 0
+  loop {
+    wanted = min(buffer.size, size - at)
+    count = file.read_at(at, edit buffer[..wanted])
+    is_last = count < wanted or at + count == size
+    used = readings.add(buffer[..count], is_last)
+    if is_last { return readings.finish() }
+    if used == 0 { buffer.grow_by(buffer.size, 0) }  // The line is longer than the buffer.
+    at += used
+  }
+}
+
+fn read_spectrum(file: io.File) -> Spectrum {
+  before = file.stat()
+  if before.kind is :file and before.size > 0 {
+    {
+      piece = read_in_chunks(file, before.size)
+      if file.stat() == before { return piece }
+    } catch Damage(damage) {
+      if file.stat() == before { fail damage }
+    }
+  }
+
+  // This copes with a file that's being rewritten, or that doesn't know its size.
+  reader.parse(file.read_all())
 }
 
 // Otherwise a piece that was left off the sheet would go unjudged, and nobody would be told.
@@ -74,8 +103,12 @@ fn check(options: Options) -> Verdict {
 
   max_shift = Wavelength(options.max_shift.units)
   results = cores.map(chamber.positions(), name => {
-    file = read_if_present("{folder}/{name}.csv") else return Assessment.missing
-    assessment.assess(file, wanted, chamber.uncertainty, max_shift)
+    file = io.open("{folder}/{name}.csv") catch io.Error { reason: :missing, .. } {
+      return Assessment.missing
+    }
+
+    piece = read_spectrum(file) catch Damage(damage) { return Assessment.damaged(damage) }
+    assessment.assess(piece, wanted, chamber.uncertainty, max_shift)
   })
 
   io.write_stdout(report.render(chamber, results, max_shift, options.all))

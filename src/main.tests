@@ -106,6 +106,18 @@ test "a spectrum that can't be opened isn't taken for a missing one" with scenar
   })
 }
 
+test "lines that cross chunks, or are longer than one, are read and counted" with scenarios {
+  with_chamber("row A1 A2", () => {
+    lines = List.filled_by(4001, i => "{units.nm(400_000 + 5 * i)},0.25\n").join("")
+    heading = "x".repeat(3 * chunk_size)
+    write_file("run/A1.csv", "{heading}\n{lines}")
+    write_file("run/A2.csv", "{heading}\n{lines}420,0.25")
+    result = run_command("order.txt run")
+    expect result.stdout.starts_with("A1 pass  A2 RETEST\n")
+    expect result.stdout.contains("A2.csv, line 4003: the wavelength is repeated")
+  })
+}
+
 test "a report that was lost doesn't look like a pass" with scenarios {
   with_chamber("row A1", () => {
     write_file("run/A1.csv", good)

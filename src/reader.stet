@@ -1,55 +1,95 @@
-// Reads the two-column file that an instrument writes a spectrum in.
-import ./row { Fault }
+// Reads the two-column file that an instrument writes a spectrum in, a chunk at a time.
+import ./row { Fault, Row }
+import ./scan
 import ./spectrum { Spectrum }
 import ./units { Reflectance, Wavelength }
 
+// One bad line spoils the whole file, since the reading that it hides could be the worst one.
 pub data Damage { line_number: Int, fault: Fault }
 
 const byte_order_mark = "\u{feff}"
 
-// One bad line spoils the whole file, since the reading that it hides could be the worst one.
-pub fn parse(file: [u8]) -> Spectrum {
-  text = file.strip_prefix(byte_order_mark) else file
-  var wavelengths = List<Wavelength>(), values = List<Reflectance>()
-  var is_rounded = false, line_number = 0, at: Size = 0
-  while at < text.size {
-    line_number += 1
-    found = if row.read_first(text[at..]) is some((first, size)) {
-      at += size
-      first
-    } else {
-      (untrimmed, _) = text[at..].cut('\n')
-      at += untrimmed.size + 1
-      line = untrimmed.trim()
-      if row.is_ignored(line, is_at_top: values.is_empty()) { continue }
-      row.read(line) catch fault { fail Damage { line_number, fault } }
-    }
+pub type Reader {
+  wavelengths: List<Wavelength> = [],
+  values: List<Reflectance> = [],
+  is_rounded: Bool = false,
+  lines_read: Int = 0,
+  // This many readings are known to be in order. The rest are from the last lines that were read,
+  // with no other line among them.
+  in_order: Size = 0,
+}
 
-    if not keeps_direction(wavelengths, found.wavelength) {
-      fail Damage { line_number, fault: :out_of_order }
-    }
+pub fn Reader.new() -> Reader { Reader {} }
 
-    wavelengths.push(found.wavelength)
-    values.push(found.value)
-    if found.is_rounded { is_rounded = true }
+// Reads whole lines from the start of `chunk`, and returns how many bytes they took. The next chunk
+// has to begin with the rest.
+pub fn Reader.add(edit self, chunk: [u8], is_last: Bool) -> Size {
+  var at: Size = 0
+  while at < chunk.size {
+    size = @add_line(chunk[at..], is_last) else break
+    at += size
   }
 
-  // Many instruments scan from long wavelengths to short ones.
-  if wavelengths.size > 1 and wavelengths[0] > wavelengths[1] {
+  @check_order()
+  at
+}
+
+// Returns the size of the first line of `text`, or none if its end is still to come.
+inline fn Reader.add_line(edit self, text: [u8], is_last: Bool) -> Size? {
+  (found, size) = row.read_first(text) else return @add_unusual_line(text, is_last)
+  @push(found)
+  size
+}
+
+fn Reader.add_unusual_line(edit self, text: [u8], is_last: Bool) -> Size? {
+  (whole, rest) = text.cut('\n')
+  if rest is none and not is_last { return none }
+
+  @check_order()
+  unmarked = if @lines_read == 0 { whole.strip_prefix(byte_order_mark) else whole } else { whole }
+  line = unmarked.trim()
+  if row.is_ignored(line, is_at_top: @values.is_empty()) {
+    @lines_read += 1
+  } else {
+    @push(row.read(line) catch fault { fail Damage { line_number: @lines_read + 1, fault } })
+  }
+
+  min(whole.size + 1, text.size)
+}
+
+inline fn Reader.push(edit self, found: Row) {
+  @wavelengths.push(found.wavelength)
+  @values.push(found.value)
+  if found.is_rounded { @is_rounded = true }
+  @lines_read += 1
+}
+
+// Many instruments scan from long wavelengths to short ones.
+fn is_falling(wavelengths: [Wavelength]) -> Bool {
+  wavelengths.size > 1 and wavelengths[0] > wavelengths[1]
+}
+
+fn Reader.check_order(edit self) {
+  from = max(@in_order - 1, 0)
+  @in_order = from + scan.count_in_order(@wavelengths[from..], is_falling(@wavelengths))
+  if @in_order < @wavelengths.size {
+    later_lines = @wavelengths.size - @in_order - 1
+    fail Damage { line_number: @lines_read - later_lines, fault: :out_of_order }
+  }
+}
+
+pub fn Reader.finish(take self) -> Spectrum {
+  var wavelengths = take @wavelengths, values = take @values
+  if is_falling(wavelengths) {
     wavelengths.reverse()
     values.reverse()
   }
 
-  Spectrum(wavelengths, values, is_rounded)
+  Spectrum(wavelengths, values, @is_rounded)
 }
 
-fn keeps_direction(earlier: [Wavelength], next: Wavelength) -> Bool {
-  last = earlier.last() else return true
-  if earlier.size == 1 {
-    next != last
-  } else if earlier[0] < last {
-    last < next
-  } else {
-    next < last
-  }
+pub fn parse(file: [u8]) -> Spectrum {
+  var reader = Reader()
+  _ = reader.add(file, is_last: true)
+  reader.finish()
 }

@@ -1,3 +1,75 @@
+import random
+import ./samples
+
+// The plain version, which takes the whole file and checks each line as it comes.
+fn plain_parse(file: [u8]) -> Spectrum {
+  text = file.strip_prefix("\u{feff}") else file
+  var wavelengths = List<Wavelength>(), values = List<Reflectance>()
+  var is_rounded = false, line_number = 0
+  for untrimmed in text.split('\n') {
+    line_number += 1
+    line = untrimmed.trim()
+    if row.is_ignored(line, is_at_top: values.is_empty()) { continue }
+
+    found = row.read(line) catch fault { fail Damage { line_number, fault } }
+    if not keeps_direction(wavelengths, found.wavelength) {
+      fail Damage { line_number, fault: :out_of_order }
+    }
+
+    wavelengths.push(found.wavelength)
+    values.push(found.value)
+    if found.is_rounded { is_rounded = true }
+  }
+
+  if wavelengths.size > 1 and wavelengths[0] > wavelengths[1] {
+    wavelengths.reverse()
+    values.reverse()
+  }
+
+  Spectrum(wavelengths, values, is_rounded)
+}
+
+fn keeps_direction(earlier: [Wavelength], next: Wavelength) -> Bool {
+  last = earlier.last() else return true
+  if earlier.size == 1 {
+    next != last
+  } else if earlier[0] < last {
+    last < next
+  } else {
+    next < last
+  }
+}
+
+fn parse_in_chunks(file: [u8], edit rng: random.Rng) -> Spectrum {
+  var readings = Reader(), at = 0
+  loop {
+    end = min(at + rng.below(if rng.below(2) == 0 { 40 } else { 3000 }), file.size)
+    at += readings.add(file[at..end], is_last: end == file.size)
+    if end == file.size { return readings.finish() }
+  }
+}
+
+type Outcome = sound(Spectrum) | damaged(Damage)
+
+fn outcome(read: fn() -> Spectrum fails Damage) -> Outcome {
+  :sound(read() catch damage { return :damaged(damage) })
+}
+
+test "a file reads as it does plainly, wherever it's cut into chunks" (seed: u64) {
+  var rng = random.new(seed)
+  file = samples.any_file(edit rng)
+  expected = outcome(() => plain_parse(file))
+  expect outcome(() => parse(file)) == expected
+  expect outcome(() => parse_in_chunks(file, edit rng)) == expected
+}
+
+test "the sample files include sound ones, and each kind of damage" {
+  var rng = random.new(1)
+  outcomes = List.filled_by(200, _ => outcome(() => plain_parse(samples.any_file(edit rng))))
+  expect outcomes.count(found => found is :sound(_)) >= 50
+  expect Fault.all.all(fault => outcomes.any(found => found is :damaged(d) and d.fault == fault))
+}
+
 test "files from different instruments read alike" {
   file = each(
     "400,0.5\n400.5,12\n410,-0.01\n",

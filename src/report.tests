@@ -1,6 +1,12 @@
+import ./reader
+
 fn details_of(limits: Str, readings: Str) -> Text {
   wanted = order.parse("max-gap 10\nband blue 400 420\n{limits}")
-  details("A1", assessment.assess(readings.replace(" ", "\n"), wanted, 20_000, 0)).trim_end()
+  piece = reader.parse(readings.replace(" ", "\n")) catch damage {
+    return details("A1", :damaged(damage))
+  }
+
+  details("A1", assessment.assess(piece, wanted, 20_000, 0)).trim_end()
 }
 
 test "each limit has its figures and its worst reading" {

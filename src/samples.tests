@@ -65,3 +65,27 @@ pub fn spoil(edit rng: random.Rng, edit text: List<u8>) {
     else => text[at] = byte
   }
 }
+
+// Up to 200 readings in one style, which rise or fall. About half of these files are damaged.
+pub fn any_file(edit rng: random.Rng) -> List<u8> {
+  var file = List<u8>()
+  if rng.below(4) == 0 { file.extend("\u{feff}") }
+  if rng.below(2) == 0 { file.extend("nm,%R\n") }
+
+  style = any_style(edit rng)
+  direction = if rng.below(2) == 0 { 1 } else { -1 }
+  level = any_value(edit rng) / 20.0
+  var wavelength = [450_000, 1_000_000, 100_000_000][rng.below(3)]
+  for _ in 0..rng.below(200) {
+    if rng.below(600) > 0 { wavelength += direction * (1000 + rng.below(1000)) }
+    if rng.below(100) == 0 {
+      file.extend(if rng.below(2) == 0 { "\n" } else { "# note\n" })
+    }
+
+    file.extend(line_in(style, wavelength, level * (1.0 + rng.float() / 4.0)))
+  }
+
+  for _ in 0..rng.below(3) { spoil(edit rng, edit file) }
+  if rng.below(4) == 0 { _ = file.pop() }
+  file
+}

@@ -88,3 +88,27 @@ pub simd fn find_first(values: [Reflectance], wanted: Reflectance) -> Int? {
 
   at + try plain_find_first(values[at..], wanted)
 }
+
+fn plain_count_in_order(wavelengths: [Wavelength], is_falling: Bool) -> Size {
+  for i in 1..wavelengths.size {
+    (earlier, later) = (wavelengths[i - 1], wavelengths[i])
+    if earlier == later or (earlier > later) != is_falling { return i }
+  }
+
+  wavelengths.size
+}
+
+// How many wavelengths there are before the first that's repeated or out of order.
+pub simd fn count_in_order(wavelengths: [Wavelength], is_falling: Bool) -> Size {
+  tested claim same as plain_count_in_order
+
+  var least_step: i32 = 1, greatest_step: i32 = -1
+  for i in 1..wavelengths.size {
+    step = wavelengths[i] - wavelengths[i - 1]
+    least_step = min(least_step, step)
+    greatest_step = max(greatest_step, step)
+  }
+
+  is_in_order = if is_falling { greatest_step < 0 } else { least_step > 0 }
+  if is_in_order { wavelengths.size } else { plain_count_in_order(wavelengths, is_falling) }
+}

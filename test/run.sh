@@ -28,6 +28,11 @@ printf '400,0.2\n410,0.1\n420,0.3\n' > run/A1.csv
 expect_exit 0 "$PROGRAM" order.txt run
 expect_text out 'A1 pass'
 
+rm run/A1.csv
+mkfifo run/A1.csv
+expect_exit 2 "$PROGRAM" order.txt run
+expect_text err "it's a pipe"
+
 expect_exit 2 "$PROGRAM" missing run
 expect_text err 'no such file or folder'
 
