@@ -1,4 +1,5 @@
 // Reads the two-column file that an instrument writes a spectrum in, a chunk at a time.
+import ./layout { Layout }
 import ./row { Fault, Row }
 import ./scan
 import ./spectrum { Spectrum }
@@ -17,15 +18,34 @@ pub type Reader {
   // This many readings are known to be in order. The rest are from the last lines that were read,
   // with no other line among them.
   in_order: Size = 0,
+  layout: Layout? = none,  // that the next lines probably have
+  // Lines are read singly for a while after a layout ends, and for longer each time that the next
+  // one comes to nothing, so that a file with ragged lines loses little by trying.
+  lines_to_wait: Int = 0,
+  pause: Int = shortest_pause,
 }
+
+const shortest_pause = 8
+const longest_pause = 256
 
 pub fn Reader.new() -> Reader { Reader {} }
 
 // Reads whole lines from the start of `chunk`, and returns how many bytes they took. The next chunk
-// has to begin with the rest.
+// has to begin with the rest. It takes at least one line, if the chunk has one.
 pub fn Reader.add(edit self, chunk: [u8], is_last: Bool) -> Size {
   var at: Size = 0
   while at < chunk.size {
+    if @layout is some(known) {
+      count = known.read_batches(chunk[at..], edit @wavelengths, edit @values)
+      @lines_read += count
+      at += count * known.width
+      if count > 0 { @pause = shortest_pause }
+
+      // The last few lines can begin a batch in the next chunk.
+      if not is_last and at > 0 and chunk.size - at < layout.batch_size * layout.max_width { break }
+      @wait_for_layout()
+    }
+
     size = @add_line(chunk[at..], is_last) else break
     at += size
   }
@@ -34,10 +54,22 @@ pub fn Reader.add(edit self, chunk: [u8], is_last: Bool) -> Size {
   at
 }
 
+fn Reader.wait_for_layout(edit self) {
+  @layout = none
+  @lines_to_wait = @pause
+  @pause = min(2 * @pause, longest_pause)
+}
+
 // Returns the size of the first line of `text`, or none if its end is still to come.
 inline fn Reader.add_line(edit self, text: [u8], is_last: Bool) -> Size? {
   (found, size) = row.read_first(text) else return @add_unusual_line(text, is_last)
   @push(found)
+  @lines_to_wait -= 1
+  if @lines_to_wait <= 0 {
+    @layout = layout.of_line(text[..size])
+    if @layout is none { @wait_for_layout() }
+  }
+
   size
 }
 
