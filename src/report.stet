@@ -143,7 +143,7 @@ fn shift_summary(searches: [Search], max_shift: Wavelength) -> Text {
     return "A shift explains each failure, but no one shift suits all."
   }
 
-  unclear = searches.count(search => search.passing.is_empty() and search.has_undecided)
+  unclear = searches.count(search => search.is_unclear)
   share = "{explained} of {searches.size.with_noun("failure", "failures")}"
   doubt = if unclear > 0 { ", and can't be ruled out for {unclear}" } else { "" }
   "A shift of up to {nm(max_shift)} nm explains {share}{doubt}."
@@ -152,7 +152,7 @@ fn shift_summary(searches: [Search], max_shift: Wavelength) -> Text {
 fn shift_line(search: Search, max_shift: Wavelength) -> Text {
   if shift.nearest_run(search.passing) is some(shifts) {
     "A shift explains it: it would pass if moved {movement(shifts)}."
-  } else if search.has_undecided {
+  } else if search.is_unclear {
     "A shift can't be ruled out: none up to {nm(max_shift)} nm passes, but some don't clearly fail."
   } else {
     "No shift of up to {nm(max_shift)} nm explains it."

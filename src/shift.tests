@@ -18,44 +18,83 @@ test "a curve in the wrong place is moved back" {
 }
 
 test "the search reaches its limit and no further" {
-  expect search_valley(508, 0, 6000).passing == [-6000]
-  expect search_valley(492, 0, 6000).passing == [6000]
-  expect search_valley(492, 0, 5999) == Search { passing: [], has_undecided: true }
+  expect search_valley(508, 0, 6000).passing == runs_of([-6000])
+  expect search_valley(492, 0, 6000).passing == runs_of([6000])
+  expect search_valley(492, 0, 5999) == Search { passing: [], is_unclear: true }
 }
 
 test "a curve that's too high isn't explained" {
-  expect search_valley(500, 1, 20_000) == Search { passing: [], has_undecided: false }
+  expect search_valley(500, 1, 20_000) == Search { passing: [], is_unclear: false }
 }
 
 test "a shift can't explain a failure by moving it where nothing was measured" {
   wanted = order.parse("max-gap 10\nband blue 400 420\npeak <= 1")
   expect search(reader.parse("400,5\n410,0\n420,0\n"), wanted, 0, 20_000)
-    == Search { passing: [], has_undecided: true }
+    == Search { passing: [], is_unclear: true }
 }
 
-test nearest_run {
+fn runs_of(shifts: [Int]) -> List<Bounds> {
+  firsts = shifts.filter(shift => not shifts.has(shift - 100))
+  lasts = shifts.filter(shift => not shifts.has(shift + 100))
+  List.filled_by(firsts.size, i => Bounds { low: firsts[i], high: lasts[i] })
+}
+
+fn nearest_of(shifts: [Int]) -> Bounds? { nearest_run(runs_of(shifts)) }
+
+test nearest_of {
   []                               => none
   [-900, -800, 300, 400, 500, 700] => Bounds { low: 300, high: 500 }
   [-600, -400, -300, 300]          => Bounds { low: -400, high: -300 }
 }
 
+fn passes_at(shifts: [Int]) -> Search { Search { passing: runs_of(shifts), is_unclear: false } }
+
 test "a common shift has to suit every piece" {
-  a = Search { passing: [100, 200, 300], has_undecided: false }
-  expect common([a, Search { ..a, passing: [200, 300] }, Search { ..a, passing: [100, 200] }])
-    == [200]
-  expect common([a, Search { ..a, passing: [] }]).is_empty()
+  a = passes_at([100, 200, 300])
+  expect common([a, passes_at([200, 300]), passes_at([100, 200])]) == runs_of([200])
+  expect common([a, passes_at([])]).is_empty()
+}
+
+test "the common shifts are those that are in both searches" (a: u16, b: u16) {
+  expect common([passes_at(shifts_in(a)), passes_at(shifts_in(b))]) == runs_of(shifts_in(a & b))
+}
+
+fn shifts_in(mask: u16) -> List<Int> {
+  List.filled_by(16, bit => bit).filter(bit => (mask >> bit) % 2 == 1).map(bit => (bit - 8) * 100)
+}
+
+// The plain version, which asks for the verdict at every step.
+fn plain_search(max_shift: Int, verdict_at: fn(Int) -> verdict.Verdict) -> Search {
+  var passing = List<Int>(), has_undecided = false
+  for index in -max_shift / 100..=max_shift / 100 {
+    found = verdict_at(index * 100)
+    if found is :passing { passing.push(index * 100) }
+    if found is :remeasure { has_undecided = true }
+  }
+
+  Search { passing: runs_of(passing), is_unclear: passing.is_empty() and has_undecided }
 }
 
 test "the search agrees with moving the readings in the plain model" (seed: u64) {
   var rng = random.new(seed)
   case = model.any_case(edit rng, step / 2)
-  var passing = List<Int>(), has_undecided = false
-  for shift in -800..=800 by 100 {
-    found = model.plain_verdict(model.points_of(case.spectrum, shift), case.order, case.uncertainty)
-    if found is :passing { passing.push(shift) }
-    if found is :remeasure { has_undecided = true }
-  }
+  expect search(case.spectrum, case.order, case.uncertainty, 850) == plain_search(850, shift => {
+    model.plain_verdict(model.points_of(case.spectrum, shift), case.order, case.uncertainty)
+  })
+}
 
-  expect search(case.spectrum, case.order, case.uncertainty, 850)
-    == Search { passing, has_undecided }
+test "the search agrees with judging every step, however far apart the readings are" (seed: u64) {
+  var rng = random.new(seed)
+  for spacing in [7, 50, 130, 700] {
+    case = model.any_case(edit rng, spacing)
+    max_shift = Wavelength(rng.below(15_000))
+    expect search(case.spectrum, case.order, case.uncertainty, max_shift)
+      == plain_search(max_shift, shift => {
+        verdict.judge(case.spectrum, case.order, case.uncertainty, shift)
+      })
+  }
+}
+
+test "the longest search is quick" {
+  expect search_valley(508, 0, 1_000_000_000).passing == [Bounds { low: -10_000, high: -6000 }]
 }

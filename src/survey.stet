@@ -199,7 +199,7 @@ fn complete(inside: Summary, left: Edge, right: Edge, window: Window) -> Survey 
 
 const anything = Bounds { low: 0, high: full_reflection }
 
-fn unknown(flaw: Flaw) -> Survey {
+pub fn unknown(flaw: Flaw) -> Survey {
   Survey { flaw, average: anything, peak: anything, dip: anything, ripple: anything }
 }
 

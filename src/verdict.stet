@@ -13,10 +13,15 @@ pub table worse(a: Verdict, b: Verdict) -> Verdict {
   _        | _        => :remeasure
 }
 
-// Where the true figure may be. Errors needn't cancel in an average, since the instrument may be
+// How far off a figure may be. Errors needn't cancel in an average, since the instrument may be
 // biased. A ripple is the difference of two readings, which may be off in opposite directions.
+pub fn margin_of(statistic: Statistic, uncertainty: Size) -> Int {
+  if statistic is :ripple { 2 * uncertainty } else { uncertainty }
+}
+
+// Where the true figure may be.
 pub fn true_range(found: Survey, statistic: Statistic, uncertainty: Size) -> Bounds {
-  margin = if statistic is :ripple { 2 * uncertainty } else { uncertainty }
+  margin = margin_of(statistic, uncertainty)
   bounds = found.bounds(statistic)
   Bounds { low: bounds.low - margin, high: bounds.high + margin }
 }
@@ -87,7 +92,7 @@ spec fn readings_obey(spectrum: Spectrum, window: Window, limit: Limit, uncertai
   }
 }
 
-fn judge_band(
+pub fn judge_band(
   spectrum: Spectrum,
   window: Window,
   limits: [Limit],
