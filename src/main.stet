@@ -66,6 +66,7 @@ fn read_in_chunks(file: io.File, size: Int) -> Spectrum {
     used = readings.add(buffer[..count], is_last)
     if is_last { return readings.finish() }
     if used == 0 { buffer.grow_by(buffer.size, 0) }  // The line is longer than the buffer.
+    if at == 0 { readings.reserve(used, size) }
     at += used
   }
 }

@@ -30,6 +30,15 @@ const longest_pause = 256
 
 pub fn Reader.new() -> Reader { Reader {} }
 
+// Makes room for a file of `size` bytes, whose lines are about as long as those in the `used` bytes
+// that have been read.
+pub fn Reader.reserve(edit self, used: Size, size: Size) {
+  if @values.is_empty() { return }
+  more = (size - used) / (used / @values.size) + layout.batch_size
+  @wavelengths.reserve(more)
+  @values.reserve(more)
+}
+
 // Reads whole lines from the start of `chunk`, and returns how many bytes they took. The next chunk
 // has to begin with the rest. It takes at least one line, if the chunk has one.
 pub fn Reader.add(edit self, chunk: [u8], is_last: Bool) -> Size {

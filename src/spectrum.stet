@@ -11,15 +11,16 @@ pub type Spectrum {
   pub readonly values: List<Reflectance>,
   pub readonly is_rounded: Bool,  // whether the file had more digits than a Reflectance keeps
   blocks: List<Summary>,          // so that bands and shifts needn't scan the same readings again
-}
-  where values.size == wavelengths.size,
-    every i in 1..wavelengths.size { wavelengths[i - 1] < wavelengths[i] }
+} where values.size == wavelengths.size
+  claim every i in 1..@wavelengths.size { @wavelengths[i - 1] < @wavelengths[i] }
 
 pub fn Spectrum.new(
   take wavelengths: List<Wavelength>,
   take values: List<Reflectance>,
   is_rounded: Bool = false,
 ) -> Spectrum {
+  proved require every i in 1..wavelengths.size { wavelengths[i - 1] < wavelengths[i] }
+
   blocks = List.filled_by(max(values.size - 1, 0) / gaps_per_block, block => {
     first = block * gaps_per_block
     end = first + gaps_per_block + 1
