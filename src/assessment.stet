@@ -29,8 +29,10 @@ pub fn Assessment.shifts(self) -> Search? {
   if self is :measured(findings) { findings.shifts } else { none }
 }
 
+// Works out the figures behind `outcome`, which is what `verdict.judge` said of the piece.
 pub fn assess(
   piece: Spectrum,
+  outcome: Verdict,
   order: Order,
   uncertainty: Percentage,
   max_shift: Wavelength,
@@ -42,7 +44,6 @@ pub fn assess(
     extremes: survey.extremes(piece, verdict.window_of(band)),
   })
 
-  outcome = verdict.judge(piece, order, uncertainty)
   shifts = if outcome is :failing {
     shift.search(piece, order, uncertainty, max_shift)
   } else {

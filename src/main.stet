@@ -3,10 +3,10 @@ import cli
 import cores
 import io
 import system
-import ./assessment { Assessment }
+import ./assessment
 import ./order { Order }
 import ./reader { Damage, Reader }
-import ./report
+import ./report { Entry }
 import ./run { Run }
 import ./sheet { Mistake }
 import ./spectrum { Spectrum }
@@ -96,6 +96,20 @@ fn warn_of_unplaced_spectra(folder: Path, chamber: Run) {
   }
 }
 
+// Writes a little at a time, so that the whole report is never in memory twice.
+fn print_report(take overview: Text, entries: [Entry]) {
+  var pending = overview
+  for found in entries {
+    pending.add(found.text)
+    if pending.size >= chunk_size {
+      io.write_stdout(pending)
+      pending.clear()
+    }
+  }
+
+  io.write_stdout(pending)
+}
+
 fn check(options: Options) -> Verdict {
   wanted = read_order(options.order)
   chamber = read_run(options.run)
@@ -103,19 +117,25 @@ fn check(options: Options) -> Verdict {
   warn_of_unplaced_spectra(folder, chamber)
 
   max_shift = Wavelength(options.max_shift.units)
-  results = cores.map(chamber.positions(), name => {
+  entries = cores.map(chamber.positions(), name => {
     file = io.open("{folder}/{name}.csv") catch io.Error { reason: :missing, .. } {
-      return Assessment.missing
+      return report.entry(name, :missing, max_shift)
     }
 
-    piece = read_spectrum(file) catch Damage(damage) { return Assessment.damaged(damage) }
-    assessment.assess(piece, wanted, chamber.uncertainty, max_shift)
+    piece = read_spectrum(file) catch Damage(damage) {
+      return report.entry(name, :damaged(damage), max_shift)
+    }
+
+    outcome = verdict.judge(piece, wanted, chamber.uncertainty)
+    if outcome is :passing and not options.all { return report.unlisted_pass }
+    found = assessment.assess(piece, outcome, wanted, chamber.uncertainty, max_shift)
+    report.entry(name, found, max_shift)
   })
 
-  io.write_stdout(report.render(chamber, results, max_shift, options.all))
+  print_report(report.overview(chamber, entries, max_shift), entries)
 
   var overall = Verdict.passing
-  for found in results { overall = verdict.worse(overall, found.verdict()) }
+  for found in entries { overall = verdict.worse(overall, found.verdict) }
   overall
 }
 

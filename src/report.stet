@@ -15,19 +15,26 @@ table label(verdict: Verdict) -> Str {
   :failing   => "FAIL"
 }
 
-// `results` are in the order of the run's positions.
-pub fn render(run: Run, results: [Assessment], max_shift: Wavelength, shows_passing: Bool) -> Text {
-  verdicts = results.map(found => found.verdict())
-  var out = "{chamber_map(run, verdicts)}\n{tally(verdicts)}"
-  searches = results.filter_map(found => found.shifts())
-  if not searches.is_empty() { out.add("{shift_summary(searches, max_shift)}\n") }
-  for i, name in run.positions() {
-    if verdicts[i] is :passing and not shows_passing { continue }
-    out.add("\n{name} {label(verdicts[i])}\n")
-    for line in details(name, results[i]).lines() { out.add("  {line}\n") }
-    if results[i].shifts() is some(search) { out.add("  {shift_line(search, max_shift)}\n") }
-  }
+// All that's kept of a position until the report is printed. Each is written by the core that
+// judged the piece.
+pub data Entry { verdict: Verdict, shifts: Search?, text: Text }
 
+pub const unlisted_pass = Entry { verdict: :passing, shifts: none, text: "" }
+
+pub fn entry(name: Str, found: Assessment, max_shift: Wavelength) -> Entry {
+  var text = "\n{name} {label(found.verdict())}\n"
+  for line in details(name, found).lines() { text.add("  {line}\n") }
+  shifts = found.shifts()
+  if shifts is some(search) { text.add("  {shift_line(search, max_shift)}\n") }
+  Entry { verdict: found.verdict(), shifts, text }
+}
+
+// What comes above the entries' own text. They're in the order of the run's positions.
+pub fn overview(run: Run, entries: [Entry], max_shift: Wavelength) -> Text {
+  verdicts = entries.map(found => found.verdict)
+  var out = "{chamber_map(run, verdicts)}\n{tally(verdicts)}"
+  searches = entries.filter_map(found => found.shifts)
+  if not searches.is_empty() { out.add("{shift_summary(searches, max_shift)}\n") }
   out
 }
 

@@ -6,7 +6,8 @@ fn details_of(limits: Str, readings: Str) -> Text {
     return details("A1", :damaged(damage))
   }
 
-  details("A1", assessment.assess(piece, wanted, 20_000, 0)).trim_end()
+  outcome = verdict.judge(piece, wanted, 20_000)
+  details("A1", assessment.assess(piece, outcome, wanted, 20_000, 0)).trim_end()
 }
 
 test "each limit has its figures and its worst reading" {
