@@ -1,4 +1,5 @@
 // The vector loops over a run of readings, each beside the plain loop that it has to agree with.
+import cpu/simd512
 import ./units { Reflectance, Wavelength }
 
 pub data Summary {
@@ -33,32 +34,74 @@ fn plain_summarize(wavelengths: [Wavelength], values: [Reflectance]) -> Summary 
   Summary { lowest, highest, widest_gap, double_area }
 }
 
+const lanes = 16
+
 // Finds all four figures in one pass. The wavelengths have to be in rising order.
 pub simd fn summarize(wavelengths: [Wavelength], values: [Reflectance]) -> Summary {
   require wavelengths.size == values.size, values.size > 0
-  claim same as plain_summarize
-  claim values.has(result.lowest) and values.has(result.highest)
-  claim every value in values { result.lowest <= value <= result.highest }
-  claim every i in 1..values.size { wavelengths[i] - wavelengths[i - 1] <= result.widest_gap }
-
-  var lowest = values[0], highest = values[0], widest_gap: i32 = 0, double_area = 0
-  for i in 1..values.size {
-    invariant lowest == plain_summarize.after(i - 1).lowest
-    invariant highest == plain_summarize.after(i - 1).highest
-    invariant widest_gap == plain_summarize.after(i - 1).widest_gap
-    invariant double_area == plain_summarize.after(i - 1).double_area
-
-    gap = wavelengths[i] - wavelengths[i - 1]
-    lowest = min(lowest, values[i])
-    highest = max(highest, values[i])
-    widest_gap = max(widest_gap, gap)
-
-    // Rising wavelengths have gaps that add up to at most 10^9, so this stays within 2 * 10^18 and
-    // never wraps. An overflow guard here would keep the loop from being vectorized.
-    double_area = double_area +% Int(gap) * Int(values[i - 1] + values[i])
+  tested claim same as plain_summarize
+  tested claim values.has(result.lowest) and values.has(result.highest)
+  tested claim every value in values { result.lowest <= value <= result.highest }
+  tested claim every i in 1..values.size {
+    wavelengths[i] - wavelengths[i - 1] <= result.widest_gap
   }
 
+  simd512.enable()
+  if values.size <= lanes { return plain_summarize(wavelengths, values) }
+
+  var totals = Totals { lowest: [values[0]; lanes], highest: [values[0]; lanes] }, at: Size = 1
+  while at + lanes <= values.size {
+    totals.add(wavelengths, values, at, repeated: 0)
+    at += lanes
+  }
+
+  if at < values.size {
+    totals.add(wavelengths, values, values.size - lanes, repeated: i32(at + lanes - values.size))
+  }
+
+  var lowest = values[0], highest = values[0], widest_gap: i32 = 0, double_area = 0
+  for k in 0..lanes { lowest = min(lowest, totals.lowest[k]) }
+  for k in 0..lanes { highest = max(highest, totals.highest[k]) }
+  for k in 0..lanes { widest_gap = max(widest_gap, totals.widest_gap[k]) }
+  for k in 0..lanes / 2 { double_area = double_area +% totals.double_area[k] }
   Summary { lowest, highest, widest_gap, double_area }
+}
+
+// A Summary in the making, with each figure spread over the lanes of a vector.
+data Totals {
+  lowest: [Reflectance; lanes],
+  highest: [Reflectance; lanes],
+  widest_gap: [i32; lanes] = [0; lanes],
+  double_area: [Int; lanes / 2] = [0; lanes / 2],
+}
+
+// Takes in a reading for each lane, from `at` on, with the gap before it. The first `repeated` of
+// them have been taken in already, which only matters to the area.
+inline fn Totals.add(
+  edit self,
+  wavelengths: [Wavelength],
+  values: [Reflectance],
+  at: Size,
+  repeated: i32,
+) {
+  require wavelengths.size == values.size, 1 <= at <= values.size - lanes
+
+  var gaps = [i32(0); lanes], sums = [i32(0); lanes]
+  for k in 0..lanes { gaps[k] = wavelengths[at + k] - wavelengths[at + k - 1] }
+  for k in 0..lanes { sums[k] = values[at + k] + values[at + k - 1] }
+  for k in 0..lanes { @lowest[k] = min(@lowest[k], values[at + k]) }
+  for k in 0..lanes { @highest[k] = max(@highest[k], values[at + k]) }
+  for k in 0..lanes { @widest_gap[k] = max(@widest_gap[k], gaps[k]) }
+  for k in 0..lanes {
+    gaps[k] = if i32(k) < repeated { 0 } else { gaps[k] }
+  }
+
+  // Rising wavelengths have gaps that add up to at most 10^9, so this stays within 2 * 10^18 and
+  // never wraps. An overflow guard here would keep the loop from being vectorized.
+  for k in 0..lanes / 2 {
+    pair = Int(gaps[2 * k]) * Int(sums[2 * k]) + Int(gaps[2 * k + 1]) * Int(sums[2 * k + 1])
+    @double_area[k] = @double_area[k] +% pair
+  }
 }
 
 fn plain_find_first(values: [Reflectance], wanted: Reflectance) -> Int? {
@@ -102,6 +145,7 @@ fn plain_count_in_order(wavelengths: [Wavelength], is_falling: Bool) -> Size {
 pub simd fn count_in_order(wavelengths: [Wavelength], is_falling: Bool) -> Size {
   tested claim same as plain_count_in_order
 
+  simd512.enable()
   var least_step: i32 = 1, greatest_step: i32 = -1
   for i in 1..wavelengths.size {
     step = wavelengths[i] - wavelengths[i - 1]
