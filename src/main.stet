@@ -3,6 +3,7 @@ import cli
 import cores
 import io
 import system
+import tasks
 import ./assessment
 import ./order { Order }
 import ./reader { Damage, Reader }
@@ -57,8 +58,8 @@ fn read_run(folder: cli.File) -> Run {
 // Small enough to still be in the processor's nearest cache when it's parsed.
 const chunk_size = 32 * 1024
 
-fn read_in_chunks(file: io.File, size: Int) -> Spectrum {
-  var readings = Reader(), buffer = List.filled(min(size, chunk_size), u8(0)), at = 0
+fn read_in_chunks(file: io.File, size: Size) -> Spectrum {
+  var readings = Reader(size), buffer = List.filled(min(size, chunk_size), u8(0)), at = 0
   loop {
     wanted = min(buffer.size, size - at)
     count = file.read_at(at, edit buffer[..wanted])
@@ -66,7 +67,6 @@ fn read_in_chunks(file: io.File, size: Int) -> Spectrum {
     used = readings.add(buffer[..count], is_last)
     if is_last { return readings.finish() }
     if used == 0 { buffer.grow_by(buffer.size, 0) }  // The line is longer than the buffer.
-    if at == 0 { readings.reserve(used, size) }
     at += used
   }
 }
@@ -87,10 +87,11 @@ fn read_spectrum(file: io.File) -> Spectrum {
 }
 
 // Otherwise a piece that was left off the sheet would go unjudged, and nobody would be told.
-fn warn_of_unplaced_spectra(folder: Path, chamber: Run) {
-  expected = Set.of(chamber.positions().map(name => "{name}.csv"))
+fn warn_of_unplaced_spectra(folder: Path, positions: [Str]) {
+  placed = Set.of(positions)
   for name in io.list_names(folder) {
-    if name.lower_ascii().ends_with(".csv") and not expected.has(name) {
+    if name.strip_suffix(".csv") is some(position) and placed.has(position) { continue }
+    if name.ends_with_no_case_ascii(".csv") {
       Log.line("coatcheck: warning: {name} isn't the file of any position in run.txt")
     }
   }
@@ -114,10 +115,14 @@ fn check(options: Options) -> Verdict {
   wanted = read_order(options.order)
   chamber = read_run(options.run)
   folder = options.run.path()
-  warn_of_unplaced_spectra(folder, chamber)
-
+  positions = chamber.positions()
   max_shift = Wavelength(options.max_shift.units)
-  entries = cores.map(chamber.positions(), name => {
+  entries = cores.map(positions, name => {
+    // This goes with the first position, so that the other cores needn't wait for it.
+    if name == positions[0] {
+      tasks.uncanceled(forever, () => warn_of_unplaced_spectra(folder, positions))
+    }
+
     file = io.open("{folder}/{name}.csv") catch io.Error { reason: :missing, .. } {
       return report.entry(name, :missing, max_shift)
     }

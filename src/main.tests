@@ -85,6 +85,18 @@ test "a spectrum that belongs to no position is pointed out" with scenarios {
   })
 }
 
+test "the warning comes even if a spectrum can't be opened" with scenarios {
+  with_chamber("row A1 A2", () => {
+    write_file("run/A2.csv/inner", good)
+    write_file("run/A1.CSV", good)
+    expect run_command("order.txt run").stderr == """
+      coatcheck: warning: A1.CSV isn't the file of any position in run.txt
+      coatcheck: run/A2.csv: it's a folder
+
+      """
+  })
+}
+
 fn refusal(message: Str) -> CommandResult {
   CommandResult { exit_code: 2, stderr: "coatcheck: {message}\n" }
 }

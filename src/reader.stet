@@ -28,15 +28,14 @@ pub type Reader {
 const shortest_pause = 8
 const longest_pause = 256
 
-pub fn Reader.new() -> Reader { Reader {} }
+// Lines are seldom shorter than this, and the lists still grow if they are.
+const usual_line_size = 12
 
-// Makes room for a file of `size` bytes, whose lines are about as long as those in the `used` bytes
-// that have been read.
-pub fn Reader.reserve(edit self, used: Size, size: Size) {
-  if @values.is_empty() { return }
-  more = (size - used) / (used / @values.size) + layout.batch_size
-  @wavelengths.reserve(more)
-  @values.reserve(more)
+pub fn Reader.new(file_size: Size) -> Reader {
+  var reader = Reader {}
+  reader.wavelengths.reserve(file_size / usual_line_size)
+  reader.values.reserve(file_size / usual_line_size)
+  reader
 }
 
 // Reads whole lines from the start of `chunk`, and returns how many bytes they took. The next chunk
@@ -130,7 +129,7 @@ pub fn Reader.finish(take self) -> Spectrum {
 }
 
 pub fn parse(file: [u8]) -> Spectrum {
-  var reader = Reader()
+  var reader = Reader(file.size)
   _ = reader.add(file, is_last: true)
   reader.finish()
 }

@@ -41,7 +41,7 @@ fn keeps_direction(earlier: [Wavelength], next: Wavelength) -> Bool {
 }
 
 fn parse_in_chunks(file: [u8], edit rng: random.Rng) -> Spectrum {
-  var readings = Reader(), at = 0
+  var readings = Reader(file.size), at = 0
   loop {
     end = min(at + rng.below(if rng.below(2) == 0 { 40 } else { 3000 }), file.size)
     at += readings.add(file[at..end], is_last: end == file.size)

@@ -26,6 +26,7 @@ pub fn entry(name: Str, found: Assessment, max_shift: Wavelength) -> Entry {
   for line in details(name, found).lines() { text.add("  {line}\n") }
   shifts = found.shifts()
   if shifts is some(search) { text.add("  {shift_line(search, max_shift)}\n") }
+  text.shrink_to_fit()
   Entry { verdict: found.verdict(), shifts, text }
 }
 

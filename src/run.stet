@@ -8,7 +8,16 @@ pub data Run {
 }
 
 // In reading order.
-pub fn Run.positions(self) -> List<Text> { @rows.flat_map(row => row.filter_map(name => name)) }
+pub fn Run.positions(self) -> List<Str> {
+  var names = List<Str>()
+  for row in @rows {
+    for place in row {
+      if place is some(name) { names.push(name) }
+    }
+  }
+
+  names
+}
 
 pub fn parse(text: Str) -> Run {
   var uncertainty: Percentage? = none, rows = List<List<Text?>>(), names = Set<Text>()
