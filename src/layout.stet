@@ -1,15 +1,13 @@
-// Most instruments write line after line with the digits in the same columns. This reads such lines
-// with vectors, 16 at a time.
-import arrays
+// Reads lines with vectors, by knowing which columns their digits are in. Most instruments write
+// line after line with one layout, and the rest use only a few.
+import masks
 import cpu/simd512
+import ./batch
 import ./units { Reflectance, Wavelength }
 
-pub const batch_size = 16  // lines
-pub const max_width = 32   // bytes in a line
+pub const max_width = 32  // bytes in a line
 
 type Width = Int where 1 <= it <= max_width
-type Short = i16 where it >= 0
-type Whole = i32 where 0 <= it <= units.max_units
 
 // Sixteen columns of a line. A byte suits its column if its XOR with `pattern` is at most `most`,
 // and that XOR is then a digit's value, or 0 for any other byte of the line.
@@ -22,14 +20,14 @@ data Columns {
 }
 
 // The lines that differ from one good line only in their digits.
-pub type Layout { pub readonly width: Width, halves: [Columns; 2] }
+type Layout { width: Width, halves: [Columns; 2] }
 
 const numeral = ascii_set("0123456789.")
 const unsupported = ascii_set("-eE")
 
 // `line` has to be one that `row.read` accepts, and its line feed. Returns none if it's too long,
 // or a number is negative, has an exponent, needs rounding or has more than 8 digits in its units.
-pub fn of_line(line: [u8]) -> Layout? {
+fn of_line(line: [u8]) -> Layout? {
   width = try Width.of(line.size)
   if line.find_in(unsupported) is not none { return none }
 
@@ -66,9 +64,99 @@ pub fn of_line(line: [u8]) -> Layout? {
   Layout { width, halves }
 }
 
+const slot_count = 64
+
+// The layouts that a file has had. A line finds its own by where it has bytes that aren't digits.
+pub type Layouts { slots: List<Layout?> } where slots.size == slot_count
+
+pub fn Layouts.new() -> Layouts { Layouts { slots: List.filled(slot_count, none) } }
+
+// `line` has to be one that `row.read` accepts, and its line feed.
+pub fn Layouts.learn(edit self, line: [u8]) {
+  layout = of_line(line) else return
+  @slots[slot_of(masks.bitmask_x32(k => k < line.size and not line[k].is_digit()))] = layout
+}
+
+inline fn slot_of(other_bytes: u32) -> Int { Int((other_bytes *% 0x9e37_79b1) >> 26) }
+
+pub data Progress { lines: Size = 0, bytes: Size = 0 }
+
+// Reads lines from the start of `text` for as long as it knows their layouts. It may leave the last
+// `max_width` bytes.
+pub fn Layouts.read(
+  self,
+  text: [u8],
+  edit wavelengths: List<Wavelength>,
+  edit values: List<Reflectance>,
+) -> Progress {
+  var done = Progress {}
+  while done.bytes + max_width <= text.size {
+    layout = @slots[look_up(text, done.bytes).slot] else break
+    count = layout.read_batches(text[done.bytes..], edit wavelengths, edit values)
+    done.bytes += count * layout.width
+    ragged = @read_ragged(text[done.bytes..], edit wavelengths, edit values)
+    done = Progress { lines: done.lines + count + ragged.lines, bytes: done.bytes + ragged.bytes }
+    if ragged.lines < batch.size { break }
+  }
+
+  done
+}
+
+data Guess { slot: Int, width: Int }
+
+// A line that's too long gets a width of 33, and no layout will suit it.
+inline fn look_up(text: [u8], at: Size) -> Guess {
+  require at + max_width <= text.size
+
+  feeds = masks.bitmask_x32(k => text[at + k] == '\n')
+  other_bytes = masks.bitmask_x32(k => (text[at + k] ^ '0') > 9)
+  Guess { slot: slot_of(other_bytes & (feeds ^ (feeds -% 1))), width: feeds.trailing_zeros() + 1 }
+}
+
+// Reads up to one batch of lines, which may each have a different layout.
+simd fn Layouts.read_ragged(
+  self,
+  text: [u8],
+  edit wavelengths: List<Wavelength>,
+  edit values: List<Reflectance>,
+) -> Progress {
+  var digits: batch.Digits = [[0; 64]; 4], lines: Size = 0, at: Size = 0
+  while lines < batch.size and at + max_width <= text.size {
+    guess = look_up(text, at)
+    layout = @slots[guess.slot] else break
+    found = digits_of_line(text, at, layout) else break
+    for k in 0..16 { digits[lines % 4][lines / 4 * 16 + k] = found[k] }
+    at += guess.width
+    lines += 1
+  }
+
+  kept = values.size + lines
+  batch.push(digits, edit wavelengths, edit values)
+  wavelengths.truncate(kept)
+  values.truncate(kept)
+  Progress { lines, bytes: at }
+}
+
+// Returns none if the line doesn't have this layout.
+inline fn digits_of_line(text: [u8], at: Size, layout: Layout) -> [u8; 16]? {
+  require at + max_width <= text.size
+
+  var digits = [u8(0); 16], misfits: u16 = 0
+  for half in 0..2 {
+    if half == 1 and layout.width <= 16 { break }
+    columns = layout.halves[half]
+    var bytes = [u8(0); 16]
+    for k in 0..16 { bytes[k] = text[at + 16 * half + k] ^ columns.pattern[k] }
+    misfits |= masks.bitmask_x16(k => bytes[k] > columns.most[k])
+    for k in 0..16 { digits[k] |= bytes[Int(columns.sources[k] & 15)] }
+  }
+
+  if misfits == 0 { digits } else { none }
+}
+
 // Reads batches of lines from the start of `text` for as long as they have this layout, and returns
 // how many lines that was. It stops a little short of the end.
-pub fn Layout.read_batches(
+fn Layout.read_batches(
   self,
   text: [u8],
   edit wavelengths: List<Wavelength>,
@@ -110,30 +198,23 @@ inline fn read_all(
 ) -> Size {
   width = layout.width
   var at: Size = 0, count: Size = 0
-  while at + (batch_size - 1) * width + max_width <= text.size {
-    var highest = [[u8(0); 64]; 2], fours = [[Whole(0); 16]; 4]
+  while at + (batch.size - 1) * width + max_width <= text.size {
+    var highest = [[u8(0); 64]; 2], digits = [[u8(0); 64]; 4]
     for line in 0..4 {
-      var digits = digits_at(text, at + line * width, width, layout.halves[0], edit highest[0])
+      start = at + line * width
+      digits[line] = digits_at(text, start, width, layout.halves[0], edit highest[0])
       if is_wide {
-        more = digits_at(text, at + line * width + 16, width, layout.halves[1], edit highest[1])
-        for k in 0..64 { digits[k] |= more[k] }
+        more = digits_at(text, start + 16, width, layout.halves[1], edit highest[1])
+        for k in 0..64 { digits[line][k] |= more[k] }
       }
-
-      fours[line] = join_fours(digits)
     }
 
     if not suits(highest[0], layout.halves[0]) { break }
     if is_wide and not suits(highest[1], layout.halves[1]) { break }
 
-    early = join_eights(fours[0], fours[1])
-    late = join_eights(fours[2], fours[3])
-    var new_wavelengths = [Wavelength(0); 16], new_values = [Reflectance(0); 16]
-    for k in 0..16 { new_wavelengths[k] = pick(early, late, k, 0) }
-    for k in 0..16 { new_values[k] = pick(early, late, k, 1) }
-    wavelengths.extend(new_wavelengths)
-    values.extend(new_values)
-    at += batch_size * width
-    count += batch_size
+    batch.push(digits, edit wavelengths, edit values)
+    at += batch.size * width
+    count += batch.size
   }
 
   count
@@ -167,42 +248,4 @@ inline fn suits(highest: [u8; 64], columns: Columns) -> Bool {
   }
 
   misfits == 0
-}
-
-const tens_and_ones: [i8; 64] = arrays.filled_by(k => if k % 2 == 0 { i8(10) } else { i8(1) })
-
-// Digits never reach this clamp. It's how the instructions that multiply and pack behave, and the
-// compiler only uses them if it's written out.
-inline fn saturated(n: i32) -> Short { Short(n.clamp(-32_768, 32_767)) }
-
-inline fn join_fours(digits: [u8; 64]) -> [Whole; 16] {
-  var twos = [Short(0); 32], fours = [Whole(0); 16]
-  for k in 0..32 {
-    tens = i32(digits[2 * k]) * i32(tens_and_ones[2 * k])
-    twos[k] = saturated(tens + i32(digits[2 * k + 1]) * i32(tens_and_ones[2 * k + 1]))
-  }
-
-  for k in 0..16 { fours[k] = i32(twos[2 * k]) * 100 + i32(twos[2 * k + 1]) }
-  fours
-}
-
-// Each quarter of the result has the two numbers of `first`'s line, and then those of `second`'s.
-inline fn join_eights(first: [Whole; 16], second: [Whole; 16]) -> [Whole; 16] {
-  var packed = [Short(0); 32], eights = [Whole(0); 16]
-  for k in 0..32 {
-    from = k / 8 * 4 + k % 4
-    packed[k] = saturated(if k % 8 < 4 { first[from] } else { second[from] })
-  }
-
-  for k in 0..16 {
-    eights[k] = i32(packed[2 * k]) * 10_000 + i32(packed[2 * k + 1])
-  }
-
-  eights
-}
-
-// The first or the second number of one of the 16 lines.
-inline fn pick(early: [Whole; 16], late: [Whole; 16], line: Int, number: Int) -> Whole {
-  from = line / 4 * 4 + line % 2 * 2 + number
-  if line % 4 < 2 { early[from] } else { late[from] }
 }

@@ -1,5 +1,5 @@
 // Reads the two-column file that an instrument writes a spectrum in, a chunk at a time.
-import ./layout { Layout }
+import ./layout { Layouts }
 import ./row { Fault, Row }
 import ./scan
 import ./spectrum { Spectrum }
@@ -18,14 +18,13 @@ pub type Reader {
   // This many readings are known to be in order. The rest are from the last lines that were read,
   // with no other line among them.
   in_order: Size = 0,
-  layout: Layout? = none,  // that the next lines probably have
-  // Lines are read singly for a while after a layout ends, and for longer each time that the next
-  // one comes to nothing, so that a file with ragged lines loses little by trying.
-  lines_to_wait: Int = 0,
-  pause: Int = shortest_pause,
+  layouts: Layouts = Layouts(),
+  // Each time that vectors read nothing, more lines are read without them before the next try. So a
+  // file that they can't read loses little.
+  pause: Int = 1,
+  lines_to_wait: Int = 1,
 }
 
-const shortest_pause = 8
 const longest_pause = 256
 
 // Lines are seldom shorter than this, and the lists still grow if they are.
@@ -43,15 +42,14 @@ pub fn Reader.new(file_size: Size) -> Reader {
 pub fn Reader.add(edit self, chunk: [u8], is_last: Bool) -> Size {
   var at: Size = 0
   while at < chunk.size {
-    if @layout is some(known) {
-      count = known.read_batches(chunk[at..], edit @wavelengths, edit @values)
-      @lines_read += count
-      at += count * known.width
-      if count > 0 { @pause = shortest_pause }
-
-      // The last few lines can begin a batch in the next chunk.
-      if not is_last and at > 0 and chunk.size - at < layout.batch_size * layout.max_width { break }
-      @wait_for_layout()
+    if @lines_to_wait == 0 {
+      done = @layouts.read(chunk[at..], edit @wavelengths, edit @values)
+      @lines_read += done.lines
+      at += done.bytes
+      if not is_last and at > 0 and chunk.size - at < layout.max_width { break }
+      @pause = if done.lines > 0 { 1 } else { min(2 * @pause, longest_pause) }
+      @lines_to_wait = @pause
+      continue
     }
 
     size = @add_line(chunk[at..], is_last) else break
@@ -62,22 +60,12 @@ pub fn Reader.add(edit self, chunk: [u8], is_last: Bool) -> Size {
   at
 }
 
-fn Reader.wait_for_layout(edit self) {
-  @layout = none
-  @lines_to_wait = @pause
-  @pause = min(2 * @pause, longest_pause)
-}
-
 // Returns the size of the first line of `text`, or none if its end is still to come.
 inline fn Reader.add_line(edit self, text: [u8], is_last: Bool) -> Size? {
   (found, size) = row.read_first(text) else return @add_unusual_line(text, is_last)
   @push(found)
   @lines_to_wait -= 1
-  if @lines_to_wait <= 0 {
-    @layout = layout.of_line(text[..size])
-    if @layout is none { @wait_for_layout() }
-  }
-
+  if @lines_to_wait == 0 { @layouts.learn(text[..size]) }
   size
 }
 

@@ -105,6 +105,14 @@ test "a damaged line is named" {
   expect parse("nm,%R\n400,1\n401,1\n{line}\n403,1\n") fails Damage { line_number: 4, fault }
 }
 
+test "zero bytes, as a crash may leave, aren't a reading" {
+  zeros = List.filled(each(16, 31, 600), u8(0))
+  expect parse(concat(["402,1\n401,1\n", zeros, "\n", zeros])) fails Damage {
+    line_number: 3,
+    fault: :not_two_columns,
+  }
+}
+
 test "a falling scan can't turn back, or start with a repeat" {
   expect parse("402,1\n400,1\n401,1\n") fails Damage { line_number: 3, fault: :out_of_order }
   expect parse("402,1\n402,1\n") fails Damage { line_number: 2, fault: :out_of_order }
