@@ -79,6 +79,11 @@ pub fn Layouts.learn(edit self, line: [u8]) {
 
 inline fn slot_of(other_bytes: u32) -> Int { Int((other_bytes *% 0x9e37_79b1) >> 26) }
 
+// Reading only adds to a list.
+pub spec fn extends(now: [Wavelength], before: [Wavelength]) -> Bool {
+  now.size >= before.size and every i in 0..before.size { now[i] == before[i] }
+}
+
 pub data Progress { lines: Size = 0, bytes: Size = 0 }
 
 // Reads lines from the start of `text` for as long as it knows their layouts. It may leave the last
@@ -89,6 +94,8 @@ pub fn Layouts.read(
   edit wavelengths: List<Wavelength>,
   edit values: List<Reflectance>,
 ) -> Progress {
+  claim extends(wavelengths, old wavelengths)
+
   var done = Progress {}
   while done.bytes + max_width <= text.size {
     layout = @slots[look_up(text, done.bytes).slot] else break
@@ -120,6 +127,8 @@ simd fn Layouts.read_ragged(
   edit wavelengths: List<Wavelength>,
   edit values: List<Reflectance>,
 ) -> Progress {
+  claim extends(wavelengths, old wavelengths)
+
   var digits: batch.Digits = [[0; 64]; 4], lines: Size = 0, at: Size = 0
   while lines < batch.size and at + max_width <= text.size {
     guess = look_up(text, at)
@@ -130,10 +139,10 @@ simd fn Layouts.read_ragged(
     lines += 1
   }
 
-  kept = values.size + lines
+  unused = batch.size - lines
   batch.push(digits, edit wavelengths, edit values)
-  wavelengths.truncate(kept)
-  values.truncate(kept)
+  wavelengths.truncate(wavelengths.size - unused)
+  values.truncate(values.size - unused)
   Progress { lines, bytes: at }
 }
 
@@ -162,6 +171,8 @@ fn Layout.read_batches(
   edit wavelengths: List<Wavelength>,
   edit values: List<Reflectance>,
 ) -> Size {
+  claim extends(wavelengths, old wavelengths)
+
   if @width <= 16 {
     read_narrow(self, text, edit wavelengths, edit values)
   } else {
@@ -175,6 +186,8 @@ simd fn read_narrow(
   edit wavelengths: List<Wavelength>,
   edit values: List<Reflectance>,
 ) -> Size {
+  claim extends(wavelengths, old wavelengths)
+
   simd512.enable()
   read_all(layout, false, text, edit wavelengths, edit values)
 }
@@ -185,6 +198,8 @@ simd fn read_wide(
   edit wavelengths: List<Wavelength>,
   edit values: List<Reflectance>,
 ) -> Size {
+  claim extends(wavelengths, old wavelengths)
+
   simd512.enable()
   read_all(layout, true, text, edit wavelengths, edit values)
 }
@@ -196,6 +211,8 @@ inline fn read_all(
   edit wavelengths: List<Wavelength>,
   edit values: List<Reflectance>,
 ) -> Size {
+  claim extends(wavelengths, old wavelengths)
+
   width = layout.width
   var at: Size = 0, count: Size = 0
   while at + (batch.size - 1) * width + max_width <= text.size {

@@ -24,6 +24,14 @@ pub type Reader {
   pause: Int = 1,
   lines_to_wait: Int = 1,
 }
+  claim @in_order <= @wavelengths.size
+  claim every i in 1..@in_order {
+    if @wavelengths[0] > @wavelengths[1] {
+      @wavelengths[i - 1] > @wavelengths[i]
+    } else {
+      @wavelengths[i - 1] < @wavelengths[i]
+    }
+  }
 
 const longest_pause = 256
 
@@ -107,6 +115,7 @@ fn Reader.check_order(edit self) {
 }
 
 pub fn Reader.finish(take self) -> Spectrum {
+  @check_order()
   var wavelengths = take @wavelengths, values = take @values
   if is_falling(wavelengths) {
     wavelengths.reverse()

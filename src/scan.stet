@@ -40,17 +40,21 @@ const lanes = 16
 pub simd fn summarize(wavelengths: [Wavelength], values: [Reflectance]) -> Summary {
   require wavelengths.size == values.size, values.size > 0
   tested claim same as plain_summarize
-  tested claim values.has(result.lowest) and values.has(result.highest)
-  tested claim every value in values { result.lowest <= value <= result.highest }
-  tested claim every i in 1..values.size {
-    wavelengths[i] - wavelengths[i - 1] <= result.widest_gap
-  }
+  claim values.has(result.lowest) and values.has(result.highest)
+  claim every value in values { result.lowest <= value <= result.highest }
+  claim every i in 1..values.size { wavelengths[i] - wavelengths[i - 1] <= result.widest_gap }
 
   simd512.enable()
   if values.size <= lanes { return plain_summarize(wavelengths, values) }
 
   var totals = Totals { lowest: [values[0]; lanes], highest: [values[0]; lanes] }, at: Size = 1
   while at + lanes <= values.size {
+    invariant every i in 0..at { totals.lowest[max(i - 1, 0) % lanes] <= values[i] }
+    invariant every i in 0..at { totals.highest[max(i - 1, 0) % lanes] >= values[i] }
+    invariant every i in 1..at {
+      wavelengths[i] - wavelengths[i - 1] <= totals.widest_gap[(i - 1) % lanes]
+    }
+
     totals.add(wavelengths, values, at, repeated: 0)
     at += lanes
   }
@@ -59,12 +63,7 @@ pub simd fn summarize(wavelengths: [Wavelength], values: [Reflectance]) -> Summa
     totals.add(wavelengths, values, values.size - lanes, repeated: i32(at + lanes - values.size))
   }
 
-  var lowest = values[0], highest = values[0], widest_gap: i32 = 0, double_area = 0
-  for k in 0..lanes { lowest = min(lowest, totals.lowest[k]) }
-  for k in 0..lanes { highest = max(highest, totals.highest[k]) }
-  for k in 0..lanes { widest_gap = max(widest_gap, totals.widest_gap[k]) }
-  for k in 0..lanes / 2 { double_area = double_area +% totals.double_area[k] }
-  Summary { lowest, highest, widest_gap, double_area }
+  totals.summary()
 }
 
 // A Summary in the making, with each figure spread over the lanes of a vector.
@@ -73,6 +72,22 @@ data Totals {
   highest: [Reflectance; lanes],
   widest_gap: [i32; lanes] = [0; lanes],
   double_area: [Int; lanes / 2] = [0; lanes / 2],
+}
+
+inline fn Totals.summary(self) -> Summary {
+  claim @lowest.has(result.lowest) and @highest.has(result.highest)
+  claim every k in 0..lanes {
+    result.lowest <= @lowest[k]
+      and result.highest >= @highest[k]
+      and result.widest_gap >= @widest_gap[k]
+  }
+
+  var lowest = @lowest[0], highest = @highest[0], widest_gap: i32 = 0, double_area = 0
+  for k in 0..lanes { lowest = min(lowest, @lowest[k]) }
+  for k in 0..lanes { highest = max(highest, @highest[k]) }
+  for k in 0..lanes { widest_gap = max(widest_gap, @widest_gap[k]) }
+  for k in 0..lanes / 2 { double_area = double_area +% @double_area[k] }
+  Summary { lowest, highest, widest_gap, double_area }
 }
 
 // Takes in a reading for each lane, from `at` on, with the gap before it. The first `repeated` of
@@ -85,6 +100,11 @@ inline fn Totals.add(
   repeated: i32,
 ) {
   require wavelengths.size == values.size, 1 <= at <= values.size - lanes
+  claim every k in 0..lanes {
+    @lowest[k] == min((old @lowest)[k], values[at + k])
+      and @highest[k] == max((old @highest)[k], values[at + k])
+      and @widest_gap[k] == max((old @widest_gap)[k], wavelengths[at + k] - wavelengths[at + k - 1])
+  }
 
   var gaps = [i32(0); lanes], sums = [i32(0); lanes]
   for k in 0..lanes { gaps[k] = wavelengths[at + k] - wavelengths[at + k - 1] }
@@ -143,7 +163,15 @@ fn plain_count_in_order(wavelengths: [Wavelength], is_falling: Bool) -> Size {
 
 // How many wavelengths there are before the first that's repeated or out of order.
 pub simd fn count_in_order(wavelengths: [Wavelength], is_falling: Bool) -> Size {
-  tested claim same as plain_count_in_order
+  claim same as plain_count_in_order
+  claim result <= wavelengths.size
+  claim every i in 1..result {
+    if is_falling {
+      wavelengths[i - 1] > wavelengths[i]
+    } else {
+      wavelengths[i - 1] < wavelengths[i]
+    }
+  }
 
   simd512.enable()
   var least_step: i32 = 1, greatest_step: i32 = -1

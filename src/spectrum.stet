@@ -13,6 +13,25 @@ pub type Spectrum {
   blocks: List<Summary>,          // so that bands and shifts needn't scan the same readings again
 } where values.size == wavelengths.size
   claim every i in 1..@wavelengths.size { @wavelengths[i - 1] < @wavelengths[i] }
+  claim @blocks.size == max(@values.size - 1, 0) / gaps_per_block
+  claim every block, summary in @blocks {
+    holds(summary, @wavelengths, @values, block * gaps_per_block, (block + 1) * gaps_per_block + 1)
+  }
+
+// The summary's extremes are no nearer than any of these readings, and its gap is no narrower.
+spec fn holds(
+  summary: Summary,
+  wavelengths: [Wavelength],
+  values: [Reflectance],
+  first: Int,
+  end: Int,
+) -> Bool {
+  0 <= first
+    and end <= values.size
+    and end <= wavelengths.size
+    and (every i in first..end { summary.lowest <= values[i] <= summary.highest })
+    and every i in first + 1..end { wavelengths[i] - wavelengths[i - 1] <= summary.widest_gap }
+}
 
 pub fn Spectrum.new(
   take wavelengths: List<Wavelength>,
@@ -31,6 +50,9 @@ pub fn Spectrum.new(
 }
 
 fn Spectrum.scan_through(self, first: Int, end: Int) -> Summary {
+  require 0 <= first < end <= @values.size
+  claim holds(result, @wavelengths, @values, first, end)
+
   scan.summarize(@wavelengths[first..end], @values[first..end])
 }
 
@@ -38,12 +60,18 @@ fn Spectrum.scan_through(self, first: Int, end: Int) -> Summary {
 pub fn Spectrum.summarize(self, first: Int, end: Int) -> Summary {
   require 0 <= first < end <= @values.size
   tested claim result == @scan_through(first, end)
+  claim holds(result, @wavelengths, @values, first, end)
 
   first_block = first.ceil_div(gaps_per_block)
   end_block = (end - 1) / gaps_per_block
   if first_block >= end_block { return @scan_through(first, end) }
 
   var summary = @scan_through(first, first_block * gaps_per_block + 1)
-  for block in @blocks[first_block..end_block] { summary = scan.join(summary, block) }
+  for block in first_block..end_block {
+    invariant holds(summary, @wavelengths, @values, first, block * gaps_per_block + 1)
+
+    summary = scan.join(summary, @blocks[block])
+  }
+
   scan.join(summary, @scan_through(end_block * gaps_per_block, end))
 }
