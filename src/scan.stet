@@ -19,11 +19,39 @@ pub fn join(before: Summary, after: Summary) -> Summary {
   }
 }
 
+spec fn strip(wavelengths: [Wavelength], values: [Reflectance], i: Int) -> Int {
+  (Int(wavelengths[i]) - wavelengths[i - 1]) * (Int(values[i]) + values[i - 1])
+}
+
+// Twice the area under the first `end` readings.
+spec fn area_to(wavelengths: [Wavelength], values: [Reflectance], end: Int) -> Int {
+  require end <= wavelengths.size, end <= values.size
+
+  if end <= 1 {
+    0
+  } else {
+    area_to(wavelengths, values, end - 1) + strip(wavelengths, values, end - 1)
+  }
+}
+
+spec fn is_gap(width: Int, wavelengths: [Wavelength]) -> Bool {
+  width == 0
+    or width > 0 and any i in 1..wavelengths.size { wavelengths[i] - wavelengths[i - 1] == width }
+}
+
 fn plain_summarize(wavelengths: [Wavelength], values: [Reflectance]) -> Summary {
   require wavelengths.size == values.size, values.size > 0
+  claim values.has(result.lowest) and values.has(result.highest)
+  claim every value in values { result.lowest <= value <= result.highest }
+  claim every i in 1..values.size { wavelengths[i] - wavelengths[i - 1] <= result.widest_gap }
+  claim is_gap(result.widest_gap, wavelengths)
+  claim result.double_area == area_to(wavelengths, values, values.size)
 
   var lowest = values[0], highest = values[0], widest_gap: i32 = 0, double_area = 0
   for i in 1..values.size {
+    invariant double_area == area_to(wavelengths, values, i)
+    invariant is_gap(widest_gap, wavelengths)
+
     gap = wavelengths[i] - wavelengths[i - 1]
     if values[i] < lowest { lowest = values[i] }
     if values[i] > highest { highest = values[i] }
@@ -39,7 +67,7 @@ const lanes = 16
 // Finds all four figures in one pass. The wavelengths have to be in rising order.
 pub simd fn summarize(wavelengths: [Wavelength], values: [Reflectance]) -> Summary {
   require wavelengths.size == values.size, values.size > 0
-  tested claim same as plain_summarize
+  claim same as plain_summarize
   claim values.has(result.lowest) and values.has(result.highest)
   claim every value in values { result.lowest <= value <= result.highest }
   claim every i in 1..values.size { wavelengths[i] - wavelengths[i - 1] <= result.widest_gap }
@@ -51,6 +79,8 @@ pub simd fn summarize(wavelengths: [Wavelength], values: [Reflectance]) -> Summa
   while at + lanes <= values.size {
     invariant every i in 0..at { totals.lowest[max(i - 1, 0) % lanes] <= values[i] }
     invariant every i in 0..at { totals.highest[max(i - 1, 0) % lanes] >= values[i] }
+    invariant every k in 0..lanes { is_gap(totals.widest_gap[k], wavelengths) }
+    invariant wraps_to(totals.area(), area_to(wavelengths, values, at))
     invariant every i in 1..at {
       wavelengths[i] - wavelengths[i - 1] <= totals.widest_gap[(i - 1) % lanes]
     }
@@ -63,7 +93,15 @@ pub simd fn summarize(wavelengths: [Wavelength], values: [Reflectance]) -> Summa
     totals.add(wavelengths, values, values.size - lanes, repeated: i32(at + lanes - values.size))
   }
 
-  totals.summary()
+  prove wraps_to(totals.area(), area_to(wavelengths, values, values.size))
+  prove every k in 0..lanes { is_gap(totals.widest_gap[k], wavelengths) }
+  found = totals.summary()
+  prove values.has(found.lowest) and values.has(found.highest)
+  prove every value in values { found.lowest <= value <= found.highest }
+  prove every i in 1..values.size { wavelengths[i] - wavelengths[i - 1] <= found.widest_gap }
+  prove is_gap(found.widest_gap, wavelengths)
+  prove wraps_to(found.double_area, area_to(wavelengths, values, values.size))
+  found
 }
 
 // A Summary in the making, with each figure spread over the lanes of a vector.
@@ -74,7 +112,16 @@ data Totals {
   double_area: [Int; lanes / 2] = [0; lanes / 2],
 }
 
+spec fn wraps_to(a: Int, b: Int) -> Bool { (a - b) % (1 << 64) == 0 }
+
+spec fn Totals.area(self) -> Int {
+  a = @double_area
+  a[0] + a[1] + a[2] + a[3] + a[4] + a[5] + a[6] + a[7]
+}
+
 inline fn Totals.summary(self) -> Summary {
+  claim wraps_to(result.double_area, @area())
+  claim result.widest_gap == 0 or result.widest_gap > 0 and @widest_gap.has(result.widest_gap)
   claim @lowest.has(result.lowest) and @highest.has(result.highest)
   claim every k in 0..lanes {
     result.lowest <= @lowest[k]
@@ -99,7 +146,15 @@ inline fn Totals.add(
   at: Size,
   repeated: i32,
 ) {
-  require wavelengths.size == values.size, 1 <= at <= values.size - lanes
+  require wavelengths.size == values.size, 1 <= at <= values.size - lanes, 0 <= repeated < lanes
+  claim wraps_to(
+    @area() - (old self).area(),
+    area_to(wavelengths, values, at + lanes) - area_to(wavelengths, values, at + repeated),
+  ) by {
+    unfold area_to(wavelengths, values, at + lanes) 17
+    cases repeated
+  }
+
   claim every k in 0..lanes {
     @lowest[k] == min((old @lowest)[k], values[at + k])
       and @highest[k] == max((old @highest)[k], values[at + k])
