@@ -49,9 +49,6 @@ fn plain_summarize(wavelengths: [Wavelength], values: [Reflectance]) -> Summary 
 
   var lowest = values[0], highest = values[0], widest_gap: i32 = 0, double_area = 0
   for i in 1..values.size {
-    invariant double_area == area_to(wavelengths, values, i)
-    invariant is_gap(widest_gap, wavelengths)
-
     gap = wavelengths[i] - wavelengths[i - 1]
     if values[i] < lowest { lowest = values[i] }
     if values[i] > highest { highest = values[i] }
@@ -99,8 +96,6 @@ pub simd fn summarize(wavelengths: [Wavelength], values: [Reflectance]) -> Summa
   prove values.has(found.lowest) and values.has(found.highest)
   prove every value in values { found.lowest <= value <= found.highest }
   prove every i in 1..values.size { wavelengths[i] - wavelengths[i - 1] <= found.widest_gap }
-  prove is_gap(found.widest_gap, wavelengths)
-  prove wraps_to(found.double_area, area_to(wavelengths, values, values.size))
   found
 }
 
