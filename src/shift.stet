@@ -55,6 +55,9 @@ fn judge_at(spectrum: Spectrum, band: Band, shift: Int, tolerances: Tolerances) 
   verdict.judge_band(spectrum, verdict.window_of(band, shift), band.limits, tolerances)
 }
 
+// A sweep costs as much as judging two shifts and may settle nothing, so a few are judged singly.
+fn is_short(shifts: Bounds) -> Bool { shifts.high - shifts.low < 4 * step }
+
 fn halves(shifts: Bounds) -> [Bounds; 2] {
   middle = shifts.low + (shifts.high - shifts.low) / (2 * step) * step
   [Bounds { ..shifts, high: middle }, Bounds { ..shifts, low: middle + step }]
@@ -68,8 +71,13 @@ fn add_passing(
   tolerances: Tolerances,
   edit runs: List<Bounds>,
 ) {
-  if shifts.low == shifts.high {
-    if judge_at(spectrum, band, shifts.low, tolerances) is :passing { add_run(edit runs, shifts) }
+  if is_short(shifts) {
+    for shift in shifts.low..=shifts.high by step {
+      if judge_at(spectrum, band, shift, tolerances) is :passing {
+        add_run(edit runs, Bounds { low: shift, high: shift })
+      }
+    }
+
     return
   }
 
@@ -95,8 +103,14 @@ fn fails_throughout(
   shifts: Bounds,
   tolerances: Tolerances,
 ) -> Bool {
-  if shifts.low == shifts.high {
-    return bands.any(band => judge_at(spectrum, band, shifts.low, tolerances) is :failing)
+  if is_short(shifts) {
+    for shift in shifts.low..=shifts.high by step {
+      if not bands.any(band => judge_at(spectrum, band, shift, tolerances) is :failing) {
+        return false
+      }
+    }
+
+    return true
   }
 
   bands.any(band => sweep.measure(spectrum, band, shifts, tolerances).always_fails(band.limits))
