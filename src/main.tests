@@ -1,4 +1,5 @@
 // These tests run the real main on a simulated machine.
+import system { FakeDisk }
 import server/scenarios { CommandResult, run_command, start_command, write_file }
 
 const order_text = "max-gap 10\nband blue 400 420\naverage <= 0.5\npeak <= 1\n"
@@ -128,6 +129,20 @@ test "lines that cross chunks, or are longer than one, are read and counted" wit
     expect result.stdout.starts_with("A1 pass  A2 RETEST\n")
     expect result.stdout.contains("A2.csv, line 4003: the wavelength is repeated")
   })
+}
+
+fn disk_with(readings: Str) -> FakeDisk {
+  var disk = FakeDisk.new()
+  disk.files["A1.csv"] = copy readings.bytes
+  disk
+}
+
+test "a file that changed as it was read is read again"
+    with Fs, Disk, FileInfo, FileControl = disk_with(good) {
+  file = io.open("A1.csv")
+  earlier_size = each(14, 18)  // One ends after a line, and the other in the middle of one.
+  Disk.stat_file.answer_next(:ok(system.Stat { ..file.stat(), size: earlier_size }))
+  expect read_spectrum(file) == reader.parse(good)
 }
 
 test "a report that was lost doesn't look like a pass" with scenarios {

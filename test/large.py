@@ -69,7 +69,8 @@ expected, columns = {}, [decimal(wavelength, 3) for wavelength in wavelengths]
 for name in sum(rows, []):
     ceiling, grain = rng.choice([900_000, 1_000_000, 1_100_000]), rng.choice([1, 10_000])
     values = rng.choices(range(0, ceiling, grain), k=READINGS)  # A coarse grain makes ties.
-    lines = [f"{nm},{decimal(value, 6)}\n" for nm, value in zip(columns, values)]
+    dropped = rng.choice(["", "0"])  # Without their last zeros, the lines are ragged.
+    lines = [f"{nm},{decimal(value, 6).rstrip(dropped)}\n" for nm, value in zip(columns, values)]
     (folder / f"{name}.csv").write_text("nm,%R\n" + "".join(lines[::rng.choice([1, -1])]))
     expected[name] = list(expected_rows(values))
 
