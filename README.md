@@ -64,12 +64,25 @@ These are proved for any spectrum and order, once they've been read:
 - A piece passes exactly when every band was found to be fully measured and its figures meet every limit with the uncertainty against them. It fails exactly when a figure misses a limit with the uncertainty in its favor.
 - In a piece that passes, the readings reach both edges of each band with no gap that's too wide. No reading, moved by the uncertainty, breaks a `peak <=`, `dip >=` or `ripple <=` limit.
 - A band's highest and lowest readings are real ones, none in the band goes beyond them, and a tie goes to the shortest wavelength.
-- The SIMD loops give the same answers as the plain loops beside them.
-- Each shift that the search finds is in range, and the piece would pass with it.
+- The SIMD loops that scan readings (src/scan.stet) give the same answers as the plain loops beside them.
+- The readings that get judged are in rising order of wavelength, with no repeats.
 - An order that's accepted has a band, and each band has a limit.
 
-The rest is only tested. The weighted average, the values at the edges, the figures behind a failure, spotting impossible readings, that a fully measured band is recognized as one, and that the search misses no shift are compared with a plain model on random cases. Reading the files, the map and the wording of the report have example tests, and test/large.py checks a full chamber's printed figures in exact arithmetic. Overflow, indexes and the order of a spectrum's wavelengths are checked at run time where they aren't proved.
+The rest is only tested:
+- The weighted average, the values at the edges, the figures behind a failure, spotting impossible readings, and that a fully measured band is recognized as one are compared with a plain model on random cases.
+- So is the shift search: both that the piece would pass with each shift that it finds, and that it misses none. It's also compared with judging every step in turn.
+- Reading a spectrum, with or without SIMD, is compared with a plain parser on random files, sound and damaged.
+- The other files, the map and the wording of the report have example tests, and test/large.py checks a full chamber's printed figures in exact arithmetic.
+
+Overflow and indexes are checked at run time where they aren't proved.
 
 ## Speed
 
-All arithmetic is on whole numbers, so vectors add up to exactly what a plain loop does. On four cores with AVX2, 196 positions of 10,000 readings each (33 MB, a third of them failing) take about 0.1 s. One failing spectrum of 5 million readings takes about 2 s and 110 MB.
+On four cores, 1,600 positions of 20,000 readings each (480 MB, a third of them failing) take about 50 ms and 5 MB, once the system has the files in memory. Half of that time is the system's, handing over the bytes. One failing spectrum of 5 million readings takes about 40 ms and 44 MB.
+
+    python3 bench/make_load.py tmp/load
+    time tmp/coatcheck tmp/load/order.txt tmp/load > tmp/report.txt
+
+- **Reading.** A file is read 32 KB at a time, and SIMD turns 16 lines into numbers at once. That's fastest when the digits are in the same columns line after line. Ragged lines take about twice as long. A line is read without SIMD if it's over 32 bytes, or has a minus, an exponent, a number that needs rounding, or a value from 100% or 100,000 nm up, and a run with only such lines takes about eight times as long.
+- **Measuring.** Each block of 256 readings is scanned once, and every band and shift reuses the result. All arithmetic is on whole numbers, so vectors and blocks add up to exactly what a plain loop does.
+- **Shifts.** The search bounds a band's figures over a whole range of shifts, and halves only the ranges that this leaves in doubt. Its answer is that of trying every step.

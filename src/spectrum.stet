@@ -18,7 +18,7 @@ pub type Spectrum {
     holds(summary, @wavelengths, @values, block * gaps_per_block, (block + 1) * gaps_per_block + 1)
   }
 
-// The summary's extremes are no nearer than any of these readings, and its gap is no narrower.
+// The summary has the extremes of these readings, and none of their gaps is wider than its own.
 spec fn holds(
   summary: Summary,
   wavelengths: [Wavelength],
@@ -29,6 +29,8 @@ spec fn holds(
   0 <= first
     and end <= values.size
     and end <= wavelengths.size
+    and (any i in first..end { values[i] == summary.lowest })
+    and (any i in first..end { values[i] == summary.highest })
     and (every i in first..end { summary.lowest <= values[i] <= summary.highest })
     and every i in first + 1..end { wavelengths[i] - wavelengths[i - 1] <= summary.widest_gap }
 }
