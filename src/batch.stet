@@ -1,5 +1,4 @@
 // Turns the digits of 16 lines into their numbers, with vectors.
-import arrays
 import ./units { Reflectance, Wavelength }
 
 pub const size = 16
@@ -24,7 +23,13 @@ pub inline fn push(
   values.extend(new_values)
 }
 
-const tens_and_ones: [i8; 64] = arrays.filled_by(k => if k % 2 == 0 { i8(10) } else { i8(1) })
+const tens_and_ones = alternating(10, 1)
+
+fn alternating(even: i8, odd: i8) -> [i8; 64] {
+  var row = [even; 64]
+  for k in 1..64 by 2 { row[k] = odd }
+  row
+}
 
 // Digits never reach this clamp. It's how the instructions that multiply and pack behave, and the
 // compiler only uses them if it's written out.

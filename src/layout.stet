@@ -1,7 +1,6 @@
 // Reads lines with vectors, by knowing which columns their digits are in. Most instruments write
 // line after line with one layout, and the rest use only a few.
 import masks
-import cpu/simd512
 import ./batch
 import ./units { Reflectance, Wavelength }
 
@@ -188,7 +187,6 @@ simd fn read_narrow(
 ) -> Size {
   claim extends(wavelengths, old wavelengths)
 
-  simd512.enable()
   read_all(layout, false, text, edit wavelengths, edit values)
 }
 
@@ -200,7 +198,6 @@ simd fn read_wide(
 ) -> Size {
   claim extends(wavelengths, old wavelengths)
 
-  simd512.enable()
   read_all(layout, true, text, edit wavelengths, edit values)
 }
 

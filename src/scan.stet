@@ -1,5 +1,4 @@
 // The vector loops over a run of readings, each beside the plain loop that it has to agree with.
-import cpu/simd512
 import ./units { Reflectance, Wavelength }
 
 pub data Summary {
@@ -69,7 +68,6 @@ pub simd fn summarize(wavelengths: [Wavelength], values: [Reflectance]) -> Summa
   claim every value in values { result.lowest <= value <= result.highest }
   claim every i in 1..values.size { wavelengths[i] - wavelengths[i - 1] <= result.widest_gap }
 
-  simd512.enable()
   if values.size <= lanes { return plain_summarize(wavelengths, values) }
 
   var totals = Totals { lowest: [values[0]; lanes], highest: [values[0]; lanes] }, at: Size = 1
@@ -223,7 +221,6 @@ pub simd fn count_in_order(wavelengths: [Wavelength], is_falling: Bool) -> Size 
     }
   }
 
-  simd512.enable()
   var least_step: i32 = 1, greatest_step: i32 = -1
   for i in 1..wavelengths.size {
     step = wavelengths[i] - wavelengths[i - 1]
