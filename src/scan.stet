@@ -23,13 +23,41 @@ spec fn strip(wavelengths: [Wavelength], values: [Reflectance], i: Int) -> Int {
 }
 
 // Twice the area under the first `end` readings.
-spec fn area_to(wavelengths: [Wavelength], values: [Reflectance], end: Int) -> Int {
+pub spec fn area_to(wavelengths: [Wavelength], values: [Reflectance], end: Int) -> Int {
   require end <= wavelengths.size, end <= values.size
 
   if end <= 1 {
     0
   } else {
     area_to(wavelengths, values, end - 1) + strip(wavelengths, values, end - 1)
+  }
+}
+
+// The area under some of the readings is the difference of two areas that start at the first.
+pub proof fn area_of_part(wavelengths: [Wavelength], values: [Reflectance], first: Int, end: Int) {
+  require 0 <= first < end <= values.size, wavelengths.size == values.size
+  claim area_to(wavelengths[first..end], values[first..end], end - first)
+    == area_to(wavelengths, values, end) - area_to(wavelengths, values, first + 1)
+
+  prove every count in 1..end - first + 1 {
+    area_to(wavelengths[first..end], values[first..end], count)
+      == area_to(wavelengths, values, first + count) - area_to(wavelengths, values, first + 1)
+  }
+}
+
+pub spec fn is_rising(wavelengths: [Wavelength]) -> Bool {
+  every i in 1..wavelengths.size { wavelengths[i - 1] < wavelengths[i] }
+}
+
+// So the vector loop's wrapping sums never wrap.
+proof fn area_is_bounded(wavelengths: [Wavelength], values: [Reflectance], end: Int) {
+  require 1 <= end <= values.size, wavelengths.size == values.size, is_rising(wavelengths)
+  claim area_to(wavelengths, values, end).abs() <= 2 * units.max_units * Int(wavelengths[end - 1])
+
+  if end > 1 {
+    area_is_bounded(wavelengths, values, end - 1)
+    prove strip(wavelengths, values, end - 1).abs()
+      <= 2 * units.max_units * (Int(wavelengths[end - 1]) - wavelengths[end - 2])
   }
 }
 
@@ -67,6 +95,12 @@ pub simd fn summarize(wavelengths: [Wavelength], values: [Reflectance]) -> Summa
   claim values.has(result.lowest) and values.has(result.highest)
   claim every value in values { result.lowest <= value <= result.highest }
   claim every i in 1..values.size { wavelengths[i] - wavelengths[i - 1] <= result.widest_gap }
+  claim is_gap(result.widest_gap, wavelengths)
+  claim if is_rising(wavelengths) {
+    result.double_area == area_to(wavelengths, values, values.size)
+  } by {
+    area_is_bounded(wavelengths, values, values.size)
+  }
 
   if values.size <= lanes { return plain_summarize(wavelengths, values) }
 

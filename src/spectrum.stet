@@ -18,7 +18,7 @@ pub type Spectrum {
     holds(summary, @wavelengths, @values, block * gaps_per_block, (block + 1) * gaps_per_block + 1)
   }
 
-// The summary has the extremes of these readings, and none of their gaps is wider than its own.
+// The summary has the extremes of these readings, their widest gap and the area under them.
 spec fn holds(
   summary: Summary,
   wavelengths: [Wavelength],
@@ -26,13 +26,28 @@ spec fn holds(
   first: Int,
   end: Int,
 ) -> Bool {
-  0 <= first
+  0 <= first < end
     and end <= values.size
     and end <= wavelengths.size
     and (any i in first..end { values[i] == summary.lowest })
     and (any i in first..end { values[i] == summary.highest })
     and (every i in first..end { summary.lowest <= values[i] <= summary.highest })
-    and every i in first + 1..end { wavelengths[i] - wavelengths[i - 1] <= summary.widest_gap }
+    and (every i in first + 1..end { wavelengths[i] - wavelengths[i - 1] <= summary.widest_gap })
+    and summary.widest_gap >= 0
+    and (summary.widest_gap == 0
+      or any i in first + 1..end { wavelengths[i] - wavelengths[i - 1] == summary.widest_gap })
+    and summary.double_area
+      == scan.area_to(wavelengths, values, end) - scan.area_to(wavelengths, values, first + 1)
+}
+
+fn scan_part(wavelengths: [Wavelength], values: [Reflectance], first: Int, end: Int) -> Summary {
+  require 0 <= first < end <= values.size, wavelengths.size == values.size
+  proved require scan.is_rising(wavelengths)
+  claim holds(result, wavelengths, values, first, end)
+
+  proof scan.area_of_part(wavelengths, values, first, end)
+  prove scan.is_rising(wavelengths[first..end])
+  scan.summarize(wavelengths[first..end], values[first..end])
 }
 
 pub fn Spectrum.new(
@@ -43,9 +58,7 @@ pub fn Spectrum.new(
   proved require every i in 1..wavelengths.size { wavelengths[i - 1] < wavelengths[i] }
 
   blocks = List.filled_by(max(values.size - 1, 0) / gaps_per_block, block => {
-    first = block * gaps_per_block
-    end = first + gaps_per_block + 1
-    scan.summarize(wavelengths[first..end], values[first..end])
+    scan_part(wavelengths, values, block * gaps_per_block, (block + 1) * gaps_per_block + 1)
   })
 
   Spectrum { wavelengths, values, is_rounded, blocks }
@@ -55,14 +68,14 @@ fn Spectrum.scan_through(self, first: Int, end: Int) -> Summary {
   require 0 <= first < end <= @values.size
   claim holds(result, @wavelengths, @values, first, end)
 
-  scan.summarize(@wavelengths[first..end], @values[first..end])
+  scan_part(@wavelengths, @values, first, end)
 }
 
 // Scans only the readings that aren't in a whole block.
 pub fn Spectrum.summarize(self, first: Int, end: Int) -> Summary {
   require 0 <= first < end <= @values.size
-  tested claim result == @scan_through(first, end)
   claim holds(result, @wavelengths, @values, first, end)
+  claim if @scan_through(first, end) returns scanned { result == scanned }
 
   first_block = first.ceil_div(gaps_per_block)
   end_block = (end - 1) / gaps_per_block
