@@ -1,5 +1,9 @@
 // What one spectrum shows about one band, before any limit is applied.
+part proofs/survey
+
+import ./curve { crosses, is_inside }
 import ./order { Statistic }
+import ./proofs/lines
 import ./scan { Summary }
 import ./spectrum { Spectrum }
 import ./units { Reflectance, Wavelength, full_reflection }
@@ -37,10 +41,6 @@ pub fn Survey.bounds(self, statistic: Statistic) -> Bounds {
 
 pub data Reading { wavelength: Wavelength, value: Reflectance }
 pub data Extremes { lowest: Reading, highest: Reading }
-
-pub spec fn is_inside(spectrum: Spectrum, window: Window, i: Int) -> Bool {
-  0 <= i < spectrum.wavelengths.size and window.from <= spectrum.wavelengths[i] <= window.to
-}
 
 // It's one of the window's readings, and none at a shorter wavelength has the same value.
 spec fn is_first_with_value(spectrum: Spectrum, window: Window, reading: Reading) -> Bool {
@@ -95,20 +95,16 @@ fn indexes_inside(wavelengths: [Wavelength], window: Window) -> (Int, Int) {
   (first, end)
 }
 
-// The readings reach both edges of the window, and no gap that overlaps it is too wide.
-pub spec fn is_covered(wavelengths: [Wavelength], window: Window, max_gap: Int) -> Bool {
-  wavelengths.size > 0
-    and wavelengths[0] <= window.from
-    and wavelengths[wavelengths.size - 1] >= window.to
-    and every i in 1..wavelengths.size {
-      if wavelengths[i] > window.from and wavelengths[i - 1] < window.to {
-        wavelengths[i] - wavelengths[i - 1] <= max_gap
-      }
-    }
+// The average is the area under the curve, divided by the window's width and rounded outward.
+pub spec fn is_average(average: Bounds, spectrum: Spectrum, window: Window) -> Bool {
+  area = curve.area(spectrum, window, spectrum.values.size)
+  average.low == area.low.floor_div(2 * (window.to - window.from))
+    and average.high == area.high.ceil_div(2 * (window.to - window.from))
 }
 
 pub fn measure(spectrum: Spectrum, window: Window, tolerances: Tolerances) -> Survey {
-  claim if result.flaw is none { is_covered(spectrum.wavelengths, window, tolerances.max_gap) }
+  claim (result.flaw is none) == curve.is_fully_measured(spectrum, window, tolerances)
+  claim if result.flaw is none { is_average(result.average, spectrum, window) }
   claim if result.flaw is none { result.ripple.high == result.peak.high - result.dip.low }
   claim every i, value in spectrum.values {
     if result.flaw is none and is_inside(spectrum, window, i) {
@@ -132,14 +128,15 @@ pub fn measure(spectrum: Spectrum, window: Window, tolerances: Tolerances) -> Su
   if before < 0 { return partial(inside, :starts_at(wavelengths[first])) }
   if after == wavelengths.size { return partial(inside, :stops_at(wavelengths[last])) }
 
-  left = edge_at(window.from, reading_at(spectrum, first), reading_at(spectrum, before))
-  right = edge_at(window.to, reading_at(spectrum, last), reading_at(spectrum, after))
+  left = left_edge(spectrum, window, first, before)
+  right = right_edge(spectrum, window, last, after)
   widest_gap = max(Int(inside.widest_gap), max(left.gap, right.gap))
   if widest_gap > tolerances.max_gap { return partial(inside, :gap(widest_gap)) }
   for value in [spectrum.values[before], spectrum.values[after]] {
     if is_impossible(value, tolerances) { return partial(inside, :impossible(value)) }
   }
 
+  proof area_inside(spectrum, window, first, end)
   complete(inside, left, right, window)
 }
 
@@ -158,6 +155,76 @@ data Edge {
   gap: Int,       // between the readings on either side
   value: Bounds,  // on the straight line between those, rounded down and up
   double_area: Bounds,
+}
+
+// `first` is the window's first reading, and `before` the last at or before its edge.
+fn left_edge(spectrum: Spectrum, window: Window, first: Int, before: Int) -> Edge {
+  proved require is_inside(spectrum, window, first), 0 <= before
+  proved require if spectrum.wavelengths[first] == window.from {
+    before == first
+  } else {
+    before == first - 1 and spectrum.wavelengths[before] < window.from
+  }
+
+  spec area = curve.area(spectrum, window, first + 1)
+  claim result.double_area.low == area.low and result.double_area.high == area.high
+  claim result.gap == spectrum.wavelengths[first] - spectrum.wavelengths[before]
+  claim if before == first {
+    result.value.low == spectrum.values[first] == result.value.high
+  } else {
+    is_height(result.value, curve.line(spectrum, first), window.from)
+  }
+
+  proof {
+    area_outside(spectrum, window, 0, before + 1)
+    if before < first {
+      line = curve.line(spectrum, first)
+      lines.ends_are_exact(line)
+      lines.area_between(line, window, window.from, line.x1)
+      lines.height_from(line, window.from, line.y1, (line.y0 - line.y1) * (line.x1 - window.from))
+    }
+  }
+
+  edge_at(window.from, reading_at(spectrum, first), reading_at(spectrum, before))
+}
+
+// `last` is the window's last reading, and `after` the first at or after its edge.
+fn right_edge(spectrum: Spectrum, window: Window, last: Int, after: Int) -> Edge {
+  proved require is_inside(spectrum, window, last), after < spectrum.values.size
+  proved require if spectrum.wavelengths[last] == window.to {
+    after == last
+  } else {
+    after == last + 1
+  }
+
+  proved require every i in last + 1..spectrum.values.size { window.to < spectrum.wavelengths[i] }
+
+  spec earlier = curve.area(spectrum, window, last + 1)
+  spec whole = curve.area(spectrum, window, spectrum.values.size)
+  claim earlier.low + result.double_area.low == whole.low
+  claim earlier.high + result.double_area.high == whole.high
+  claim result.gap == spectrum.wavelengths[after] - spectrum.wavelengths[last]
+  claim if after == last {
+    result.value.low == spectrum.values[last] == result.value.high
+  } else {
+    is_height(result.value, curve.line(spectrum, after), window.to)
+  }
+
+  proof {
+    area_outside(spectrum, window, after, spectrum.values.size)
+    if after > last {
+      line = curve.line(spectrum, after)
+      lines.ends_are_exact(line)
+      lines.area_between(line, window, line.x0, window.to)
+      lines.height_from(line, window.to, line.y0, (line.y1 - line.y0) * (window.to - line.x0))
+    }
+  }
+
+  edge_at(window.to, reading_at(spectrum, last), reading_at(spectrum, after))
+}
+
+spec fn is_height(value: Bounds, line: curve.Line, x: Int) -> Bool {
+  value.low == line.down(x) and value.high == line.up(x)
 }
 
 fn edge_at(wavelength: Int, inner: Reading, outer: Reading) -> Edge {

@@ -1,4 +1,5 @@
 // The rules of acceptance.
+import ./curve
 import ./order { Band, Limit, Order, Statistic }
 import ./spectrum { Spectrum }
 import ./survey { Bounds, Survey, Tolerances, Window }
@@ -62,7 +63,8 @@ pub fn judge_limit(found: Survey, limit: Limit, uncertainty: Size) -> Verdict {
 
 // Readings that were rounded as they were read may be off by part of one more unit.
 pub fn tolerances_for(spectrum: Spectrum, order: Order, uncertainty: Percentage) -> Tolerances {
-  claim uncertainty <= result.uncertainty <= uncertainty + 1
+  claim result.max_gap == order.max_gap
+  claim result.uncertainty == if spectrum.is_rounded { uncertainty + 1 } else { uncertainty }
 
   Tolerances { max_gap: order.max_gap, uncertainty: Int(uncertainty) + Int(spectrum.is_rounded) }
 }
@@ -77,12 +79,12 @@ pub fn window_of(band: Band, shift: Int = 0) -> Window {
 // No reading in the window breaks the limit, wherever in its uncertainty the truth is.
 spec fn readings_obey(spectrum: Spectrum, window: Window, limit: Limit, uncertainty: Int) -> Bool {
   every i, value in spectrum.values {
-    if survey.is_inside(spectrum, window, i) {
+    if curve.is_inside(spectrum, window, i) {
       match (limit.statistic, limit.direction) {
         (:peak, :at_most) => value + uncertainty <= limit.value
         (:dip, :at_least) => value - uncertainty >= limit.value
         (:ripple, :at_most) => every j, other in spectrum.values {
-          if survey.is_inside(spectrum, window, j) {
+          if curve.is_inside(spectrum, window, j) {
             (value + uncertainty) - (other - uncertainty) <= limit.value
           }
         }
@@ -109,7 +111,7 @@ pub fn judge_band(
 
   claim every limit in limits {
     if result is :passing {
-      survey.is_covered(spectrum.wavelengths, window, tolerances.max_gap)
+      curve.is_fully_measured(spectrum, window, tolerances)
         and readings_obey(spectrum, window, limit, tolerances.uncertainty)
     }
   }
@@ -138,7 +140,7 @@ pub fn judge(spectrum: Spectrum, order: Order, uncertainty: Percentage, shift: I
   claim if result is :passing {
     every band in order.bands {
       every limit in band.limits {
-        survey.is_covered(spectrum.wavelengths, window_of(band, shift), order.max_gap)
+        curve.is_fully_measured(spectrum, window_of(band, shift), allowed)
           and readings_obey(spectrum, window_of(band, shift), limit, uncertainty)
       }
     }
