@@ -2,6 +2,7 @@
 // verdicts and shifts are stated with these. None of it is built, and it calls nothing that is.
 //
 // The curve is the straight lines that join the readings. Line i ends at reading i.
+import ./order { Statistic }
 import ./spectrum { Spectrum }
 import ./survey { Tolerances, Window }
 
@@ -101,4 +102,73 @@ pub spec fn Line.bottom(self, window: Window) -> Int {
 // The highest that a line gets in the window.
 pub spec fn Line.top(self, window: Window) -> Int {
   max(@up(@nearest(window.from)), @up(@nearest(window.to)))
+}
+
+// In the window, the curve goes no lower than `bottom` and no higher than `top`.
+pub spec fn stays_within(spectrum: Spectrum, window: Window, bottom: Int, top: Int) -> Bool {
+  every i in 1..spectrum.values.size {
+    if crosses(spectrum, window, i) {
+      bottom <= line(spectrum, i).bottom(window) and line(spectrum, i).top(window) <= top
+    }
+  }
+}
+
+// The readings show that the figure is no more than `bound`, leaving aside their uncertainty. Part
+// of a band can only show that of its dip.
+pub spec fn is_at_most(
+  spectrum: Spectrum,
+  window: Window,
+  allowed: Tolerances,
+  statistic: Statistic,
+  bound: Int,
+) -> Bool {
+  size = spectrum.values.size
+  is_whole = is_fully_measured(spectrum, window, allowed)
+  match statistic {
+    :average =>
+      is_whole and area(spectrum, window, size).high <= bound * 2 * (window.to - window.from)
+    :peak => is_whole and every i in 1..size {
+      if crosses(spectrum, window, i) { line(spectrum, i).top(window) <= bound }
+    }
+    :dip => is_usable(spectrum, window, allowed.uncertainty) and any i in 0..size {
+      is_inside(spectrum, window, i) and spectrum.values[i] <= bound
+    }
+    :ripple => is_whole and every i in 1..size {
+      every j in 1..size {
+        if crosses(spectrum, window, i) and crosses(spectrum, window, j) {
+          line(spectrum, i).top(window) - line(spectrum, j).bottom(window) <= bound
+        }
+      }
+    }
+  }
+}
+
+// The readings show that the figure is no less than `bound`, leaving aside their uncertainty. Part
+// of a band can only show that of its peak or its ripple.
+pub spec fn is_at_least(
+  spectrum: Spectrum,
+  window: Window,
+  allowed: Tolerances,
+  statistic: Statistic,
+  bound: Int,
+) -> Bool {
+  size = spectrum.values.size
+  is_whole = is_fully_measured(spectrum, window, allowed)
+  match statistic {
+    :average =>
+      is_whole and area(spectrum, window, size).low >= bound * 2 * (window.to - window.from)
+    :peak => is_usable(spectrum, window, allowed.uncertainty) and any i in 0..size {
+      is_inside(spectrum, window, i) and spectrum.values[i] >= bound
+    }
+    :dip => is_whole and every i in 1..size {
+      if crosses(spectrum, window, i) { line(spectrum, i).bottom(window) >= bound }
+    }
+    :ripple => is_usable(spectrum, window, allowed.uncertainty) and any i in 0..size {
+      any j in 0..size {
+        is_inside(spectrum, window, i)
+          and is_inside(spectrum, window, j)
+          and spectrum.values[i] - spectrum.values[j] >= bound
+      }
+    }
+  }
 }

@@ -102,9 +102,64 @@ pub spec fn is_average(average: Bounds, spectrum: Spectrum, window: Window) -> B
     and average.high == area.high.ceil_div(2 * (window.to - window.from))
 }
 
+// These are the lowest and the highest of the window's readings.
+spec fn are_extremes(spectrum: Spectrum, window: Window, lowest: Int, highest: Int) -> Bool {
+  values = spectrum.values
+  (any i in 0..values.size { is_inside(spectrum, window, i) and values[i] == lowest })
+    and (any i in 0..values.size { is_inside(spectrum, window, i) and values[i] == highest })
+    and every i in 0..values.size {
+      if is_inside(spectrum, window, i) { lowest <= values[i] <= highest }
+    }
+}
+
+// These are the lowest and the highest that the curve gets in the window.
+spec fn is_span(spectrum: Spectrum, window: Window, bottom: Int, top: Int) -> Bool {
+  size = spectrum.values.size
+  (any i in 1..size {
+    crosses(spectrum, window, i) and curve.line(spectrum, i).top(window) == top
+  })
+    and (any i in 1..size {
+      crosses(spectrum, window, i) and curve.line(spectrum, i).bottom(window) == bottom
+    })
+    and curve.stays_within(spectrum, window, bottom, top)
+}
+
+// What `measure` finds, figure by figure.
+pub spec fn is_survey_of(
+  found: Survey,
+  spectrum: Spectrum,
+  window: Window,
+  allowed: Tolerances,
+) -> Bool {
+  is_usable = curve.is_usable(spectrum, window, allowed.uncertainty)
+  (found.flaw is none) == curve.is_fully_measured(spectrum, window, allowed)
+    and (if is_usable {
+      are_extremes(spectrum, window, found.dip.high, found.peak.low)
+        and found.ripple.low == found.peak.low - found.dip.high
+    } else {
+      found.peak.low == 0 and found.dip.high == full_reflection and found.ripple.low == 0
+    })
+    and if found.flaw is none {
+      is_average(found.average, spectrum, window)
+        and is_span(spectrum, window, found.dip.low, found.peak.high)
+        and found.ripple.high == found.peak.high - found.dip.low
+        and found.dip.low <= found.dip.high <= found.peak.low <= found.peak.high
+    } else {
+      found.average == anything
+        and found.dip.low == 0
+        and found.peak.high == full_reflection
+        and found.ripple.high == full_reflection
+    }
+}
+
 pub fn measure(spectrum: Spectrum, window: Window, tolerances: Tolerances) -> Survey {
   claim (result.flaw is none) == curve.is_fully_measured(spectrum, window, tolerances)
   claim if result.flaw is none { is_average(result.average, spectrum, window) }
+  claim (result.flaw is some(:no_readings))
+    == not any i in 0..spectrum.values.size { is_inside(spectrum, window, i) }
+  claim curve.is_usable(spectrum, window, tolerances.uncertainty)
+    or result.flaw is some(:no_readings | :impossible(_))
+  claim is_survey_of(result, spectrum, window, tolerances)
   claim if result.flaw is none { result.ripple.high == result.peak.high - result.dip.low }
   claim every i, value in spectrum.values {
     if result.flaw is none and is_inside(spectrum, window, i) {
@@ -117,6 +172,7 @@ pub fn measure(spectrum: Spectrum, window: Window, tolerances: Tolerances) -> Su
   if first >= end { return unknown(:no_readings) }
 
   inside = spectrum.summarize(first, end)
+  prove are_extremes(spectrum, window, inside.lowest, inside.highest)
   for value in [inside.lowest, inside.highest] {
     if is_impossible(value, tolerances) { return unknown(:impossible(value)) }
   }
@@ -136,7 +192,13 @@ pub fn measure(spectrum: Spectrum, window: Window, tolerances: Tolerances) -> Su
     if is_impossible(value, tolerances) { return partial(inside, :impossible(value)) }
   }
 
-  proof area_inside(spectrum, window, first, end)
+  proof {
+    area_inside(spectrum, window, first, end)
+    lines.ends_are_exact(curve.line(spectrum, before + 1))
+    lines.ends_are_exact(curve.line(spectrum, after))
+    span_is_at_corners(spectrum, window, before, after, inside, left.value, right.value)
+  }
+
   complete(inside, left, right, window)
 }
 

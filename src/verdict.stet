@@ -94,6 +94,62 @@ spec fn readings_obey(spectrum: Spectrum, window: Window, limit: Limit, uncertai
   }
 }
 
+spec fn error_of(limit: Limit, allowed: Tolerances) -> Int {
+  if limit.statistic is :ripple {
+    allowed.uncertainty + allowed.uncertainty
+  } else {
+    allowed.uncertainty
+  }
+}
+
+// The window was fully measured, and its readings meet the limit with the uncertainty against them.
+pub spec fn meets(spectrum: Spectrum, window: Window, limit: Limit, allowed: Tolerances) -> Bool {
+  opaque
+
+  (statistic, error) = (limit.statistic, error_of(limit, allowed))
+  curve.is_fully_measured(spectrum, window, allowed) and match limit.direction {
+    :at_most => curve.is_at_most(spectrum, window, allowed, statistic, limit.value - error)
+    :at_least => curve.is_at_least(spectrum, window, allowed, statistic, limit.value + error)
+  }
+}
+
+// The readings are beyond the limit by more than the uncertainty.
+pub spec fn misses(spectrum: Spectrum, window: Window, limit: Limit, allowed: Tolerances) -> Bool {
+  opaque
+
+  (statistic, error) = (limit.statistic, error_of(limit, allowed))
+  match limit.direction {
+    :at_most => curve.is_at_least(spectrum, window, allowed, statistic, limit.value + error + 1)
+    :at_least => curve.is_at_most(spectrum, window, allowed, statistic, limit.value - error - 1)
+  }
+}
+
+// Judging a limit on a survey's figures is judging it on the readings.
+pub proof fn figures_decide(
+  found: Survey,
+  spectrum: Spectrum,
+  window: Window,
+  limit: Limit,
+  allowed: Tolerances,
+) {
+  require survey.is_survey_of(found, spectrum, window, allowed)
+
+  spec slack = slack_of(found, limit, allowed.uncertainty)
+  claim meets(spectrum, window, limit, allowed) == (found.flaw is none and slack.at_worst >= 0)
+  claim misses(spectrum, window, limit, allowed) == (slack.at_best < 0)
+  claim if found.flaw is none { slack.at_worst <= slack.at_best }
+
+  (statistic, error) = (limit.statistic, error_of(limit, allowed))
+  survey.average_is_between(found, spectrum, window, allowed)
+  if limit.direction is :at_most {
+    survey.figures_are_tight(found, spectrum, window, allowed, statistic, limit.value - error)
+    survey.figures_are_tight(found, spectrum, window, allowed, statistic, limit.value + error + 1)
+  } else {
+    survey.figures_are_tight(found, spectrum, window, allowed, statistic, limit.value + error)
+    survey.figures_are_tight(found, spectrum, window, allowed, statistic, limit.value - error - 1)
+  }
+}
+
 pub fn judge_band(
   spectrum: Spectrum,
   window: Window,
@@ -116,7 +172,19 @@ pub fn judge_band(
     }
   }
 
+  claim (result is :passing) == every limit in limits { meets(spectrum, window, limit, tolerances) }
+  claim (result is :failing) == any limit in limits { misses(spectrum, window, limit, tolerances) }
+
   found = survey.measure(spectrum, window, tolerances)
+  prove every limit in limits {
+    slack = slack_of(found, limit, tolerances.uncertainty)
+    meets(spectrum, window, limit, tolerances)
+        == (found.flaw is none and slack.at_worst >= 0 and slack.at_best >= 0)
+      and misses(spectrum, window, limit, tolerances) == (slack.at_best < 0)
+  } by {
+    figures_decide(found, spectrum, window, limit, tolerances)
+  }
+
   var verdict = Verdict.passing
   for limit in limits {
     verdict = worse(verdict, judge_limit(found, limit, tolerances.uncertainty))
@@ -136,7 +204,17 @@ pub fn judge(spectrum: Spectrum, order: Order, uncertainty: Percentage, shift: I
     judge_band(spectrum, window_of(band, shift), band.limits, allowed) is :failing
   }
 
-  // What the customer relies on, in terms of the readings themselves.
+  // A piece passes exactly when its readings meet every limit with the uncertainty against them.
+  claim (result is :passing) == every band in order.bands {
+    every limit in band.limits { meets(spectrum, window_of(band, shift), limit, allowed) }
+  }
+
+  // It fails exactly when they miss one even with the uncertainty in their favor.
+  claim (result is :failing) == any band in order.bands {
+    any limit in band.limits { misses(spectrum, window_of(band, shift), limit, allowed) }
+  }
+
+  // The customer never gets a piece that was partly measured, or had a reading out of bounds.
   claim if result is :passing {
     every band in order.bands {
       every limit in band.limits {

@@ -38,3 +38,57 @@ pub proof fn area_between(line: Line, window: Window, from: Int, to: Int) {
   claim line.area(window).low == (to - from) * (line.down(from) + line.down(to))
   claim line.area(window).high == (to - from) * (line.up(from) + line.up(to))
 }
+
+pub proof fn height_is_between(line: Line, x: Int) {
+  require line.x0 < line.x1, line.x0 <= x <= line.x1
+  claim min(line.y0, line.y1) <= line.down(x) <= line.up(x) <= max(line.y0, line.y1)
+
+  ends_are_exact(line)
+  stays_between(line, line.x0, x, line.x1)
+}
+
+// A line has its extremes at the ends of any part of it.
+pub proof fn stays_between(line: Line, from: Int, x: Int, to: Int) {
+  require line.x0 < line.x1, from <= x <= to
+  claim min(line.down(from), line.down(to)) <= line.down(x) <= line.up(x)
+  claim line.up(x) <= max(line.up(from), line.up(to))
+
+  mul_monotonic(from, x, (line.y1 - line.y0).abs())
+  mul_monotonic(x, to, (line.y1 - line.y0).abs())
+  if line.y0 <= line.y1 {
+    rounding_keeps_order(line, from, x)
+    rounding_keeps_order(line, x, to)
+  } else {
+    rounding_keeps_order(line, to, x)
+    rounding_keeps_order(line, x, from)
+  }
+}
+
+proof fn rounding_keeps_order(line: Line, a: Int, b: Int) {
+  require line.x0 < line.x1, line.scaled(a) <= line.scaled(b)
+  claim line.down(a) <= line.down(b) and line.up(a) <= line.up(b) and line.down(a) <= line.up(a)
+
+  height_is_rounded(line, a)
+  height_is_rounded(line, b)
+}
+
+pub proof fn area_is_between(line: Line, window: Window, bottom: Int, top: Int) {
+  require line.x0 < line.x1
+  require if line.x1 > window.from and line.x0 < window.to {
+    bottom <= line.bottom(window) and line.top(window) <= top
+  }
+
+  spec from = line.nearest(window.from)
+  spec to = line.nearest(window.to)
+  spec area = line.area(window)
+  claim 2 * bottom * (to - from) <= area.low <= area.high <= 2 * top * (to - from)
+
+  area_between(line, window, from, to)
+  if from < to {
+    height_is_between(line, from)
+    height_is_between(line, to)
+    mul_monotonic(2 * bottom, line.down(from) + line.down(to), to - from)
+    mul_monotonic(line.down(from) + line.down(to), line.up(from) + line.up(to), to - from)
+    mul_monotonic(line.up(from) + line.up(to), 2 * top, to - from)
+  }
+}
