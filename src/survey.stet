@@ -133,6 +133,9 @@ pub spec fn is_survey_of(
 ) -> Bool {
   is_usable = curve.is_usable(spectrum, window, allowed.uncertainty)
   (found.flaw is none) == curve.is_fully_measured(spectrum, window, allowed)
+    and (found.flaw != :no_readings)
+      == (any i in 0..spectrum.values.size { is_inside(spectrum, window, i) })
+    and (is_usable or found.flaw is some(:no_readings | :impossible(_)))
     and (if is_usable {
       are_extremes(spectrum, window, found.dip.high, found.peak.low)
         and found.ripple.low == found.peak.low - found.dip.high
@@ -155,10 +158,6 @@ pub spec fn is_survey_of(
 pub fn measure(spectrum: Spectrum, window: Window, tolerances: Tolerances) -> Survey {
   claim (result.flaw is none) == curve.is_fully_measured(spectrum, window, tolerances)
   claim if result.flaw is none { is_average(result.average, spectrum, window) }
-  claim (result.flaw is some(:no_readings))
-    == not any i in 0..spectrum.values.size { is_inside(spectrum, window, i) }
-  claim curve.is_usable(spectrum, window, tolerances.uncertainty)
-    or result.flaw is some(:no_readings | :impossible(_))
   claim is_survey_of(result, spectrum, window, tolerances)
   claim if result.flaw is none { result.ripple.high == result.peak.high - result.dip.low }
   claim every i, value in spectrum.values {

@@ -1,9 +1,13 @@
 // What can be said of a band over a whole range of shifts, from just two measurements: of the outer
 // window, which holds all of the shifted ones, and of the inner window, which all of them hold.
-import ./order { Band, Limit }
+part proofs/sweep
+
+import ./curve { crosses, is_at_least, is_at_most, is_fully_measured, is_inside }
+import ./order { Band, Limit, Statistic }
+import ./proofs/lines
 import ./spectrum { Spectrum }
 import ./survey { Bounds, Survey, Tolerances, Window }
-import ./units { Wavelength, full_reflection }
+import ./units { Wavelength, full_reflection, max_units }
 import ./verdict
 
 pub type Sweep {
@@ -15,7 +19,24 @@ pub type Sweep {
 }
 
 pub fn measure(spectrum: Spectrum, band: Band, shifts: Bounds, tolerances: Tolerances) -> Sweep {
-  require shifts.low <= shifts.high
+  require -max_units <= shifts.low <= shifts.high <= max_units
+  claim if result.always_passes(band.limits) {
+    every shift in shifts.low..shifts.high + 1 {
+      verdict.passes_at(spectrum, band, shift, tolerances)
+    }
+  }
+
+  claim if result.never_passes(band.limits) {
+    every shift in shifts.low..shifts.high + 1 {
+      not verdict.passes_at(spectrum, band, shift, tolerances)
+    }
+  }
+
+  claim if result.always_fails(band.limits) {
+    every shift in shifts.low..shifts.high + 1 {
+      verdict.fails_at(spectrum, band, shift, tolerances)
+    }
+  }
 
   leftmost = verdict.window_of(band, shifts.high)
   rightmost = verdict.window_of(band, shifts.low)
@@ -51,7 +72,27 @@ pub fn measure(spectrum: Spectrum, band: Band, shifts: Bounds, tolerances: Toler
 
   // Widening a window can give it a reading, but mends no other flaw.
   is_always_flawed = outer.flaw == :no_readings or (has_shared_reading and inner.flaw is not none)
-  Sweep { figures, is_always_flawed, uncertainty: tolerances.uncertainty }
+  swept = Sweep { figures, is_always_flawed, uncertainty: tolerances.uncertainty }
+  proof {
+    inner_window = if has_shared_reading {
+      Window { from: rightmost.from, to: leftmost.to }
+    } else {
+      outer_window
+    }
+
+    outer_tolerances = Tolerances { ..tolerances, max_gap }
+    work = Workings { inner_window, inner, outer_window, outer_tolerances, outer, values }
+    prove work.give(swept, width)
+    prove every shift in shifts.low..shifts.high + 1 {
+      every limit in band.limits {
+        swept.is_right_about(spectrum, verdict.moved(band, shift), limit, tolerances)
+      }
+    } by {
+      sweep_is_right(work, swept, spectrum, verdict.moved(band, shift), limit, tolerances)
+    }
+  }
+
+  swept
 }
 
 // A window with an impossible reading says nothing, and can't fail.
@@ -70,10 +111,19 @@ fn widened_average(inner: Bounds, values: Bounds, extra: Int, width: Int) -> Bou
 // to tell.
 
 pub fn Sweep.always_passes(self, limits: [Limit]) -> Bool {
+  claim if result {
+    every limit in limits {
+      @figures.flaw is none and verdict.slack_of(@figures, limit, @uncertainty).at_worst >= 0
+    }
+  }
+
   limits.all(limit => verdict.judge_limit(@figures, limit, @uncertainty) is :passing)
 }
 
 pub fn Sweep.always_fails(self, limits: [Limit]) -> Bool {
+  claim result
+    == any limit in limits { verdict.slack_of(@figures, limit, @uncertainty).at_best < 0 }
+
   limits.any(limit => verdict.judge_limit(@figures, limit, @uncertainty) is :failing)
 }
 

@@ -3,7 +3,7 @@ import ./curve
 import ./order { Band, Limit, Order, Statistic }
 import ./spectrum { Spectrum }
 import ./survey { Bounds, Survey, Tolerances, Window }
-import ./units { Percentage }
+import ./units { Percentage, max_units }
 
 pub type Verdict = passing | remeasure | failing
 
@@ -29,9 +29,9 @@ pub fn true_range(found: Survey, statistic: Statistic, uncertainty: Size) -> Bou
 
 // By how much a limit is met, with the uncertainty against the piece and then in its favor. A
 // negative amount is a miss.
-spec data Slack { at_worst: Int, at_best: Int }
+pub spec data Slack { at_worst: Int, at_best: Int }
 
-spec fn slack_of(found: Survey, limit: Limit, uncertainty: Int) -> Slack {
+pub spec fn slack_of(found: Survey, limit: Limit, uncertainty: Int) -> Slack {
   (bounds, error) = match limit.statistic {
     :average => (found.average, uncertainty)
     :peak => (found.peak, uncertainty)
@@ -94,7 +94,7 @@ spec fn readings_obey(spectrum: Spectrum, window: Window, limit: Limit, uncertai
   }
 }
 
-spec fn error_of(limit: Limit, allowed: Tolerances) -> Int {
+pub spec fn error_of(limit: Limit, allowed: Tolerances) -> Int {
   if limit.statistic is :ripple {
     allowed.uncertainty + allowed.uncertainty
   } else {
@@ -122,6 +122,24 @@ pub spec fn misses(spectrum: Spectrum, window: Window, limit: Limit, allowed: To
     :at_most => curve.is_at_least(spectrum, window, allowed, statistic, limit.value + error + 1)
     :at_least => curve.is_at_most(spectrum, window, allowed, statistic, limit.value - error - 1)
   }
+}
+
+// The band's window, for any shift that can be asked for.
+pub spec fn moved(band: Band, shift: Int) -> Window {
+  distance = max(-max_units, min(shift, max_units))
+  Window { from: band.from - distance, to: band.to - distance }
+}
+
+pub spec fn passes_at(spectrum: Spectrum, band: Band, shift: Int, allowed: Tolerances) -> Bool {
+  opaque
+
+  every limit in band.limits { meets(spectrum, moved(band, shift), limit, allowed) }
+}
+
+pub spec fn fails_at(spectrum: Spectrum, band: Band, shift: Int, allowed: Tolerances) -> Bool {
+  opaque
+
+  any limit in band.limits { misses(spectrum, moved(band, shift), limit, allowed) }
 }
 
 // Judging a limit on a survey's figures is judging it on the readings.

@@ -92,3 +92,99 @@ pub proof fn area_is_between(line: Line, window: Window, bottom: Int, top: Int) 
     mul_monotonic(line.up(from) + line.up(to), 2 * top, to - from)
   }
 }
+
+// Widening a window adds the area of the extra parts, give or take a unit of height for rounding.
+pub proof fn area_grows(line: Line, window: Window, inner: Window, bottom: Int, top: Int) {
+  require line.x0 < line.x1, window.from <= inner.from, inner.to <= window.to
+  require if line.x1 > window.from and line.x0 < window.to {
+    bottom <= line.bottom(window) and line.top(window) <= top
+  }
+
+  spec width = line.nearest(window.to) - line.nearest(window.from)
+  spec extra = width - (line.nearest(inner.to) - line.nearest(inner.from))
+  spec least = line.area(inner).low + 2 * bottom * extra - 2 * width
+  spec most = line.area(inner).high + 2 * top * extra + 2 * width
+  claim least <= line.area(window).low and line.area(window).high <= most
+
+  (a, b) = (line.nearest(window.from), line.nearest(inner.from))
+  (c, d) = (line.nearest(inner.to), line.nearest(window.to))
+  if a == d {
+    area_between(line, window, a, d)
+    area_between(line, inner, b, c)
+  } else {
+    exact_areas_add(line, a, b, c)
+    exact_areas_add(line, a, c, d)
+    stays_between(line, a, b, d)
+    stays_between(line, a, c, d)
+    exact_area_is_between(line, a, b, bottom, top)
+    exact_area_is_between(line, c, d, bottom, top)
+    area_is_nearly_exact(line, window, a, d)
+    area_is_nearly_exact(line, inner, b, c)
+    prove width == d - a and extra == b - a + d - c
+    cancel(
+      line.area(inner).low + 2 * bottom * (b - a + d - c) - 2 * (d - a),
+      line.area(window).low,
+      line.x1 - line.x0,
+    )
+    cancel(
+      line.area(window).high,
+      line.area(inner).high + 2 * top * (b - a + d - c) + 2 * (d - a),
+      line.x1 - line.x0,
+    )
+  }
+}
+
+// Twice the area under part of a line, with no rounding, times the line's width.
+spec fn exact_area(line: Line, from: Int, to: Int) -> Int {
+  opaque
+
+  (to - from) * (line.scaled(from) + line.scaled(to))
+}
+
+proof fn exact_areas_add(line: Line, from: Int, middle: Int, to: Int) {
+  claim exact_area(line, from, middle) + exact_area(line, middle, to) == exact_area(line, from, to)
+}
+
+proof fn exact_area_is_between(line: Line, from: Int, to: Int, bottom: Int, top: Int) {
+  require line.x0 < line.x1, from <= to
+  require bottom <= line.down(from),
+    bottom <= line.down(to),
+    line.up(from) <= top,
+    line.up(to) <= top
+
+  spec gap = line.x1 - line.x0
+  claim 2 * bottom * gap * (to - from) <= exact_area(line, from, to) <= 2 * top * gap * (to - from)
+
+  prove every x in [from, to] { bottom * gap <= line.scaled(x) <= top * gap } by {
+    height_is_rounded(line, x)
+    mul_monotonic(bottom, line.down(x), gap)
+    mul_monotonic(line.up(x), top, gap)
+  }
+
+  mul_monotonic(2 * bottom * gap, line.scaled(from) + line.scaled(to), to - from)
+  mul_monotonic(line.scaled(from) + line.scaled(to), 2 * top * gap, to - from)
+}
+
+proof fn area_is_nearly_exact(line: Line, window: Window, from: Int, to: Int) {
+  require line.x0 < line.x1, from == line.nearest(window.from), to == line.nearest(window.to)
+
+  spec gap = line.x1 - line.x0
+  spec area = line.area(window)
+  claim area.low * gap <= exact_area(line, from, to) <= (area.low + 2 * (to - from)) * gap
+  claim (area.high - 2 * (to - from)) * gap <= exact_area(line, from, to) <= area.high * gap
+
+  area_between(line, window, from, to)
+  height_is_rounded(line, from)
+  height_is_rounded(line, to)
+  heights = line.scaled(from) + line.scaled(to)
+  (low, high) = (line.down(from) + line.down(to), line.up(from) + line.up(to))
+  mul_monotonic(low * gap, heights, to - from)
+  mul_monotonic(heights, (low + 2) * gap, to - from)
+  mul_monotonic((high - 2) * gap, heights, to - from)
+  mul_monotonic(heights, high * gap, to - from)
+}
+
+proof fn cancel(a: Int, b: Int, factor: Int) {
+  require factor > 0, a * factor <= b * factor
+  claim a <= b
+}

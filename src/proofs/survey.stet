@@ -90,7 +90,7 @@ proof fn span_is_at_corners(
   }
 }
 
-proof fn average_is_tight(average: Bounds, spectrum: Spectrum, window: Window, bound: Int) {
+pub proof fn average_is_tight(average: Bounds, spectrum: Spectrum, window: Window, bound: Int) {
   require is_average(average, spectrum, window)
 
   spec area = curve.area(spectrum, window, spectrum.values.size)
@@ -101,7 +101,7 @@ proof fn average_is_tight(average: Bounds, spectrum: Spectrum, window: Window, b
   quotient_is_tight(area.high, 2 * (window.to - window.from), bound)
 }
 
-pub proof fn quotient_is_tight(n: Int, divisor: Int, bound: Int) {
+proof fn quotient_is_tight(n: Int, divisor: Int, bound: Int) {
   require divisor > 0
   claim (n.ceil_div(divisor) <= bound) == (n <= bound * divisor)
   claim (n.floor_div(divisor) >= bound) == (n >= bound * divisor)
@@ -142,7 +142,7 @@ pub spec fn width_to(spectrum: Spectrum, window: Window, end: Int) -> Int {
   max(window.from, min(Int(spectrum.wavelengths[end - 1]), window.to)) - window.from
 }
 
-proof fn area_is_between(spectrum: Spectrum, window: Window, bottom: Int, top: Int, end: Int) {
+pub proof fn area_is_between(spectrum: Spectrum, window: Window, bottom: Int, top: Int, end: Int) {
   require 1 <= end <= spectrum.values.size, spectrum.wavelengths[0] <= window.from
   require curve.stays_within(spectrum, window, bottom, top)
   decreases end
