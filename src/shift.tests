@@ -47,16 +47,16 @@ test nearest_of {
   [-600, -400, -300, 300]          => Bounds { low: -400, high: -300 }
 }
 
-fn passes_at(shifts: [Int]) -> Search { Search { passing: runs_of(shifts), is_unclear: false } }
+fn search_with(shifts: [Int]) -> Search { Search { passing: runs_of(shifts), is_unclear: false } }
 
 test "a common shift has to suit every piece" {
-  a = passes_at([100, 200, 300])
-  expect common([a, passes_at([200, 300]), passes_at([100, 200])]) == runs_of([200])
-  expect common([a, passes_at([])]).is_empty()
+  a = search_with([100, 200, 300])
+  expect common([a, search_with([200, 300]), search_with([100, 200])]) == runs_of([200])
+  expect common([a, search_with([])]).is_empty()
 }
 
 test "the common shifts are those that are in both searches" (a: u16, b: u16) {
-  expect common([passes_at(shifts_in(a)), passes_at(shifts_in(b))]) == runs_of(shifts_in(a & b))
+  expect common([search_with(shifts_in(a)), search_with(shifts_in(b))]) == runs_of(shifts_in(a & b))
 }
 
 fn shifts_in(mask: u16) -> List<Int> {

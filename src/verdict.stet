@@ -232,6 +232,10 @@ pub fn judge(spectrum: Spectrum, order: Order, uncertainty: Percentage, shift: I
     any limit in band.limits { misses(spectrum, window_of(band, shift), limit, allowed) }
   }
 
+  claim if -max_units <= shift <= max_units {
+    (result is :passing) == every band in order.bands { passes_at(spectrum, band, shift, allowed) }
+  }
+
   // The customer never gets a piece that was partly measured, or had a reading out of bounds.
   claim if result is :passing {
     every band in order.bands {
