@@ -102,6 +102,31 @@ pub spec fn is_average(average: Bounds, spectrum: Spectrum, window: Window) -> B
     and average.high == area.high.ceil_div(2 * (window.to - window.from))
 }
 
+// `crowded` has one more reading than `sparse`, at index `at`, on the line between its neighbors.
+pub spec fn adds_reading(crowded: Spectrum, sparse: Spectrum, at: Int) -> Bool {
+  1 <= at < sparse.values.size
+    and crowded.values.size == sparse.values.size + 1
+    and crowded.wavelengths.without(at) == sparse.wavelengths
+    and crowded.values.without(at) == sparse.values
+    and curve.line(sparse, at).scaled(crowded.wavelengths[at])
+      == crowded.values[at] * (Int(sparse.wavelengths[at]) - sparse.wavelengths[at - 1])
+}
+
+// Reading the same curve once more, between two of a band's readings, leaves its average as it was.
+pub proof fn crowding_adds_no_weight(
+  crowded: Spectrum,
+  sparse: Spectrum,
+  at: Int,
+  window: Window,
+  average: Bounds,
+) {
+  require adds_reading(crowded, sparse, at)
+  require is_inside(sparse, window, at - 1), is_inside(sparse, window, at)
+  claim is_average(average, crowded, window) == is_average(average, sparse, window)
+
+  crowding_adds_no_area(crowded, sparse, at, window, sparse.values.size)
+}
+
 // These are the lowest and the highest of the window's readings.
 spec fn are_extremes(spectrum: Spectrum, window: Window, lowest: Int, highest: Int) -> Bool {
   values = spectrum.values

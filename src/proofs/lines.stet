@@ -188,3 +188,25 @@ proof fn cancel(a: Int, b: Int, factor: Int) {
   require factor > 0, a * factor <= b * factor
   claim a <= b
 }
+
+// Cutting a line in two doesn't change the area under it.
+pub proof fn areas_add(left: Line, right: Line, whole: Line, window: Window) {
+  require window.from <= left.x0 < left.x1, right.x0 < right.x1 <= window.to
+  require left.x1 == right.x0, left.y1 == right.y0
+  require whole == Line { x0: left.x0, y0: left.y0, x1: right.x1, y1: right.y1 }
+  require whole.scaled(left.x1) == left.y1 * (whole.x1 - whole.x0)
+  claim left.area(window).low + right.area(window).low == whole.area(window).low
+  claim left.area(window).high + right.area(window).high == whole.area(window).high
+
+  area_inside(left, window)
+  area_inside(right, window)
+  area_inside(whole, window)
+}
+
+pub proof fn area_inside(line: Line, window: Window) {
+  require window.from <= line.x0 < line.x1 <= window.to
+  claim line.area(window).low == (line.x1 - line.x0) * (line.y0 + line.y1) == line.area(window).high
+
+  ends_are_exact(line)
+  area_between(line, window, line.x0, line.x1)
+}

@@ -30,8 +30,7 @@ proof fn area_inside(spectrum: Spectrum, window: Window, first: Int, end: Int) {
     line = curve.line(spectrum, end - 1)
     area_inside(spectrum, window, first, end - 1)
     prove is_inside(spectrum, window, end - 1) and is_inside(spectrum, window, end - 2)
-    lines.ends_are_exact(line)
-    lines.area_between(line, window, line.x0, line.x1)
+    lines.area_inside(line, window)
   }
 }
 
@@ -177,5 +176,35 @@ pub proof fn average_is_between(
     average_is_tight(found.average, spectrum, window, found.peak.high)
     average_is_tight(found.average, spectrum, window, found.average.low)
     average_is_tight(found.average, spectrum, window, found.average.low - 1)
+  }
+}
+
+proof fn crowding_adds_no_area(
+  crowded: Spectrum,
+  sparse: Spectrum,
+  at: Int,
+  window: Window,
+  end: Int,
+) {
+  require adds_reading(crowded, sparse, at), 1 <= end <= sparse.values.size
+  require is_inside(sparse, window, at - 1), is_inside(sparse, window, at)
+  decreases end
+  claim curve.area(sparse, window, end) == curve.area(crowded, window, end + Int(end > at))
+
+  if end > 1 {
+    crowding_adds_no_area(crowded, sparse, at, window, end - 1)
+    if end == at + 1 {
+      lines.areas_add(
+        curve.line(crowded, at),
+        curve.line(crowded, end),
+        curve.line(sparse, at),
+        window,
+      )
+      prove curve.area(sparse, window, end) == curve.area(crowded, window, end + 1) by {
+        unfold curve.area(crowded, window, end + 1) 2
+      }
+    } else {
+      prove curve.line(sparse, end - 1) == curve.line(crowded, end - 1 + Int(end > at))
+    }
   }
 }
