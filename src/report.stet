@@ -1,7 +1,7 @@
 // The text that the command prints.
 import printf
 import unicode
-import ./assessment { Assessment, BandResult }
+import ./assessment { Assessment, BandResult, Findings }
 import ./order { Limit }
 import ./run { Run }
 import ./shift { Search }
@@ -73,17 +73,42 @@ fn details(name: Str, found: Assessment) -> Text {
   }
 }
 
-fn limits_table(findings: assessment.Findings) -> Text {
+fn limits_table(findings: Findings) -> Text { unicode.format_table(limit_rows(findings), []) }
+
+fn limit_rows(findings: Findings) -> List<List<Text>> {
+  // Under the heading, each limit has a row that's made from its own band's findings.
+  claim result.size > 0
+    and result[1..] == findings.bands.flat_map(found => {
+      found.band.limits.map(limit => limit_row(found, limit, findings.uncertainty))
+    })
+
   heading: List<Text> = ["band", "limit", "measured", "worst case", "verdict", "worst reading"]
   var rows: List<List<Text>> = [heading]
   for found in findings.bands {
     for limit in found.band.limits { rows.push(limit_row(found, limit, findings.uncertainty)) }
   }
 
-  unicode.format_table(rows, [])
+  rows
 }
 
 fn limit_row(found: BandResult, limit: Limit, uncertainty: Size) -> List<Text> {
+  claim result.size == 6 and result[0] == found.band.name
+  claim result[4] == label(verdict.judge_limit(found.survey, limit, uncertainty))
+
+  // The last cell has the band's highest reading, its lowest or both, each with its own wavelength.
+  claim if found.extremes is some(both) {
+    highest = "{percent(both.highest.value)} at {nm(both.highest.wavelength)} nm"
+    lowest = "{percent(both.lowest.value)} at {nm(both.lowest.wavelength)} nm"
+    match limit.statistic {
+      :average => result[5] == if limit.direction is :at_most { highest } else { lowest }
+      :peak => result[5] == highest
+      :dip => result[5] == lowest
+      :ripple => result[5] == "{highest}, {lowest}"
+    }
+  } else {
+    result[5] == "-"
+  }
+
   range = verdict.true_range(found.survey, limit.statistic, uncertainty)
   worst_case = if found.survey.flaw is none { worst_end(range, limit) } else { none }
   [

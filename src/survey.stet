@@ -54,18 +54,22 @@ spec fn is_first_with_value(spectrum: Spectrum, window: Window, reading: Reading
   }
 }
 
-// The lowest and highest readings in the window. A tie goes to the shortest wavelength.
-pub fn extremes(spectrum: Spectrum, window: Window) -> Extremes? {
-  claim every i, value in spectrum.values {
+// These are the lowest and highest readings in the window, or none if it has none. A tie goes to
+// the shortest wavelength.
+pub spec fn matches_scan(found: Extremes?, spectrum: Spectrum, window: Window) -> Bool {
+  (every i, value in spectrum.values {
     if is_inside(spectrum, window, i) {
-      result is some(found) and found.lowest.value <= value <= found.highest.value
+      found is some(both) and both.lowest.value <= value <= both.highest.value
     }
-  }
+  })
+    and if found is some(both) {
+      is_first_with_value(spectrum, window, both.lowest)
+        and is_first_with_value(spectrum, window, both.highest)
+    }
+}
 
-  claim if result is some(found) {
-    is_first_with_value(spectrum, window, found.lowest)
-      and is_first_with_value(spectrum, window, found.highest)
-  }
+pub fn extremes(spectrum: Spectrum, window: Window) -> Extremes? {
+  claim matches_scan(result, spectrum, window)
 
   (first, end) = indexes_inside(spectrum.wavelengths, window)
   if first >= end { return none }

@@ -142,6 +142,14 @@ pub spec fn fails_at(spectrum: Spectrum, band: Band, shift: Int, allowed: Tolera
   any limit in band.limits { misses(spectrum, moved(band, shift), limit, allowed) }
 }
 
+// The verdict that a piece's own readings call for, with no shift.
+pub spec fn deserved(spectrum: Spectrum, order: Order, uncertainty: Percentage) -> Verdict {
+  allowed = tolerances_for(spectrum, order, uncertainty)
+  if any band in order.bands { fails_at(spectrum, band, 0, allowed) } { return :failing }
+  if every band in order.bands { passes_at(spectrum, band, 0, allowed) } { return :passing }
+  :remeasure
+}
+
 // Judging a limit on a survey's figures is judging it on the readings.
 pub proof fn figures_decide(
   found: Survey,
@@ -235,6 +243,8 @@ pub fn judge(spectrum: Spectrum, order: Order, uncertainty: Percentage, shift: I
   claim if -max_units <= shift <= max_units {
     (result is :passing) == every band in order.bands { passes_at(spectrum, band, shift, allowed) }
   }
+
+  claim if shift == 0 { result == deserved(spectrum, order, uncertainty) }
 
   // The customer never gets a piece that was partly measured, or had a reading out of bounds.
   claim if result is :passing {
