@@ -11,7 +11,7 @@ import ./report { Entry }
 import ./run { Run }
 import ./sheet { Mistake }
 import ./spectrum { Spectrum }
-import ./units { Nanometers, Wavelength }
+import ./units { Nanometers, Percentage, Wavelength }
 import ./verdict { Verdict }
 
 // Checks a coating run's spectra against an order's limits, and maps the chamber.
@@ -111,37 +111,80 @@ fn print_report(take overview: Text, entries: [Entry]) {
   io.write_stdout(pending)
 }
 
-fn check(options: Options) -> Verdict {
-  wanted = read_order(options.order)
-  chamber = read_run(options.run)
-  folder = options.run.path()
-  positions = chamber.positions()
-  max_shift = Wavelength(options.max_shift.units)
-  entries = cores.map(positions, name => {
+data Job { wanted: Order, uncertainty: Percentage, max_shift: Wavelength, lists_passes: Bool }
+
+fn check_position(folder: Path, name: Str, job: Job) -> Entry {
+  claim if succeeds { result.position == name.bytes }
+
+  // The only spectrum that's read is the one in this position's file.
+  claim never uses files except [io.open, read_spectrum]
+  claim before io.open(path) { path == spectrum_path(folder, name) }
+
+  // The verdict is the one that its readings call for. With no readings, it's a RETEST.
+  claim if succeeds {
+    every read_spectrum(_) returned piece {
+      result.verdict == verdict.deserved(piece, job.wanted, job.uncertainty)
+    }
+  }
+
+  claim if succeeds { read_spectrum returned _ or result.verdict is :remeasure }
+  claim if succeeds { read_spectrum called or io.open failed _ }
+
+  file = io.open(spectrum_path(folder, name)) catch io.Error { reason: :missing, .. } {
+    return report.entry(name, :missing, job.max_shift)
+  }
+
+  piece = read_spectrum(file) catch Damage(damage) {
+    return report.entry(name, :damaged(damage), job.max_shift)
+  }
+
+  outcome = verdict.judge(piece, job.wanted, job.uncertainty)
+  if outcome is :passing and not job.lists_passes { return report.unlisted_pass(name) }
+  found = assessment.assess(piece, outcome, job.wanted, job.uncertainty, job.max_shift)
+  report.entry(name, found, job.max_shift)
+}
+
+fn spectrum_path(folder: Path, name: Str) -> Path { "{folder}/{name}.csv" }
+
+fn check_positions(folder: Path, positions: [Str], job: Job) -> List<Entry> {
+  claim if succeeds {
+    result.size == positions.size
+      and every i, name in positions { result[i].position == name.bytes }
+  }
+
+  cores.map(positions, name => {
     // This goes with the first position, so that the other cores needn't wait for it.
     if name == positions[0] {
       tasks.uncanceled(forever, () => warn_of_unplaced_spectra(folder, positions))
     }
 
-    file = io.open("{folder}/{name}.csv") catch io.Error { reason: :missing, .. } {
-      return report.entry(name, :missing, max_shift)
-    }
-
-    piece = read_spectrum(file) catch Damage(damage) {
-      return report.entry(name, :damaged(damage), max_shift)
-    }
-
-    outcome = verdict.judge(piece, wanted, chamber.uncertainty)
-    if outcome is :passing and not options.all { return report.unlisted_pass }
-    found = assessment.assess(piece, outcome, wanted, chamber.uncertainty, max_shift)
-    report.entry(name, found, max_shift)
+    check_position(folder, name, job)
   })
+}
 
-  print_report(report.overview(chamber, entries, max_shift), entries)
+fn worst_of(entries: [Entry]) -> Verdict {
+  claim (result is :passing) == every found in entries { found.verdict is :passing }
+  claim (result is :failing) == any found in entries { found.verdict is :failing }
 
   var overall = Verdict.passing
   for found in entries { overall = verdict.worse(overall, found.verdict) }
   overall
+}
+
+fn check(options: Options) -> Verdict {
+  // Each position is judged by the order and the uncertainty that were read.
+  claim before check_position(job: used) {
+    (any read_order(_) returned asked { identical(asked, used.wanted) })
+      and any read_run(_) returned given { given.uncertainty == used.uncertainty }
+  }
+
+  wanted = read_order(options.order)
+  chamber = read_run(options.run)
+  max_shift = Wavelength(options.max_shift.units)
+  job = Job { wanted, uncertainty: chamber.uncertainty, max_shift, lists_passes: options.all }
+  entries = check_positions(options.run.path(), chamber.positions(), job)
+  print_report(report.overview(chamber, entries, max_shift), entries)
+  worst_of(entries)
 }
 
 fn main() -> u8 {

@@ -3,7 +3,7 @@ import printf
 import unicode
 import ./assessment { Assessment, BandResult, Findings }
 import ./order { Limit }
-import ./run { Run }
+import ./run { Run, position_is_listed }
 import ./shift { Search }
 import ./survey { Bounds, Extremes, Flaw, Reading }
 import ./units { Wavelength, nm, percent }
@@ -17,35 +17,75 @@ table label(verdict: Verdict) -> Str {
 
 // All that's kept of a position until the report is printed. Each is written by the core that
 // judged the piece.
-pub data Entry { verdict: Verdict, shifts: Search?, text: Text }
+pub data Entry { position: ProofOnly<List<u8>>, verdict: Verdict, shifts: Search?, text: Text }
 
-pub const unlisted_pass = Entry { verdict: :passing, shifts: none, text: "" }
+pub fn unlisted_pass(name: Str) -> Entry {
+  Entry { position: proof_only(name.bytes), verdict: :passing, shifts: none, text: "" }
+}
 
 pub fn entry(name: Str, found: Assessment, max_shift: Wavelength) -> Entry {
+  claim result.position == name.bytes and result.verdict == found.verdict()
+  claim result.shifts == found.shifts()
+  claim result.text.starts_with("\n{name} {label(result.verdict)}\n")
+
   var text = "\n{name} {label(found.verdict())}\n"
   for line in details(name, found).lines() { text.add("  {line}\n") }
   shifts = found.shifts()
   if shifts is some(search) { text.add("  {shift_line(search, max_shift)}\n") }
   text.shrink_to_fit()
-  Entry { verdict: found.verdict(), shifts, text }
+  Entry { position: proof_only(name.bytes), verdict: found.verdict(), shifts, text }
 }
 
-// What comes above the entries' own text. They're in the order of the run's positions.
+// There's one entry for each of the run's positions, in order.
+pub spec fn are_for(entries: [Entry], run: Run) -> Bool {
+  entries.size == run.names().size
+    and every i, name in run.names() { entries[i].position == name.bytes }
+}
+
+// What comes above the entries' own text.
 pub fn overview(run: Run, entries: [Entry], max_shift: Wavelength) -> Text {
+  proved require are_for(entries, run)
+  claim result.starts_with(unicode.format_table(map_cells(run, entries), []))
+
   verdicts = entries.map(found => found.verdict)
-  var out = "{chamber_map(run, verdicts)}\n{tally(verdicts)}"
+  var out = "{unicode.format_table(map_cells(run, entries), [])}\n{tally(verdicts)}"
   searches = entries.filter_map(found => found.shifts)
   if not searches.is_empty() { out.add("{shift_summary(searches, max_shift)}\n") }
   out
 }
 
-fn chamber_map(run: Run, verdicts: [Verdict]) -> Text {
+// The cell has the position's name, and the verdict in that same position's entry.
+spec fn shows(cell: Str, place: Text?, entries: [Entry]) -> Bool {
+  opaque
+
+  name = place else return cell == "."
+  any found in entries {
+    found.position == name.bytes and cell == "{name} {label(found.verdict)}"
+  }
+}
+
+spec fn shows_each(cells: [Text], places: [Text?], entries: [Entry]) -> Bool {
+  cells.size == places.size and every i, place in places { shows(cells[i], place, entries) }
+}
+
+fn map_cells(run: Run, entries: [Entry]) -> List<List<Text>> {
+  proved require are_for(entries, run)
+  claim result.size == run.rows.size
+  claim every i, places in run.rows { shows_each(result[i], places, entries) }
+
   var rows = List<List<Text>>(), next = 0
-  for row in run.rows {
+  for row, places in run.rows {
+    invariant next == run.names_before(row, 0).size
+    invariant rows.size == row and every i in 0..row { shows_each(rows[i], run.rows[i], entries) }
+
     var cells = List<Text>()
-    for place in row {
+    for column, place in places {
+      invariant next == run.names_before(row, column).size
+      invariant shows_each(cells, places[..column], entries)
+
+      proof position_is_listed(run, row, column)
       if place is some(name) {
-        cells.push("{name} {label(verdicts[next])}")
+        cells.push("{name} {label(entries[next].verdict)}")
         next += 1
       } else {
         cells.push(".")
@@ -55,7 +95,7 @@ fn chamber_map(run: Run, verdicts: [Verdict]) -> Text {
     rows.push(cells)
   }
 
-  unicode.format_table(rows, [])
+  rows
 }
 
 fn tally(verdicts: [Verdict]) -> Text {

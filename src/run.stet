@@ -7,11 +7,40 @@ pub data Run {
   rows: List<List<Text?>>,  // The names of the positions. A none is a place that holds no piece.
 }
 
+spec fn names_in(places: [Text?]) -> [Text] { places.filter_map(place => place) }
+
+// The positions that come before a place, in reading order.
+pub spec fn Run.names_before(self, row: Int, column: Int) -> [Text] {
+  require 0 <= row <= @rows.size, column == 0 or row < @rows.size and 0 <= column <= @rows[row].size
+
+  above = @rows[..row].flat_map(places => names_in(places))
+  if column == 0 { above } else { above + names_in(@rows[row][..column]) }
+}
+
+pub spec fn Run.names(self) -> [Text] { @names_before(@rows.size, 0) }
+
+pub proof fn position_is_listed(run: Run, row: Int, column: Int) {
+  require 0 <= row < run.rows.size, 0 <= column < run.rows[row].size
+  claim if run.rows[row][column] is some(name) {
+    run.names().get(run.names_before(row, column).size) == name
+  }
+
+  places = run.rows[row]
+  prove run.rows == run.rows[..row] + [places] + run.rows[row + 1..]
+  prove places == places[..column] + [places[column]] + places[column + 1..]
+}
+
 // In reading order.
 pub fn Run.positions(self) -> List<Str> {
+  claim result == @names()
+
   var names = List<Str>()
-  for row in @rows {
-    for place in row {
+  for row, places in @rows {
+    invariant names == @names_before(row, 0)
+
+    for column, place in places {
+      invariant names == @names_before(row, column)
+
       if place is some(name) { names.push(name) }
     }
   }
