@@ -1,4 +1,5 @@
 // One line of a spectrum's file.
+import ./notation
 import ./units { Number, Places, Reflectance, Units, Wavelength }
 
 pub table Fault   | message: Str {
@@ -23,6 +24,8 @@ pub fn is_ignored(line: [u8], is_at_top: Bool) -> Bool {
 // This is the rule for a line, once it's trimmed. The faster ways to read one only take lines that
 // they're sure of, and leave the rest to it.
 pub fn read(line: [u8]) -> Row {
+  claim if succeeds { notation.row_of(line) == result } else { notation.row_of(line) is none }
+
   cells = line.strip_suffix(",") else line  // Some instruments end each line with a comma.
   at = cells.find_in(punctuation) else cells.find_in(blanks) else fail Fault.not_two_columns
   second = cells[at + 1..].trim()

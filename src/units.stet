@@ -1,5 +1,7 @@
 // Wavelengths and reflectances are whole numbers of small units. So sums are exact in any order,
 // and a figure that sits right on a limit isn't pushed over it by binary rounding.
+import ./notation
+import ./proofs/digits as lemmas
 
 pub const wavelength_places = 3   // A wavelength counts thousandths of a nanometer.
 pub const reflectance_places = 6  // A reflectance counts millionths of a percent.
@@ -20,11 +22,21 @@ pub type Percentage = i32 where 0 <= it <= full_reflection
 pub type Places = Int where 0 <= it <= reflectance_places
 pub data Number { units: Units, is_rounded: Bool }
 
+pub spec fn Number.equals(self, amount: notation.Amount) -> Bool {
+  @units == amount.units and @is_rounded == amount.is_rounded
+}
+
 const digits = ascii_set("0123456789")
 
 // Reads a number such as 12.5, -.25 or 1.5E-02, to the nearest unit with a half going away from
 // zero. Returns none if the text isn't a number, or is more than `max_units`.
 pub fn read_number(text: [u8], places: Places) -> Number? {
+  claim if notation.amount_of(text, places) is some(amount) and amount.units.abs() <= max_units {
+    result is some(number) and number.equals(amount)
+  } else {
+    result is none
+  }
+
   is_negative = text.starts_with("-")
   unsigned = if is_negative or text.starts_with("+") { text[1..] } else { text }
   mantissa_size = unsigned.find_where(c => c is 'e' | 'E') else unsigned.size
@@ -34,10 +46,28 @@ pub fn read_number(text: [u8], places: Places) -> Number? {
   if whole.size + fraction.size == 0 { return none }
   if whole.skip(0, digits) < whole.size or fraction.skip(0, digits) < fraction.size { return none }
 
-  kept_digits = whole.size + exponent + places
+  round(whole, fraction, whole.size + exponent + places, is_negative)
+}
+
+fn round(whole: [u8], fraction: [u8], kept_digits: Int, is_negative: Bool) -> Number? {
+  spec written = whole + fraction
+  spec amount = notation.rounded(written, kept_digits, is_negative)
+  proved require lemmas.are_digits(written, 0, written.size)
+  claim if result is some(number) { number.equals(amount) } else { amount.units.abs() > max_units }
+
   written_digits = whole.size + fraction.size
   var units = 0, rounds_up = false, is_rounded = false
   for at in 0..max(written_digits, kept_digits) {
+    invariant 0 <= units == notation.leading(written, min(at, kept_digits))
+    invariant rounds_up == (kept_digits < at and notation.digit(written, kept_digits) >= 5)
+    invariant is_rounded
+      == any i in 0..min(at, written.size) { i >= kept_digits and written[i] != '0' }
+
+    proof {
+      if at >= written_digits { lemmas.zeros_multiply(written, at, kept_digits) }
+      if at < kept_digits { lemmas.leading_grows(written, at + 1, kept_digits) }
+    }
+
     if at >= written_digits and units == 0 { break }  // Zero stays zero, whatever its exponent.
     digit = digit_at(whole, fraction, at)
     if at < kept_digits {

@@ -1,0 +1,68 @@
+// What the text of a spectrum's file means. The claims on reading one are stated with these. None
+// of it is built, and it calls nothing that is.
+import ./row { Row }
+
+// The digits are surrounded by zeros that aren't written.
+pub spec fn digit(digits: [u8], at: Int) -> Int {
+  if 0 <= at < digits.size { Int(digits[at]) - '0' } else { 0 }
+}
+
+// The number that the first `count` digits make.
+pub spec fn leading(digits: [u8], count: Int) -> Int {
+  if count <= 0 { 0 } else { 10 * leading(digits, count - 1) + digit(digits, count - 1) }
+}
+
+pub spec data Amount { units: Int, is_rounded: Bool }
+
+// Keeps some digits and rounds off the rest, with a half going away from zero.
+pub spec fn rounded(digits: [u8], kept: Int, is_negative: Bool) -> Amount {
+  size = leading(digits, kept) + Int(digit(digits, kept) >= 5)
+  Amount {
+    units: if is_negative { -size } else { size },
+    is_rounded: any at in 0..digits.size { at >= kept and digits[at] != '0' },
+  }
+}
+
+// `text` is empty, or begins with the letter E.
+pub spec fn exponent_of(text: [u8]) -> Int? {
+  if text.size == 0 { return 0 }
+  exponent = try parsed_int(text[1..])
+  if -32_768 <= exponent <= 32_767 { exponent } else { none }
+}
+
+// A number such as 12.5, -.25 or 1.5E-02, in units of so many decimal places.
+pub spec fn amount_of(text: [u8], places: Int) -> Amount? {
+  opaque
+
+  unsigned = if text.size > 0 and text[0] is '+' | '-' { text[1..] } else { text }
+  mantissa_size = unsigned.find_where(c => c is 'e' | 'E') else unsigned.size
+  exponent = try exponent_of(unsigned[mantissa_size..])
+  (whole, fraction) = unsigned[..mantissa_size].cut('.')
+  digits = whole + (fraction else [])
+  if digits.size == 0 or not every c in digits { '0' <= c <= '9' } { return none }
+  rounded(digits, whole.size + exponent + places, text[0] == '-')
+}
+
+const punctuation = ascii_set(",;")
+const blanks = ascii_set(" \t")
+
+// The two cells of a trimmed line.
+pub spec fn cells_of(line: [u8]) -> ([u8], [u8])? {
+  opaque
+
+  cells = line.strip_suffix(",") else line
+  at = try (cells.find_in(punctuation) else cells.find_in(blanks))
+  second = cells[at + 1..].trim()
+  if second.find_in(punctuation) is none { (cells[..at].trim(), second) } else { none }
+}
+
+// The reading on a trimmed line, or none if it's damaged.
+pub spec fn row_of(line: [u8]) -> Row? {
+  opaque
+
+  (first, second) = try cells_of(line)
+  wavelength = try amount_of(first, 3)
+  value = try amount_of(second, 6)
+  if not 0 <= wavelength.units <= 1_000_000_000 or value.units.abs() > 1_000_000_000 { return none }
+  Row { wavelength: i32(wavelength.units), value: i32(value.units), is_rounded: value.is_rounded }
+}
