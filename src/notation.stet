@@ -43,8 +43,8 @@ pub spec fn amount_of(text: [u8], places: Int) -> Amount? {
   rounded(digits, whole.size + exponent + places, text[0] == '-')
 }
 
-const punctuation = ascii_set(",;")
-const blanks = ascii_set(" \t")
+pub const punctuation = ascii_set(",;")
+pub const blanks = ascii_set(" \t")
 
 // The two cells of a trimmed line.
 pub spec fn cells_of(line: [u8]) -> ([u8], [u8])? {
@@ -65,4 +65,18 @@ pub spec fn row_of(line: [u8]) -> Row? {
   value = try amount_of(second, 6)
   if not 0 <= wavelength.units <= 1_000_000_000 or value.units.abs() > 1_000_000_000 { return none }
   Row { wavelength: i32(wavelength.units), value: i32(value.units), is_rounded: value.is_rounded }
+}
+
+pub spec fn starts_with_number(line: [u8]) -> Bool {
+  line.size > 0 and line[0] is '0'..='9' | '+' | '-' | '.'
+}
+
+// This is one line with its line feed, and it gives this row wherever in a file it is.
+pub spec fn is_reading(line: [u8], row: Row) -> Bool {
+  opaque
+
+  line.find('\n') == line.size - 1
+    and line[0] < 128  // It has no byte order mark.
+    and starts_with_number(line[..line.size - 1].trim())
+    and row_of(line[..line.size - 1].trim()) == row
 }

@@ -70,11 +70,11 @@ pub fn Reader.add(edit self, chunk: [u8], is_last: Bool) -> Size {
 
 // Returns the size of the first line of `text`, or none if its end is still to come.
 inline fn Reader.add_line(edit self, text: [u8], is_last: Bool) -> Size? {
-  (found, size) = row.read_first(text) else return @add_unusual_line(text, is_last)
-  @push(found)
+  line = row.read_first(text) else return @add_unusual_line(text, is_last)
+  @push(line.row)
   @lines_to_wait -= 1
-  if @lines_to_wait == 0 { @layouts.learn(text[..size]) }
-  size
+  if @lines_to_wait == 0 { @layouts.learn(text[..line.size]) }
+  line.size
 }
 
 fn Reader.add_unusual_line(edit self, text: [u8], is_last: Bool) -> Size? {

@@ -8,8 +8,9 @@ test "ordinary lines are read in one pass" {
     "+4.005E+02;2.5e-1,\r\n",
     "400.50000000000006 , .25\n",
   )
-  expect read_first("{line}401,1\n")
-    == (Row { wavelength: 400_500, value: 250_000, is_rounded: false }, line.size)
+  found = read_first("{line}401,1\n")
+  expect found?.row == Row { wavelength: 400_500, value: 250_000, is_rounded: false }
+  expect found?.size == line.size
 }
 
 test "a line that's read in one pass is read as the rule says" (seed: u64) {
@@ -18,7 +19,8 @@ test "a line that's read in one pass is read as the rule says" (seed: u64) {
     style = samples.any_style(edit rng)
     var text = samples.line_in(style, rng.below(1_100_000), samples.any_value(edit rng))
     for _ in 0..rng.below(3) { samples.spoil(edit rng, edit text) }
-    (found, size) = read_first(text) else continue
+    line = read_first(text) else continue
+    (found, size) = (line.row, line.size)
     expect text.find('\n') == size - 1
     expect not is_ignored(text[..size].trim(), is_at_top: true)
     expect read(text[..size].trim()) == found
@@ -52,5 +54,5 @@ test "numbers at the limits are read as the rule says, or left to it" {
     "-+1",
   )
   line = each("{number},1", "1,{number}", "{number} {number}")
-  if read_first("{line}\n") is some((found, _)) { expect read(line) == found }
+  if read_first("{line}\n") is some(found) { expect read(line) == found.row }
 }
