@@ -2,7 +2,9 @@
 // line after line with one layout, and the rest use only a few.
 import masks
 import ./batch
-import ./units { Reflectance, Wavelength }
+import ./proofs/columns as digit_columns { Model }
+import ./proofs/shape { Numeral, Shape }
+import ./units { Places, Reflectance, Wavelength }
 
 pub const max_width = 32  // bytes in a line
 
@@ -19,48 +21,168 @@ data Columns {
 }
 
 // The lines that differ from one good line only in their digits.
-type Layout { width: Width, halves: [Columns; 2] }
+type Layout { width: Width, halves: [Columns; 2], model: ProofOnly<Model> }
+  claim @model.is_simple() and @width == @model.line.size
+  claim every at in 0..@width { accepts(@halves, at, @model.is_kept(at), @model.line[at]) }
+  claim gathers(@halves[0], 0, @model) and (@width <= 16 or gathers(@halves[1], 1, @model))
+
+// The column accepts any digit, or else just this byte.
+spec fn accepts(halves: [Columns; 2], at: Int, is_digit: Bool, byte: u8) -> Bool {
+  require 0 <= at < max_width
+
+  (pattern, most) = (halves[at / 16].pattern[at % 16], halves[at / 16].most[at % 16])
+  if is_digit { pattern == '0' and most == 9 } else { pattern == byte and most == 0 }
+}
+
+spec fn gathers(half: Columns, index: Int, model: Model) -> Bool {
+  every place in 0..16 {
+    is_source(half.sources[place], half.most, model.column_of(place) - 16 * index)
+  }
+}
+
+// It's the digit's column, if that's in this half, and otherwise one that gives 0.
+spec fn is_source(source: Int, most: [u8; 16], column: Int) -> Bool {
+  if 0 <= column < 16 { source == column } else { 0 <= source < 16 and most[source] == 0 }
+}
 
 const numeral = ascii_set("0123456789.")
 const unsupported = ascii_set("-eE")
 
-// `line` has to be one that `row.read` accepts, and its line feed. Returns none if it's too long,
-// or a number is negative, has an exponent, needs rounding or has more than 8 digits in its units.
-fn of_line(line: [u8]) -> Layout? {
+// `line` has to be one that `row.read_first` took. Returns none if it's too long, or a number is
+// negative, has an exponent, needs rounding or has more than 8 digits in its units.
+fn of_line(line: [u8], shape: ProofOnly<Shape>) -> Layout? {
+  proved require shape.fits(line), shape.size == line.size
+
   width = try Width.of(line.size)
   if line.find_in(unsupported) is not none { return none }
+  prove every byte in line { byte is not '-' | 'e' | 'E' }
 
   var halves = [Columns {}; 2]
   for at, byte in line {
-    halves[at / 16].pattern[at % 16] = byte
-    halves[at / 16].most[at % 16] = 0
+    invariant every i in 0..at { accepts(halves, i, false, line[i]) }
+
+    set_column(edit halves, at, false, byte)
   }
 
-  var columns: [Int?; 16] = [none; 16], end: Size = 0
-  for number, places in [units.wavelength_places, units.reflectance_places] {
-    start = end + try line[end..].find_in(numeral)
-    end = line.skip(start, numeral)
-    point = start + line[start..end].find_or_end('.')
-    for at in start..end {
-      power = places + point - at - Int(at < point)
-      if at != point and 0 <= power < 8 {
-        columns[8 * number + 7 - power] = at
-        halves[at / 16].pattern[at % 16] = '0'
-        halves[at / 16].most[at % 16] = 9
-      } else if line[at] is '1'..='9' {
-        return none
+  (first, end) =
+    try keep_digits(line, 0, units.wavelength_places, edit halves, proof_only(shape.first))
+  (second, _) =
+    try keep_digits(line, end, units.reflectance_places, edit halves, proof_only(shape.second))
+  spec model = Model { line, shape }
+  prove every at in 0..width { accepts(halves, at, model.is_kept(at), line[at]) }
+
+  // Each half that's used has a column that gives 0.
+  spec fixed = if model.is_kept(0) { shape.first.point } else { 0 }
+  prove fixed < 16 and accepts(halves, fixed, false, line[fixed])
+  prove accepts(halves, width - 1, false, '\n')
+  halves[0].sources = sources_of(halves[0].most, 0, first, second)
+  halves[1].sources = sources_of(halves[1].most, 1, first, second)
+  Layout { width, halves, model: proof_only(model) }
+}
+
+inline fn set_column(edit halves: [Columns; 2], at: Int, is_digit: Bool, byte: u8) {
+  require 0 <= at < max_width
+  claim accepts(halves, at, is_digit, byte)
+  claim every i in 0..max_width { i == at or is_unchanged(halves, old halves, i) }
+
+  halves[at / 16].pattern[at % 16] = if is_digit { '0' } else { byte }
+  halves[at / 16].most[at % 16] = if is_digit { 9 } else { 0 }
+}
+
+spec fn is_unchanged(now: [Columns; 2], was: [Columns; 2], at: Int) -> Bool {
+  require 0 <= at < max_width
+
+  now[at / 16].pattern[at % 16] == was[at / 16].pattern[at % 16]
+    and now[at / 16].most[at % 16] == was[at / 16].most[at % 16]
+}
+
+// The columns of a number's 8 digits, or -1 for a digit that isn't written.
+type DigitColumns = [Int; 8]
+
+// Lets the digits of the next number after `from` vary. Returns their columns, and where it ends.
+fn keep_digits(
+  line: [u8],
+  from: Int,
+  places: Places,
+  edit halves: [Columns; 2],
+  parts: ProofOnly<Numeral>,
+) -> (DigitColumns, Int)? {
+  proved require parts.fits(line), parts.letter == parts.end < line.size <= max_width
+  proved require 0 <= from <= parts.start, line[parts.start] != '-'
+  proved require every at in from..parts.start { line[at] is not '0'..='9' | '.' }
+  proved require line[parts.end] is not '0'..='9' | '.'
+  claim if result is some((columns, end)) {
+    end == parts.end
+      and digit_columns.is_simple(parts, places, line)
+      and (every place in 0..8 {
+        columns[place] == digit_columns.column_of(parts, places, 7 - place)
+      })
+      and every at in 0..max_width {
+        if digit_columns.is_kept(parts, places, at) {
+          accepts(halves, at, true, 0)
+        } else {
+          is_unchanged(halves, old halves, at)
+        }
+      }
+  }
+
+  start = from + try line[from..].find_in(numeral)
+  prove numeral.has(line[from..][parts.whole - from]) and start == parts.whole
+  end = line.skip(start, numeral)
+  prove end == parts.end
+  point = start + line[start..end].find_or_end('.')
+  prove parts.point == end or line[start..end][parts.point - start] == '.'
+  prove point == parts.point
+  var columns = [-1; 8]
+  for at in start..end {
+    invariant every i in start..at {
+      i == point or digit_columns.is_kept(parts, places, i) or line[i] == '0'
+    }
+
+    invariant every place in 0..8 {
+      column = digit_columns.column_of(parts, places, 7 - place)
+      columns[place] == if column < at { column } else { -1 }
+    }
+
+    invariant every i in 0..max_width {
+      if i < at and digit_columns.is_kept(parts, places, i) {
+        accepts(halves, i, true, 0)
+      } else {
+        is_unchanged(halves, old halves, i)
       }
     }
-  }
 
-  for index, edit half in halves {
-    zero = half.most.find(0) else continue
-    for digit, column in columns {
-      half.sources[digit] = u8(if column is some(at) and at / 16 == index { at % 16 } else { zero })
+    power = places + point - at - Int(at < point)
+    if at != point and 0 <= power < 8 {
+      columns[7 - power] = at
+      set_column(edit halves, at, true, line[at])
+    } else if line[at] is '1'..='9' {
+      return none
     }
   }
 
-  Layout { width, halves }
+  (columns, end)
+}
+
+fn sources_of(most: [u8; 16], index: Int, first: DigitColumns, second: DigitColumns) -> [u8; 16] {
+  claim if most.has(0) {
+    every place in 0..16 {
+      is_source(
+        result[place],
+        most,
+        (if place < 8 { first[place] } else { second[place - 8] }) - 16 * index,
+      )
+    }
+  }
+
+  var sources = [u8(0); 16]
+  zero = most.find(0) else return sources
+  for place in 0..16 {
+    column = (if place < 8 { first[place] } else { second[place - 8] }) - 16 * index
+    sources[place] = u8(if 0 <= column < 16 { column } else { zero })
+  }
+
+  sources
 }
 
 const slot_count = 64
@@ -70,9 +192,11 @@ pub type Layouts { slots: List<Layout?> } where slots.size == slot_count
 
 pub fn Layouts.new() -> Layouts { Layouts { slots: List.filled(slot_count, none) } }
 
-// `line` has to be one that `row.read` accepts, and its line feed.
-pub fn Layouts.learn(edit self, line: [u8]) {
-  layout = of_line(line) else return
+// `line` has to be one that `row.read_first` took.
+pub fn Layouts.learn(edit self, line: [u8], shape: ProofOnly<Shape>) {
+  proved require shape.fits(line), shape.size == line.size
+
+  layout = of_line(line, shape) else return
   @slots[slot_of(masks.bitmask_x32(k => k < line.size and not line[k].is_digit()))] = layout
 }
 

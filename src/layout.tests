@@ -2,9 +2,14 @@ import random
 import ./row { Row }
 import ./samples
 
+fn layout_of(line: [u8]) -> Layout? {
+  found = row.read_first(line) else return none
+  of_line(line, found.shape)
+}
+
 // The rows that vectors read from `text`, once they've been shown `model`.
 fn rows_like(model: [u8], text: [u8]) -> List<Row> {
-  known = of_line(model) else return []
+  known = layout_of(model) else return []
   var wavelengths = List<Wavelength>(), values = List<Reflectance>()
   count = known.read_batches(concat([text, "#".repeat(max_width)]), edit wavelengths, edit values)
   List.filled_by(count, i => Row {
@@ -33,8 +38,9 @@ test "every digit counts for its own place" {
 
 test "a line that vectors can't read has no layout" {
   line = each("400,-1", "4e2,1", "400,100", "100000,1", "400.0001,1", "400,0.1234567")
-  expect of_line("{line}\n") is none
-  expect of_line("400{" ".repeat(28)}1\n") is none
+  expect row.read_first("{line}\n") is not none
+  expect layout_of("{line}\n") is none
+  expect layout_of("400{" ".repeat(28)}1\n") is none
 }
 
 test "a stray byte anywhere in a batch stops it" {
@@ -71,7 +77,7 @@ test "lines that vectors read are read as the rule says" (seed: u64) {
 fn ragged_rows(models: [List<u8>], text: [u8]) -> List<Row> {
   var known = Layouts(), wavelengths = List<Wavelength>(), values = List<Reflectance>()
   for model in models {
-    if row.read_first(model) is not none { known.learn(model) }
+    if row.read_first(model) is some(line) { known.learn(model, line.shape) }
   }
 
   done = known.read(concat([text, "#".repeat(max_width)]), edit wavelengths, edit values)

@@ -73,7 +73,7 @@ inline fn Reader.add_line(edit self, text: [u8], is_last: Bool) -> Size? {
   line = row.read_first(text) else return @add_unusual_line(text, is_last)
   @push(line.row)
   @lines_to_wait -= 1
-  if @lines_to_wait == 0 { @layouts.learn(text[..line.size]) }
+  if @lines_to_wait == 0 { @layouts.learn(text[..line.size], line.shape) }
   line.size
 }
 
