@@ -1,9 +1,14 @@
 // Reads lines with vectors, by knowing which columns their digits are in. Most instruments write
 // line after line with one layout, and the rest use only a few.
+part proofs/layout
+
 import masks
 import ./batch
+import ./notation { Readings }
 import ./proofs/columns as digit_columns { Model }
+import ./proofs/rows { adds }
 import ./proofs/shape { Numeral, Shape }
+import ./row { Row }
 import ./units { Places, Reflectance, Wavelength }
 
 pub const max_width = 32  // bytes in a line
@@ -202,11 +207,6 @@ pub fn Layouts.learn(edit self, line: [u8], shape: ProofOnly<Shape>) {
 
 inline fn slot_of(other_bytes: u32) -> Int { Int((other_bytes *% 0x9e37_79b1) >> 26) }
 
-// Reading only adds to a list.
-pub spec fn extends(now: [Wavelength], before: [Wavelength]) -> Bool {
-  now.size >= before.size and every i in 0..before.size { now[i] == before[i] }
-}
-
 pub data Progress { lines: Size = 0, bytes: Size = 0 }
 
 // Reads lines from the start of `text` for as long as it knows their layouts. It may leave the last
@@ -217,14 +217,32 @@ pub fn Layouts.read(
   edit wavelengths: List<Wavelength>,
   edit values: List<Reflectance>,
 ) -> Progress {
-  claim extends(wavelengths, old wavelengths)
+  spec was = Readings { wavelengths: old wavelengths, values: old values }
+
+  // Each line that's passed over adds one reading, and it's the one that the line spells.
+  claim adds(text, 0, result.bytes, was, Readings { wavelengths, values })
+  claim values.size == old values.size + result.lines
+  claim terminates
 
   var done = Progress {}
+  proof rows.adds_nothing(text, 0, was)
   while done.bytes + max_width <= text.size {
+    invariant adds(text, 0, done.bytes, was, Readings { wavelengths, values })
+    invariant values.size == old values.size + done.lines
+    decreases text.size - done.bytes
+
     layout = @slots[look_up(text, done.bytes).slot] else break
+    spec earlier = Readings { wavelengths, values }
     count = layout.read_batches(text[done.bytes..], edit wavelengths, edit values)
+    spec then = Readings { wavelengths, values }
+    proof rows.rest_joins(text, done.bytes, count * layout.width, was, earlier, then)
     done.bytes += count * layout.width
     ragged = @read_ragged(text[done.bytes..], edit wavelengths, edit values)
+    proof rows.rest_joins(text, done.bytes, ragged.bytes, was, then, Readings {
+      wavelengths,
+      values,
+    })
+
     done = Progress { lines: done.lines + count + ragged.lines, bytes: done.bytes + ragged.bytes }
     if ragged.lines < batch.size { break }
   }
@@ -237,6 +255,9 @@ data Guess { slot: Int, width: Int }
 // A line that's too long gets a width of 33, and no layout will suit it.
 inline fn look_up(text: [u8], at: Size) -> Guess {
   require at + max_width <= text.size
+  claim 1 <= result.width <= max_width + 1
+  claim result.width > max_width or text[at + result.width - 1] == '\n'
+  claim every k in 0..result.width - 1 { text[at + k] != '\n' }
 
   feeds = masks.bitmask_x32(k => text[at + k] == '\n')
   other_bytes = masks.bitmask_x32(k => (text[at + k] ^ '0') > 9)
@@ -250,40 +271,114 @@ simd fn Layouts.read_ragged(
   edit wavelengths: List<Wavelength>,
   edit values: List<Reflectance>,
 ) -> Progress {
-  claim extends(wavelengths, old wavelengths)
+  spec was = Readings { wavelengths: old wavelengths, values: old values }
+  claim adds(text, 0, result.bytes, was, Readings { wavelengths, values })
+  claim values.size == old values.size + result.lines and result.lines <= result.bytes
 
   var digits: batch.Digits = [[0; 64]; 4], lines: Size = 0, at: Size = 0
+  spec var starts: List<Int> = [0]
   while lines < batch.size and at + max_width <= text.size {
+    invariant lines <= batch.size and lines <= at <= text.size
+    invariant starts.size == lines + 1 and starts[0] == 0 and starts[lines] == at
+    invariant every line in 0..lines {
+      has_digits(digits, line, text, starts[line], starts[line + 1])
+    }
+
     guess = look_up(text, at)
     layout = @slots[guess.slot] else break
     found = digits_of_line(text, at, layout) else break
-    for k in 0..16 { digits[lines % 4][lines / 4 * 16 + k] = found[k] }
+    spec earlier = digits
+    set_line(edit digits, lines, found)
+    proof {
+      layout_reads(layout, text, at, digits, lines)
+      line_ends_at_feed(digits, lines, text, at, at + layout.width)
+      prove guess.width == layout.width
+      prove every line in 0..lines {
+        has_digits(digits, line, text, starts[line], starts[line + 1])
+      } by {
+        line_is_kept(earlier, digits, line, text, starts[line], starts[line + 1])
+      }
+    }
+
     at += guess.width
     lines += 1
+    spec starts = starts + [Int(at)]
   }
 
-  unused = batch.size - lines
+  push_lines(digits, lines, edit wavelengths, edit values, proof_only(Origin { text, starts }))
+  Progress { lines, bytes: at }
+}
+
+inline fn set_line(edit digits: batch.Digits, line: Size, found: [u8; 16]) {
+  require line < batch.size
+  claim every other in 0..batch.size {
+    every place in 0..16 {
+      batch.digit_of_line(digits, other, place)
+        == if other == line { found[place] } else { batch.digit_of_line(old digits, other, place) }
+    }
+  }
+
+  for k in 0..16 { digits[line % 4][line / 4 * 16 + k] = found[k] }
+}
+
+// Where a batch's lines start, and then where the last one ends.
+spec data Origin { text: List<u8>, starts: List<Int> }
+
+// Adds the readings of a batch's first `count` lines.
+inline fn push_lines(
+  digits: batch.Digits,
+  count: Size,
+  edit wavelengths: List<Wavelength>,
+  edit values: List<Reflectance>,
+  origin: ProofOnly<Origin>,
+) {
+  spec was = Readings { wavelengths: old wavelengths, values: old values }
+  spec starts = origin.starts
+  proved require count <= batch.size, starts.size == count + 1, 0 <= starts[0] <= origin.text.size
+  proved require every line in 0..count {
+    has_digits(digits, line, origin.text, starts[line], starts[line + 1])
+  }
+
+  claim adds(origin.text, starts[0], starts[count], was, Readings { wavelengths, values })
+  claim values.size == old values.size + count
+
   batch.push(digits, edit wavelengths, edit values)
+  proof rows.adds_lines(origin.text, starts, count, was, Readings { wavelengths, values })
+  unused = batch.size - count
   wavelengths.truncate(wavelengths.size - unused)
   values.truncate(values.size - unused)
-  Progress { lines, bytes: at }
 }
 
 // Returns none if the line doesn't have this layout.
 inline fn digits_of_line(text: [u8], at: Size, layout: Layout) -> [u8; 16]? {
   require at + max_width <= text.size
+  claim if result is some(digits) {
+    layout.suits(text, at)
+      and every place in 0..16 { digits[place] == layout.gathered(text, at, place) }
+  }
 
-  var digits = [u8(0); 16], misfits: u16 = 0
-  for half in 0..2 {
-    if half == 1 and layout.width <= 16 { break }
-    columns = layout.halves[half]
-    var bytes = [u8(0); 16]
-    for k in 0..16 { bytes[k] = text[at + 16 * half + k] ^ columns.pattern[k] }
-    misfits |= masks.bitmask_x16(k => bytes[k] > columns.most[k])
-    for k in 0..16 { digits[k] |= bytes[Int(columns.sources[k] & 15)] }
+  var digits = [u8(0); 16]
+  var misfits = add_half(text, at, layout.halves[0], edit digits)
+  if layout.width > 16 {
+    misfits |= add_half(text, at + 16, layout.halves[1], edit digits)
   }
 
   if misfits == 0 { digits } else { none }
+}
+
+// Returns a bit for each byte that doesn't suit its column.
+inline fn add_half(text: [u8], at: Size, columns: Columns, edit digits: [u8; 16]) -> u16 {
+  require at + 16 <= text.size
+  claim if result == 0 { columns.suit(text, at) }
+  claim every place in 0..16 {
+    digits[place] == (old digits)[place] | columns.gathered(text, at, place)
+  }
+
+  var bytes = [u8(0); 16]
+  for k in 0..16 { bytes[k] = text[at + k] ^ columns.pattern[k] }
+  prove every k in 0..16 { bytes[k] == columns.byte(text, at, k) }
+  for k in 0..16 { digits[k] |= bytes[Int(columns.sources[k] & 15)] }
+  masks.bitmask_x16(k => bytes[k] > columns.most[k])
 }
 
 // Reads batches of lines from the start of `text` for as long as they have this layout, and returns
@@ -294,7 +389,9 @@ fn Layout.read_batches(
   edit wavelengths: List<Wavelength>,
   edit values: List<Reflectance>,
 ) -> Size {
-  claim extends(wavelengths, old wavelengths)
+  spec was = Readings { wavelengths: old wavelengths, values: old values }
+  claim adds(text, 0, result * @width, was, Readings { wavelengths, values })
+  claim values.size == old values.size + result
 
   if @width <= 16 {
     read_narrow(self, text, edit wavelengths, edit values)
@@ -309,7 +406,10 @@ simd fn read_narrow(
   edit wavelengths: List<Wavelength>,
   edit values: List<Reflectance>,
 ) -> Size {
-  claim extends(wavelengths, old wavelengths)
+  proved require layout.width <= 16
+  spec was = Readings { wavelengths: old wavelengths, values: old values }
+  claim adds(text, 0, result * layout.width, was, Readings { wavelengths, values })
+  claim values.size == old values.size + result
 
   read_all(layout, false, text, edit wavelengths, edit values)
 }
@@ -320,7 +420,10 @@ simd fn read_wide(
   edit wavelengths: List<Wavelength>,
   edit values: List<Reflectance>,
 ) -> Size {
-  claim extends(wavelengths, old wavelengths)
+  proved require layout.width > 16
+  spec was = Readings { wavelengths: old wavelengths, values: old values }
+  claim adds(text, 0, result * layout.width, was, Readings { wavelengths, values })
+  claim values.size == old values.size + result
 
   read_all(layout, true, text, edit wavelengths, edit values)
 }
@@ -332,30 +435,116 @@ inline fn read_all(
   edit wavelengths: List<Wavelength>,
   edit values: List<Reflectance>,
 ) -> Size {
-  claim extends(wavelengths, old wavelengths)
+  proved require is_wide == (layout.width > 16)
+  spec was = Readings { wavelengths: old wavelengths, values: old values }
+  claim adds(text, 0, result * layout.width, was, Readings { wavelengths, values })
+  claim values.size == old values.size + result
 
   width = layout.width
   var at: Size = 0, count: Size = 0
+  proof rows.adds_nothing(text, 0, was)
   while at + (batch.size - 1) * width + max_width <= text.size {
-    var highest = [[u8(0); 64]; 2], digits = [[u8(0); 64]; 4]
-    for line in 0..4 {
-      start = at + line * width
-      digits[line] = digits_at(text, start, width, layout.halves[0], edit highest[0])
-      if is_wide {
-        more = digits_at(text, start + 16, width, layout.halves[1], edit highest[1])
-        for k in 0..64 { digits[line][k] |= more[k] }
-      }
+    invariant at == count * width and values.size == old values.size + count
+    invariant adds(text, 0, at, was, Readings { wavelengths, values })
+
+    var digits: batch.Digits = [[0; 64]; 4]
+    if not gather_batch(layout, is_wide, text, at, edit digits) { break }
+
+    spec starts = range_list(0, batch.size + 1).map(line => at + line * width)
+    prove every line in 0..batch.size {
+      has_digits(digits, line, text, starts[line], starts[line + 1])
+    } by {
+      layout_reads(layout, text, at + line * width, digits, line)
     }
 
-    if not suits(highest[0], layout.halves[0]) { break }
-    if is_wide and not suits(highest[1], layout.halves[1]) { break }
+    spec then = Readings { wavelengths, values }
+    push_lines(
+      digits,
+      batch.size,
+      edit wavelengths,
+      edit values,
+      proof_only(Origin { text, starts }),
+    )
+    proof rows.additions_join(text, 0, at, at + batch.size * width, was, then, Readings {
+      wavelengths,
+      values,
+    })
 
-    batch.push(digits, edit wavelengths, edit values)
     at += batch.size * width
     count += batch.size
   }
 
   count
+}
+
+// Returns whether all the lines of the batch at `at` have this layout.
+inline fn gather_batch(
+  layout: Layout,
+  is_wide: Bool,
+  text: [u8],
+  at: Size,
+  edit digits: batch.Digits,
+) -> Bool {
+  require at + (batch.size - 1) * layout.width + max_width <= text.size
+  proved require is_wide == (layout.width > 16)
+  claim if result {
+    every line in 0..batch.size { layout.fills(text, at + line * layout.width, digits, line) }
+  }
+
+  width = layout.width
+  var highest = [[u8(0); 64]; 2]
+  for row in 0..4 {
+    invariant every line in 0..batch.size {
+      if line % 4 < row {
+        layout.is_in(text, at + line * width, digits[line % 4], highest, line / 4)
+      }
+    }
+
+    spec earlier = highest
+    digits[row] = gather_row(layout, is_wide, text, at + row * width, edit highest)
+    prove every line in 0..batch.size {
+      if line % 4 <= row {
+        layout.is_in(text, at + line * width, digits[line % 4], highest, line / 4)
+      }
+    } by {
+      if line % 4 < row {
+        stays_in(layout, text, at + line * width, digits[line % 4], earlier, highest, line / 4)
+      } else {
+        prove at + line * width == at + row * width + line / 4 * 4 * width
+      }
+    }
+  }
+
+  if not suits(highest[0], layout.halves[0]) { return false }
+  if is_wide and not suits(highest[1], layout.halves[1]) { return false }
+  prove every line in 0..batch.size { layout.fills(text, at + line * width, digits, line) } by {
+    line_is_filled(layout, text, at + line * width, digits, highest, line)
+  }
+
+  true
+}
+
+inline fn gather_row(
+  layout: Layout,
+  is_wide: Bool,
+  text: [u8],
+  at: Size,
+  edit highest: [[u8; 64]; 2],
+) -> [u8; 64] {
+  require at + 12 * layout.width + max_width <= text.size
+  proved require is_wide == (layout.width > 16)
+  claim has_risen(old highest, highest)
+  claim every quarter in 0..4 {
+    layout.is_in(text, at + quarter * 4 * layout.width, result, highest, quarter)
+  }
+
+  var digits = digits_at(text, at, layout.width, layout.halves[0], edit highest[0])
+  if is_wide {
+    more = digits_at(text, at + 16, layout.width, layout.halves[1], edit highest[1])
+    for k in 0..64 { digits[k] |= more[k] }
+  }
+
+  digits
 }
 
 // Each quarter of the result has the digits of one line. They're every fourth line from `at`.
@@ -367,6 +556,13 @@ inline fn digits_at(
   edit highest: [u8; 64],
 ) -> [u8; 64] {
   require at + 12 * width + 16 <= text.size
+  claim every k in 0..64 { highest[k] >= (old highest)[k] }
+  claim every quarter in 0..4 {
+    every k in 0..16 {
+      result[16 * quarter + k] == columns.gathered(text, at + quarter * 4 * width, k)
+        and highest[16 * quarter + k] >= columns.byte(text, at + quarter * 4 * width, k)
+    }
+  }
 
   var bytes = [u8(0); 64], digits = [u8(0); 64]
   for k in 0..64 { bytes[k] = text[at + k / 16 * 4 * width + k % 16] }
@@ -380,6 +576,10 @@ inline fn digits_at(
 }
 
 inline fn suits(highest: [u8; 64], columns: Columns) -> Bool {
+  claim if result {
+    every k in 0..64 { highest[k] <= columns.most[k % 16] }
+  }
+
   var misfits: u64 = 0
   for k in 0..64 {
     misfits |= if highest[k] > columns.most[k % 16] { u64(1) << k } else { 0 }

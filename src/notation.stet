@@ -1,6 +1,7 @@
 // What the text of a spectrum's file means. The claims on reading one are stated with these. None
 // of it is built, and it calls nothing that is.
 import ./row { Row }
+import ./units { Reflectance, Wavelength }
 
 // The digits are surrounded by zeros that aren't written.
 pub spec fn digit(digits: [u8], at: Int) -> Int {
@@ -79,4 +80,10 @@ pub spec fn is_reading(line: [u8], row: Row) -> Bool {
     and line[0] < 128  // It has no byte order mark.
     and starts_with_number(line[..line.size - 1].trim())
     and row_of(line[..line.size - 1].trim()) == row
+}
+
+pub spec data Readings { wavelengths: List<Wavelength>, values: List<Reflectance> }
+
+pub spec fn Readings.and_then(self, row: Row) -> Readings {
+  Readings { wavelengths: @wavelengths + [row.wavelength], values: @values + [row.value] }
 }
