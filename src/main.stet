@@ -5,7 +5,9 @@ import io
 import system
 import tasks
 import ./assessment
+import ./notation { is_sound, is_spectrum_of }
 import ./order { Order }
+import ./proofs/tables
 import ./reader { Damage, Reader }
 import ./report { Entry }
 import ./run { Run }
@@ -59,12 +61,42 @@ fn read_run(folder: cli.File) -> Run {
 const chunk_size = 32 * 1024
 
 fn read_in_chunks(file: io.File, size: Size) -> Spectrum {
+  claim never uses files except [files.read]
+  claim every contents: List<u8> {
+    if io.holds(file.name, contents) and contents.size == size {
+      (if succeeds { is_spectrum_of(result, contents) })
+        and if fails Damage(_) { not is_sound(contents) }
+    }
+  }
+
   var readings = Reader(size), buffer = List.filled(min(size, chunk_size), u8(0)), at = 0
   loop {
+    invariant readings.is_up_to_date() and notation.ends_line(readings.taken)
+    invariant readings.taken.size == at <= size
+    invariant every contents: List<u8> {
+      if io.holds(file.name, contents) { readings.taken.is_prefix_of(contents) }
+    }
+
     wanted = min(buffer.size, size - at)
     count = file.read_at(at, edit buffer[..wanted])
     is_last = count < wanted or at + count == size
-    used = readings.add(buffer[..count], is_last)
+    spec seen = readings.taken + buffer[..count]
+    prove every contents: List<u8> {
+      if io.holds(file.name, contents) {
+        seen.is_prefix_of(contents) and if is_last and contents.size == size { seen == contents }
+      }
+    }
+
+    used = readings.add(buffer[..count], is_last) catch damage {
+      prove every contents: List<u8> {
+        if io.holds(file.name, contents) and contents.size == size { not is_sound(contents) }
+      } by {
+        tables.damage_stays(readings.taken, contents)
+      }
+
+      fail damage
+    }
+
     if is_last { return readings.finish() }
     if used == 0 { buffer.grow_by(buffer.size, 0) }  // The line is longer than the buffer.
     at += used
@@ -72,6 +104,17 @@ fn read_in_chunks(file: io.File, size: Size) -> Spectrum {
 }
 
 fn read_spectrum(file: io.File) -> Spectrum {
+  // If the file stays as it is, the spectrum has exactly its readings, or else it really is
+  // damaged.
+  claim never uses files except [files.read]
+  claim every contents: List<u8> {
+    if io.holds(file.name, contents)
+        and (every io.File.stat(_) returned stat { stat.size == contents.size }) {
+      (if succeeds { is_spectrum_of(result, contents) })
+        and if fails Damage(_) { not is_sound(contents) }
+    }
+  }
+
   before = file.stat()
   if before.kind is :file and before.size > 0 {
     {

@@ -1,6 +1,7 @@
 // What the text of a spectrum's file means. The claims on reading one are stated with these. None
 // of it is built, and it calls nothing that is.
 import ./row { Row }
+import ./spectrum { Spectrum }
 import ./units { Reflectance, Wavelength }
 
 // The digits are surrounded by zeros that aren't written.
@@ -86,4 +87,58 @@ pub spec data Readings { wavelengths: List<Wavelength>, values: List<Reflectance
 
 pub spec fn Readings.and_then(self, row: Row) -> Readings {
   Readings { wavelengths: @wavelengths + [row.wavelength], values: @values + [row.value] }
+}
+
+// What a file's lines come to, in the order that they're written.
+pub spec data Table { readings: Readings, is_rounded: Bool, has_bad_line: Bool }
+
+pub spec fn Table.with_row(self, row: Row) -> Table {
+  Table { ..self, readings: @readings.and_then(row), is_rounded: @is_rounded or row.is_rounded }
+}
+
+// A line is only left out if it's blank, a comment, or a heading above the first reading.
+pub spec fn Table.with_line(self, untrimmed: [u8], is_first: Bool) -> Table {
+  unmarked = if is_first { untrimmed.strip_prefix("\u{feff}") else untrimmed } else { untrimmed }
+  line = unmarked.trim()
+  if line.size == 0 or line[0] == '#' { return self }
+  if @readings.values.size == 0 and not starts_with_number(line) { return self }
+  row = row_of(line) else return Table { ..self, has_bad_line: true }
+  @with_row(row)
+}
+
+pub spec fn ends_line(text: [u8]) -> Bool { text.size == 0 or text[text.size - 1] == '\n' }
+
+// Takes in each line in turn. The last needn't have a line feed.
+pub spec fn table_of(file: [u8]) -> Table {
+  opaque
+
+  decreases file.size
+
+  if file.size == 0 {
+    readings = Readings { wavelengths: [], values: [] }
+    return Table { readings, is_rounded: false, has_bad_line: false }
+  }
+
+  end = file.size - Int(ends_line(file))
+  start = (file[..end].find_last('\n') else -1) + 1
+  table_of(file[..start]).with_line(file[start..end], start == 0)
+}
+
+// No line is damaged, and the wavelengths only rise or only fall.
+pub spec fn is_sound(file: [u8]) -> Bool {
+  wavelengths = table_of(file).readings.wavelengths
+  not table_of(file).has_bad_line
+    and ((every i in 1..wavelengths.size { wavelengths[i - 1] < wavelengths[i] })
+      or every i in 1..wavelengths.size { wavelengths[i - 1] > wavelengths[i] })
+}
+
+// The spectrum has the file's readings and no others, as they're written or else in reverse.
+pub spec fn is_spectrum_of(spectrum: Spectrum, file: [u8]) -> Bool {
+  opaque
+
+  (wavelengths, values) = (table_of(file).readings.wavelengths, table_of(file).readings.values)
+  is_sound(file)
+    and spectrum.is_rounded == table_of(file).is_rounded
+    and (spectrum.wavelengths == wavelengths and spectrum.values == values
+      or spectrum.wavelengths == wavelengths.reversed() and spectrum.values == values.reversed())
 }

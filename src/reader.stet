@@ -1,5 +1,7 @@
 // Reads the two-column file that an instrument writes a spectrum in, a chunk at a time.
 import ./layout { Layouts }
+import ./notation { Readings, Table, ends_line, is_sound }
+import ./proofs/tables
 import ./row { Fault, Row }
 import ./scan
 import ./spectrum { Spectrum }
@@ -23,7 +25,9 @@ pub type Reader {
   // file that they can't read loses little.
   pause: Int = 1,
   lines_to_wait: Int = 1,
+  pub readonly taken: ProofOnly<List<u8>> = proof_only([]),  // the file, as far as it's been read
 }
+  claim @pause >= 1
   claim @in_order <= @wavelengths.size
   claim every i in 1..@in_order {
     if @wavelengths[0] > @wavelengths[1] {
@@ -38,7 +42,23 @@ const longest_pause = 256
 // Lines are seldom shorter than this, and the lists still grow if they are.
 const usual_line_size = 12
 
+// It has just the readings of the lines that it has taken.
+pub spec fn Reader.is_up_to_date(self) -> Bool {
+  readings = Readings { wavelengths: @wavelengths, values: @values }
+  notation.table_of(@taken) == Table { readings, is_rounded: @is_rounded, has_bad_line: false }
+    and @lines_read >= 0
+    and (@lines_read == 0) == (@taken.size == 0)
+}
+
+// Some whole lines at the start of `text` are damaged, and it has taken those.
+pub spec fn Reader.has_found_damage(self, text: [u8], is_last: Bool) -> Bool {
+  not is_sound(@taken)
+    and (ends_line(@taken) and @taken.is_prefix_of(text) or is_last and @taken == text)
+}
+
 pub fn Reader.new(file_size: Size) -> Reader {
+  claim result.is_up_to_date() and result.taken.size == 0
+
   var reader = Reader {}
   reader.wavelengths.reserve(file_size / usual_line_size)
   reader.values.reserve(file_size / usual_line_size)
@@ -48,11 +68,25 @@ pub fn Reader.new(file_size: Size) -> Reader {
 // Reads whole lines from the start of `chunk`, and returns how many bytes they took. The next chunk
 // has to begin with the rest. It takes at least one line, if the chunk has one.
 pub fn Reader.add(edit self, chunk: [u8], is_last: Bool) -> Size {
+  proved require @is_up_to_date(), ends_line(@taken)
+  claim if succeeds {
+    result <= chunk.size
+      and @taken == old @taken + chunk[..result]
+      and @is_up_to_date()
+      and if is_last { result == chunk.size } else { ends_line(@taken) }
+  }
+
+  claim if fails { @has_found_damage(old @taken + chunk, is_last) }
+  claim terminates
+
   var at: Size = 0
   while at < chunk.size {
+    invariant at <= chunk.size and @taken == old @taken + chunk[..at] and @is_up_to_date()
+    invariant ends_line(@taken) or is_last and at == chunk.size
+    decreases (chunk.size - at, Int(@lines_to_wait == 0))
+
     if @lines_to_wait == 0 {
-      done = @layouts.read(chunk[at..], edit @wavelengths, edit @values)
-      @lines_read += done.lines
+      done = @add_with_vectors(chunk[at..])
       at += done.bytes
       if not is_last and at > 0 and chunk.size - at < layout.max_width { break }
       @pause = if done.lines > 0 { 1 } else { min(2 * @pause, longest_pause) }
@@ -68,9 +102,42 @@ pub fn Reader.add(edit self, chunk: [u8], is_last: Bool) -> Size {
   at
 }
 
+inline fn Reader.add_with_vectors(edit self, text: [u8]) -> layout.Progress {
+  proved require @is_up_to_date(), ends_line(@taken)
+  claim result.bytes <= text.size and @taken == old @taken + text[..result.bytes]
+  claim @is_up_to_date() and ends_line(@taken)
+
+  done = @layouts.read(text, edit @wavelengths, edit @values)
+  proof tables.more_readings(@taken, text, done.bytes, Readings {
+    wavelengths: @wavelengths,
+    values: @values,
+  })
+
+  @lines_read += done.lines
+  @taken = proof_only(@taken + text[..done.bytes])
+  done
+}
+
+spec fn Reader.has_added_line(self, earlier: [u8], text: [u8], is_last: Bool, size: Size?) -> Bool {
+  @is_up_to_date()
+    and if size is some(bytes) {
+      0 < bytes <= text.size
+        and @taken == earlier + text[..bytes]
+        and (ends_line(@taken) or is_last and bytes == text.size)
+    } else {
+      @taken == earlier and not is_last and not text.has('\n')
+    }
+}
+
 // Returns the size of the first line of `text`, or none if its end is still to come.
 inline fn Reader.add_line(edit self, text: [u8], is_last: Bool) -> Size? {
+  proved require @is_up_to_date(), ends_line(@taken), text.size > 0
+  claim if succeeds { @has_added_line(old @taken, text, is_last, result) }
+  claim if fails { @has_found_damage(old @taken + text, is_last) }
+
   line = row.read_first(text) else return @add_unusual_line(text, is_last)
+  proof tables.one_more_reading(@taken, text[..line.size], line.row)
+  @taken = proof_only(@taken + text[..line.size])
   @push(line.row)
   @lines_to_wait -= 1
   if @lines_to_wait == 0 { @layouts.learn(text[..line.size], line.shape) }
@@ -78,10 +145,18 @@ inline fn Reader.add_line(edit self, text: [u8], is_last: Bool) -> Size? {
 }
 
 fn Reader.add_unusual_line(edit self, text: [u8], is_last: Bool) -> Size? {
+  proved require @is_up_to_date(), ends_line(@taken), text.size > 0
+  claim if succeeds { @has_added_line(old @taken, text, is_last, result) }
+  claim if fails { @has_found_damage(old @taken + text, is_last) }
+
   (whole, rest) = text.cut('\n')
   if rest is none and not is_last { return none }
 
   @check_order()
+  size = min(whole.size + 1, text.size)
+  proof tables.one_more_line(@taken, whole, rest is not none)
+  prove @taken + text[..size] == if rest is none { @taken + whole } else { @taken + whole + ['\n'] }
+  @taken = proof_only(@taken + text[..size])
   unmarked = if @lines_read == 0 { whole.strip_prefix(byte_order_mark) else whole } else { whole }
   line = unmarked.trim()
   if row.is_ignored(line, is_at_top: @values.is_empty()) {
@@ -90,7 +165,7 @@ fn Reader.add_unusual_line(edit self, text: [u8], is_last: Bool) -> Size? {
     @push(row.read(line) catch fault { fail Damage { line_number: @lines_read + 1, fault } })
   }
 
-  min(whole.size + 1, text.size)
+  size
 }
 
 inline fn Reader.push(edit self, found: Row) {
@@ -106,6 +181,9 @@ fn is_falling(wavelengths: [Wavelength]) -> Bool {
 }
 
 fn Reader.check_order(edit self) {
+  claim if succeeds { @in_order == @wavelengths.size }
+  claim if fails and @is_up_to_date() { not is_sound(@taken) }
+
   from = max(@in_order - 1, 0)
   @in_order = from + scan.count_in_order(@wavelengths[from..], is_falling(@wavelengths))
   if @in_order < @wavelengths.size {
@@ -115,6 +193,13 @@ fn Reader.check_order(edit self) {
 }
 
 pub fn Reader.finish(take self) -> Spectrum {
+  proved require @is_up_to_date()
+  claim if succeeds {
+    notation.is_spectrum_of(result, old @taken)
+  } else {
+    not is_sound(old @taken)
+  }
+
   @check_order()
   var wavelengths = take @wavelengths, values = take @values
   if is_falling(wavelengths) {
@@ -126,7 +211,15 @@ pub fn Reader.finish(take self) -> Spectrum {
 }
 
 pub fn parse(file: [u8]) -> Spectrum {
+  // The spectrum has exactly the file's readings, and only a damaged file is refused.
+  claim if succeeds { notation.is_spectrum_of(result, file) } else { not is_sound(file) }
+  claim terminates
+
   var reader = Reader(file.size)
-  _ = reader.add(file, is_last: true)
+  _ = reader.add(file, is_last: true) catch damage {
+    proof tables.damage_stays(reader.taken, file)
+    fail damage
+  }
+
   reader.finish()
 }

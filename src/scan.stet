@@ -247,6 +247,15 @@ fn plain_count_in_order(wavelengths: [Wavelength], is_falling: Bool) -> Size {
 pub simd fn count_in_order(wavelengths: [Wavelength], is_falling: Bool) -> Size {
   claim same as plain_count_in_order
   claim result <= wavelengths.size
+  claim if result < wavelengths.size {
+    result > 0
+      and if is_falling {
+        wavelengths[result - 1] <= wavelengths[result]
+      } else {
+        wavelengths[result - 1] >= wavelengths[result]
+      }
+  }
+
   claim every i in 1..result {
     if is_falling {
       wavelengths[i - 1] > wavelengths[i]

@@ -56,6 +56,8 @@ pub fn Spectrum.new(
   is_rounded: Bool = false,
 ) -> Spectrum {
   proved require every i in 1..wavelengths.size { wavelengths[i - 1] < wavelengths[i] }
+  claim result.wavelengths == old wavelengths and result.values == old values
+  claim result.is_rounded == is_rounded
 
   blocks = List.filled_by(max(values.size - 1, 0) / gaps_per_block, block => {
     scan_part(wavelengths, values, block * gaps_per_block, (block + 1) * gaps_per_block + 1)

@@ -1,0 +1,96 @@
+// How a file's table grows as more of the file is read.
+import ../notation { Readings, Table, ends_line, is_reading, table_of }
+import ../row { Row }
+import ./rows
+
+pub proof fn one_more_line(taken: [u8], line: [u8], has_feed: Bool) {
+  require ends_line(taken), not line.has('\n'), has_feed or line.size > 0
+
+  spec file = if has_feed { taken + line + ['\n'] } else { taken + line }
+  claim table_of(file) == table_of(taken).with_line(line, taken.size == 0)
+
+  end = taken.size + line.size
+  prove end == file.size - Int(ends_line(file))
+  prove file[..end] == taken + line
+  prove (file[..end].find_last('\n') else -1) + 1 == taken.size
+  prove file[..taken.size] == taken and file[taken.size..end] == line
+}
+
+pub proof fn one_more_reading(taken: [u8], line: [u8], row: Row) {
+  require ends_line(taken), is_reading(line, row)
+  claim table_of(taken + line) == table_of(taken).with_row(row)
+  claim ends_line(taken + line) and line.size > 0
+
+  bare = line[..line.size - 1]
+  one_more_line(taken, bare, true)
+  prove taken + bare + ['\n'] == taken + line
+  prove bare.strip_prefix("\u{feff}") is none
+}
+
+proof fn spelled_readings(taken: [u8], text: [u8], more: Readings) {
+  require ends_line(taken), rows.spells(text, more.wavelengths, more.values)
+  decreases more.values.size
+
+  spec was = table_of(taken)
+  spec readings = Readings {
+    wavelengths: was.readings.wavelengths + more.wavelengths,
+    values: was.readings.values + more.values,
+  }
+
+  claim table_of(taken + text) == Table { ..was, readings }
+  claim ends_line(taken + text) and (text.size == 0) == (more.values.size == 0)
+
+  if more.values.size > 0 and text.find('\n') is some(feed) {
+    row = Row { wavelength: more.wavelengths[0], value: more.values[0], is_rounded: false }
+    rest = Readings { wavelengths: more.wavelengths[1..], values: more.values[1..] }
+    one_more_reading(taken, text[..feed + 1], row)
+    spelled_readings(taken + text[..feed + 1], text[feed + 1..], rest)
+    prove taken + text[..feed + 1] + text[feed + 1..] == taken + text
+  } else {
+    prove taken + text == taken
+  }
+}
+
+pub proof fn more_readings(taken: [u8], text: [u8], bytes: Int, now: Readings) {
+  spec was = table_of(taken)
+
+  require ends_line(taken), rows.adds(text, 0, bytes, was.readings, now)
+
+  claim 0 <= bytes <= text.size
+    and table_of(taken + text[..bytes]) == Table { ..was, readings: now }
+  claim ends_line(taken + text[..bytes])
+  claim (bytes == 0) == (now.values.size == was.readings.values.size)
+
+  more = Readings {
+    wavelengths: now.wavelengths[was.readings.wavelengths.size..],
+    values: now.values[was.readings.values.size..],
+  }
+
+  spelled_readings(taken, text[..bytes], more)
+}
+
+proof fn table_grows(taken: [u8], file: [u8]) {
+  require ends_line(taken), taken.is_prefix_of(file)
+  decreases file.size
+  claim table_of(taken).readings.wavelengths.is_prefix_of(table_of(file).readings.wavelengths)
+  claim if table_of(taken).has_bad_line { table_of(file).has_bad_line }
+
+  if taken.size == file.size {
+    prove taken == file
+  } else {
+    end = file.size - Int(ends_line(file))
+    start = (file[..end].find_last('\n') else -1) + 1
+    prove taken.size == 0 or file[..end][taken.size - 1] == '\n'
+    table_grows(taken, file[..start])
+    prove table_of(file) == table_of(file[..start]).with_line(file[start..end], start == 0)
+  }
+}
+
+// No later line can mend a file.
+pub proof fn damage_stays(taken: [u8], file: [u8]) {
+  claim if ends_line(taken) and taken.is_prefix_of(file) and notation.is_sound(file) {
+    notation.is_sound(taken)
+  }
+
+  if ends_line(taken) and taken.is_prefix_of(file) { table_grows(taken, file) }
+}
