@@ -142,8 +142,16 @@ fn warn_of_unplaced_spectra(folder: Path, positions: [Str]) {
 
 // Writes a little at a time, so that the whole report is never in memory twice.
 fn print_report(take overview: Text, entries: [Entry]) {
+  claim if succeeds {
+    io.printed() == (old overview).bytes + entries.flat_map(found => found.text.bytes)
+  }
+
   var pending = overview
-  for found in entries {
+  for at, found in entries {
+    invariant io.printed() is some(out)
+      and out + pending.bytes
+        == (old overview).bytes + entries[..at].flat_map(done => done.text.bytes)
+
     pending.add(found.text)
     if pending.size >= chunk_size {
       io.write_stdout(pending)
@@ -162,6 +170,7 @@ fn check_position(folder: Path, name: Str, job: Job) -> Entry {
   // The only spectrum that's read is the one in this position's file.
   claim never uses files except [io.open, read_spectrum]
   claim before io.open(path) { path == spectrum_path(folder, name) }
+  claim before read_spectrum(opened) { opened.name == spectrum_path(folder, name).display() }
 
   // The verdict is the one that its readings call for. With no readings, it's a RETEST.
   claim if succeeds {
@@ -219,6 +228,13 @@ fn check(options: Options) -> Verdict {
   claim before check_position(job: used) {
     (any read_order(_) returned asked { identical(asked, used.wanted) })
       and any read_run(_) returned given { given.uncertainty == used.uncertainty }
+  }
+
+  // Entries come from nowhere else, and the run's verdict is the worst of theirs.
+  claim never uses report.entry except [check_position]
+  claim never uses report.unlisted_pass except [check_position]
+  claim if succeeds {
+    any check_positions(_, _, _) returned judged { result == worst_of(judged) }
   }
 
   wanted = read_order(options.order)

@@ -17,7 +17,12 @@ table label(verdict: Verdict) -> Str {
 
 // All that's kept of a position until the report is printed. Each is written by the core that
 // judged the piece.
-pub data Entry { position: ProofOnly<List<u8>>, verdict: Verdict, shifts: Search?, text: Text }
+pub type Entry {
+  pub readonly position: ProofOnly<List<u8>>,
+  pub readonly verdict: Verdict,
+  pub readonly shifts: Search?,
+  pub readonly text: Text,
+}
 
 pub fn unlisted_pass(name: Str) -> Entry {
   Entry { position: proof_only(name.bytes), verdict: :passing, shifts: none, text: "" }
@@ -106,6 +111,10 @@ fn tally(verdicts: [Verdict]) -> Text {
 }
 
 fn details(name: Str, found: Assessment) -> Text {
+  claim if found is :measured(findings) {
+    result.starts_with(unicode.format_table(limit_rows(findings), []))
+  }
+
   match found {
     :missing => "{name}.csv is missing."
     :damaged(damage) => "{name}.csv, line {damage.line_number}: {damage.fault.message}."
