@@ -1,6 +1,8 @@
 // These tests run the real main on a simulated machine.
+import random
 import system { FakeDisk }
 import server/scenarios { CommandResult, run_command, start_command, write_file }
+import ./model
 
 const order_text = "max-gap 10\nband blue 400 420\naverage <= 0.5\npeak <= 1\n"
 const good = "nm,%R\n400,0.2\n410,0.1\n420,0.3\n"
@@ -31,6 +33,61 @@ test "each position is mapped with its own verdict" with scenarios {
       2 passing, 1 failing, 3 to measure again
       """)
   })
+}
+
+// The words of the map, the tally and the exit code come from the model, and not from the report.
+test "a chamber of any shape is mapped as the plain model judges it" (seed: u64) with scenarios {
+  var rng = random.new(seed)
+  case = model.any_case(edit rng, 50)
+  with_chamber("", () => {
+    var sheet_text = "uncertainty {units.percent(case.uncertainty)}\n"
+    var map = List<Text>(), verdicts = List<Verdict>()
+    for row in 0..=rng.below(3) {
+      var places = List<Text>(), cells = List<Text>()
+      for column in 0..=rng.below(4) {
+        if not verdicts.is_empty() and rng.below(3) == 0 {
+          places.push(".")
+          cells.push(".")
+          continue
+        }
+
+        name = "R{row}C{column}"
+        points = model.points_of(model.any_case(edit rng, 50).spectrum)
+        is_missing = rng.below(8) == 0
+        if not is_missing { write_file("run/{name}.csv", model.file_text(points)) }
+        found = if is_missing {
+          Verdict.remeasure
+        } else {
+          model.plain_verdict(points, case.order, case.uncertainty)
+        }
+
+        verdicts.push(found)
+        places.push(name)
+        cells.push("{name} {word_for(found)}")
+      }
+
+      sheet_text.add("row {places.join(" ")}\n")
+      map.push(cells.join(" "))
+    }
+
+    write_file("order.txt", model.order_text(case.order))
+    write_file("run/run.txt", sheet_text)
+    result = run_command("order.txt run --max-shift 1")
+    lines = result.stdout.lines().map(line => line.words().list().join(" "))
+    expect lines[..map.size] == map
+
+    passing = verdicts.count(found => found is :passing)
+    failing = verdicts.count(found => found is :failing)
+    others = verdicts.size - passing - failing
+    expect lines[map.size + 1] == "{passing} passing, {failing} failing, {others} to measure again"
+    expect result.exit_code == if failing > 0 { 1 } else if others > 0 { 3 } else { 0 }
+  })
+}
+
+table word_for(found: Verdict) -> Str {
+  :passing   => "pass"
+  :remeasure => "RETEST"
+  :failing   => "FAIL"
 }
 
 test "--all adds the figures of the pieces that pass" with scenarios {

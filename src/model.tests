@@ -110,3 +110,20 @@ pub fn any_case(edit rng: random.Rng, step: Int) -> Case {
     uncertainty: Percentage(rng.below(3)),
   }
 }
+
+pub fn order_text(order: Order) -> Text {
+  var text = "max-gap {units.nm(order.max_gap)}\n"
+  for band in order.bands {
+    text.add("band {band.name} {units.nm(band.from)} {units.nm(band.to)}\n")
+    for limit in band.limits {
+      symbol = if limit.direction is :at_most { "<=" } else { ">=" }
+      text.add("{limit.statistic.name} {symbol} {units.percent(limit.value)}\n")
+    }
+  }
+
+  text
+}
+
+pub fn file_text(points: [Point]) -> Text {
+  points.map(point => "{units.nm(point.x)},{units.percent(point.y)}\n").join("")
+}

@@ -1,3 +1,5 @@
+import random
+import ./model
 import ./sheet { Mistake }
 
 test "an order is read with its bands and limits" {
@@ -20,6 +22,12 @@ test "an order is read with its bands and limits" {
   ]
   expect order.bands[1].limits
     == [Limit { statistic: :dip, direction: :at_least, value: 99_000_000 }]
+}
+
+test "an order reads back with every limit under its own band" (seed: u64) {
+  var rng = random.new(seed)
+  written = model.any_case(edit rng, 1 + rng.below(10_000)).order
+  expect parse(model.order_text(written)) == written
 }
 
 test "a line that isn't understood is never skipped" {

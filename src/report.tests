@@ -1,3 +1,5 @@
+import random
+import ./model
 import ./reader
 
 fn details_of(limits: Str, readings: Str) -> Text {
@@ -75,4 +77,29 @@ test "the summary says whether one shift explains the whole run" {
   expect shift_summary([passes_at(100, 100), unclear, ruled_out], 5000)
     == "A shift of up to 5 nm explains 1 of 3 failures, and can't be ruled out for 1."
   expect shift_summary([ruled_out], 5000) == "A shift of up to 5 nm explains 0 of 1 failure."
+}
+
+// The shifts that a person would take from "moved 0.5 to 0.7 nm toward shorter wavelengths".
+fn shifts_offered(text: Str) -> List<Int> {
+  (_, some(advice)) = text.cut_text("would pass if moved ") else return []
+  distances = advice.words().filter_map(word => units.read_wavelength(word))
+  (least, most) = (Int(distances[0]), Int(distances[distances.size - 1]))
+  sign = if advice.contains("longer") { 1 } else { -1 }
+  List.filled_by((most - least) / 100 + 1, i => sign * (least + 100 * i))
+}
+
+test "moving a failed piece's readings as its report says would pass it" {
+  var rng = random.new(1), tried = List<Int>()
+  for _ in 0..400 {
+    case = model.any_case(edit rng, 50)
+    outcome = verdict.judge(case.spectrum, case.order, case.uncertainty)
+    found = assessment.assess(case.spectrum, outcome, case.order, case.uncertainty, 2000)
+    for distance in shifts_offered(entry("A1", found, 2000).text) {
+      moved = model.points_of(case.spectrum, distance)
+      expect model.plain_verdict(moved, case.order, case.uncertainty) is :passing
+      tried.push(distance)
+    }
+  }
+
+  expect tried.any(distance => distance < 0) and tried.any(distance => distance > 0)
 }
