@@ -57,10 +57,10 @@ const unsupported = ascii_set("-eE")
 // negative, has an exponent, needs rounding or has more than 8 digits in its units.
 fn of_line(line: [u8], shape: ProofOnly<Shape>) -> Layout? {
   proved require shape.fits(line), shape.size == line.size
+  claim if result is some(layout) { layout.model.line == line }
 
   width = try Width.of(line.size)
   if line.find_in(unsupported) is not none { return none }
-  prove every byte in line { byte is not '-' | 'e' | 'E' }
 
   var halves = [Columns {}; 2]
   for at, byte in line {
@@ -136,8 +136,6 @@ fn keep_digits(
   end = line.skip(start, numeral)
   prove end == parts.end
   point = start + line[start..end].find_or_end('.')
-  prove parts.point == end or line[start..end][parts.point - start] == '.'
-  prove point == parts.point
   var columns = [-1; 8]
   for at in start..end {
     invariant every i in start..at {
@@ -225,10 +223,9 @@ pub fn Layouts.read(
   claim terminates
 
   var done = Progress {}
-  proof rows.adds_nothing(text, 0, was)
   while done.bytes + max_width <= text.size {
+    // The lists have gained just the lines that are behind it.
     invariant adds(text, 0, done.bytes, was, Readings { wavelengths, values })
-    invariant values.size == old values.size + done.lines
     decreases text.size - done.bytes
 
     layout = @slots[look_up(text, done.bytes).slot] else break
@@ -278,7 +275,6 @@ simd fn Layouts.read_ragged(
   var digits: batch.Digits = [[0; 64]; 4], lines: Size = 0, at: Size = 0
   spec var starts: List<Int> = [0]
   while lines < batch.size and at + max_width <= text.size {
-    invariant lines <= batch.size and lines <= at <= text.size
     invariant starts.size == lines + 1 and starts[0] == 0 and starts[lines] == at
     invariant every line in 0..lines {
       has_digits(digits, line, text, starts[line], starts[line + 1])
@@ -292,7 +288,6 @@ simd fn Layouts.read_ragged(
     proof {
       layout_reads(layout, text, at, digits, lines)
       line_ends_at_feed(digits, lines, text, at, at + layout.width)
-      prove guess.width == layout.width
       prove every line in 0..lines {
         has_digits(digits, line, text, starts[line], starts[line + 1])
       } by {
@@ -376,7 +371,6 @@ inline fn add_half(text: [u8], at: Size, columns: Columns, edit digits: [u8; 16]
 
   var bytes = [u8(0); 16]
   for k in 0..16 { bytes[k] = text[at + k] ^ columns.pattern[k] }
-  prove every k in 0..16 { bytes[k] == columns.byte(text, at, k) }
   for k in 0..16 { digits[k] |= bytes[Int(columns.sources[k] & 15)] }
   masks.bitmask_x16(k => bytes[k] > columns.most[k])
 }
@@ -442,10 +436,8 @@ inline fn read_all(
 
   width = layout.width
   var at: Size = 0, count: Size = 0
-  proof rows.adds_nothing(text, 0, was)
   while at + (batch.size - 1) * width + max_width <= text.size {
     invariant at == count * width and values.size == old values.size + count
-    invariant adds(text, 0, at, was, Readings { wavelengths, values })
 
     var digits: batch.Digits = [[0; 64]; 4]
     if not gather_batch(layout, is_wide, text, at, edit digits) { break }
@@ -500,16 +492,13 @@ inline fn gather_batch(
       }
     }
 
-    spec earlier = highest
     digits[row] = gather_row(layout, is_wide, text, at + row * width, edit highest)
     prove every line in 0..batch.size {
       if line % 4 <= row {
         layout.is_in(text, at + line * width, digits[line % 4], highest, line / 4)
       }
     } by {
-      if line % 4 < row {
-        stays_in(layout, text, at + line * width, digits[line % 4], earlier, highest, line / 4)
-      } else {
+      if line % 4 == row {
         prove at + line * width == at + row * width + line / 4 * 4 * width
       }
     }

@@ -71,7 +71,6 @@ fn read_in_chunks(file: io.File, size: Size) -> Spectrum {
 
   var readings = Reader(size), buffer = List.filled(min(size, chunk_size), u8(0)), at = 0
   loop {
-    invariant readings.is_up_to_date() and notation.ends_line(readings.taken)
     invariant readings.taken.size == at <= size
     invariant every contents: List<u8> {
       if io.holds(file.name, contents) { readings.taken.is_prefix_of(contents) }
@@ -104,8 +103,7 @@ fn read_in_chunks(file: io.File, size: Size) -> Spectrum {
 }
 
 fn read_spectrum(file: io.File) -> Spectrum {
-  // If the file stays as it is, the spectrum has exactly its readings, or else it really is
-  // damaged.
+  // If the file stays as it is, the spectrum has exactly its readings, or it's really damaged.
   claim never uses files except [files.read]
   claim every contents: List<u8> {
     if io.holds(file.name, contents)

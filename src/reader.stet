@@ -81,6 +81,7 @@ pub fn Reader.add(edit self, chunk: [u8], is_last: Bool) -> Size {
 
   var at: Size = 0
   while at < chunk.size {
+    // No byte is passed over without being accounted for.
     invariant at <= chunk.size and @taken == old @taken + chunk[..at] and @is_up_to_date()
     invariant ends_line(@taken) or is_last and at == chunk.size
     decreases (chunk.size - at, Int(@lines_to_wait == 0))

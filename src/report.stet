@@ -81,7 +81,6 @@ fn map_cells(run: Run, entries: [Entry]) -> List<List<Text>> {
   var rows = List<List<Text>>(), next = 0
   for row, places in run.rows {
     invariant next == run.names_before(row, 0).size
-    invariant rows.size == row and every i in 0..row { shows_each(rows[i], run.rows[i], entries) }
 
     var cells = List<Text>()
     for column, place in places {

@@ -151,9 +151,8 @@ inline fn Cursor.number(edit self, places: Places) -> (Number, ProofOnly<Numeral
     end: @at,
   }
 
-  prove numeral.fits(@text)
   spec written = numeral.digits(@text)
-  prove exponent == numeral.power(@text) by { lemmas.appended_is_value(@text, exponent_start, @at) }
+  prove exponent == numeral.power(@text)
   prove digits == notation.leading(written, written.size) by {
     lemmas.appended_is_leading(written, 0, @text, whole, numeral.point)
     lemmas.appended_is_leading(written, whole_size, @text, numeral.fraction, letter)

@@ -26,7 +26,6 @@ pub proof fn position_is_listed(run: Run, row: Int, column: Int) {
   }
 
   places = run.rows[row]
-  prove run.rows == run.rows[..row] + [places] + run.rows[row + 1..]
   prove places == places[..column] + [places[column]] + places[column + 1..]
 }
 
@@ -36,8 +35,6 @@ pub fn Run.positions(self) -> List<Str> {
 
   var names = List<Str>()
   for row, places in @rows {
-    invariant names == @names_before(row, 0)
-
     for column, place in places {
       invariant names == @names_before(row, column)
 

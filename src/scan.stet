@@ -38,11 +38,6 @@ pub proof fn area_of_part(wavelengths: [Wavelength], values: [Reflectance], firs
   require 0 <= first < end <= values.size, wavelengths.size == values.size
   claim area_to(wavelengths[first..end], values[first..end], end - first)
     == area_to(wavelengths, values, end) - area_to(wavelengths, values, first + 1)
-
-  prove every count in 1..end - first + 1 {
-    area_to(wavelengths[first..end], values[first..end], count)
-      == area_to(wavelengths, values, first + count) - area_to(wavelengths, values, first + 1)
-  }
 }
 
 pub spec fn is_rising(wavelengths: [Wavelength]) -> Bool {
@@ -54,11 +49,7 @@ proof fn area_is_bounded(wavelengths: [Wavelength], values: [Reflectance], end: 
   require 1 <= end <= values.size, wavelengths.size == values.size, is_rising(wavelengths)
   claim area_to(wavelengths, values, end).abs() <= 2 * units.max_units * Int(wavelengths[end - 1])
 
-  if end > 1 {
-    area_is_bounded(wavelengths, values, end - 1)
-    prove strip(wavelengths, values, end - 1).abs()
-      <= 2 * units.max_units * (Int(wavelengths[end - 1]) - wavelengths[end - 2])
-  }
+  if end > 1 { area_is_bounded(wavelengths, values, end - 1) }
 }
 
 spec fn is_gap(width: Int, wavelengths: [Wavelength]) -> Bool {

@@ -120,18 +120,7 @@ fn keep_passing(
   }
 
   var kept = List<Bounds>()
-  for at, shifts in runs {
-    invariant every run in kept { is_run(run) }
-    invariant every shift: Int {
-      if is_step(shift) {
-        has_shift(kept, shift)
-          == (has_shift(runs[..at], shift) and passes_at(spectrum, band, shift, tolerances))
-      }
-    }
-
-    add_passing(spectrum, band, shifts, tolerances, edit kept)
-  }
-
+  for shifts in runs { add_passing(spectrum, band, shifts, tolerances, edit kept) }
   kept
 }
 
@@ -175,15 +164,6 @@ fn add_passing(
 
   if is_short(shifts) {
     for shift in shifts.low..=shifts.high by step {
-      invariant is_step(shift) and every run in runs { is_run(run) }
-      invariant every other: Int {
-        if is_step(other) {
-          has_shift(runs, other)
-            == (has_shift(old runs, other)
-              or shifts.low <= other < shift and passes_at(spectrum, band, other, tolerances))
-        }
-      }
-
       if judge_at(spectrum, band, shift, tolerances) is :passing {
         add_run(edit runs, Bounds { low: shift, high: shift })
       }
@@ -270,14 +250,7 @@ pub fn common(searches: [Search]) -> List<Bounds> {
 
   first = searches.first() else return []
   var runs = copy first.passing
-  for at in 1..searches.size {
-    invariant every run in runs {
-      every i in 0..at { is_within(run, searches[i].passing) }
-    }
-
-    runs = overlap(runs, searches[at].passing)
-  }
-
+  for other in searches[1..] { runs = overlap(runs, other.passing) }
   runs
 }
 

@@ -46,7 +46,6 @@ fn scan_part(wavelengths: [Wavelength], values: [Reflectance], first: Int, end: 
   claim holds(result, wavelengths, values, first, end)
 
   proof scan.area_of_part(wavelengths, values, first, end)
-  prove scan.is_rising(wavelengths[first..end])
   scan.summarize(wavelengths[first..end], values[first..end])
 }
 

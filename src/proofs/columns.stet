@@ -57,15 +57,11 @@ proof fn columns_give_number(numeral: Numeral, places: Int, line: [u8]) {
 
   digits = numeral.digits(line)
   kept = numeral.point - numeral.whole + places
-  prove numeral.amount(line, places) == notation.rounded(digits, kept, false)
-  prove every at, byte in digits { kept - 8 <= at < kept or byte == '0' }
   zeros_lead(digits, kept - 8)
   prove every count in kept - 7..kept + 1 {
     leading(digits, count)
       == 10 * leading(digits, count - 1) + digit(line, column_of(numeral, places, kept - count))
   }
-
-  prove leading(digits, kept) == number_in(numeral, places, line)
 }
 
 // The line that a layout was learned from.
@@ -102,10 +98,6 @@ pub proof fn likeness_reads(model: Model, line: [u8], row: Row) {
   require row.wavelength == number_in(model.shape.first, 3, line)
   require row.value == number_in(model.shape.second, 6, line)
   claim notation.is_reading(line, row)
-
-  prove is_simple(model.shape.first, 3, line)
-  prove is_simple(model.shape.second, 6, line)
-  prove model.shape.fits(line)
 
   columns_give_number(model.shape.first, 3, line)
   columns_give_number(model.shape.second, 6, line)

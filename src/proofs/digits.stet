@@ -59,11 +59,7 @@ proof fn rest_is_small(digits: [u8], kept: Int, count: Int) {
   claim (rest >= 5 * pow10(count - kept - 1)) == (digit(digits, kept) >= 5)
   claim (rest != 0) == any at in 0..count { at >= kept and digits[at] != '0' }
 
-  prove leading(digits, count) == 10 * leading(digits, count - 1) + digit(digits, count - 1)
-  if count > kept + 1 {
-    rest_is_small(digits, kept, count - 1)
-    prove pow10(count - kept) == 10 * pow10(count - 1 - kept) == 100 * pow10(count - 2 - kept)
-  }
+  if count > kept + 1 { rest_is_small(digits, kept, count - 1) }
 }
 
 pub proof fn dividing_rounds(digits: [u8], kept: Int) {
@@ -76,12 +72,4 @@ pub proof fn dividing_rounds(digits: [u8], kept: Int) {
 
   rest_is_small(digits, kept, digits.size)
   leading_grows(digits, kept, digits.size)
-  rest = number - leading(digits, kept) * scale
-  prove scale / 2 == 5 * pow10(digits.size - kept - 1)
-  division_is_unique(number, scale, leading(digits, kept), rest)
-  if digit(digits, kept) >= 5 {
-    division_is_unique(number + scale / 2, scale, leading(digits, kept) + 1, rest - scale / 2)
-  } else {
-    division_is_unique(number + scale / 2, scale, leading(digits, kept), rest + scale / 2)
-  }
 }

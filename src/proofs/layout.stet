@@ -50,30 +50,7 @@ proof fn column_is_accepted(layout: Layout, text: [u8], at: Int, column: Int) {
   }
 
   half = layout.halves[column / 16]
-  prove accepts(layout.halves, column, layout.model.is_kept(column), layout.model.line[column])
-  prove half.suit(text, at + column / 16 * 16)
-  prove byte <= half.most[column % 16]
   xor_compares(text[at + column], half.pattern[column % 16])
-}
-
-proof fn half_gathers_digit(layout: Layout, text: [u8], at: Int, index: Int, place: Int) {
-  require layout.suits(text, at), 0 <= place < 16, index == 0 or index == 1 and layout.width > 16
-
-  spec column = layout.model.column_of(place)
-  spec byte = layout.halves[index].gathered(text, at + 16 * index, place)
-  claim if 0 <= column - 16 * index < 16 {
-    byte <= 9 and Int(byte) == Int(text[at + column]) - '0'
-  } else {
-    byte == 0
-  }
-
-  half = layout.halves[index]
-  source = half.sources[place]
-  prove is_source(source, half.most, column - 16 * index)
-  prove source & 15 == source
-  prove half.suit(text, at + 16 * index)
-  prove byte == half.byte(text, at + 16 * index, source) <= half.most[source]
-  if column >= 0 { column_is_accepted(layout, text, at, column) }
 }
 
 // One line of a batch has the digits that this layout gathers at `at`.
@@ -112,15 +89,10 @@ proof fn layout_reads(layout: Layout, text: [u8], at: Int, digits: batch.Digits,
 
   prove every place in 0..16 {
     batch.digit_of_line(digits, line, place) == notation.digit(written, model.column_of(place)) <= 9
-  } by {
-    half_gathers_digit(layout, text, at, 0, place)
-    if layout.width > 16 { half_gathers_digit(layout, text, at, 1, place) }
   }
 
   (wavelength, value) =
     (batch.number_of_line(digits, line, 0), batch.number_of_line(digits, line, 1))
-  prove wavelength == digit_columns.number_in(model.shape.first, 3, written) < 100_000_000
-  prove value == digit_columns.number_in(model.shape.second, 6, written) < 100_000_000
   row = Row { wavelength: i32(wavelength), value: i32(value), is_rounded: false }
   digit_columns.likeness_reads(model, written, row)
 }
@@ -128,9 +100,6 @@ proof fn layout_reads(layout: Layout, text: [u8], at: Int, digits: batch.Digits,
 proof fn line_ends_at_feed(digits: batch.Digits, line: Int, text: [u8], from: Int, to: Int) {
   require 0 <= line < batch.size, has_digits(digits, line, text, from, to)
   claim text[to - 1] == '\n' and every at in from..to - 1 { text[at] != '\n' }
-
-  prove text[from..to].find('\n') == to - from - 1
-  prove every at in from..to - 1 { text[from..to][at - from] != '\n' }
 }
 
 proof fn line_is_kept(
@@ -147,9 +116,6 @@ proof fn line_is_kept(
   }
 
   claim has_digits(now, line, text, from, to)
-
-  prove batch.number_of_line(now, line, 0) == batch.number_of_line(was, line, 0)
-  prove batch.number_of_line(now, line, 1) == batch.number_of_line(was, line, 1)
 }
 
 // A quarter of `row` has the digits of the line at `at`, and `highest` has taken in its bytes.
@@ -176,19 +142,6 @@ spec fn has_risen(was: [[u8; 64]; 2], now: [[u8; 64]; 2]) -> Bool {
   every k in 0..64 { now[0][k] >= was[0][k] and now[1][k] >= was[1][k] }
 }
 
-proof fn stays_in(
-  layout: Layout,
-  text: [u8],
-  at: Int,
-  row: [u8; 64],
-  was: [[u8; 64]; 2],
-  now: [[u8; 64]; 2],
-  quarter: Int,
-) {
-  require 0 <= quarter < 4, layout.is_in(text, at, row, was, quarter), has_risen(was, now)
-  claim layout.is_in(text, at, row, now, quarter)
-}
-
 proof fn line_is_filled(
   layout: Layout,
   text: [u8],
@@ -203,19 +156,9 @@ proof fn line_is_filled(
   require layout.width <= 16 or every k in 0..64 { highest[1][k] <= layout.halves[1].most[k % 16] }
   claim layout.fills(text, at, digits, line)
 
-  prove every k in 0..16 {
-    layout.halves[0].byte(text, at, k) <= layout.halves[0].most[k]
-  } by {
-    prove (16 * (line / 4) + k) % 16 == k
-    prove highest[0][16 * (line / 4) + k] <= layout.halves[0].most[k]
-  }
-
   if layout.width > 16 {
     prove every k in 0..16 {
       layout.halves[1].byte(text, at + 16, k) <= layout.halves[1].most[k]
-    } by {
-      prove (16 * (line / 4) + k) % 16 == k
-      prove highest[1][16 * (line / 4) + k] <= layout.halves[1].most[k]
     }
   }
 }

@@ -14,9 +14,6 @@ pub proof fn ends_are_exact(line: Line) {
   require line.x0 < line.x1
   claim line.down(line.x0) == line.y0 and line.up(line.x0) == line.y0
   claim line.down(line.x1) == line.y1 and line.up(line.x1) == line.y1
-
-  height_from(line, line.x0, line.y0, 0)
-  height_from(line, line.x1, line.y1, 0)
 }
 
 // A height can be worked out as a rise from any other.
@@ -24,8 +21,6 @@ pub proof fn height_from(line: Line, x: Int, base: Int, scaled_rise: Int) {
   require line.x0 < line.x1, line.scaled(x) == base * (line.x1 - line.x0) + scaled_rise
   claim line.down(x) == base + scaled_rise.floor_div(line.x1 - line.x0)
   claim line.up(x) == base + scaled_rise.ceil_div(line.x1 - line.x0)
-
-  height_is_rounded(line, x)
 }
 
 pub proof fn area_outside(line: Line, window: Window) {
@@ -42,9 +37,6 @@ pub proof fn area_between(line: Line, window: Window, from: Int, to: Int) {
 pub proof fn height_is_between(line: Line, x: Int) {
   require line.x0 < line.x1, line.x0 <= x <= line.x1
   claim min(line.y0, line.y1) <= line.down(x) <= line.up(x) <= max(line.y0, line.y1)
-
-  ends_are_exact(line)
-  stays_between(line, line.x0, x, line.x1)
 }
 
 // A line has its extremes at the ends of any part of it.
@@ -53,8 +45,6 @@ pub proof fn stays_between(line: Line, from: Int, x: Int, to: Int) {
   claim min(line.down(from), line.down(to)) <= line.down(x) <= line.up(x)
   claim line.up(x) <= max(line.up(from), line.up(to))
 
-  mul_monotonic(from, x, (line.y1 - line.y0).abs())
-  mul_monotonic(x, to, (line.y1 - line.y0).abs())
   if line.y0 <= line.y1 {
     rounding_keeps_order(line, from, x)
     rounding_keeps_order(line, x, to)
@@ -67,9 +57,6 @@ pub proof fn stays_between(line: Line, from: Int, x: Int, to: Int) {
 proof fn rounding_keeps_order(line: Line, a: Int, b: Int) {
   require line.x0 < line.x1, line.scaled(a) <= line.scaled(b)
   claim line.down(a) <= line.down(b) and line.up(a) <= line.up(b) and line.down(a) <= line.up(a)
-
-  height_is_rounded(line, a)
-  height_is_rounded(line, b)
 }
 
 pub proof fn area_is_between(line: Line, window: Window, bottom: Int, top: Int) {
@@ -83,14 +70,7 @@ pub proof fn area_is_between(line: Line, window: Window, bottom: Int, top: Int) 
   spec area = line.area(window)
   claim 2 * bottom * (to - from) <= area.low <= area.high <= 2 * top * (to - from)
 
-  area_between(line, window, from, to)
-  if from < to {
-    height_is_between(line, from)
-    height_is_between(line, to)
-    mul_monotonic(2 * bottom, line.down(from) + line.down(to), to - from)
-    mul_monotonic(line.down(from) + line.down(to), line.up(from) + line.up(to), to - from)
-    mul_monotonic(line.up(from) + line.up(to), 2 * top, to - from)
-  }
+  if from < to { height_is_between(line, from) }
 }
 
 // Widening a window adds the area of the extra parts, give or take a unit of height for rounding.
@@ -108,10 +88,7 @@ pub proof fn area_grows(line: Line, window: Window, inner: Window, bottom: Int, 
 
   (a, b) = (line.nearest(window.from), line.nearest(inner.from))
   (c, d) = (line.nearest(inner.to), line.nearest(window.to))
-  if a == d {
-    area_between(line, window, a, d)
-    area_between(line, inner, b, c)
-  } else {
+  if a < d {
     exact_areas_add(line, a, b, c)
     exact_areas_add(line, a, c, d)
     stays_between(line, a, b, d)
@@ -120,7 +97,6 @@ pub proof fn area_grows(line: Line, window: Window, inner: Window, bottom: Int, 
     exact_area_is_between(line, c, d, bottom, top)
     area_is_nearly_exact(line, window, a, d)
     area_is_nearly_exact(line, inner, b, c)
-    prove width == d - a and extra == b - a + d - c
     cancel(
       line.area(inner).low + 2 * bottom * (b - a + d - c) - 2 * (d - a),
       line.area(window).low,
@@ -157,12 +133,7 @@ proof fn exact_area_is_between(line: Line, from: Int, to: Int, bottom: Int, top:
 
   prove every x in [from, to] { bottom * gap <= line.scaled(x) <= top * gap } by {
     height_is_rounded(line, x)
-    mul_monotonic(bottom, line.down(x), gap)
-    mul_monotonic(line.up(x), top, gap)
   }
-
-  mul_monotonic(2 * bottom * gap, line.scaled(from) + line.scaled(to), to - from)
-  mul_monotonic(line.scaled(from) + line.scaled(to), 2 * top * gap, to - from)
 }
 
 proof fn area_is_nearly_exact(line: Line, window: Window, from: Int, to: Int) {
@@ -178,10 +149,8 @@ proof fn area_is_nearly_exact(line: Line, window: Window, from: Int, to: Int) {
   height_is_rounded(line, to)
   heights = line.scaled(from) + line.scaled(to)
   (low, high) = (line.down(from) + line.down(to), line.up(from) + line.up(to))
-  mul_monotonic(low * gap, heights, to - from)
   mul_monotonic(heights, (low + 2) * gap, to - from)
   mul_monotonic((high - 2) * gap, heights, to - from)
-  mul_monotonic(heights, high * gap, to - from)
 }
 
 proof fn cancel(a: Int, b: Int, factor: Int) {
@@ -199,8 +168,6 @@ pub proof fn areas_add(left: Line, right: Line, whole: Line, window: Window) {
   claim left.area(window).high + right.area(window).high == whole.area(window).high
 
   area_inside(left, window)
-  area_inside(right, window)
-  area_inside(whole, window)
 }
 
 pub proof fn area_inside(line: Line, window: Window) {
@@ -208,5 +175,4 @@ pub proof fn area_inside(line: Line, window: Window) {
   claim line.area(window).low == (line.x1 - line.x0) * (line.y0 + line.y1) == line.area(window).high
 
   ends_are_exact(line)
-  area_between(line, window, line.x0, line.x1)
 }

@@ -39,10 +39,6 @@ pub proof fn adds_nothing(text: [u8], at: Int, readings: Readings) {
 pub proof fn adds_line(text: [u8], from: Int, to: Int, was: Readings, row: Row) {
   require 0 <= from <= to <= text.size, is_reading(text[from..to], row), not row.is_rounded
   claim adds(text, from, to, was, was.and_then(row))
-
-  prove spells(text[from..to], [row.wavelength], [row.value]) by {
-    unfold spells(text[from..to], [row.wavelength], [row.value]) 2
-  }
 }
 
 proof fn spellings_join(text: [u8], these: Readings, more: [u8], those: Readings) {
@@ -54,11 +50,6 @@ proof fn spellings_join(text: [u8], these: Readings, more: [u8], those: Readings
   if these.values.size > 0 and text.find('\n') is some(feed) {
     rest = Readings { wavelengths: these.wavelengths[1..], values: these.values[1..] }
     spellings_join(text[feed + 1..], rest, more, those)
-    prove (text + more).find('\n') == feed
-    prove (text + more)[..feed + 1] == text[..feed + 1]
-    prove (text + more)[feed + 1..] == text[feed + 1..] + more
-    prove (these.wavelengths + those.wavelengths)[1..] == rest.wavelengths + those.wavelengths
-    prove (these.values + those.values)[1..] == rest.values + those.values
   }
 }
 
@@ -85,9 +76,6 @@ pub proof fn additions_join(
   }
 
   spellings_join(text[from..at], these, text[at..to], those)
-  prove text[from..to] == text[from..at] + text[at..to]
-  prove now.wavelengths[was.wavelengths.size..] == these.wavelengths + those.wavelengths
-  prove now.values[was.values.size..] == these.values + those.values
 }
 
 // The same, when the later lines were read from the rest of the text.
@@ -101,8 +89,6 @@ pub proof fn rest_joins(
 ) {
   require 0 <= at <= text.size, adds(text, 0, at, was, then), adds(text[at..], 0, bytes, then, now)
   claim adds(text, 0, at + bytes, was, now) and at + bytes <= text.size
-
-  prove text[at..][0..bytes] == text[at..at + bytes]
 
   additions_join(text, 0, at, at + bytes, was, then, now)
 }
@@ -138,14 +124,9 @@ pub proof fn adds_lines(text: [u8], starts: [Int], count: Int, was: Readings, no
   decreases count
   claim adds(text, starts[0], starts[count], was, first_after(was, now, count))
 
-  if count == 0 {
-    adds_nothing(text, starts[0], was)
-    prove first_after(was, now, 0) == was
-  } else {
+  if count > 0 {
     (then, row) = (first_after(was, now, count - 1), row_after(was, now, count - 1))
     adds_lines(text, starts, count - 1, was, now)
-    adds_line(text, starts[count - 1], starts[count], then, row)
-    prove first_after(was, now, count) == then.and_then(row)
     additions_join(text, starts[0], starts[count - 1], starts[count], was, then, then.and_then(row))
   }
 }

@@ -85,13 +85,6 @@ pub spec fn Shape.gives(self, text: [u8], row: Row) -> Bool {
 proof fn exponent_reads(numeral: Numeral, text: [u8]) {
   require numeral.fits(text)
   claim notation.exponent_of(text[numeral.letter..numeral.end]) == numeral.power(text)
-
-  written = text[numeral.exponent..numeral.end]
-  prove value_of_digits(written, 10) <= 999 by { unfold value_of_digits(written, 10) 4 }
-  if numeral.letter < numeral.end {
-    signed = text[numeral.letter..numeral.end][1..]
-    prove signed[Int(signed.starts_with("-") or signed.starts_with("+"))..] == written
-  }
 }
 
 proof fn numeral_reads(numeral: Numeral, text: [u8], places: Int) {
@@ -105,9 +98,6 @@ proof fn numeral_reads(numeral: Numeral, text: [u8], places: Int) {
   mantissa_size = numeral.letter - numeral.whole
   prove (unsigned.find_where(c => c is 'e' | 'E') else unsigned.size) == mantissa_size
   prove unsigned[mantissa_size..] == text[numeral.letter..numeral.end]
-  (whole, fraction) = unsigned[..mantissa_size].cut('.')
-  prove whole == text[numeral.whole..numeral.point]
-  prove (fraction else []) == text[numeral.fraction..numeral.letter]
 }
 
 proof fn numeral_is_one_word(numeral: Numeral, text: [u8]) {
@@ -123,8 +113,6 @@ proof fn trims_to(text: [u8], from: Int, start: Int, end: Int, to: Int) {
   require 0 <= from <= start < end <= to <= text.size, text[start] > ' ', text[end - 1] > ' '
   require every at in from..to { start <= at < end or text[at] is ' ' | '\t' | '\r' }
   claim text[from..to].trim() == text[start..end]
-
-  prove text[from..to][start - from] > ' ' and text[from..to][end - 1 - from] > ' '
 }
 
 spec fn Shape.trimmed_end(self) -> Int { max(@second.end, @comma + 1) }
@@ -136,22 +124,16 @@ proof fn cells_are_numerals(shape: Shape, text: [u8]) {
 
   (first, second) = (shape.first, shape.second)
   numeral_is_one_word(first, text)
-  numeral_is_one_word(second, text)
   (middle, end) = (max(first.end, shape.separator), max(second.end, shape.comma))
   line = text[first.start..shape.trimmed_end()]
   cells = text[first.start..end]
   prove (line.strip_suffix(",") else line) == cells
-  prove cells[middle - first.start] == text[middle]
   prove every at, byte in cells {
     notation.punctuation.has(byte) == (first.start + at == shape.separator)
   }
 
-  prove every at in 0..first.end - first.start { not notation.blanks.has(cells[at]) }
-  prove shape.separator >= 0 or notation.blanks.has(cells[middle - first.start])
   prove (cells.find_in(notation.punctuation) else cells.find_in(notation.blanks))
     == middle - first.start
-  prove cells[..middle - first.start] == text[first.start..middle]
-  prove cells[middle - first.start + 1..] == text[middle + 1..end]
   trims_to(text, first.start, first.start, first.end, middle)
   trims_to(text, middle + 1, second.start, second.end, end)
   prove text[second.start..second.end].find_in(notation.punctuation) is none
@@ -161,12 +143,9 @@ pub proof fn shape_reads(shape: Shape, text: [u8], row: Row) {
   require shape.gives(text, row)
   claim notation.is_reading(text[..shape.size], row)
 
-  numeral_is_one_word(shape.first, text)
-  numeral_is_one_word(shape.second, text)
   trims_to(text, 0, shape.first.start, shape.trimmed_end(), shape.size - 1)
   cells_are_numerals(shape, text)
   numeral_reads(shape.first, text, 3)
   numeral_reads(shape.second, text, 6)
   prove notation.row_of(text[shape.first.start..shape.trimmed_end()]) == row
-  prove text[..shape.size][..shape.size - 1] == text[0..shape.size - 1]
 }

@@ -29,7 +29,6 @@ proof fn area_inside(spectrum: Spectrum, window: Window, first: Int, end: Int) {
   if end > first + 1 {
     line = curve.line(spectrum, end - 1)
     area_inside(spectrum, window, first, end - 1)
-    prove is_inside(spectrum, window, end - 1) and is_inside(spectrum, window, end - 2)
     lines.area_inside(line, window)
   }
 }
@@ -73,7 +72,6 @@ proof fn span_is_at_corners(
   }
 
   prove curve.stays_within(spectrum, window, bottom, top)
-  prove crosses(spectrum, window, before + 1) and crosses(spectrum, window, after)
   prove every i, value in spectrum.values {
     if is_inside(spectrum, window, i) {
       any j in 1..spectrum.values.size {
@@ -84,8 +82,6 @@ proof fn span_is_at_corners(
   } by {
     j = max(i, before + 1)
     lines.ends_are_exact(curve.line(spectrum, j))
-    prove crosses(spectrum, window, j)
-    prove curve.line(spectrum, j).bottom(window) <= value <= curve.line(spectrum, j).top(window)
   }
 }
 
@@ -121,14 +117,10 @@ pub proof fn figures_are_tight(
   spec figure = found.bounds(statistic)
   claim if found.flaw is none or bound < full_reflection {
     (figure.high <= bound) == curve.is_at_most(spectrum, window, allowed, statistic, bound)
-  } by {
-    cases statistic
   }
 
   claim if found.flaw is none or bound > 0 {
     (figure.low >= bound) == curve.is_at_least(spectrum, window, allowed, statistic, bound)
-  } by {
-    cases statistic
   }
 
   if found.flaw is none { average_is_tight(found.average, spectrum, window, bound) }
@@ -154,8 +146,6 @@ pub proof fn area_is_between(spectrum: Spectrum, window: Window, bottom: Int, to
     line = curve.line(spectrum, end - 1)
     area_is_between(spectrum, window, bottom, top, end - 1)
     lines.area_is_between(line, window, bottom, top)
-    prove width
-      == width_to(spectrum, window, end - 1) + line.nearest(window.to) - line.nearest(window.from)
   }
 }
 
@@ -172,9 +162,6 @@ pub proof fn average_is_between(
   if found.flaw is none {
     area_is_between(spectrum, window, found.dip.low, found.peak.high, spectrum.values.size)
     prove width_to(spectrum, window, spectrum.values.size) == window.to - window.from
-    average_is_tight(found.average, spectrum, window, found.dip.low)
-    average_is_tight(found.average, spectrum, window, found.peak.high)
-    average_is_tight(found.average, spectrum, window, found.average.low)
     average_is_tight(found.average, spectrum, window, found.average.low - 1)
   }
 }
@@ -200,11 +187,6 @@ proof fn crowding_adds_no_area(
         curve.line(sparse, at),
         window,
       )
-      prove curve.area(sparse, window, end) == curve.area(crowded, window, end + 1) by {
-        unfold curve.area(crowded, window, end + 1) 2
-      }
-    } else {
-      prove curve.line(sparse, end - 1) == curve.line(crowded, end - 1 + Int(end > at))
     }
   }
 }

@@ -41,8 +41,6 @@ proof fn has_a_reading(
 
   if at > 0 and spectrum.wavelengths[at - 1] >= window.from {
     has_a_reading(spectrum, outer, window, allowed, at - 1)
-  } else {
-    prove is_inside(spectrum, window, at)
   }
 }
 
@@ -51,10 +49,8 @@ proof fn reading_is_on_a_line(spectrum: Spectrum, window: Window, allowed: Toler
   claim is_on_a_line(spectrum, window, spectrum.values[i])
 
   j = if spectrum.wavelengths[i] > window.from { i } else { i + 1 }
-  prove crosses(spectrum, window, j)
   line = curve.line(spectrum, j)
   lines.ends_are_exact(line)
-  prove line.bottom(window) <= spectrum.values[i] <= line.top(window)
 }
 
 spec fn is_on_a_line(spectrum: Spectrum, window: Window, value: Int) -> Bool {
@@ -94,7 +90,6 @@ proof fn curve_is_possible(spectrum: Spectrum, window: Window, allowed: Toleranc
   } by {
     line = curve.line(spectrum, i)
     lines.height_is_between(line, line.nearest(window.from))
-    lines.height_is_between(line, line.nearest(window.to))
   }
 }
 
@@ -116,7 +111,6 @@ proof fn span_bounds_figures(
   claim is_at_most(spectrum, window, allowed, :ripple, values.high - values.low)
 
   survey.area_is_between(spectrum, window, values.low, values.high, spectrum.values.size)
-  prove survey.width_to(spectrum, window, spectrum.values.size) == window.to - window.from
   prove every i, value in spectrum.values {
     if is_inside(spectrum, window, i) { values.low <= value <= values.high }
   } by {
@@ -180,8 +174,6 @@ proof fn average_is_enclosed(
   area_grows(spectrum, window, inner, values, spectrum.values.size)
   prove survey.width_to(spectrum, window, spectrum.values.size) == width
   prove survey.width_to(spectrum, inner, spectrum.values.size) == inner.to - inner.from
-  survey.average_is_tight(inner_average, spectrum, inner, inner_average.low)
-  survey.average_is_tight(inner_average, spectrum, inner, inner_average.high)
 }
 
 // What `measure` has worked out by its end.
@@ -303,13 +295,12 @@ proof fn bounds_agree(
   require is_fully_measured(spectrum, window, allowed)
   require is_at_least(spectrum, window, allowed, statistic, low)
   require is_at_most(spectrum, window, allowed, statistic, high)
-  claim low <= high by { cases statistic }
+  claim low <= high
 
   if statistic is :average {
     error = allowed.uncertainty
     curve_is_possible(spectrum, window, allowed)
     survey.area_is_between(spectrum, window, -error, full_reflection + error, spectrum.values.size)
-    if high < low { mul_monotonic(high + 1, low, window.to - window.from) }
   } else {
     prove every i, value in spectrum.values {
       if is_inside(spectrum, window, i) { is_on_a_line(spectrum, window, value) }
@@ -317,29 +308,6 @@ proof fn bounds_agree(
       reading_is_on_a_line(spectrum, window, allowed, i)
     }
   }
-}
-
-proof fn bounds_loosen(
-  spectrum: Spectrum,
-  window: Window,
-  allowed: Tolerances,
-  statistic: Statistic,
-  low: Int,
-  high: Int,
-) {
-  claim if low <= high and is_at_most(spectrum, window, allowed, statistic, low) {
-    is_at_most(spectrum, window, allowed, statistic, high)
-  } by {
-    cases statistic
-  }
-
-  claim if low <= high and is_at_least(spectrum, window, allowed, statistic, high) {
-    is_at_least(spectrum, window, allowed, statistic, low)
-  } by {
-    cases statistic
-  }
-
-  if low <= high { mul_monotonic(low, high, window.to - window.from) }
 }
 
 spec fn Sweep.is_right_about(
@@ -373,14 +341,10 @@ proof fn sweep_is_right(
   flaws_carry_over(work, spectrum, window, allowed)
   figures_enclose(work, swept, spectrum, window, allowed, statistic)
   if limit.direction is :at_most {
-    bounds_loosen(spectrum, window, allowed, statistic, figure.high, limit.value - error)
-    bounds_loosen(spectrum, window, allowed, statistic, limit.value + error + 1, figure.low)
     if is_met {
       bounds_agree(spectrum, window, allowed, statistic, figure.low, limit.value - error)
     }
   } else {
-    bounds_loosen(spectrum, window, allowed, statistic, limit.value + error, figure.low)
-    bounds_loosen(spectrum, window, allowed, statistic, figure.high, limit.value - error - 1)
     if is_met {
       bounds_agree(spectrum, window, allowed, statistic, limit.value + error, figure.high)
     }

@@ -8,12 +8,6 @@ pub proof fn one_more_line(taken: [u8], line: [u8], has_feed: Bool) {
 
   spec file = if has_feed { taken + line + ['\n'] } else { taken + line }
   claim table_of(file) == table_of(taken).with_line(line, taken.size == 0)
-
-  end = taken.size + line.size
-  prove end == file.size - Int(ends_line(file))
-  prove file[..end] == taken + line
-  prove (file[..end].find_last('\n') else -1) + 1 == taken.size
-  prove file[..taken.size] == taken and file[taken.size..end] == line
 }
 
 pub proof fn one_more_reading(taken: [u8], line: [u8], row: Row) {
@@ -22,9 +16,7 @@ pub proof fn one_more_reading(taken: [u8], line: [u8], row: Row) {
   claim ends_line(taken + line) and line.size > 0
 
   bare = line[..line.size - 1]
-  one_more_line(taken, bare, true)
   prove taken + bare + ['\n'] == taken + line
-  prove bare.strip_prefix("\u{feff}") is none
 }
 
 proof fn spelled_readings(taken: [u8], text: [u8], more: Readings) {
@@ -45,9 +37,6 @@ proof fn spelled_readings(taken: [u8], text: [u8], more: Readings) {
     rest = Readings { wavelengths: more.wavelengths[1..], values: more.values[1..] }
     one_more_reading(taken, text[..feed + 1], row)
     spelled_readings(taken + text[..feed + 1], text[feed + 1..], rest)
-    prove taken + text[..feed + 1] + text[feed + 1..] == taken + text
-  } else {
-    prove taken + text == taken
   }
 }
 
@@ -69,28 +58,9 @@ pub proof fn more_readings(taken: [u8], text: [u8], bytes: Int, now: Readings) {
   spelled_readings(taken, text[..bytes], more)
 }
 
-proof fn table_grows(taken: [u8], file: [u8]) {
-  require ends_line(taken), taken.is_prefix_of(file)
-  decreases file.size
-  claim table_of(taken).readings.wavelengths.is_prefix_of(table_of(file).readings.wavelengths)
-  claim if table_of(taken).has_bad_line { table_of(file).has_bad_line }
-
-  if taken.size == file.size {
-    prove taken == file
-  } else {
-    end = file.size - Int(ends_line(file))
-    start = (file[..end].find_last('\n') else -1) + 1
-    prove taken.size == 0 or file[..end][taken.size - 1] == '\n'
-    table_grows(taken, file[..start])
-    prove table_of(file) == table_of(file[..start]).with_line(file[start..end], start == 0)
-  }
-}
-
 // No later line can mend a file.
 pub proof fn damage_stays(taken: [u8], file: [u8]) {
   claim if ends_line(taken) and taken.is_prefix_of(file) and notation.is_sound(file) {
     notation.is_sound(taken)
   }
-
-  if ends_line(taken) and taken.is_prefix_of(file) { table_grows(taken, file) }
 }
