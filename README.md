@@ -60,21 +60,29 @@ Shifts are tried every 0.1 nm. One explains a failure if the shifted spectrum wo
 
 ## What's proved, and what's tested
 
-These are proved for any spectrum and order, once they've been read:
-- A piece passes exactly when every band was found to be fully measured and its figures meet every limit with the uncertainty against them. It fails exactly when a figure misses a limit with the uncertainty in its favor.
-- In a piece that passes, the readings reach both edges of each band with no gap that's too wide. No reading, moved by the uncertainty, breaks a `peak <=`, `dip >=` or `ripple <=` limit.
-- A band's highest and lowest readings are real ones, none in the band goes beyond them, and a tie goes to the shortest wavelength.
-- The SIMD loops that scan readings (src/scan.stet) give the same answers as the plain loops beside them.
-- The readings that get judged are in rising order of wavelength, with no repeats.
-- An order that's accepted has a band, and each band has a limit.
+The claims are stated in the terms of two files that are never built. src/curve.stet says what readings show about a band, and src/notation.stet says what a spectrum's text means. Longer lemmas are in src/proofs/. `stet prove --list-claims` prints the claims.
 
-The rest is only tested:
-- The weighted average, the values at the edges, the figures behind a failure, spotting impossible readings, and that a fully measured band is recognized as one are compared with a plain model on random cases.
-- So is the shift search: both that the piece would pass with each shift that it finds, and that it misses none. It's also compared with judging every step in turn.
-- Reading a spectrum, with or without SIMD, is compared with a plain parser on random files, sound and damaged.
-- The other files, the map and the wording of the report have example tests, and test/large.py checks a full chamber's printed figures in exact arithmetic.
+**Verdicts.** For any spectrum and order, it's proved that:
+- A piece passes exactly when every band is fully measured, as defined above, and its readings meet every limit with the uncertainty against them.
+- It fails exactly when its readings miss a limit even with the uncertainty in their favor. Both hold for all eight kinds of limit.
+- In a piece that passes, no reading, moved by the uncertainty, breaks a `peak <=`, `dip >=` or `ripple <=` limit.
+- A fully measured band's average is the area under the lines divided by its width, with the values at its edges and the quotient rounded outward. It lies between the lowest and the highest that the lines get in the band.
+- One more reading, on the line between two of a band's readings, leaves its average exactly as it was. This leaves out a line that crosses an edge, where the rounding can differ.
+- The SIMD scans, and the blocks that bands share, give the same extremes, area and widest gap as a plain loop.
 
-Overflow and indexes are checked at run time where they aren't proved.
+**Shifts.** It's proved that the search finds exactly those steps up to `--max-shift` with which the piece would pass, that it rules a shift out only if every step would fail, and that it never changes a verdict. A run's common shift is among those of every search that it's given. That the range which is printed is the nearest, that no common shift is overlooked, and that "can't be ruled out" is only said when some step would be a RETEST are only tested.
+
+**Reading a spectrum.** It's proved that the spectrum has exactly the readings that its file's lines spell, in rising order, and that a file is called damaged only if it is. That holds with and without SIMD, and wherever the chunks are cut. It supposes that the file doesn't change as it's read, and has the size that the system reports. Parsing is proved to end. Reading a changed file again, that the loop which fetches chunks ends, and the line number and reason that are given for damage are only tested.
+
+**The report.** It's proved that:
+- Each position's verdict is the one that the spectrum in its own file calls for, or RETEST if none could be read, and its cell of the map has its name and that verdict. The run's verdict is the worst of them.
+- Each limit's row has its own band's highest or lowest reading, or both, with the wavelength. Those are real readings, none in the band goes beyond them, and a tie goes to the shortest wavelength.
+
+These two proofs stop at the text of the cells. Lining those up and joining them into the report, writing numbers as decimals, the "measured" and "worst case" columns, the tally, the sentences and the exit code are only tested. Random chambers are compared with a plain model, printed shifts are tried on that model, and test/large.py checks a full chamber's printed figures in exact arithmetic.
+
+**The order and run.txt.** An order that's accepted is proved to have a band, and each band a limit. That these two files are read as they're written is only tested, on examples and random orders.
+
+A claim is about the calls that return. Overflow and indexes are checked at run time where they aren't proved, so the program could stop with a panic, but not with a wrapped number. Since a claim can itself be wrong, verdicts, shifts and parsing are also compared with plain versions on random cases.
 
 ## Speed
 
