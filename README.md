@@ -78,7 +78,7 @@ The claims are stated in the terms of two files that are never built. src/curve.
 - Each position's verdict is the one that the spectrum in its own file calls for, or RETEST if none could be read, and its cell of the map has its name and that verdict. The run's verdict is the worst of them.
 - Each limit's row has its own band's highest or lowest reading, or both, with the wavelength. Those are real readings, none in the band goes beyond them, and a tie goes to the shortest wavelength.
 
-These two proofs stop at the text of the cells. Lining those up and joining them into the report, writing numbers as decimals, the "measured" and "worst case" columns, the tally, the sentences and the exit code are only tested. Random chambers are compared with a plain model, printed shifts are tried on that model, and test/large.py checks a full chamber's printed figures in exact arithmetic.
+These two proofs stop at the text of the cells. Lining those up and joining them into the report, writing numbers as decimals, the word for each verdict, the name of a position's file, the "measured" and "worst case" columns, the tally, the sentences and the exit code are only tested. Random chambers are compared with a plain model, printed shifts are tried on that model, and test/large.py checks a full chamber's printed figures in exact arithmetic.
 
 **The order and run.txt.** An order that's accepted is proved to have a band, and each band a limit. That these two files are read as they're written is only tested, on examples and random orders.
 
