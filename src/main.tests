@@ -133,6 +133,17 @@ test "the exit code is the worst position's" with scenarios {
   })
 }
 
+test "a number that was cut off neither fails a good piece nor passes a bad one" with scenarios {
+  // In full, these end with 410,1.1E-01 and with 420,0.5E+01.
+  readings = each("400,2.0E-01\n410,1.1", "400,0.2\n410,0.1\n420,0.5")
+  with_chamber("row A1", () => {
+    write_file("run/A1.csv", readings)
+    result = run_command("order.txt run")
+    expect result.stdout.starts_with("A1 RETEST\n")
+    expect result.exit_code == 3
+  })
+}
+
 test "a spectrum that belongs to no position is pointed out" with scenarios {
   with_chamber("row A1", () => {
     write_file("run/A1.csv", good)
