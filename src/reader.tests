@@ -63,6 +63,18 @@ test "a file reads as it does plainly, wherever it's cut into chunks" (seed: u64
   expect outcome(() => parse_in_chunks(file, edit rng)) == expected
 }
 
+test "a file that's cut short has no reading that the whole file lacks" (seed: u64) {
+  var rng = random.new(seed)
+  file = samples.any_file(edit rng)
+  :sound(whole) = outcome(() => parse(file)) else return
+  for _ in 0..20 {
+    :sound(part) = outcome(() => parse(file[..rng.below(file.size + 1)])) else continue
+    for i, wavelength in part.wavelengths {
+      expect whole.wavelengths.find(wavelength).map(at => whole.values[at]) == part.values[i]
+    }
+  }
+}
+
 test "the sample files include sound ones, and each kind of damage" {
   var rng = random.new(1)
   outcomes = List.filled_by(200, _ => outcome(() => plain_parse(samples.any_file(edit rng))))

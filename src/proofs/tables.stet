@@ -1,6 +1,7 @@
 // How a file's table grows as more of the file is read.
 import ../notation { Readings, Table, ends_line, is_reading, table_of }
 import ../row { Row }
+import ../spectrum { Spectrum }
 import ./rows
 
 pub proof fn one_more_line(taken: [u8], line: [u8], has_feed: Bool) {
@@ -63,4 +64,24 @@ pub proof fn damage_stays(taken: [u8], file: [u8]) {
   claim if ends_line(taken) and taken.is_prefix_of(file) and notation.is_sound(file) {
     notation.is_sound(taken)
   }
+}
+
+// No later line can change a reading.
+proof fn readings_stay(taken: [u8], file: [u8]) {
+  require ends_line(taken), taken.is_prefix_of(file)
+  decreases file.size
+  claim table_of(taken).readings.wavelengths.is_prefix_of(table_of(file).readings.wavelengths)
+  claim table_of(taken).readings.values.is_prefix_of(table_of(file).readings.values)
+}
+
+// Wherever a file is cut short, what's left gives only the first of the whole file's readings.
+pub proof fn cutting_invents_no_reading(spectrum: Spectrum, left: [u8], file: [u8]) {
+  require left.is_prefix_of(file), notation.is_spectrum_of(spectrum, left)
+
+  spec (wavelengths, values) = (table_of(file).readings.wavelengths, table_of(file).readings.values)
+  claim spectrum.wavelengths.is_prefix_of(wavelengths) and spectrum.values.is_prefix_of(values)
+    or spectrum.wavelengths.reversed().is_prefix_of(wavelengths)
+      and spectrum.values.reversed().is_prefix_of(values)
+
+  readings_stay(left[..(left.find_last('\n') else -1) + 1], file)
 }
