@@ -1,6 +1,7 @@
 # Notes
 
 ## Open questions
+- **Does your instrument end a file's last line?** Here a last reading with no line ending is left out, since it can't be told from one that was cut off. So a complete file without that ending is a RETEST if a band needs its last reading, and the report says why. The alternative is to trust it, and then a cut file can fail a good lens or pass a bad one.
 - **Does the instrument's uncertainty include its wavelength scale?** Here it's one figure, in percentage points of reflectance, and wavelengths are taken as exact. Where a band ends on a steep slope, widen the band by the instrument's wavelength error.
 - **Is ripple measured around a trend?** Here it's the highest reading in the band less the lowest, so a smooth slope counts as ripple.
 - **Is a "simple shift" an offset or a scale?** Here it's the same number of nanometers at every wavelength. An error in thickness really scales wavelengths, so over far-apart bands it may go unexplained.
@@ -13,6 +14,7 @@
 5. Taking more readings in one part of a band doesn't give that part more weight in the average.
 6. A shift is said to explain a failure only if the shifted spectrum would pass, and it never changes a verdict.
 7. Every position in the chamber is on the map, with the verdict on its own spectrum.
+8. A file that was cut short never gives a reading that wasn't measured.
 
 ## Other rules
 - A spectrum is read to the nearest 0.001 nm and 0.000001%. If any reflectance had to be rounded, that piece's uncertainty grows by 0.000001.

@@ -44,7 +44,7 @@ A limit is `average`, `peak` (the highest reading), `dip` (the lowest) or `rippl
     row .  A2 A3 .
     row B1 B2 B3 B4
 
-**Each spectrum** is in that folder, named for its position, as in `A2.csv`. It has a wavelength and a reflectance on each line, separated by a comma, a semicolon or blanks. Wavelengths may rise or fall, with any spacing, and there may be headings at the top.
+**Each spectrum** is in that folder, named for its position, as in `A2.csv`. It has a wavelength and a reflectance on each line, separated by a comma, a semicolon or blanks. Wavelengths may rise or fall, with any spacing, and there may be headings at the top. A last reading with no line ending after it is left out, since the file may have been cut off in the middle of its number.
 
 ## How a piece is judged
 
@@ -72,7 +72,7 @@ The claims are stated in the terms of two files that are never built. src/curve.
 
 **Shifts.** It's proved that the search finds exactly those steps up to `--max-shift` with which the piece would pass, that it rules a shift out only if every step would fail, and that it never changes a verdict. A run's common shift is among those of every search that it's given. That the range which is printed is the nearest, that no common shift is overlooked, and that "can't be ruled out" is only said when some step would be a RETEST are only tested.
 
-**Reading a spectrum.** It's proved that the spectrum has exactly the readings that its file's lines spell, in rising order, and that a file is called damaged only if it is. That holds with and without SIMD, and wherever the chunks are cut. It supposes that the file doesn't change as it's read, and has the size that the system reports. Parsing is proved to end. Reading a changed file again, that the loop which fetches chunks ends, and the line number and reason that are given for damage are only tested.
+**Reading a spectrum.** It's proved that the spectrum has exactly the readings that its file's ended lines spell, in rising order, that a file which is cut short gives no reading that the whole file lacks, and that a file is called damaged only if it is. That holds with and without SIMD, and wherever the chunks are cut. It supposes that the file doesn't change as it's read, and has the size that the system reports. Parsing is proved to end. Reading a changed file again, that the loop which fetches chunks ends, and the line number and reason that are given for damage are only tested.
 
 **The report.** It's proved that:
 - Each position's verdict is the one that the spectrum in its own file calls for, or RETEST if none could be read, and its cell of the map has its name and that verdict. The run's verdict is the worst of them.

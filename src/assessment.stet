@@ -13,7 +13,8 @@ pub data Findings {
   verdict: Verdict,
   uncertainty: Size,
   bands: List<BandResult>,
-  shifts: Search?,  // only for a piece that fails
+  omits_last: Bool,  // whether the file's last reading was left out
+  shifts: Search?,   // only for a piece that fails
 }
 
 pub type Assessment = missing | damaged(Damage) | measured(Findings)
@@ -66,6 +67,7 @@ pub fn assess(
   // Each band has this piece's own figures and worst readings.
   claim result is :measured(found)
     and found.uncertainty == allowed.uncertainty
+    and found.omits_last == piece.omits_last
     and found.bands.size == order.bands.size
     and every i, band in order.bands { found.bands[i].is_for(piece, band, allowed) }
 
@@ -87,5 +89,11 @@ pub fn assess(
     none
   }
 
-  :measured(Findings { verdict: outcome, uncertainty: tolerances.uncertainty, bands, shifts })
+  :measured(Findings {
+    verdict: outcome,
+    uncertainty: tolerances.uncertainty,
+    bands,
+    omits_last: piece.omits_last,
+    shifts,
+  })
 }

@@ -140,7 +140,15 @@ test "a number that was cut off neither fails a good piece nor passes a bad one"
     write_file("run/A1.csv", readings)
     result = run_command("order.txt run")
     expect result.stdout.starts_with("A1 RETEST\n")
+    expect result.stdout.contains("The last line of A1.csv was left out: it has no line ending")
     expect result.exit_code == 3
+  })
+}
+
+test "a last line that no band needs can do without a line ending" with scenarios {
+  with_chamber("row A1", () => {
+    write_file("run/A1.csv", "{good}430,0.2")
+    expect run_command("order.txt run").exit_code == 0
   })
 }
 

@@ -113,6 +113,7 @@ pub spec fn table_of(file: [u8]) -> Table {
   opaque
 
   decreases file.size
+  claim result.readings.wavelengths.size == result.readings.values.size
 
   if file.size == 0 {
     readings = Readings { wavelengths: [], values: [] }
@@ -132,13 +133,19 @@ pub spec fn is_sound(file: [u8]) -> Bool {
       or every i in 1..wavelengths.size { wavelengths[i - 1] > wavelengths[i] })
 }
 
-// The spectrum has the file's readings and no others, as they're written or else in reverse.
+// The file up to its last line feed. Anything after that may be part of a line that was cut off.
+pub spec fn ended_lines(file: [u8]) -> [u8] { file[..(file.find_last('\n') else -1) + 1] }
+
+// The spectrum has the readings of the file's ended lines and no others, as they're written or else
+// in reverse.
 pub spec fn is_spectrum_of(spectrum: Spectrum, file: [u8]) -> Bool {
   opaque
 
-  (wavelengths, values) = (table_of(file).readings.wavelengths, table_of(file).readings.values)
+  readings = table_of(ended_lines(file)).readings
+  (wavelengths, values) = (readings.wavelengths, readings.values)
   is_sound(file)
     and spectrum.is_rounded == table_of(file).is_rounded
+    and spectrum.omits_last == (table_of(file).readings.values.size > values.size)
     and (spectrum.wavelengths == wavelengths and spectrum.values == values
       or spectrum.wavelengths == wavelengths.reversed() and spectrum.values == values.reversed())
 }

@@ -16,6 +16,7 @@ pub type Reader {
   wavelengths: List<Wavelength> = [],
   values: List<Reflectance> = [],
   is_rounded: Bool = false,
+  is_last_unended: Bool = false,  // whether the last reading's line has no line feed
   lines_read: Int = 0,
   // This many readings are known to be in order. The rest are from the last lines that were read,
   // with no other line among them.
@@ -46,8 +47,17 @@ const usual_line_size = 12
 pub spec fn Reader.is_up_to_date(self) -> Bool {
   readings = Readings { wavelengths: @wavelengths, values: @values }
   notation.table_of(@taken) == Table { readings, is_rounded: @is_rounded, has_bad_line: false }
+    and (if ends_line(@taken) { not @is_last_unended } else { @has_ended_readings() })
     and @lines_read >= 0
     and (@lines_read == 0) == (@taken.size == 0)
+}
+
+// It knows which of its readings are from lines that were ended.
+spec fn Reader.has_ended_readings(self) -> Bool {
+  count = @values.size - Int(@is_last_unended)
+  0 <= count <= @wavelengths.size
+    and notation.table_of(notation.ended_lines(@taken)).readings
+      == Readings { wavelengths: @wavelengths[..count], values: @values[..count] }
 }
 
 // Some whole lines at the start of `text` are damaged, and it has taken those.
@@ -156,6 +166,7 @@ fn Reader.add_unusual_line(edit self, text: [u8], is_last: Bool) -> Size? {
   @check_order()
   size = min(whole.size + 1, text.size)
   proof tables.one_more_line(@taken, whole, rest is not none)
+  prove if rest is none { notation.ended_lines(@taken + whole) == @taken }
   prove @taken + text[..size] == if rest is none { @taken + whole } else { @taken + whole + ['\n'] }
   @taken = proof_only(@taken + text[..size])
   unmarked = if @lines_read == 0 { whole.strip_prefix(byte_order_mark) else whole } else { whole }
@@ -164,6 +175,7 @@ fn Reader.add_unusual_line(edit self, text: [u8], is_last: Bool) -> Size? {
     @lines_read += 1
   } else {
     @push(row.read(line) catch fault { fail Damage { line_number: @lines_read + 1, fault } })
+    @is_last_unended = rest is none
   }
 
   size
@@ -203,16 +215,23 @@ pub fn Reader.finish(take self) -> Spectrum {
 
   @check_order()
   var wavelengths = take @wavelengths, values = take @values
+
+  // The file may have been cut off in the middle of that reading, and 99.5 mustn't count as 9.
+  if @is_last_unended {
+    _ = wavelengths.pop()
+    _ = values.pop()
+  }
+
   if is_falling(wavelengths) {
     wavelengths.reverse()
     values.reverse()
   }
 
-  Spectrum(wavelengths, values, @is_rounded)
+  Spectrum(wavelengths, values, @is_rounded, omits_last: @is_last_unended)
 }
 
 pub fn parse(file: [u8]) -> Spectrum {
-  // The spectrum has exactly the file's readings, and only a damaged file is refused.
+  // The spectrum has exactly the ended lines' readings, and only a damaged file is refused.
   claim if succeeds { notation.is_spectrum_of(result, file) } else { not is_sound(file) }
   claim terminates
 

@@ -5,7 +5,7 @@ import ./samples
 fn plain_parse(file: [u8]) -> Spectrum {
   text = file.strip_prefix("\u{feff}") else file
   var wavelengths = List<Wavelength>(), values = List<Reflectance>()
-  var is_rounded = false, line_number = 0
+  var is_rounded = false, line_number = 0, last_reading_line = 0
   for untrimmed in text.split('\n') {
     line_number += 1
     line = untrimmed.trim()
@@ -19,6 +19,13 @@ fn plain_parse(file: [u8]) -> Spectrum {
     wavelengths.push(found.wavelength)
     values.push(found.value)
     if found.is_rounded { is_rounded = true }
+    last_reading_line = line_number
+  }
+
+  omits_last = last_reading_line == line_number
+  if omits_last {
+    _ = wavelengths.pop()
+    _ = values.pop()
   }
 
   if wavelengths.size > 1 and wavelengths[0] > wavelengths[1] {
@@ -26,7 +33,7 @@ fn plain_parse(file: [u8]) -> Spectrum {
     values.reverse()
   }
 
-  Spectrum(wavelengths, values, is_rounded)
+  Spectrum(wavelengths, values, is_rounded, omits_last)
 }
 
 fn keeps_direction(earlier: [Wavelength], next: Wavelength) -> Bool {
@@ -85,12 +92,17 @@ test "the sample files include sound ones, and each kind of damage" {
 test "files from different instruments read alike" {
   file = each(
     "400,0.5\n400.5,12\n410,-0.01\n",
-    "410,-0.01\n400.5,12\n400,0.5",
+    "410,-0.01\n400.5,12\n400,0.5\n# end",
     "\u{feff}400;0.5\r\n400.5;12\r\n410;-0.01\r\n",
     "Sample 7\nnm,%R,\n400,0.5,\n400.5,12,\n410,-0.01,\n",
     "  400 \t 5E-1\n\n# lamp change\n400.5 1.2e1\n410 , -.01\n",
   )
   expect parse(file) == Spectrum([400_000, 400_500, 410_000], [500_000, 12_000_000, -10_000])
+}
+
+test "a last reading with no line ending is left out, whichever way the scan runs" {
+  file = each("400,1\n401,2\n402,3", "401,2\n400,1\n399,3")
+  expect parse(file) == Spectrum([400_000, 401_000], [1_000_000, 2_000_000], omits_last: true)
 }
 
 test "a file may have no readings" { expect parse(each("", "nm,%R\n")).values.is_empty() }

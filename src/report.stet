@@ -117,8 +117,17 @@ fn details(name: Str, found: Assessment) -> Text {
   match found {
     :missing => "{name}.csv is missing."
     :damaged(damage) => "{name}.csv, line {damage.line_number}: {damage.fault.message}."
-    :measured(findings) => limits_table(findings) + findings.bands.filter_map(flaw_line).join("")
+    :measured(findings) => limits_table(findings) + remarks(name, findings)
   }
+}
+
+fn remarks(name: Str, findings: Findings) -> Text {
+  var text = findings.bands.filter_map(flaw_line).join("")
+  if findings.omits_last {
+    text.add("The last line of {name}.csv was left out: it has no line ending, so it may be cut.\n")
+  }
+
+  text
 }
 
 fn limits_table(findings: Findings) -> Text { unicode.format_table(limit_rows(findings), []) }

@@ -4,7 +4,7 @@ import ./reader
 
 fn details_of(limits: Str, readings: Str) -> Text {
   wanted = order.parse("max-gap 10\nband blue 400 420\n{limits}")
-  piece = reader.parse(readings.replace(" ", "\n")) catch damage {
+  piece = reader.parse("{readings} ".replace(" ", "\n")) catch damage {
     return details("A1", :damaged(damage))
   }
 

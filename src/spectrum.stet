@@ -10,6 +10,7 @@ pub type Spectrum {
   pub readonly wavelengths: List<Wavelength>,
   pub readonly values: List<Reflectance>,
   pub readonly is_rounded: Bool,  // whether the file had more digits than a Reflectance keeps
+  pub readonly omits_last: Bool,  // whether its last reading was left out, for having no line feed
   blocks: List<Summary>,          // so that bands and shifts needn't scan the same readings again
 } where values.size == wavelengths.size
   claim every i in 1..@wavelengths.size { @wavelengths[i - 1] < @wavelengths[i] }
@@ -53,16 +54,17 @@ pub fn Spectrum.new(
   take wavelengths: List<Wavelength>,
   take values: List<Reflectance>,
   is_rounded: Bool = false,
+  omits_last: Bool = false,
 ) -> Spectrum {
   proved require every i in 1..wavelengths.size { wavelengths[i - 1] < wavelengths[i] }
   claim result.wavelengths == old wavelengths and result.values == old values
-  claim result.is_rounded == is_rounded
+  claim result.is_rounded == is_rounded and result.omits_last == omits_last
 
   blocks = List.filled_by(max(values.size - 1, 0) / gaps_per_block, block => {
     scan_part(wavelengths, values, block * gaps_per_block, (block + 1) * gaps_per_block + 1)
   })
 
-  Spectrum { wavelengths, values, is_rounded, blocks }
+  Spectrum { wavelengths, values, is_rounded, omits_last, blocks }
 }
 
 fn Spectrum.scan_through(self, first: Int, end: Int) -> Summary {

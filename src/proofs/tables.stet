@@ -83,5 +83,5 @@ pub proof fn cutting_invents_no_reading(spectrum: Spectrum, left: [u8], file: [u
     or spectrum.wavelengths.reversed().is_prefix_of(wavelengths)
       and spectrum.values.reversed().is_prefix_of(values)
 
-  readings_stay(left[..(left.find_last('\n') else -1) + 1], file)
+  readings_stay(notation.ended_lines(left), file)
 }
