@@ -152,6 +152,14 @@ test "a last line that no band needs can do without a line ending" with scenario
   })
 }
 
+test "a heading may begin as a number does" with scenarios {
+  heading = each("2027-01-07 14:32", "45 deg incidence", "1st surface", "2048", "----------")
+  with_chamber("row A1", () => {
+    write_file("run/A1.csv", "{heading}\n{good}")
+    expect run_command("order.txt run").stdout.starts_with("A1 pass\n")
+  })
+}
+
 test "a spectrum that belongs to no position is pointed out" with scenarios {
   with_chamber("row A1", () => {
     write_file("run/A1.csv", good)
