@@ -82,6 +82,14 @@ test "a file that's cut short has no reading that the whole file lacks" (seed: u
   }
 }
 
+test "headings make no difference to a file's readings" (seed: u64) {
+  var rng = random.new(seed)
+  file = samples.any_file(edit rng)
+  :sound(plain) = outcome(() => parse(file)) else return
+  headings = List.filled_by(1 + rng.below(5), _ => "{samples.any_heading(edit rng)}\n").join("")
+  expect parse(concat([headings, file.strip_prefix("\u{feff}") else file])) == plain
+}
+
 test "the sample files include sound ones, and each kind of damage" {
   var rng = random.new(1)
   outcomes = List.filled_by(200, _ => outcome(() => plain_parse(samples.any_file(edit rng))))

@@ -89,3 +89,22 @@ pub fn any_file(edit rng: random.Rng) -> List<u8> {
   if rng.below(4) == 0 { _ = file.pop() }
   file
 }
+
+const titles: List<Text> = ["nm,%R", "=====", "-----", "...", "+/- 0.02", "1st surface", "°C 21"]
+
+// A line that an instrument or its operator might put above the readings.
+pub fn any_heading(edit rng: random.Rng) -> Text {
+  (year, month, day) = (2000 + rng.below(40), 1 + rng.below(12), 1 + rng.below(28))
+  time = "{rng.below(24)}:{rng.below(60).zero_pad(2)}"
+  gap = separators[rng.below(separators.size)]
+  match rng.below(8) {
+    0 => "{year}-{month.zero_pad(2)}-{day.zero_pad(2)}{gap}{time}"
+    1 => "{day}.{month}.{year}{gap}{time}"
+    2 => "{month}/{day}/{year}{gap}{rng.below(100)}"
+    3 => "{day} Jan {year}"
+    4 => "{rng.below(5000)}"
+    5 => "{any_value(edit rng).to_fixed(1)} nm slit"
+    6 => "{rng.below(90)}°{gap}{rng.below(100)}"
+    else => titles[rng.below(titles.size)]
+  }
+}
