@@ -47,6 +47,7 @@ pub spec fn amount_of(text: [u8], places: Int) -> Amount? {
 
 pub const punctuation = ascii_set(",;")
 pub const blanks = ascii_set(" \t")
+const separators = ascii_set(",; \t")
 
 // The two cells of a trimmed line.
 pub spec fn cells_of(line: [u8]) -> ([u8], [u8])? {
@@ -71,6 +72,17 @@ pub spec fn row_of(line: [u8]) -> Row? {
 
 pub spec fn starts_with_number(line: [u8]) -> Bool {
   line.size > 0 and line[0] is '0'..='9' | '+' | '-' | '.'
+}
+
+// A trimmed line begins with a wavelength, and then a comma, a semicolon or another number.
+pub spec fn resembles_reading(line: [u8]) -> Bool {
+  opaque
+
+  at = line.find_in(separators) else return false
+  rest = line[at..].trim()
+  amount_of(line[..at], 3) is some(wavelength)
+    and wavelength.units.abs() <= 1_000_000_000
+    and (starts_with_number(rest) or rest.first() is some(',' | ';'))
 }
 
 // This is one line with its line feed, and it gives this row wherever in a file it is.
@@ -101,9 +113,9 @@ pub spec fn Table.with_line(self, untrimmed: [u8], is_first: Bool) -> Table {
   unmarked = if is_first { untrimmed.strip_prefix("\u{feff}") else untrimmed } else { untrimmed }
   line = unmarked.trim()
   if line.size == 0 or line[0] == '#' { return self }
-  if @readings.values.size == 0 and not starts_with_number(line) { return self }
-  row = row_of(line) else return Table { ..self, has_bad_line: true }
-  @with_row(row)
+  if row_of(line) is some(row) { return @with_row(row) }
+  if @readings.values.size == 0 and not resembles_reading(line) { return self }
+  Table { ..self, has_bad_line: true }
 }
 
 pub spec fn ends_line(text: [u8]) -> Bool { text.size == 0 or text[text.size - 1] == '\n' }

@@ -171,11 +171,15 @@ fn Reader.add_unusual_line(edit self, text: [u8], is_last: Bool) -> Size? {
   @taken = proof_only(@taken + text[..size])
   unmarked = if @lines_read == 0 { whole.strip_prefix(byte_order_mark) else whole } else { whole }
   line = unmarked.trim()
-  if row.is_ignored(line, is_at_top: @values.is_empty()) {
-    @lines_read += 1
-  } else {
-    @push(row.read(line) catch fault { fail Damage { line_number: @lines_read + 1, fault } })
+  found = row.read_unless_ignored(line, is_at_top: @values.is_empty()) catch fault {
+    fail Damage { line_number: @lines_read + 1, fault }
+  }
+
+  if found is some(reading) {
+    @push(reading)
     @is_last_unended = rest is none
+  } else {
+    @lines_read += 1
   }
 
   size

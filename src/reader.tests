@@ -8,10 +8,11 @@ fn plain_parse(file: [u8]) -> Spectrum {
   var is_rounded = false, line_number = 0, last_reading_line = 0
   for untrimmed in text.split('\n') {
     line_number += 1
-    line = untrimmed.trim()
-    if row.is_ignored(line, is_at_top: values.is_empty()) { continue }
+    reading = row.read_unless_ignored(untrimmed.trim(), is_at_top: values.is_empty()) catch fault {
+      fail Damage { line_number, fault }
+    }
 
-    found = row.read(line) catch fault { fail Damage { line_number, fault } }
+    found = reading else continue
     if not keeps_direction(wavelengths, found.wavelength) {
       fail Damage { line_number, fault: :out_of_order }
     }
@@ -135,6 +136,11 @@ test "a damaged line is named" {
     ("400.5,1", Fault.out_of_order),
   )
   expect parse("nm,%R\n400,1\n401,1\n{line}\n403,1\n") fails Damage { line_number: 4, fault }
+}
+
+test "a damaged first reading isn't taken for a heading" {
+  line = each("400,NaN", "400 , NaN", "400;0,45", "400 0,45", "400,", "400,9999", "400 1 2", "-4,1")
+  expect parse("nm,%R\n{line}\n401,1\n") fails Damage { line_number: 2, .. }
 }
 
 test "zero bytes, as a crash may leave, aren't a reading" {

@@ -13,14 +13,26 @@ pub table Fault   | message: Str {
 
 pub data Row { wavelength: Wavelength, value: Reflectance, is_rounded: Bool }
 
-const number_start = ascii_set("0123456789+-.")
 const punctuation = ascii_set(",;")
 const blanks = ascii_set(" \t")
+const separators = ascii_set(",; \t")
 
 // Blank lines and comments can be anywhere, but headings only above the first reading.
-pub fn is_ignored(line: [u8], is_at_top: Bool) -> Bool {
-  first = line.first() else return true
-  first == '#' or (is_at_top and not number_start.has(first))
+pub fn read_unless_ignored(line: [u8], is_at_top: Bool) -> Row? {
+  if line.is_empty() or line[0] == '#' { return none }
+  read(line) catch fault {
+    if is_at_top and not resembles_reading(line) { return none }
+    fail fault
+  }
+}
+
+// Tells a damaged reading, such as 400,NaN or 400 0,5, from a heading, such as 45 deg or a date.
+fn resembles_reading(line: [u8]) -> Bool {
+  claim result == notation.resembles_reading(line)
+
+  at = line.find_in(separators) else return false
+  units.read_number(line[..at], units.wavelength_places) is not none
+    and line[at..].trim().first() is some(',' | ';' | '0'..='9' | '+' | '-' | '.')
 }
 
 // This is the rule for a line, once it's trimmed. The faster ways to read one only take lines that

@@ -22,8 +22,7 @@ test "a line that's read in one pass is read as the rule says" (seed: u64) {
     line = read_first(text) else continue
     (found, size) = (line.row, line.size)
     expect text.find('\n') == size - 1
-    expect not is_ignored(text[..size].trim(), is_at_top: true)
-    expect read(text[..size].trim()) == found
+    expect read_unless_ignored(text[..size].trim(), is_at_top: true) == found
   }
 }
 
