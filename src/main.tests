@@ -160,6 +160,19 @@ test "a heading may begin as a number does" with scenarios {
   })
 }
 
+test "a comment that ends with a lone CR doesn't hide the next line" with scenarios {
+  (file, text, code) = each(
+    ("order.txt", "{order_text}# added later\rdip >= 5\n", 1),
+    ("run/run.txt", "uncertainty 0.02\nrow A1 # by the door\rrow B1\n", 3),
+    ("run/A1.csv", "400,0.2\n# lamp change\r405,9\n410,0.1\n420,0.3\n", 3),
+  )
+  with_chamber("row A1", () => {
+    write_file("run/A1.csv", good)
+    write_file(file, text)
+    expect run_command("order.txt run").exit_code == code
+  })
+}
+
 test "a spectrum that belongs to no position is pointed out" with scenarios {
   with_chamber("row A1", () => {
     write_file("run/A1.csv", good)
