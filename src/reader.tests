@@ -91,6 +91,22 @@ test "headings make no difference to a file's readings" (seed: u64) {
   expect parse(concat([headings, file.strip_prefix("\u{feff}") else file])) == plain
 }
 
+test "a lone CR never hides a reading that's between two others" (seed: u64) {
+  var rng = random.new(seed)
+  var file = samples.any_file(edit rng)
+  :sound(whole) = outcome(() => parse(file)) else return
+  for at in 0..file.size {
+    if file[at] != '\n' { continue }
+    file[at] = '\r'
+    if outcome(() => parse(file)) is :sound(part) and part.wavelengths.first() is some(first) {
+      start = whole.wavelengths.find(first) else panic("a reading was invented")
+      expect part.wavelengths == whole.wavelengths[start..start + part.wavelengths.size]
+    }
+
+    file[at] = '\n'
+  }
+}
+
 test "the sample files include sound ones, and each kind of damage" {
   var rng = random.new(1)
   outcomes = List.filled_by(200, _ => outcome(() => plain_parse(samples.any_file(edit rng))))
