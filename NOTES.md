@@ -23,6 +23,7 @@
 - A band has to have some width. For a laser line, give a narrow band that holds at least one reading.
 - Above the first reading, a line that can't be read is a heading, unless it begins with a wavelength and then a comma, a semicolon or another number. A heading of just two numbers is taken for a reading.
 - Below the headings, one bad line, repeated wavelength or change of direction makes the whole spectrum a RETEST. So does text below the readings, a wavelength above 1,000,000 nm, or a reflectance beyond ±1000%.
+- A spectrum's lines end with LF or CR LF, and one that uses CR alone among its readings is a RETEST. In an order or run.txt, CR alone ends a line too.
 - A band that wasn't fully measured can still fail on the peak, dip or ripple of the readings that it has, unless one of them is impossible. It never fails on its average.
 - When an edge falls between readings, the whole gap across it counts toward `max-gap`, and the reading just outside has to be possible too.
 - For a limit on the average, the worst reading is the highest under `<=` and the lowest under `>=`.

@@ -112,7 +112,7 @@ pub spec fn Table.with_row(self, row: Row) -> Table {
 pub spec fn Table.with_line(self, untrimmed: [u8], is_first: Bool) -> Table {
   unmarked = if is_first { untrimmed.strip_prefix("\u{feff}") else untrimmed } else { untrimmed }
   line = unmarked.trim()
-  if line.size == 0 or line[0] == '#' { return self }
+  if line.size == 0 or (line[0] == '#' and not line.has('\r')) { return self }
   if row_of(line) is some(row) { return @with_row(row) }
   if @readings.values.size == 0 and not resembles_reading(line) { return self }
   Table { ..self, has_bad_line: true }

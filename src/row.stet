@@ -19,7 +19,8 @@ const separators = ascii_set(",; \t")
 
 // Blank lines and comments can be anywhere, but headings only above the first reading.
 pub fn read_unless_ignored(line: [u8], is_at_top: Bool) -> Row? {
-  if line.is_empty() or line[0] == '#' { return none }
+  // A comment with a CR in it could be hiding a reading.
+  if line.is_empty() or (line[0] == '#' and not line.has('\r')) { return none }
   read(line) catch fault {
     if is_at_top and not resembles_reading(line) { return none }
     fail fault

@@ -4,10 +4,10 @@ import ./units { Percentage, Wavelength }
 pub data Line { number: Int, words: List<Str> }
 pub data Mistake { line_number: Int?, message: Text }
 
-// Leaves out the lines that have no words.
+// Leaves out the lines that have no words. A lone CR ends a line too, as it does in an editor.
 pub fn lines(text: Str) -> List<Line> {
   var found = List<Line>()
-  for index, line in text.lines() {
+  for index, line in text.lines().flat_map(piece => piece.split('\r').list()) {
     (code, _) = line.cut('#')
     if not code.is_blank() {
       found.push(Line { number: index + 1, words: code.words().list() })
