@@ -486,6 +486,7 @@ inline fn gather_batch(
   width = layout.width
   var highest = [[u8(0); 64]; 2]
   for row in 0..4 {
+    // The rows so far hold their own lines' digits.
     invariant every line in 0..batch.size {
       if line % 4 < row {
         layout.is_in(text, at + line * width, digits[line % 4], highest, line / 4)

@@ -147,6 +147,8 @@ inline fn Reader.add_line(edit self, text: [u8], is_last: Bool) -> Size? {
   claim if fails { @has_found_damage(old @taken + text, is_last) }
 
   line = row.read_first(text) else return @add_unusual_line(text, is_last)
+
+  // The file's table gains just this row.
   proof tables.one_more_reading(@taken, text[..line.size], line.row)
   @taken = proof_only(@taken + text[..line.size])
   @push(line.row)

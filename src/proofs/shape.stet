@@ -97,16 +97,6 @@ proof fn numeral_reads(numeral: Numeral, text: [u8], places: Int) {
   prove unsigned == if cell[0] is '+' | '-' { cell[1..] } else { cell }
   mantissa_size = numeral.letter - numeral.whole
   prove (unsigned.find_where(c => c is 'e' | 'E') else unsigned.size) == mantissa_size
-  prove unsigned[mantissa_size..] == text[numeral.letter..numeral.end]
-}
-
-proof fn numeral_is_one_word(numeral: Numeral, text: [u8]) {
-  require numeral.fits(text)
-  claim every at in numeral.start..numeral.end {
-    text[at] is '0'..='9' | '+' | '-' | '.' | 'e' | 'E'
-  }
-
-  claim text[numeral.start] is '0'..='9' | '+' | '-' | '.'
 }
 
 proof fn trims_to(text: [u8], from: Int, start: Int, end: Int, to: Int) {
@@ -123,7 +113,6 @@ proof fn cells_are_numerals(shape: Shape, text: [u8]) {
     == (text[shape.first.start..shape.first.end], text[shape.second.start..shape.second.end])
 
   (first, second) = (shape.first, shape.second)
-  numeral_is_one_word(first, text)
   (middle, end) = (max(first.end, shape.separator), max(second.end, shape.comma))
   line = text[first.start..shape.trimmed_end()]
   cells = text[first.start..end]
@@ -143,7 +132,6 @@ pub proof fn shape_reads(shape: Shape, text: [u8], row: Row) {
   require shape.gives(text, row)
   claim notation.is_reading(text[..shape.size], row)
 
-  trims_to(text, 0, shape.first.start, shape.trimmed_end(), shape.size - 1)
   cells_are_numerals(shape, text)
   numeral_reads(shape.first, text, 3)
   numeral_reads(shape.second, text, 6)

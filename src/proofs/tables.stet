@@ -15,9 +15,6 @@ pub proof fn one_more_reading(taken: [u8], line: [u8], row: Row) {
   require ends_line(taken), is_reading(line, row)
   claim table_of(taken + line) == table_of(taken).with_row(row)
   claim ends_line(taken + line) and line.size > 0
-
-  bare = line[..line.size - 1]
-  prove taken + bare + ['\n'] == taken + line
 }
 
 proof fn spelled_readings(taken: [u8], text: [u8], more: Readings) {
