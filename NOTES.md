@@ -5,6 +5,12 @@
 - **Does the instrument's uncertainty include its wavelength scale?** Here it's one figure, in percentage points of reflectance, and wavelengths are taken as exact. Where a band ends on a steep slope, widen the band by the instrument's wavelength error.
 - **Is ripple measured around a trend?** Here it's the highest reading in the band less the lowest, so a smooth slope counts as ripple.
 - **Is a "simple shift" an offset or a scale?** Here it's the same number of nanometers at every wavelength. An error in thickness really scales wavelengths, so over far-apart bands it may go unexplained.
+- **Should the run's common shift have to suit the passing pieces too?** Here it only considers the failing ones. So "One shift explains every failure" can name a shift that would fail a piece that passes now.
+- **Are steps of 0.1 nm fine enough?** A narrow filter that would only pass if moved 0.04 to 0.06 nm is reported as "No shift explains it".
+- **Could an instrument write fractions of 1, or transmittance?** Here every value is a reflectance in percent, whatever the heading says. A bare surface's 0.04, meaning 4%, passes `peak <= 0.5`.
+- **Does an instrument write text below its readings, or decimal commas?** Here either makes every spectrum a RETEST.
+- **Does an instrument give finer wavelengths than 0.001 nm?** Here they're rounded, so a scan from 400.0004 nm counts as reaching 400, and the worst reading is that of a plain scan of the rounded figures.
+- **Could a position's label have a `#` in it?** Here that begins a comment, so `row A1 #2 #3` has one position. The others only get a warning, and only if their files are there.
 
 ## Rules that must always hold
 1. A piece passes only when every limit is met with the uncertainty counted against it.
@@ -28,7 +34,7 @@
 - When an edge falls between readings, the whole gap across it counts toward `max-gap`, and the reading just outside has to be possible too.
 - For a limit on the average, the worst reading is the highest under `<=` and the lowest under `>=`.
 - The shifts that are printed are the unbroken range nearest to zero, cut off at `--max-shift`. A tie goes to shorter wavelengths.
-- A shift "can't be ruled out" if none passes but one would be a RETEST. The summary's common shift only considers the failing pieces, and may not suit those that pass.
+- A shift "can't be ruled out" if none passes but one would be a RETEST.
 - A position's name has letters, digits, `-` and `_`, and can't differ from another only in case.
 - A .csv file that belongs to no position gets a warning, and doesn't change the exit code.
 - A spectrum that exists but can't be opened, including a link that leaves the run's folder, stops the check with exit code 2.

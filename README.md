@@ -27,7 +27,7 @@ The report ([in full](demo/report.txt)) has the map, and then the figures for ea
 
 ## The files
 
-Wavelengths are in nanometers. Reflectances, limits and the uncertainty are in **percent**, and not fractions of 1. A line that begins with `#` is a comment.
+Wavelengths are in nanometers. Reflectances, limits and the uncertainty are in **percent**, and not fractions of 1. A line that begins with `#` is a comment. In the order and run.txt, so is the rest of any line from a `#` on.
 
 **The order** gives the widest gap that it allows between readings, and each band with its limits:
 
@@ -64,7 +64,7 @@ The claims are stated in the terms of two files that are never built. src/curve.
 
 **Verdicts.** For any spectrum and order, it's proved that:
 - A piece passes exactly when every band is fully measured, as defined above, and its readings meet every limit with the uncertainty against them.
-- It fails exactly when its readings miss a limit even with the uncertainty in their favor. Both hold for all eight kinds of limit.
+- It fails exactly when its readings miss a limit even with the uncertainty in their favor. A band that wasn't fully measured can only show that of `peak <=`, `dip >=` or `ripple <=`, and one with an impossible reading in it shows nothing.
 - In a piece that passes, no reading, moved by the uncertainty, breaks a `peak <=`, `dip >=` or `ripple <=` limit.
 - A fully measured band's average is the area under the lines divided by its width, with the values at its edges and the quotient rounded outward. It lies between the lowest and the highest that the lines get in the band.
 - One more reading, on the line between two of a band's readings, leaves its average exactly as it was. This leaves out a line that crosses an edge, where the rounding can differ.
@@ -72,7 +72,12 @@ The claims are stated in the terms of two files that are never built. src/curve.
 
 **Shifts.** It's proved that the search finds exactly those steps up to `--max-shift` with which the piece would pass, that it rules a shift out only if every step would fail, and that it never changes a verdict. A run's common shift is among those of every search that it's given. That the range which is printed is the nearest, that no common shift is overlooked, and that "can't be ruled out" is only said when some step would be a RETEST are only tested.
 
-**Reading a spectrum.** It's proved that the spectrum has exactly the readings that its file's ended lines spell, in rising order, that a file which is cut short gives no reading that the whole file lacks, and that a file is called damaged only if it is. That holds with and without SIMD, and wherever the chunks are cut. It supposes that the file doesn't change as it's read, and has the size that the system reports. Parsing is proved to end. Reading a changed file again, that the loop which fetches chunks ends, and the line number and reason that are given for damage are only tested.
+**Reading a spectrum.** With and without SIMD, and wherever the chunks are cut, it's proved that:
+- The spectrum has exactly the readings that its file's ended lines spell, to the nearest 0.001 nm and 0.000001%, in rising order.
+- A file that was cut short gives no reading that the whole file lacks.
+- A file is called damaged only if it has a bad line or a wavelength out of order.
+
+That supposes that the file doesn't change as it's read, and has the size that the system reports. Parsing is proved to end. That the usual kinds of heading are recognized, reading a changed file again, that the loop which fetches chunks ends, and the line number and reason that are given for damage are only tested.
 
 **The report.** It's proved that:
 - Each position's verdict is the one that the spectrum in its own file calls for, or RETEST if none could be read, and its cell of the map has its name and that verdict. The run's verdict is the worst of them.
