@@ -1,15 +1,7 @@
 # Notes
 
 ## Open questions
-- **Does your instrument end a file's last line?** Here a last reading with no line ending is left out, since it can't be told from one that was cut off. So a complete file without that ending is a RETEST if a band needs its last reading, and the report says why. The alternative is to trust it, and then a cut file can fail a good lens or pass a bad one.
-- **Does the instrument's uncertainty include its wavelength scale?** Here it's one figure, in percentage points of reflectance, and wavelengths are taken as exact. Where a band ends on a steep slope, widen the band by the instrument's wavelength error.
-- **Is ripple measured around a trend?** Here it's the highest reading in the band less the lowest, so a smooth slope counts as ripple.
-- **Is a "simple shift" an offset or a scale?** Here it's the same number of nanometers at every wavelength. An error in thickness really scales wavelengths, so over far-apart bands it may go unexplained.
-- **Should the run's common shift have to suit the passing pieces too?** Here it only considers the failing ones. So "One shift explains every failure" can name a shift that would fail a piece that passes now.
-- **Are steps of 0.1 nm fine enough?** A narrow filter that would only pass if moved 0.04 to 0.06 nm is reported as "No shift explains it".
-- **Could an instrument write fractions of 1, or transmittance?** Here every value is a reflectance in percent, whatever the heading says. A bare surface's 0.04, meaning 4%, passes `peak <= 0.5`.
 - **Does an instrument write text below its readings, or decimal commas?** Here either makes every spectrum a RETEST.
-- **Does an instrument give finer wavelengths than 0.001 nm?** Here they're rounded, so a scan from 400.0004 nm counts as reaching 400, and the worst reading is that of a plain scan of the rounded figures.
 - **Could a position's label have a `#` in it?** Here that begins a comment, so `row A1 #2 #3` has one position. The others only get a warning, and only if their files are there.
 
 ## Rules that must always hold

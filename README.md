@@ -44,7 +44,7 @@ A limit is `average`, `peak` (the highest reading), `dip` (the lowest) or `rippl
     row .  A2 A3 .
     row B1 B2 B3 B4
 
-**Each spectrum** is in that folder, named for its position, as in `A2.csv`. It has a wavelength and a reflectance on each line, separated by a comma, a semicolon or blanks. Wavelengths may rise or fall, with any spacing, and there may be headings at the top. A last reading with no line ending after it is left out, since the file may have been cut off in the middle of its number.
+**Each spectrum** is in that folder, named for its position, as in `A2.csv`. It has a wavelength and a reflectance on each line, separated by a comma, a semicolon or blanks. Wavelengths may rise or fall, with any spacing, and there may be headings at the top.
 
 ## How a piece is judged
 
@@ -57,6 +57,15 @@ A band includes both its edges. It's fully measured if it has a reading in it, t
 The average is the area under the straight lines that join the readings, divided by the band's width, so crowded readings get no extra weight. Where an edge falls between two readings, the value on that line counts in the worst case too. It can hold back a pass on a peak, a dip or a ripple, but the worst reading is always a real one.
 
 Shifts are tried every 0.1 nm. One explains a failure if the shifted spectrum would pass in full, so measure some way beyond the bands.
+
+## Limits
+
+- **A last reading with no line ending is left out,** since the file may have been cut off in the middle of its number. If a band needs that reading, the piece is a RETEST, and the report says why.
+- **Every value is a reflectance in percent, whatever the heading says.** Fractions of 1 and transmittances aren't recognized, so a bare surface's 0.04, meaning 4%, passes `peak <= 0.5`.
+- **Wavelengths are rounded to 0.001 nm and then taken as exact.** A scan from 400.0004 nm counts as reaching 400. The uncertainty is only that of the reflectance, so where a band ends on a steep slope, widen the band by the instrument's wavelength error.
+- **Ripple is the highest reading less the lowest, so a slope counts,** however smooth it is.
+- **A shift is the same at every wavelength, and is tried only every 0.1 nm.** An error in thickness really scales wavelengths, so over far-apart bands it may go unexplained. So may a narrow filter that would only pass if moved 0.04 to 0.06 nm.
+- **The run's common shift explains the failures alone.** It isn't advice for the next run, since it could fail a piece that passes now.
 
 ## What's proved, and what's tested
 
