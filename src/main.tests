@@ -173,6 +173,15 @@ test "a comment that ends with a lone CR doesn't hide the next line" with scenar
   })
 }
 
+test "a name with # in it is refused, and not taken for a comment" with scenarios {
+  (row, word) = each(("row A1 #2 #3", "#2"), ("row A1#2 B1", "A1#2"), ("row#2 B1", "row#2"))
+  with_chamber("{row}\nrow C1", () => {
+    for name in ["A1", "B1", "C1"] { write_file("run/{name}.csv", good) }
+    expect run_command("order.txt run")
+      == refusal("run/run.txt:2: {word} isn't a name made of letters, digits, - and _")
+  })
+}
+
 test "a spectrum that belongs to no position is pointed out" with scenarios {
   with_chamber("row A1", () => {
     write_file("run/A1.csv", good)
