@@ -1,9 +1,44 @@
+import random
 import ./sheet { Mistake }
 
 test "a chamber keeps its shape" {
   run = parse("uncertainty 0.02\nrow . top\nrow\nrow L-1 . R_1  # by the door\n")
   expect run == Run { uncertainty: 20_000, rows: [[none, "top"], [], ["L-1", none, "R_1"]] }
   expect run.positions() == ["top", "L-1", "R_1"]
+}
+
+const gaps: List<Text> = [" ", "  ", "\t"]
+const endings: List<Text> = ["", "", " #", "\t#\tZ9", " # Z9 and #2 are out # today"]
+
+// Usually a good name, and otherwise one with any printable byte put in it. That's often a #.
+fn any_label(edit rng: random.Rng, name: Str) -> Text {
+  if rng.below(8) > 0 { return "{name}" }
+  stray = if rng.below(2) == 0 { u8('#') } else { u8(33 + rng.below(94)) }
+  at = rng.below(name.size + 1)
+  "{name[..at]}{Char(stray)}{name[at..]}"
+}
+
+test "every name before a row's comment is in the chamber, or the sheet is refused" (seed: u64) {
+  var rng = random.new(seed), text = "#run 7\nuncertainty 0.02#percent\n"
+  var labels = List<(Text, Int)>()
+  for row in 0..=rng.below(3) {
+    text.add("{gaps[rng.below(gaps.size)]}row")
+    for column in 0..=rng.below(4) {
+      label = any_label(edit rng, "R{row}C{column}")
+      labels.push((label, row + 3))
+      text.add("{gaps[rng.below(gaps.size)]}{label}")
+    }
+
+    text.add("{endings[rng.below(endings.size)]}\n")
+  }
+
+  allowed = ascii_set_where(c => c is 'a'..='z' | 'A'..='Z' | '0'..='9' | '-' | '_')
+  if labels.first_where(((label, _)) => label.skip(0, allowed) < label.size) is some((word, line)) {
+    message = "{word} isn't a name made of letters, digits, - and _"
+    expect parse(text) fails Mistake { line_number: line, message }
+  } else {
+    expect parse(text).positions().map(name => copy name) == labels.map(((label, _)) => label)
+  }
 }
 
 test "a mistake is named by its line" {
