@@ -2,7 +2,6 @@
 
 ## Open questions
 - **Does an instrument write text below its readings, or decimal commas?** Here either makes every spectrum a RETEST.
-- **Could a position's label have a `#` in it?** Here that begins a comment, so `row A1 #2 #3` has one position. The others only get a warning, and only if their files are there.
 
 ## Rules that must always hold
 1. A piece passes only when every limit is met with the uncertainty counted against it.
@@ -13,6 +12,7 @@
 6. A shift is said to explain a failure only if the shifted spectrum would pass, and it never changes a verdict.
 7. Every position in the chamber is on the map, with the verdict on its own spectrum.
 8. A file that was cut short never gives a reading that wasn't measured.
+9. Every name on a row, before its comment, is on the map, or the check is refused.
 
 ## Other rules
 - A spectrum is read to the nearest 0.001 nm and 0.000001%. If any reflectance had to be rounded, that piece's uncertainty grows by 0.000001.
@@ -27,6 +27,6 @@
 - For a limit on the average, the worst reading is the highest under `<=` and the lowest under `>=`.
 - The shifts that are printed are the unbroken range nearest to zero, cut off at `--max-shift`. A tie goes to shorter wavelengths.
 - A shift "can't be ruled out" if none passes but one would be a RETEST.
-- A position's name has letters, digits, `-` and `_`, and can't differ from another only in case.
+- A position's name has letters, digits, `-` and `_`, and can't differ from another only in case. A line that begins with `row#` is refused like a bad name.
 - A .csv file that belongs to no position gets a warning, and doesn't change the exit code.
 - A spectrum that exists but can't be opened, including a link that leaves the run's folder, stops the check with exit code 2.

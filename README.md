@@ -27,7 +27,7 @@ The report ([in full](demo/report.txt)) has the map, and then the figures for ea
 
 ## The files
 
-Wavelengths are in nanometers. Reflectances, limits and the uncertainty are in **percent**, and not fractions of 1. A line that begins with `#` is a comment. In the order and run.txt, so is the rest of any line from a `#` on.
+Wavelengths are in nanometers. Reflectances, limits and the uncertainty are in **percent**, and not fractions of 1. A line that begins with `#` is a comment. In the order and run.txt, so is the rest of any line from a `#` on, except that on a `row` line the `#` has to be a word by itself, as in `row A1 # by the door`. Before that, a word such as `#2` or `A1#2` is a bad name, and stops the check.
 
 **The order** gives the widest gap that it allows between readings, and each band with its limits:
 
@@ -94,7 +94,7 @@ That supposes that the file doesn't change as it's read, and has the size that t
 
 These two proofs stop at the text of the cells. Lining those up and joining them into the report, writing numbers as decimals, the word for each verdict, the name of a position's file, the "measured" and "worst case" columns, the tally, the sentences and the exit code are only tested. Random chambers are compared with a plain model, printed shifts are tried on that model, and test/large.py checks a full chamber's printed figures in exact arithmetic.
 
-**The order and run.txt.** An order that's accepted is proved to have a band, and each band a limit. That these two files are read as they're written is only tested, on examples and random orders.
+**The order and run.txt.** An order that's accepted is proved to have a band, and each band a limit. That these two files are read as they're written is only tested, on examples, random orders and random rows. So it's only tested that every name before a row's comment is in the chamber, or else the check is refused.
 
 A claim is about the calls that return. Overflow and indexes are checked at run time where they aren't proved, so the program could stop with a panic, but not with a wrapped number. Since a claim can itself be wrong, verdicts, shifts and parsing are also compared with plain versions on random cases.
 

@@ -62,9 +62,12 @@ pub fn parse(text: Str) -> Run {
   Run { uncertainty: uncertainty else fail sheet.omission("uncertainty is missing"), rows }
 }
 
+// Here only a # by itself begins a comment, or a piece that's labelled #2 would go unjudged.
 fn read_row(line: Line, edit names: Set<Text>) -> List<Text?> {
   var row = List<Text?>()
-  for word in line.words[1..] {
+  for index, word in line.text.words() {
+    if index == 0 and word == "row" { continue }
+    if word == "#" { break }
     if word == "." {
       row.push(none)
       continue

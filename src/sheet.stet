@@ -1,7 +1,12 @@
 // The layout of the files that people write by hand: lines of words, with # before a comment.
 import ./units { Percentage, Wavelength }
 
-pub data Line { number: Int, words: List<Str> }
+pub data Line {
+  number: Int,
+  words: List<Str>,  // as far as the first #
+  text: Str,         // the whole line, with any comment
+}
+
 pub data Mistake { line_number: Int?, message: Text }
 
 // Leaves out the lines that have no words. A lone CR ends a line too, as it does in an editor.
@@ -10,7 +15,7 @@ pub fn lines(text: Str) -> List<Line> {
   for index, line in text.lines().flat_map(piece => piece.split('\r').list()) {
     (code, _) = line.cut('#')
     if not code.is_blank() {
-      found.push(Line { number: index + 1, words: code.words().list() })
+      found.push(Line { number: index + 1, words: code.words().list(), text: line })
     }
   }
 
