@@ -5,15 +5,19 @@ import server/scenarios { CommandResult, run_command, start_command, write_file 
 import ./model
 
 const order_text = "max-gap 10\nband blue 400 420\naverage <= 0.5\npeak <= 1\n"
+const tight_order = "max-gap 10\nband blue 400 420\naverage <= 0.3\npeak <= 0.5\n"
 const good = "nm,%R\n400,0.2\n410,0.1\n420,0.3\n"
 const marginal = "nm,%R\n400,0.99\n410,0.1\n420,0.3\n"
 const bad = "nm,%R\n400,2\n410,2.5\n420,2\n"
 
-// Starts with an order, and a chamber that has these rows but no spectra yet.
-fn with_chamber(rows: Str, scene: fn()) {
-  sheet_text = "uncertainty 0.02\n{rows}"
-  files = [("order.txt", order_text.bytes), ("run/run.txt", sheet_text.bytes)]
+// Starts with an order and a run.txt, but no spectra yet.
+fn with_sheets(wanted: Str, chamber: Str, scene: fn()) {
+  files = [("order.txt", wanted.bytes), ("run/run.txt", chamber.bytes)]
   scenarios.run(main, autostart: false, files: files, scene)
+}
+
+fn with_chamber(rows: Str, scene: fn()) {
+  with_sheets(order_text, "uncertainty 0.02\n{rows}", scene)
 }
 
 test "each position is mapped with its own verdict" with scenarios {
@@ -157,6 +161,84 @@ test "a heading may begin as a number does" with scenarios {
   with_chamber("row A1", () => {
     write_file("run/A1.csv", "{heading}\n{good}")
     expect run_command("order.txt run").stdout.starts_with("A1 pass\n")
+  })
+}
+
+test "a footer is left out without remark" with scenarios {
+  with_sheets(
+    tight_order,
+    "#run 7\nuncertainty 0.02 #percent\nrow A1 A2 # by the door, #2 is empty\nrow B1 . #\n",
+    () => {
+      readings = "Sample A1,\r\nWavelength (nm),%R,\r\n420,0.3,\r\n410,0.1,\r\n400,0.2,\r\n"
+      footer = "\r\nSample A1,\r\nCollection Time: 1/7/2027 10:00\r\nStart (nm)  420.0\r\n"
+      write_file("run/A1.csv", readings + footer)
+      write_file("run/A2.csv", "nm,%R\n400,0.2\n410,0.1\n420,0.3\n2027-01-07 10:04\n45 deg")
+      write_file("run/B1.csv", "400,0.2\n410,0.1\n420,0.9\nEnd of scan\n")
+      expect run_command("order.txt run --all --max-shift 0") == CommandResult {
+        exit_code: 1,
+        stdout: """
+          A1 pass  A2 pass
+          B1 FAIL  .
+
+          2 passing, 1 failing, 0 to measure again
+          A shift of up to 0 nm explains 0 of 1 failure.
+
+          A1 pass
+            band  limit           measured  worst case  verdict  worst reading
+            blue  average <= 0.3  0.175     0.195       pass     0.3 at 420 nm
+            blue  peak <= 0.5     0.3       0.32        pass     0.3 at 420 nm
+
+          A2 pass
+            band  limit           measured  worst case  verdict  worst reading
+            blue  average <= 0.3  0.175     0.195       pass     0.3 at 420 nm
+            blue  peak <= 0.5     0.3       0.32        pass     0.3 at 420 nm
+
+          B1 FAIL
+            band  limit           measured  worst case  verdict  worst reading
+            blue  average <= 0.3  0.325     0.345       FAIL     0.9 at 420 nm
+            blue  peak <= 0.5     0.9       0.92        FAIL     0.9 at 420 nm
+            No shift of up to 0 nm explains it.
+
+          """,
+      }
+    },
+  )
+}
+
+test "text that could be hiding a reading isn't a footer" with scenarios {
+  with_sheets(tight_order, "uncertainty 0.02\nrow A1 A2 A3 A4 A5\n", () => {
+    write_file("run/A1.csv", "nm,%R\n400,0.2\n410,0.1\n420,0.3\nScan two\nnm,%R\n430,0.2\n")
+    write_file("run/A2.csv", "nm,%R\n400,0.2\n410,0.1\n420,0.3\n430,NaN\n")
+    write_file("run/A3.csv", "nm,%R\n400,0.2\n410,0.1\n420,0.3\n\nEnd\n430,NaN\n")
+    write_file("run/A4.csv", "nm,%R\n400,0.2\n410,0.1\n420,0.3\nEnd\r430,9\n")
+    write_file("run/A5.csv", "400,0.2\n410,0.1\nScan stopped\n")
+    expect run_command("order.txt run") == CommandResult {
+      exit_code: 3,
+      stdout: """
+        A1 RETEST  A2 RETEST  A3 RETEST  A4 RETEST  A5 RETEST
+
+        0 passing, 0 failing, 5 to measure again
+
+        A1 RETEST
+          A1.csv, line 5: the wavelength isn't a number from 0 to 1000000.
+
+        A2 RETEST
+          A2.csv, line 5: the reflectance isn't a number from -1000 to 1000.
+
+        A3 RETEST
+          A3.csv, line 6: expected a wavelength and a reflectance.
+
+        A4 RETEST
+          A4.csv, line 5: the wavelength isn't a number from 0 to 1000000.
+
+        A5 RETEST
+          band  limit           measured  worst case  verdict  worst reading
+          blue  average <= 0.3  -         -           RETEST   0.2 at 400 nm
+          blue  peak <= 0.5     0.2       -           RETEST   0.2 at 400 nm
+          Band blue (400 to 420 nm) wasn't fully measured: the readings stop at 410 nm.
+
+        """,
+    }
   })
 }
 
