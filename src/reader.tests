@@ -91,6 +91,38 @@ test "headings make no difference to a file's readings" (seed: u64) {
   expect parse(concat([headings, file.strip_prefix("\u{feff}") else file])) == plain
 }
 
+// A sound file whose last line is ended, and that has a reading.
+fn any_whole_scan(edit rng: random.Rng) -> (List<u8>, Spectrum) {
+  loop {
+    file = samples.any_file(edit rng)
+    :sound(scanned) = outcome(() => parse(file)) else continue
+    if file.ends_with("\n") and not scanned.values.is_empty() { return (file, scanned) }
+  }
+}
+
+test "a footer makes no difference to the readings, with or without a line ending" (seed: u64) {
+  var rng = random.new(seed)
+  (scan_text, plain) = any_whole_scan(edit rng)
+  file = concat([scan_text, samples.any_footer(edit rng)])
+  expect parse(file) == plain
+  expect parse(file.trim_end()) == plain
+  expect parse_in_chunks(file, edit rng) == plain
+}
+
+test "a footer hides nothing below it, and its first line is then the damage" (seed: u64) {
+  var rng = random.new(seed)
+  (scan_text, _) = any_whole_scan(edit rng)
+  (second_scan, _) = any_whole_scan(edit rng)
+  below = each("9,1\n", "9,1", "9,NaN\n", "9,NaN", "End\r9,1\n", "# end\r9,1", "\u{feff}9,1\n")
+  footer = samples.any_footer(edit rng)
+  line_number = scan_text.count(byte => byte == '\n') + 1
+  for rest in [copy below.bytes, second_scan] {
+    file = concat([scan_text, footer, rest])
+    expect outcome(() => parse(file)) is :damaged(damage) and damage.line_number == line_number
+    expect outcome(() => parse_in_chunks(file, edit rng)) == outcome(() => parse(file))
+  }
+}
+
 test "a lone CR never hides a reading that's between two others" (seed: u64) {
   var rng = random.new(seed)
   var file = samples.any_file(edit rng)

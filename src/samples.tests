@@ -108,3 +108,16 @@ pub fn any_heading(edit rng: random.Rng) -> Text {
     else => titles[rng.below(titles.size)]
   }
 }
+
+// Lines that could be headings, with some blank lines and comments after the first.
+pub fn any_footer(edit rng: random.Rng) -> Text {
+  ending = if rng.below(2) == 0 { "\n" } else { "\r\n" }
+  var footer = ""
+  for _ in 0..=rng.below(5) {
+    footer.add("{any_heading(edit rng)}{ending}")
+    if rng.below(4) == 0 { footer.add(ending) }
+    if rng.below(4) == 0 { footer.add("# note{ending}") }
+  }
+
+  footer
+}
