@@ -1,7 +1,7 @@
 # Notes
 
 ## Open questions
-- **Does an instrument write text below its readings, or decimal commas?** Here either makes every spectrum a RETEST.
+- **Does an instrument write decimal commas?** Here they make every spectrum a RETEST.
 
 ## Rules that must always hold
 1. A piece passes only when every limit is met with the uncertainty counted against it.
@@ -13,6 +13,7 @@
 7. Every position in the chamber is on the map, with the verdict on its own spectrum.
 8. A file that was cut short never gives a reading that wasn't measured.
 9. Every name on a row, before its comment, is on the map, or the check is refused.
+10. A footer never changes a spectrum's readings, and never hides one.
 
 ## Other rules
 - A spectrum is read to the nearest 0.001 nm and 0.000001%. If any reflectance had to be rounded, that piece's uncertainty grows by 0.000001.
@@ -20,7 +21,9 @@
 - A figure that lands exactly on its limit, with the uncertainty counted, meets it. An average is rounded against the piece.
 - A band has to have some width. For a laser line, give a narrow band that holds at least one reading.
 - Above the first reading, a line that can't be read is a heading, unless it begins with a wavelength and then a comma, a semicolon or another number. A heading of just two numbers is taken for a reading.
-- Below the headings, one bad line, repeated wavelength or change of direction makes the whole spectrum a RETEST. So does text below the readings, a wavelength above 1,000,000 nm, or a reflectance beyond ±1000%.
+- Between the headings and the footer, one bad line, repeated wavelength or change of direction makes the whole spectrum a RETEST. So does a wavelength above 1,000,000 nm, or a reflectance beyond ±1000%.
+- A last line that's too garbled to begin like a reading, such as `420 NaN`, `42`, `2000000,1` or zero bytes, is a footer, as it would be a heading. The readings stop above it, so a band that needed it isn't fully measured.
+- A reading behind a byte order mark, as when two files were joined, is never a footer.
 - A spectrum's lines end with LF or CR LF, and one that uses CR alone among its readings is a RETEST. In an order or run.txt, CR alone ends a line too.
 - A band that wasn't fully measured can still fail on the peak, dip or ripple of the readings that it has, unless one of them is impossible. It never fails on its average.
 - When an edge falls between readings, the whole gap across it counts toward `max-gap`, and the reading just outside has to be possible too.

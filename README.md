@@ -44,7 +44,7 @@ A limit is `average`, `peak` (the highest reading), `dip` (the lowest) or `rippl
     row .  A2 A3 .
     row B1 B2 B3 B4
 
-**Each spectrum** is in that folder, named for its position, as in `A2.csv`. It has a wavelength and a reflectance on each line, separated by a comma, a semicolon or blanks. Wavelengths may rise or fall, with any spacing, and there may be headings at the top.
+**Each spectrum** is in that folder, named for its position, as in `A2.csv`. It has a wavelength and a reflectance on each line, separated by a comma, a semicolon or blanks. Wavelengths may rise or fall, with any spacing, and there may be headings at the top and a footer below the last reading. A footer is any lines that would count as headings, and is left out without remark. But the spectrum is a RETEST if that text has a reading below it, as when a file holds a second scan, or a damaged reading such as `420,NaN`, or a lone CR in the middle of a line. The report then names the first line below the headings that isn't a reading, a comment or blank.
 
 ## How a piece is judged
 
@@ -86,7 +86,7 @@ The claims are stated in the terms of two files that are never built. src/curve.
 - A file that was cut short gives no reading that the whole file lacks.
 - A file is called damaged only if it has a bad line or a wavelength out of order.
 
-That supposes that the file doesn't change as it's read, and has the size that the system reports. Parsing is proved to end. That the usual kinds of heading are recognized, reading a changed file again, that the loop which fetches chunks ends, and the line number and reason that are given for damage are only tested.
+That supposes that the file doesn't change as it's read, and has the size that the system reports. Parsing is proved to end. That the usual kinds of heading and footer are recognized, reading a changed file again, that the loop which fetches chunks ends, and the line number and reason that are given for damage are only tested.
 
 **The report.** It's proved that:
 - Each position's verdict is the one that the spectrum in its own file calls for, or RETEST if none could be read, and its cell of the map has its name and that verdict. The run's verdict is the worst of them.

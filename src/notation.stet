@@ -85,6 +85,13 @@ pub spec fn resembles_reading(line: [u8]) -> Bool {
     and (starts_with_number(rest) or rest.first() is some(',' | ';'))
 }
 
+// A trimmed line that isn't a reading would be a heading at the very top, and has no CR in it.
+pub spec fn could_be_footer(line: [u8]) -> Bool {
+  opaque
+
+  not line.has('\r') and not resembles_reading((line.strip_prefix("\u{feff}") else line).trim())
+}
+
 // This is one line with its line feed, and it gives this row wherever in a file it is.
 pub spec fn is_reading(line: [u8], row: Row) -> Bool {
   opaque
@@ -102,19 +109,26 @@ pub spec fn Readings.and_then(self, row: Row) -> Readings {
 }
 
 // What a file's lines come to, in the order that they're written.
-pub spec data Table { readings: Readings, is_rounded: Bool, has_bad_line: Bool }
+pub spec data Table { readings: Readings, is_rounded: Bool, has_footer: Bool, has_bad_line: Bool }
 
+// Text with a reading below it wasn't a footer after all.
 pub spec fn Table.with_row(self, row: Row) -> Table {
-  Table { ..self, readings: @readings.and_then(row), is_rounded: @is_rounded or row.is_rounded }
+  Table {
+    ..self,
+    readings: @readings.and_then(row),
+    is_rounded: @is_rounded or row.is_rounded,
+    has_bad_line: @has_bad_line or @has_footer,
+  }
 }
 
-// A line is only left out if it's blank, a comment, or a heading above the first reading.
+// A line is only left out if it's blank, a comment, a heading above the first reading or a footer.
 pub spec fn Table.with_line(self, untrimmed: [u8], is_first: Bool) -> Table {
   unmarked = if is_first { untrimmed.strip_prefix("\u{feff}") else untrimmed } else { untrimmed }
   line = unmarked.trim()
   if line.size == 0 or (line[0] == '#' and not line.has('\r')) { return self }
   if row_of(line) is some(row) { return @with_row(row) }
   if @readings.values.size == 0 and not resembles_reading(line) { return self }
+  if could_be_footer(line) { return Table { ..self, has_footer: true } }
   Table { ..self, has_bad_line: true }
 }
 
@@ -129,7 +143,7 @@ pub spec fn table_of(file: [u8]) -> Table {
 
   if file.size == 0 {
     readings = Readings { wavelengths: [], values: [] }
-    return Table { readings, is_rounded: false, has_bad_line: false }
+    return Table { readings, is_rounded: false, has_footer: false, has_bad_line: false }
   }
 
   end = file.size - Int(ends_line(file))

@@ -2,7 +2,7 @@
 import ./layout { Layouts }
 import ./notation { Readings, Table, ends_line, is_sound }
 import ./proofs/tables
-import ./row { Fault, Row }
+import ./row { Fault, Row, byte_order_mark }
 import ./scan
 import ./spectrum { Spectrum }
 import ./units { Reflectance, Wavelength }
@@ -10,13 +10,14 @@ import ./units { Reflectance, Wavelength }
 // One bad line spoils the whole file, since the reading that it hides could be the worst one.
 pub data Damage { line_number: Int, fault: Fault }
 
-const byte_order_mark = "\u{feff}"
-
 pub type Reader {
   wavelengths: List<Wavelength> = [],
   values: List<Reflectance> = [],
   is_rounded: Bool = false,
   is_last_unended: Bool = false,  // whether the last reading's line has no line feed
+  // The first text below a reading, as the damage that it will be if it turns out not to be a
+  // footer. From there on, each line is read the slow way.
+  footer: Damage? = none,
   lines_read: Int = 0,
   // This many readings are known to be in order. The rest are from the last lines that were read,
   // with no other line among them.
@@ -46,7 +47,9 @@ const usual_line_size = 12
 // It has just the readings of the lines that it has taken.
 pub spec fn Reader.is_up_to_date(self) -> Bool {
   readings = Readings { wavelengths: @wavelengths, values: @values }
-  notation.table_of(@taken) == Table { readings, is_rounded: @is_rounded, has_bad_line: false }
+  has_footer = @footer is not none
+  notation.table_of(@taken)
+      == Table { readings, is_rounded: @is_rounded, has_footer, has_bad_line: false }
     and (if ends_line(@taken) { not @is_last_unended } else { @has_ended_readings() })
     and @lines_read >= 0
     and (@lines_read == 0) == (@taken.size == 0)
@@ -96,7 +99,7 @@ pub fn Reader.add(edit self, chunk: [u8], is_last: Bool) -> Size {
     invariant ends_line(@taken) or is_last and at == chunk.size
     decreases (chunk.size - at, Int(@lines_to_wait == 0))
 
-    if @lines_to_wait == 0 {
+    if @lines_to_wait == 0 and @footer is none {
       done = @add_with_vectors(chunk[at..])
       at += done.bytes
       if not is_last and at > 0 and chunk.size - at < layout.max_width { break }
@@ -114,7 +117,7 @@ pub fn Reader.add(edit self, chunk: [u8], is_last: Bool) -> Size {
 }
 
 inline fn Reader.add_with_vectors(edit self, text: [u8]) -> layout.Progress {
-  proved require @is_up_to_date(), ends_line(@taken)
+  proved require @is_up_to_date(), ends_line(@taken), @footer is none
   claim result.bytes <= text.size and @taken == old @taken + text[..result.bytes]
   claim @is_up_to_date() and ends_line(@taken)
 
@@ -146,6 +149,7 @@ inline fn Reader.add_line(edit self, text: [u8], is_last: Bool) -> Size? {
   claim if succeeds { @has_added_line(old @taken, text, is_last, result) }
   claim if fails { @has_found_damage(old @taken + text, is_last) }
 
+  if @footer is not none { return @add_unusual_line(text, is_last) }
   line = row.read_first(text) else return @add_unusual_line(text, is_last)
 
   // The file's table gains just this row.
@@ -174,10 +178,14 @@ fn Reader.add_unusual_line(edit self, text: [u8], is_last: Bool) -> Size? {
   unmarked = if @lines_read == 0 { whole.strip_prefix(byte_order_mark) else whole } else { whole }
   line = unmarked.trim()
   found = row.read_unless_ignored(line, is_at_top: @values.is_empty()) catch fault {
-    fail Damage { line_number: @lines_read + 1, fault }
+    damage = @footer else Damage { line_number: @lines_read + 1, fault }
+    if not row.could_be_footer(line) { fail damage }
+    @footer = damage
+    none
   }
 
   if found is some(reading) {
+    if @footer is some(damage) { fail damage }
     @push(reading)
     @is_last_unended = rest is none
   } else {

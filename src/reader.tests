@@ -5,10 +5,12 @@ import ./samples
 fn plain_parse(file: [u8]) -> Spectrum {
   text = file.strip_prefix("\u{feff}") else file
   var wavelengths = List<Wavelength>(), values = List<Reflectance>()
-  var is_rounded = false, line_number = 0, last_reading_line = 0
-  for untrimmed in text.split('\n') {
-    line_number += 1
+  var is_rounded = false, last_reading_line = 0
+  lines = text.split('\n').list()
+  for at, untrimmed in lines {
+    line_number = at + 1
     reading = row.read_unless_ignored(untrimmed.trim(), is_at_top: values.is_empty()) catch fault {
+      if lines[at..].all(suits_a_footer) { break }
       fail Damage { line_number, fault }
     }
 
@@ -23,7 +25,7 @@ fn plain_parse(file: [u8]) -> Spectrum {
     last_reading_line = line_number
   }
 
-  omits_last = last_reading_line == line_number
+  omits_last = last_reading_line == lines.size
   if omits_last {
     _ = wavelengths.pop()
     _ = values.pop()
@@ -35,6 +37,14 @@ fn plain_parse(file: [u8]) -> Spectrum {
   }
 
   Spectrum(wavelengths, values, is_rounded, omits_last)
+}
+
+// It has no CR in the middle, and would be left out if it were a file's first line.
+fn suits_a_footer(untrimmed: [u8]) -> Bool {
+  line = untrimmed.trim()
+  unmarked = (line.strip_prefix("\u{feff}") else line).trim()
+  found = row.read_unless_ignored(unmarked, is_at_top: true) catch _ { return false }
+  found is none and not line.has('\r')
 }
 
 fn keeps_direction(earlier: [Wavelength], next: Wavelength) -> Bool {
@@ -91,12 +101,13 @@ test "headings make no difference to a file's readings" (seed: u64) {
   expect parse(concat([headings, file.strip_prefix("\u{feff}") else file])) == plain
 }
 
-// A sound file whose last line is ended, and that has a reading.
+// A sound file that ends with a reading and its line ending, and so has no footer yet.
 fn any_whole_scan(edit rng: random.Rng) -> (List<u8>, Spectrum) {
   loop {
     file = samples.any_file(edit rng)
     :sound(scanned) = outcome(() => parse(file)) else continue
-    if file.ends_with("\n") and not scanned.values.is_empty() { return (file, scanned) }
+    unended = file.strip_suffix("\n") else continue
+    if parse(unended).omits_last { return (file, scanned) }
   }
 }
 
@@ -193,10 +204,9 @@ test "a damaged first reading isn't taken for a heading" {
 
 test "zero bytes, as a crash may leave, aren't a reading" {
   zeros = List.filled(each(16, 31, 600), u8(0))
-  expect parse(concat(["402,1\n401,1\n", zeros, "\n", zeros])) fails Damage {
-    line_number: 3,
-    fault: :not_two_columns,
-  }
+  file = concat(["402,1\n401,1\n", zeros, "\n", zeros])
+  expect parse(file) == parse("402,1\n401,1\n")
+  expect parse(concat([file, "\n400,1\n"])) fails Damage { line_number: 3, fault: :not_two_columns }
 }
 
 test "a falling scan can't turn back, or start with a repeat" {

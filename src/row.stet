@@ -17,6 +17,8 @@ const punctuation = ascii_set(",;")
 const blanks = ascii_set(" \t")
 const separators = ascii_set(",; \t")
 
+pub const byte_order_mark = "\u{feff}"
+
 // Blank lines and comments can be anywhere, but headings only above the first reading.
 pub fn read_unless_ignored(line: [u8], is_at_top: Bool) -> Row? {
   // A comment with a CR in it could be hiding a reading.
@@ -25,6 +27,15 @@ pub fn read_unless_ignored(line: [u8], is_at_top: Bool) -> Row? {
     if is_at_top and not resembles_reading(line) { return none }
     fail fault
   }
+}
+
+// Whether a line that can't be read may be left out, so long as no reading comes below it. There
+// could be one after a CR, or after the byte order mark of a file that was joined on.
+pub fn could_be_footer(line: [u8]) -> Bool {
+  claim result == notation.could_be_footer(line)
+
+  not line.has('\r')
+    and not resembles_reading((line.strip_prefix(byte_order_mark) else line).trim())
 }
 
 // Tells a damaged reading, such as 400,NaN or 400 0,5, from a heading, such as 45 deg or a date.

@@ -85,6 +85,7 @@ pub fn any_file(edit rng: random.Rng) -> List<u8> {
     file.extend(line_in(style, wavelength, level * (1.0 + rng.float() / 4.0)))
   }
 
+  if rng.below(4) == 0 { file.extend(any_footer(edit rng)) }
   for _ in 0..rng.below(3) { spoil(edit rng, edit file) }
   if rng.below(4) == 0 { _ = file.pop() }
   file

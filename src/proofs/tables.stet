@@ -18,7 +18,8 @@ pub proof fn one_more_reading(taken: [u8], line: [u8], row: Row) {
 }
 
 proof fn spelled_readings(taken: [u8], text: [u8], more: Readings) {
-  require ends_line(taken), rows.spells(text, more.wavelengths, more.values)
+  require ends_line(taken), not table_of(taken).has_footer
+  require rows.spells(text, more.wavelengths, more.values)
   decreases more.values.size
 
   spec was = table_of(taken)
@@ -41,7 +42,7 @@ proof fn spelled_readings(taken: [u8], text: [u8], more: Readings) {
 pub proof fn more_readings(taken: [u8], text: [u8], bytes: Int, now: Readings) {
   spec was = table_of(taken)
 
-  require ends_line(taken), rows.adds(text, 0, bytes, was.readings, now)
+  require ends_line(taken), not was.has_footer, rows.adds(text, 0, bytes, was.readings, now)
 
   claim 0 <= bytes <= text.size
     and table_of(taken + text[..bytes]) == Table { ..was, readings: now }
