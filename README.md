@@ -84,7 +84,8 @@ The claims are stated in the terms of two files that are never built. src/curve.
 **Reading a spectrum.** With and without SIMD, and wherever the chunks are cut, it's proved that:
 - The spectrum has exactly the readings that its file's ended lines spell, to the nearest 0.001 nm and 0.000001%, in rising order.
 - A file that was cut short gives no reading that the whole file lacks.
-- A file is called damaged only if it has a bad line or a wavelength out of order.
+- Adding a line of footer leaves the spectrum as it was. A reading on an ended line is in the spectrum whatever text is above or below it, unless the file is called damaged.
+- A file is called damaged only if it has a bad line or a wavelength out of order. Text between two readings is a bad line.
 
 That supposes that the file doesn't change as it's read, and has the size that the system reports. Parsing is proved to end. That the usual kinds of heading and footer are recognized, reading a changed file again, that the loop which fetches chunks ends, and the line number and reason that are given for damage are only tested.
 

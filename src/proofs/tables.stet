@@ -83,3 +83,39 @@ pub proof fn cutting_invents_no_reading(spectrum: Spectrum, left: [u8], file: [u
 
   readings_stay(notation.ended_lines(left), file)
 }
+
+// Each line of a footer leaves the spectrum as it was, with or without a line feed.
+pub proof fn footer_changes_nothing(spectrum: Spectrum, file: [u8], line: [u8]) {
+  require notation.is_spectrum_of(spectrum, file), ends_line(file), file.size > 0
+  require not line.has('\n'), notation.row_of(line.trim()) is none
+  require notation.could_be_footer(line.trim()), spectrum.values.size > 0
+  claim notation.is_spectrum_of(spectrum, file + line + ['\n'])
+  claim notation.is_spectrum_of(spectrum, file + line)
+
+  one_more_line(file, line, true)
+  if line.size > 0 { one_more_line(file, line, false) }
+}
+
+// Whatever is above or below a line that spells a reading, a spectrum of that file has the reading.
+pub proof fn no_reading_is_hidden(
+  spectrum: Spectrum,
+  above: [u8],
+  line: [u8],
+  row: Row,
+  file: [u8],
+) {
+  require ends_line(above), is_reading(line, row), (above + line).is_prefix_of(file)
+  require notation.is_spectrum_of(spectrum, file)
+  claim any i in 0..spectrum.values.size {
+    spectrum.wavelengths[i] == row.wavelength and spectrum.values[i] == row.value
+  }
+
+  one_more_reading(above, line, row)
+  prove (above + line).is_prefix_of(notation.ended_lines(file))
+  readings_stay(above + line, notation.ended_lines(file))
+  at = table_of(above).readings.values.size
+  back = spectrum.values.size - 1 - at
+  prove 0 <= at < spectrum.values.size
+  prove spectrum.wavelengths[at] == row.wavelength and spectrum.values[at] == row.value
+    or spectrum.wavelengths[back] == row.wavelength and spectrum.values[back] == row.value
+}
