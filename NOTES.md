@@ -1,7 +1,7 @@
 # Notes
 
 ## Open questions
-- **Does an instrument write decimal commas?** Here they make every spectrum a RETEST.
+None.
 
 ## Rules that must always hold
 1. A piece passes only when every limit is met with the uncertainty counted against it.
@@ -14,6 +14,7 @@
 8. A file that was cut short never gives a reading that wasn't measured.
 9. Every name on a row, before its comment, is on the map, or the check is refused.
 10. A footer never changes a spectrum's readings, and never hides one.
+11. With `decimal comma`, a run gets the same report as that run written with points.
 
 ## Other rules
 - A spectrum is read to the nearest 0.001 nm and 0.000001%. If any reflectance had to be rounded, that piece's uncertainty grows by 0.000001.
@@ -24,6 +25,7 @@
 - Between the headings and the footer, one bad line, repeated wavelength or change of direction makes the whole spectrum a RETEST. So does a wavelength above 1,000,000 nm, or a reflectance beyond ±1000%.
 - A last line that's too garbled to begin like a reading, such as `420 NaN`, `42`, `2000000,1` or zero bytes, is a footer, as it would be a heading. The readings stop above it, so a band that needed it isn't fully measured.
 - A reading behind a byte order mark, as when two files were joined, is never a footer.
+- With `decimal comma`, every comma is a point, even one that was meant to separate cells. So `400,0.2` is a heading or a footer there, and `400;0,2,` is a damaged reading.
 - A spectrum's lines end with LF or CR LF, and one that uses CR alone among its readings is a RETEST. In an order or run.txt, CR alone ends a line too.
 - A band that wasn't fully measured can still fail on the peak, dip or ripple of the readings that it has, unless one of them is impossible. It never fails on its average.
 - When an edge falls between readings, the whole gap across it counts toward `max-gap`, and the reading just outside has to be possible too.
