@@ -44,6 +44,8 @@ A limit is `average`, `peak` (the highest reading), `dip` (the lowest) or `rippl
     row .  A2 A3 .
     row B1 B2 B3 B4
 
+If the instrument writes decimal commas, as in `400,5;0,25`, add the line `decimal comma` anywhere in run.txt, once. It's never guessed. Each spectrum of that run then reads exactly as it would with a point in place of every comma, so its two numbers are separated by a semicolon or blanks. The order, run.txt and the report keep their points.
+
 **Each spectrum** is in that folder, named for its position, as in `A2.csv`. It has a wavelength and a reflectance on each line, separated by a comma, a semicolon or blanks. Wavelengths may rise or fall, with any spacing, and there may be headings at the top and a footer below the last reading. A footer is any lines that would count as headings, and is left out without remark. But the spectrum is a RETEST if that text has a reading below it, as when a file holds a second scan, or a damaged reading such as `420,NaN`, or a lone CR in the middle of a line. The report then names the first line below the headings that isn't a reading, a comment or blank.
 
 ## How a piece is judged
@@ -83,6 +85,7 @@ The claims are stated in the terms of two files that are never built. src/curve.
 
 **Reading a spectrum.** With and without SIMD, and wherever the chunks are cut, it's proved that:
 - The spectrum has exactly the readings that its file's ended lines spell, to the nearest 0.001 nm and 0.000001%, in rising order.
+- With `decimal comma`, the text that all this speaks of is the file's with a point in place of every comma. That the whole report is then the same as with points is only tested.
 - A file that was cut short gives no reading that the whole file lacks.
 - Adding a line of footer leaves the spectrum as it was. A reading on an ended line is in the spectrum whatever text is above or below it, unless the file is called damaged.
 - A file is called damaged only if it has a bad line or a wavelength out of order. Text between two readings is a bad line.

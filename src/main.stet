@@ -5,10 +5,10 @@ import io
 import system
 import tasks
 import ./assessment
-import ./notation { is_sound, is_spectrum_of }
+import ./notation { is_sound, is_spectrum_of, with_points }
 import ./order { Order }
 import ./proofs/tables
-import ./reader { Damage, Reader }
+import ./reader { Damage, DecimalMark, Reader }
 import ./report { Entry }
 import ./run { Run }
 import ./sheet { Mistake }
@@ -60,12 +60,12 @@ fn read_run(folder: cli.File) -> Run {
 // Small enough to still be in the processor's nearest cache when it's parsed.
 const chunk_size = 32 * 1024
 
-fn read_in_chunks(file: io.File, size: Size) -> Spectrum {
+fn read_in_chunks(file: io.File, size: Size, mark: DecimalMark) -> Spectrum {
   claim never uses files except [files.read]
   claim every contents: List<u8> {
     if io.holds(file.name, contents) and contents.size == size {
-      (if succeeds { is_spectrum_of(result, contents) })
-        and if fails Damage(_) { not is_sound(contents) }
+      (if succeeds { is_spectrum_of(result, with_points(contents, mark)) })
+        and if fails Damage(_) { not is_sound(with_points(contents, mark)) }
     }
   }
 
@@ -73,24 +73,28 @@ fn read_in_chunks(file: io.File, size: Size) -> Spectrum {
   loop {
     invariant readings.taken.size == at <= size
     invariant every contents: List<u8> {
-      if io.holds(file.name, contents) { readings.taken.is_prefix_of(contents) }
+      if io.holds(file.name, contents) { readings.taken.is_prefix_of(with_points(contents, mark)) }
     }
 
     wanted = min(buffer.size, size - at)
     count = file.read_at(at, edit buffer[..wanted])
+    reader.use_points(edit buffer[..count], mark)
     is_last = count < wanted or at + count == size
     spec seen = readings.taken + buffer[..count]
     prove every contents: List<u8> {
       if io.holds(file.name, contents) {
-        seen.is_prefix_of(contents) and if is_last and contents.size == size { seen == contents }
+        text = with_points(contents, mark)
+        seen.is_prefix_of(text) and if is_last and contents.size == size { seen == text }
       }
     }
 
     used = readings.add(buffer[..count], is_last) catch damage {
       prove every contents: List<u8> {
-        if io.holds(file.name, contents) and contents.size == size { not is_sound(contents) }
+        if io.holds(file.name, contents) and contents.size == size {
+          not is_sound(with_points(contents, mark))
+        }
       } by {
-        tables.damage_stays(readings.taken, contents)
+        tables.damage_stays(readings.taken, with_points(contents, mark))
       }
 
       fail damage
@@ -102,21 +106,21 @@ fn read_in_chunks(file: io.File, size: Size) -> Spectrum {
   }
 }
 
-fn read_spectrum(file: io.File) -> Spectrum {
+fn read_spectrum(file: io.File, mark: DecimalMark) -> Spectrum {
   // If the file stays as it is, the spectrum has exactly its readings, or it's really damaged.
   claim never uses files except [files.read]
   claim every contents: List<u8> {
     if io.holds(file.name, contents)
         and (every io.File.stat(_) returned stat { stat.size == contents.size }) {
-      (if succeeds { is_spectrum_of(result, contents) })
-        and if fails Damage(_) { not is_sound(contents) }
+      (if succeeds { is_spectrum_of(result, with_points(contents, mark)) })
+        and if fails Damage(_) { not is_sound(with_points(contents, mark)) }
     }
   }
 
   before = file.stat()
   if before.kind is :file and before.size > 0 {
     {
-      piece = read_in_chunks(file, before.size)
+      piece = read_in_chunks(file, before.size, mark)
       if file.stat() == before { return piece }
     } catch Damage(damage) {
       if file.stat() == before { fail damage }
@@ -124,7 +128,9 @@ fn read_spectrum(file: io.File) -> Spectrum {
   }
 
   // This copes with a file that's being rewritten, or that doesn't know its size.
-  reader.parse(file.read_all())
+  var text = file.read_all()
+  reader.use_points(edit text, mark)
+  reader.parse(text)
 }
 
 // Otherwise a piece that was left off the sheet would go unjudged, and nobody would be told.
@@ -160,7 +166,13 @@ fn print_report(take overview: Text, entries: [Entry]) {
   io.write_stdout(pending)
 }
 
-data Job { wanted: Order, uncertainty: Percentage, max_shift: Wavelength, lists_passes: Bool }
+data Job {
+  wanted: Order,
+  uncertainty: Percentage,
+  decimal_mark: DecimalMark,
+  max_shift: Wavelength,
+  lists_passes: Bool,
+}
 
 fn check_position(folder: Path, name: Str, job: Job) -> Entry {
   claim if succeeds { result.position == name.bytes }
@@ -168,11 +180,12 @@ fn check_position(folder: Path, name: Str, job: Job) -> Entry {
   // The only spectrum that's read is the one in this position's file.
   claim never uses files except [io.open, read_spectrum]
   claim before io.open(path) { path == spectrum_path(folder, name) }
-  claim before read_spectrum(opened) { opened.name == spectrum_path(folder, name).display() }
+  claim before read_spectrum(opened, _) { opened.name == spectrum_path(folder, name).display() }
+  claim before read_spectrum(_, mark) { mark == job.decimal_mark }
 
   // The verdict is the one that its readings call for. With no readings, it's a RETEST.
   claim if succeeds {
-    every read_spectrum(_) returned piece {
+    every read_spectrum(_, _) returned piece {
       result.verdict == verdict.deserved(piece, job.wanted, job.uncertainty)
     }
   }
@@ -184,7 +197,7 @@ fn check_position(folder: Path, name: Str, job: Job) -> Entry {
     return report.entry(name, :missing, job.max_shift)
   }
 
-  piece = read_spectrum(file) catch Damage(damage) {
+  piece = read_spectrum(file, job.decimal_mark) catch Damage(damage) {
     return report.entry(name, :damaged(damage), job.max_shift)
   }
 
@@ -222,10 +235,12 @@ fn worst_of(entries: [Entry]) -> Verdict {
 }
 
 fn check(options: Options) -> Verdict {
-  // Each position is judged by the order and the uncertainty that were read.
+  // Each position is judged by the order, the uncertainty and the decimal mark that were read.
   claim before check_position(job: used) {
     (any read_order(_) returned asked { identical(asked, used.wanted) })
-      and any read_run(_) returned given { given.uncertainty == used.uncertainty }
+      and any read_run(_) returned given {
+        given.uncertainty == used.uncertainty and given.decimal_mark == used.decimal_mark
+      }
   }
 
   // Entries come from nowhere else, and the run's verdict is the worst of theirs.
@@ -238,7 +253,14 @@ fn check(options: Options) -> Verdict {
   wanted = read_order(options.order)
   chamber = read_run(options.run)
   max_shift = Wavelength(options.max_shift.units)
-  job = Job { wanted, uncertainty: chamber.uncertainty, max_shift, lists_passes: options.all }
+  job = Job {
+    wanted,
+    uncertainty: chamber.uncertainty,
+    decimal_mark: chamber.decimal_mark,
+    max_shift,
+    lists_passes: options.all,
+  }
+
   entries = check_positions(options.run.path(), chamber.positions(), job)
   print_report(report.overview(chamber, entries, max_shift), entries)
   worst_of(entries)

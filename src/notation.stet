@@ -1,8 +1,19 @@
 // What the text of a spectrum's file means. The claims on reading one are stated with these. None
 // of it is built, and it calls nothing that is.
+import ./reader { DecimalMark }
 import ./row { Row }
 import ./spectrum { Spectrum }
 import ./units { Reflectance, Wavelength }
+
+// A file with decimal commas means what it would with a point in place of every comma. All that
+// follows is about that text.
+pub spec fn with_points(file: [u8], mark: DecimalMark) -> [u8] {
+  if mark is :comma {
+    file.map(c => if c == ',' { '.' } else { c })
+  } else {
+    file
+  }
+}
 
 // The digits are surrounded by zeros that aren't written.
 pub spec fn digit(digits: [u8], at: Int) -> Int {

@@ -10,6 +10,18 @@ import ./units { Reflectance, Wavelength }
 // One bad line spoils the whole file, since the reading that it hides could be the worst one.
 pub data Damage { line_number: Int, fault: Fault }
 
+pub type DecimalMark = point | comma
+
+// A Reader only knows decimal points, so a file's text goes through this first.
+pub simd fn use_points(edit text: [u8], mark: DecimalMark) {
+  claim text == notation.with_points(old text, mark)
+
+  if mark is :point { return }
+  for edit byte in text {
+    byte = if byte == ',' { '.' } else { byte }
+  }
+}
+
 pub type Reader {
   wavelengths: List<Wavelength> = [],
   values: List<Reflectance> = [],

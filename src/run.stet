@@ -1,9 +1,12 @@
-// A run's own sheet: the instrument's uncertainty, and where each sample piece sat in the chamber.
+// A run's own sheet: the instrument's uncertainty and decimal mark, and where each sample piece sat
+// in the chamber.
+import ./reader { DecimalMark }
 import ./sheet { Line }
 import ./units { Percentage }
 
 pub data Run {
   uncertainty: Percentage,
+  decimal_mark: DecimalMark = :point,  // in the spectra, and nowhere else
   rows: List<List<Text?>>,  // The names of the positions. A none is a place that holds no piece.
 }
 
@@ -47,19 +50,29 @@ pub fn Run.positions(self) -> List<Str> {
 
 pub fn parse(text: Str) -> Run {
   var uncertainty: Percentage? = none, rows = List<List<Text?>>(), names = Set<Text>()
+  var decimal_mark = DecimalMark.point
   for line in sheet.lines(text) {
     match line.words {
       ["uncertainty", amount] => {
         if uncertainty is not none { fail line.mistake("uncertainty is given twice") }
         uncertainty = line.percentage(amount)
       }
+      ["decimal", "comma"] => {
+        if decimal_mark is :comma { fail line.mistake("decimal comma is given twice") }
+        decimal_mark = :comma
+      }
+      ["decimal", ..] => fail line.mistake("expected decimal comma")
       ["row", ..] => rows.push(read_row(line, edit names))
       else => fail line.mistake("expected uncertainty PERCENT, or row and the names of positions")
     }
   }
 
   if names.is_empty() { fail sheet.omission("the chamber has no positions") }
-  Run { uncertainty: uncertainty else fail sheet.omission("uncertainty is missing"), rows }
+  Run {
+    uncertainty: uncertainty else fail sheet.omission("uncertainty is missing"),
+    decimal_mark,
+    rows,
+  }
 }
 
 // Here only a # by itself begins a comment, or a piece that's labelled #2 would go unjudged.

@@ -46,6 +46,9 @@ test "a mistake is named by its line" {
     ("uncertainty 0.1", "uncertainty is given twice"),
     ("row a1", "two positions are named a1"),
     ("row ../B1", "../B1 isn't a name made of letters, digits, - and _"),
+    ("decimal", "expected decimal comma"),
+    ("decimal point", "expected decimal comma"),
+    ("decimal comma please", "expected decimal comma"),
     ("B1 B2", "expected uncertainty PERCENT, or row and the names of positions"),
   )
   expect parse("uncertainty 0.02\nrow A1\n{line}") fails Mistake { line_number: 3, message }
@@ -54,6 +57,16 @@ test "a mistake is named by its line" {
 test "the uncertainty is never assumed, and never negative" {
   expect parse("row A1") fails sheet.omission("uncertainty is missing")
   expect parse("uncertainty -0.02\nrow A1") fails Mistake { line_number: 1, .. }
+}
+
+test "decimal comma may be on any line, and the sheet keeps its own points" {
+  text = each(
+    "decimal comma\nuncertainty 0.02\nrow A1",
+    "uncertainty 0.02\n  decimal\tcomma  # set up for Germany\nrow A1",
+    "uncertainty 0.02\nrow A1\ndecimal comma",
+  )
+  expect parse(text) == Run { uncertainty: 20_000, decimal_mark: :comma, rows: [["A1"]] }
+  expect parse(text.replace("0.02", "0,02")) fails Mistake { .. }
 }
 
 test "an empty chamber is refused" {

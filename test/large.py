@@ -88,3 +88,13 @@ for (name, wanted), section in zip(expected.items(), sections, strict=True):
     overall = max((row[3] for row in wanted), key=["pass", "RETEST", "FAIL"].index)
     assert title == f"{name} {overall}" and mapped[name] == overall, section
     assert [printed_row(line) for line in lines[:len(wanted)]] == wanted, (section, wanted)
+
+# The same run, as an instrument that's set up for Germany would write it, with a footer.
+for path in folder.glob("*.csv"):
+    text = path.read_text().replace(",", ";").replace(".", ",")
+    path.write_text(f"{text}\n{path.stem}\n07.01.2027 10:00\nSpalt (nm);2,0")
+with (folder / "run.txt").open("a") as file:
+    file.write("decimal comma\n")
+again = subprocess.run(done.args, capture_output=True, text=True, timeout=60)
+assert (again.returncode, again.stderr) == (1, ""), again.stderr
+assert again.stdout == done.stdout, "decimal commas or a footer changed the report"
