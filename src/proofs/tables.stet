@@ -111,11 +111,9 @@ pub proof fn no_reading_is_hidden(
   }
 
   one_more_reading(above, line, row)
-  prove (above + line).is_prefix_of(notation.ended_lines(file))
   readings_stay(above + line, notation.ended_lines(file))
   at = table_of(above).readings.values.size
   back = spectrum.values.size - 1 - at
-  prove 0 <= at < spectrum.values.size
   prove spectrum.wavelengths[at] == row.wavelength and spectrum.values[at] == row.value
     or spectrum.wavelengths[back] == row.wavelength and spectrum.values[back] == row.value
 }
