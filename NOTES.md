@@ -1,7 +1,7 @@
 # Notes
 
 ## Open questions
-None.
+- **Should a lone CR beside a reading's separator be damage?** Here `410,`, a CR and then `0.1` is one reading, since that CR counts as a blank and can't hide another. A lone CR in the middle of any other line below the first reading makes the spectrum a RETEST.
 
 ## Rules that must always hold
 1. A piece passes only when every limit is met with the uncertainty counted against it.

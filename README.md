@@ -85,10 +85,10 @@ The claims are stated in the terms of two files that are never built. src/curve.
 
 **Reading a spectrum.** With and without SIMD, and wherever the chunks are cut, it's proved that:
 - The spectrum has exactly the readings that its file's ended lines spell, to the nearest 0.001 nm and 0.000001%, in rising order.
-- With `decimal comma`, the text that all this speaks of is the file's with a point in place of every comma. That the whole report is then the same as with points is only tested.
 - A file that was cut short gives no reading that the whole file lacks.
 - Adding a line of footer leaves the spectrum as it was. A reading on an ended line is in the spectrum whatever text is above or below it, unless the file is called damaged.
-- A file is called damaged only if it has a bad line or a wavelength out of order. Text between two readings is a bad line.
+- A file is called damaged only if it has a bad line or a wavelength out of order. Text between two readings is a bad line, unless it's a comment.
+- With `decimal comma`, all this holds of the file with a point in place of every comma. That the whole report is then the same as with points is only tested.
 
 That supposes that the file doesn't change as it's read, and has the size that the system reports. Parsing is proved to end. That the usual kinds of heading and footer are recognized, reading a changed file again, that the loop which fetches chunks ends, and the line number and reason that are given for damage are only tested.
 
