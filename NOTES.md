@@ -1,7 +1,7 @@
 # Notes
 
 ## Open questions
-- **Should a lone CR beside a reading's separator be damage?** Here `410,`, a CR and then `0.1` is one reading, since that CR counts as a blank and can't hide another. A lone CR in the middle of any other line below the first reading makes the spectrum a RETEST.
+None.
 
 ## Rules that must always hold
 1. A piece passes only when every limit is met with the uncertainty counted against it.
@@ -15,6 +15,9 @@
 9. Every name on a row, before its comment, is on the map, or the check is refused.
 10. A footer never changes a spectrum's readings, and never hides one.
 11. With `decimal comma`, a run gets the same report as that run written with points.
+12. No correction that's tried passes more positions than the advised one.
+13. A position is said to pass with a correction exactly when it would pass an order with those divided bands.
+14. The advice never changes a verdict, the report above it or the exit code.
 
 ## Other rules
 - A spectrum is read to the nearest 0.001 nm and 0.000001%. If any reflectance had to be rounded, that piece's uncertainty grows by 0.000001.
@@ -27,11 +30,15 @@
 - A reading behind a byte order mark, as when two files were joined, is never a footer.
 - With `decimal comma`, every comma is a point, even one that was meant to separate cells. So `400,0.2` is a heading or a footer there, and `400;0,2,` is a damaged reading.
 - A spectrum's lines end with LF or CR LF, and one that uses CR alone among its readings is a RETEST. In an order or run.txt, CR alone ends a line too.
+- A lone CR beside a reading's separator is a blank, so `410,`, a CR and then `0.1` is one reading.
 - A band that wasn't fully measured can still fail on the peak, dip or ripple of the readings that it has, unless one of them is impossible. It never fails on its average.
 - When an edge falls between readings, the whole gap across it counts toward `max-gap`, and the reading just outside has to be possible too.
 - For a limit on the average, the worst reading is the highest under `<=` and the lowest under `>=`.
 - The shifts that are printed are the unbroken range nearest to zero, cut off at `--max-shift`. A tie goes to shorter wavelengths.
 - A shift "can't be ruled out" if none passes but one would be a RETEST.
+- A correction divides only the bands' edges. `max-gap`, the limits and the uncertainty stay as they are.
+- A band that a correction takes beyond 1,000,000 nm isn't fully measured at that step, since no reading can be there.
+- A spectrum with no readings counts among the scans that don't cover the search. A last reading that was left out covers nothing.
 - A position's name has letters, digits, `-` and `_`, and can't differ from another only in case. A line that begins with `row#` is refused like a bad name.
 - A .csv file that belongs to no position gets a warning, and doesn't change the exit code.
 - A spectrum that exists but can't be opened, including a link that leaves the run's folder, stops the check with exit code 2.
