@@ -69,6 +69,21 @@ fn limit_verdict(points: [Point], band: Band, limit: Limit, max_gap: Int, error:
   }
 }
 
+// The order with each band's edges divided by 1 + step / 1000, and rounded outward.
+pub fn divided(order: Order, step: Int) -> Order {
+  bands = order.bands.map(band => {
+    (from, to) = (Int(band.from) * 1000, Int(band.to) * 1000)
+    is_exact = to % (1000 + step) == 0
+    Band {
+      ..band,
+      from: Wavelength(from / (1000 + step)),
+      to: Wavelength(to / (1000 + step) + if is_exact { 0 } else { 1 }),
+    }
+  })
+
+  Order { ..order, bands }
+}
+
 pub data Case { spectrum: Spectrum, order: Order, uncertainty: Percentage }
 
 // Wavelengths are multiples of `step`, and values are small, so that a reading often lands right on
