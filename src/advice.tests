@@ -1,0 +1,56 @@
+import ./order
+import ./reader
+
+// Each digit is how many positions pass at a step, and the middle one is for step 0.
+fn range_for(digits: Str) -> (Int, Int) {
+  range = best_range(digits.bytes.map(digit => Int(digit) - '0'), digits.size / 2)
+  (range.low, range.high)
+}
+
+test range_for {
+  "111111112" => (4, 4)    // The most passes come first,
+  "222020000" => (0, 0)    // then the range that holds 0,
+  "222002000" => (-4, -2)  // then the longest,
+  "220002200" => (1, 2)    // then the nearest,
+  "022000220" => (-3, -2)  // and then the thinner.
+  "111111111" => (-4, 4)
+}
+
+test "ranges have just the marked steps, and are as long as they can be" (marks: [Bool; 9]) {
+  ranges = ranges_where(marks, 4)
+  for at, is_marked in marks {
+    expect ranges.count(range => range.low <= at - 4 <= range.high) == Int(is_marked)
+  }
+
+  for i in 1..ranges.size { expect ranges[i - 1].high + 1 < ranges[i].low }
+}
+
+// A piece that's good from one wavelength to another, and bad right beside those.
+fn good_between(from: Int, to: Int) -> Forecast? {
+  wanted = order.parse("max-gap 10\nband green 500 520\npeak <= 0.5")
+  lines = List.filled_by(200, i => "{400 + i},{if from <= 400 + i <= to { 0 } else { 9 }}\n")
+  correction.forecast(reader.parse(lines.join("")), wanted, 0, 100)
+}
+
+fn advice_of(step: Int, low: Int, high: Int, passes: Int, gains: Int, losses: Int) -> Advice {
+  Advice { step, range: Bounds { low, high }, passes, gains, losses }
+}
+
+test "the advice is the middle of the range, rounded toward 0" {
+  expect advise([good_between(490, 521)], 100) == advice_of(9, -2, 20, 1, 0, 0)
+  expect advise([good_between(490, 520)], 100) == advice_of(10, 0, 20, 1, 0, 0)
+  expect advise([good_between(499, 521)], 100) == advice_of(0, -2, 2, 1, 0, 0)
+  expect advise([good_between(500, 530)], 100) == advice_of(-9, -18, 0, 1, 0, 0)
+  expect advise([good_between(500, 522)], 100) == advice_of(-1, -3, 0, 1, 0, 0)
+  expect advise([good_between(498, 521)], 100) == advice_of(1, -2, 4, 1, 0, 0)
+}
+
+test "the pieces that pass now count too" {
+  (passing, thin) = (good_between(500, 520), good_between(480, 505))
+  expect advise([passing, thin, none], 100) == advice_of(0, 0, 0, 1, 0, 0)
+  expect advise([passing, thin, thin], 100) == advice_of(35, 30, 41, 2, 2, 1)
+}
+
+test "there's no advice if nothing would pass" {
+  expect advise([good_between(500, 505), none], 100) is none
+}
