@@ -5,6 +5,7 @@ import io
 import system
 import tasks
 import ./assessment
+import ./correction { Reach }
 import ./notation { is_sound, is_spectrum_of, with_points }
 import ./order { Order }
 import ./proofs/tables
@@ -24,9 +25,12 @@ data Options {
   run: cli.File,             // a folder with run.txt, and POSITION.csv for each position
   all: Bool,                 // also give the figures of the positions that pass
   max_shift: MaxShift = 50,  // how many nanometers each way to look for a shift
+  next_run: Bool,            // also say how much thicker or thinner to coat the next run
 }
 
 type MaxShift = Nanometers where 0 <= it <= 1_000_000
+
+const default_reach = 100  // 10%
 
 Options is cli.Cli {
   order as "ORDER", run as "RUN", max_shift as "--max-shift NM"
@@ -145,9 +149,10 @@ fn warn_of_unplaced_spectra(folder: Path, positions: [Str]) {
 }
 
 // Writes a little at a time, so that the whole report is never in memory twice.
-fn print_report(take overview: Text, entries: [Entry]) {
+fn print_report(take overview: Text, entries: [Entry], next_run: Str) {
   claim if succeeds {
-    io.printed() == (old overview).bytes + entries.flat_map(found => found.text.bytes)
+    io.printed()
+      == (old overview).bytes + entries.flat_map(found => found.text.bytes) + next_run.bytes
   }
 
   var pending = overview
@@ -163,6 +168,7 @@ fn print_report(take overview: Text, entries: [Entry]) {
     }
   }
 
+  pending.add(next_run)
   io.write_stdout(pending)
 }
 
@@ -172,6 +178,7 @@ data Job {
   decimal_mark: DecimalMark,
   max_shift: Wavelength,
   lists_passes: Bool,
+  reach: Reach?,  // of the corrections to try, if advice was asked for
 }
 
 fn check_position(folder: Path, name: Str, job: Job) -> Entry {
@@ -202,9 +209,10 @@ fn check_position(folder: Path, name: Str, job: Job) -> Entry {
   }
 
   outcome = verdict.judge(piece, job.wanted, job.uncertainty)
-  if outcome is :passing and not job.lists_passes { return report.unlisted_pass(name) }
+  forecast = job.reach.map(reach => correction.forecast(piece, job.wanted, job.uncertainty, reach))
+  if outcome is :passing and not job.lists_passes { return report.unlisted_pass(name, forecast) }
   found = assessment.assess(piece, outcome, job.wanted, job.uncertainty, job.max_shift)
-  report.entry(name, found, job.max_shift)
+  report.entry(name, found, job.max_shift, forecast)
 }
 
 fn spectrum_path(folder: Path, name: Str) -> Path { "{folder}/{name}.csv" }
@@ -259,10 +267,13 @@ fn check(options: Options) -> Verdict {
     decimal_mark: chamber.decimal_mark,
     max_shift,
     lists_passes: options.all,
+    reach: if options.next_run { default_reach } else { none },
   }
 
-  entries = check_positions(options.run.path(), chamber.positions(), job)
-  print_report(report.overview(chamber, entries, max_shift), entries)
+  positions = chamber.positions()
+  entries = check_positions(options.run.path(), positions, job)
+  next_run = job.reach.map(reach => report.next_run(positions, entries, job.wanted, reach)) else ""
+  print_report(report.overview(chamber, entries, max_shift), entries, next_run)
   worst_of(entries)
 }
 

@@ -455,3 +455,143 @@ test "a report that was lost doesn't look like a pass" with scenarios {
     expect process.wait_for_exit(1m) == 2
   })
 }
+
+const green_order = "max-gap 10\nband green 500 520\npeak <= 0.5\n"
+
+// A reading every 10 nm, which is 0.2 where `is_low` says so and 0.7 elsewhere.
+fn scan_of(first: Int, last: Int, is_low: fn(Int) -> Bool) -> Text {
+  var text = ""
+  for nm in first..=last by 10 { text.add("{nm},{if is_low(nm) { "0.2" } else { "0.7" }}\n") }
+  text
+}
+
+fn low_between(from: Int, to: Int) -> Text { "nm,%R\n" + scan_of(440, 590, nm => from <= nm <= to) }
+
+test "the advice weighs what a correction gains against what it loses" with scenarios {
+  with_sheets(green_order, "uncertainty 0.05\nrow A1 A2\nrow B1 B2\n", () => {
+    write_file("run/A1.csv", low_between(480, 530))
+    write_file("run/A2.csv", low_between(460, 500))
+    write_file("run/B1.csv", low_between(460, 500))
+    write_file("run/B2.csv", low_between(500, 540))
+    expect run_command("order.txt run --next-run") == CommandResult {
+      exit_code: 1,
+      stdout: """
+        A1 pass  A2 FAIL
+        B1 FAIL  B2 pass
+
+        2 passing, 2 failing, 0 to measure again
+        One shift explains every failure: each would pass if moved 15 to 45 nm toward longer wavelengths.
+
+        A2 FAIL
+          band   limit        measured  worst case  verdict  worst reading
+          green  peak <= 0.5  0.7       0.75        FAIL     0.7 at 510 nm
+          A shift explains it: it would pass if moved 15 to 45 nm toward longer wavelengths.
+
+        B1 FAIL
+          band   limit        measured  worst case  verdict  worst reading
+          green  peak <= 0.5  0.7       0.75        FAIL     0.7 at 510 nm
+          A shift explains it: it would pass if moved 15 to 45 nm toward longer wavelengths.
+
+        Next run: make every layer 4.1% thicker.
+        3 of 4 would pass with +3% to +5.2%. That gains 2 and loses 1.
+          position  now   next  passes with
+          A1        pass  pass  -2.8% to +5.2%
+          A2        FAIL  pass  +3% to +9.8%
+          B1        FAIL  pass  +3% to +9.8%
+          B2        pass  FAIL  -4.5% to +1%
+
+        """,
+    }
+  })
+}
+
+test "a run that passes is still moved to the middle of its range" with scenarios {
+  with_sheets(green_order, "uncertainty 0.05\nrow A1 . A3\n", () => {
+    write_file("run/A1.csv", low_between(500, 550))
+    write_file("run/A3.csv", low_between(490, 560))
+    expect run_command("order.txt run --next-run") == CommandResult {
+      stdout: """
+        A1 pass  .  A3 pass
+
+        2 passing, 0 failing, 0 to measure again
+
+        Next run: make every layer 2.6% thinner.
+        2 of 2 would pass with -6.3% to +1%. That gains 0 and loses 0.
+          position  now   next  passes with
+          A1        pass  pass  -6.3% to +1%
+          A3        pass  pass  -7.9% to +3%
+
+        """,
+    }
+  })
+}
+
+test "short, missing and damaged scans are all in the advice" with scenarios {
+  with_sheets(green_order, "uncertainty 0.05\nrow A1 A2 A3 A4\n", () => {
+    write_file("run/A1.csv", "nm,%R\n500,0.2\n510,0.2\n520,0.2\n")
+    write_file("run/A2.csv", low_between(460, 500))
+    write_file("run/A4.csv", "nm,%R\n500,0.2\n510,NaN\n")
+    expect run_command("order.txt run --next-run") == CommandResult {
+      exit_code: 1,
+      stdout: """
+        A1 pass  A2 FAIL  A3 RETEST  A4 RETEST
+
+        1 passing, 1 failing, 2 to measure again
+        One shift explains every failure: each would pass if moved 15 to 45 nm toward longer wavelengths.
+
+        A2 FAIL
+          band   limit        measured  worst case  verdict  worst reading
+          green  peak <= 0.5  0.7       0.75        FAIL     0.7 at 510 nm
+          A shift explains it: it would pass if moved 15 to 45 nm toward longer wavelengths.
+
+        A3 RETEST
+          A3.csv is missing.
+
+        A4 RETEST
+          A4.csv, line 3: the reflectance isn't a number from -1000 to 1000.
+
+        Next run: keep the thickness.
+        1 of 4 would pass with 0%. That gains 0 and loses 0.
+        Scans that don't cover the search's 454.545 to 577.778 nm: 1.
+          position  now     next    passes with
+          A1        pass    pass    0%
+          A2        FAIL    FAIL    +3% to +9.8%
+          A3        RETEST  unsure  none
+          A4        RETEST  unsure  none
+
+        """,
+    }
+  })
+}
+
+const far_apart_order =
+  "max-gap 20\nband blue 400 420\naverage <= 0.3\nband infrared 1000 1050\npeak <= 0.5\n"
+
+test "a correction explains far-apart bands, which no shift does" with scenarios {
+  with_sheets(far_apart_order, "uncertainty 0.05\ndecimal comma\nrow A1\n", () => {
+    blue = scan_of(360, 470, nm => 380 <= nm <= 400)
+    infrared = scan_of(900, 1170, nm => 950 <= nm <= 1000)
+    write_file("run/A1.csv", (blue + infrared).replace(",", ";").replace(".", ","))
+    expect run_command("order.txt run --next-run") == CommandResult {
+      exit_code: 1,
+      stdout: """
+        A1 FAIL
+
+        0 passing, 1 failing, 0 to measure again
+        A shift of up to 50 nm explains 0 of 1 failure, and can't be ruled out for 1.
+
+        A1 FAIL
+          band      limit           measured  worst case  verdict  worst reading
+          blue      average <= 0.3  0.575     0.625       FAIL     0.7 at 410 nm
+          infrared  peak <= 0.5     0.7       0.75        FAIL     0.7 at 1010 nm
+          A shift can't be ruled out: none up to 50 nm passes, but some don't clearly fail.
+
+        Next run: make every layer 5.1% thicker.
+        1 of 1 would pass with +4.5% to +5.8%. That gains 1 and loses 0.
+          position  now   next  passes with
+          A1        FAIL  pass  +4.5% to +5.8%
+
+        """,
+    }
+  })
+}

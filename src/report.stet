@@ -1,12 +1,14 @@
 // The text that the command prints.
 import printf
 import unicode
+import ./advice { Advice }
 import ./assessment { Assessment, BandResult, Findings }
-import ./order { Limit }
+import ./correction { Forecast, Reach }
+import ./order { Limit, Order }
 import ./run { Run, position_is_listed }
 import ./shift { Search }
 import ./survey { Bounds, Extremes, Flaw, Reading }
-import ./units { Wavelength, nm, percent }
+import ./units { Wavelength, nm, percent, tenths }
 import ./verdict { Verdict }
 
 table label(verdict: Verdict) -> Str {
@@ -22,13 +24,19 @@ pub type Entry {
   pub readonly verdict: Verdict,
   pub readonly shifts: Search?,
   pub readonly text: Text,
+  pub readonly forecast: Forecast?,  // only if advice was asked for, and the spectrum could be read
 }
 
-pub fn unlisted_pass(name: Str) -> Entry {
-  Entry { position: proof_only(name.bytes), verdict: :passing, shifts: none, text: "" }
+pub fn unlisted_pass(name: Str, take forecast: Forecast?) -> Entry {
+  Entry { position: proof_only(name.bytes), verdict: :passing, shifts: none, text: "", forecast }
 }
 
-pub fn entry(name: Str, found: Assessment, max_shift: Wavelength) -> Entry {
+pub fn entry(
+  name: Str,
+  found: Assessment,
+  max_shift: Wavelength,
+  take forecast: Forecast? = none,
+) -> Entry {
   claim result.position == name.bytes and result.verdict == found.verdict()
   claim result.shifts == found.shifts()
   claim result.text.starts_with("\n{name} {label(result.verdict)}\n")
@@ -38,7 +46,7 @@ pub fn entry(name: Str, found: Assessment, max_shift: Wavelength) -> Entry {
   shifts = found.shifts()
   if shifts is some(search) { text.add("  {shift_line(search, max_shift)}\n") }
   text.shrink_to_fit()
-  Entry { position: proof_only(name.bytes), verdict: found.verdict(), shifts, text }
+  Entry { position: proof_only(name.bytes), verdict: found.verdict(), shifts, text, forecast }
 }
 
 // There's one entry for each of the run's positions, in order.
@@ -259,4 +267,65 @@ fn movement(shifts: Bounds) -> Text {
 
   distance = if least == most { nm(least) } else { "{nm(least)} to {nm(most)}" }
   "{distance} nm toward {side} wavelengths"
+}
+
+// What comes below the entries' own text, with `--next-run`.
+pub fn next_run(names: [Str], entries: [Entry], wanted: Order, reach: Reach) -> Text {
+  forecasts = entries.map(found => found.forecast)
+  scans = short_scans_line(forecasts, wanted, reach)
+  best = advice.advise(forecasts, reach)
+    else return "\nNext run: no correction of up to {tenths(reach)}% makes any position pass.\n{scans}"
+
+  var text = "\n{advice_lines(best, entries.size, reach)}{scans}"
+  var rows: List<List<Text>> = [["position", "now", "next", "passes with"]]
+  for i, found in entries { rows.push(forecast_row(names[i], found, best.step, reach)) }
+  for line in unicode.format_table(rows, []).lines() { text.add("  {line}\n") }
+  text
+}
+
+fn advice_lines(best: Advice, positions: Int, reach: Reach) -> Text {
+  var text = "Next run: {instruction(best.step)}.\n"
+  text.add("{best.passes} of {positions} would pass with {range_text(best.range)}. ")
+  text.add("That gains {best.gains} and loses {best.losses}.\n")
+  if best.range.low == -reach or best.range.high == reach {
+    text.add("That range reaches the end of the search.\n")
+  }
+
+  text
+}
+
+fn instruction(step: Int) -> Text {
+  if step == 0 { return "keep the thickness" }
+  "make every layer {tenths(step.abs())}% {if step > 0 { "thicker" } else { "thinner" }}"
+}
+
+fn short_scans_line(forecasts: [Forecast?], wanted: Order, reach: Reach) -> Text {
+  count = forecasts.count(forecast => forecast is some(known) and known.is_short)
+  if count == 0 { return "" }
+  searched = correction.searched_window(wanted, reach)
+  "Scans that don't cover the search's {nm(searched.from)} to {nm(searched.to)} nm: {count}.\n"
+}
+
+// There's nothing to measure again in a run that hasn't been coated.
+fn forecast_label(verdict: Verdict) -> Str {
+  if verdict is :remeasure { "unsure" } else { label(verdict) }
+}
+
+fn forecast_row(name: Str, found: Entry, step: Int, reach: Reach) -> List<Text> {
+  ranges = advice.passing_ranges(found.forecast, reach)
+  [
+    name,
+    label(found.verdict),
+    forecast_label(correction.verdict_at(found.forecast, step)),
+    if ranges.is_empty() { "none" } else { ranges.map(range_text).join(", ") },
+  ]
+}
+
+fn range_text(range: Bounds) -> Text {
+  if range.low == range.high { return step_text(range.low) }
+  "{step_text(range.low)} to {step_text(range.high)}"
+}
+
+fn step_text(step: Int) -> Text {
+  if step > 0 { "+{tenths(step)}%" } else { "{tenths(step)}%" }
 }

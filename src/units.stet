@@ -110,6 +110,8 @@ pub fn read_percentage(text: Str) -> Percentage? {
 
 pub type Nanometers = Decimal(3)
 type Percent = Decimal(6)
+pub type Tenths = Decimal(1)
 
 pub fn nm(units: Int) -> Text { Nanometers.units(units).text().without_trailing_zeros() }
 pub fn percent(units: Int) -> Text { Percent.units(units).text().without_trailing_zeros() }
+pub fn tenths(units: Int) -> Text { Tenths.units(units).text().without_trailing_zeros() }
