@@ -14,26 +14,31 @@ import ./report { Entry }
 import ./run { Run }
 import ./sheet { Mistake }
 import ./spectrum { Spectrum }
-import ./units { Nanometers, Percentage, Wavelength }
+import ./units { Nanometers, Percentage, Tenths, Wavelength }
 import ./verdict { Verdict }
 
 // Checks a coating run's spectra against an order's limits, and maps the chamber.
 // Exits with 0 if every position passes, 1 if any fails, and otherwise 3 if any needs another
 // measurement. Exits with 2 if the check couldn't be done.
 data Options {
-  order: cli.File,           // the customer's bands and limits
-  run: cli.File,             // a folder with run.txt, and POSITION.csv for each position
-  all: Bool,                 // also give the figures of the positions that pass
-  max_shift: MaxShift = 50,  // how many nanometers each way to look for a shift
-  next_run: Bool,            // also say how much thicker or thinner to coat the next run
-}
+  order: cli.File,                 // the customer's bands and limits
+  run: cli.File,                   // a folder with run.txt, and POSITION.csv for each position
+  all: Bool,                       // also give the figures of the positions that pass
+  max_shift: MaxShift = 50,        // how many nanometers each way to look for a shift
+  next_run: Bool,                  // also say how much thicker or thinner to coat the next run
+  max_correction: MaxCorrection?,  // how many percent each way to look for that, if not 10
+} where next_run or max_correction is none, "--max-correction needs --next-run"
 
 type MaxShift = Nanometers where 0 <= it <= 1_000_000
+type MaxCorrection = Tenths where 0.1 <= it <= 50
 
-const default_reach = 100  // 10%
+const default_max_correction: MaxCorrection = 10
 
 Options is cli.Cli {
-  order as "ORDER", run as "RUN", max_shift as "--max-shift NM"
+  order as "ORDER",
+  run as "RUN",
+  max_shift as "--max-shift NM",
+  max_correction as "--max-correction PERCENT"
 }
 
 table exit_code(verdict: Verdict) -> u8 {
@@ -261,13 +266,14 @@ fn check(options: Options) -> Verdict {
   wanted = read_order(options.order)
   chamber = read_run(options.run)
   max_shift = Wavelength(options.max_shift.units)
+  max_correction = options.max_correction else default_max_correction
   job = Job {
     wanted,
     uncertainty: chamber.uncertainty,
     decimal_mark: chamber.decimal_mark,
     max_shift,
     lists_passes: options.all,
-    reach: if options.next_run { default_reach } else { none },
+    reach: if options.next_run { Reach(max_correction.units) } else { none },
   }
 
   positions = chamber.positions()

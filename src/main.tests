@@ -595,3 +595,87 @@ test "a correction explains far-apart bands, which no shift does" with scenarios
     }
   })
 }
+
+test "--max-correction sets where the search ends" with scenarios {
+  with_sheets(green_order, "uncertainty 0.05\nrow A1\n", () => {
+    write_file("run/A1.csv", "nm,%R\n" + scan_of(440, 590, nm => 460 <= nm <= 560 and nm != 510))
+    expect run_command("order.txt run --next-run --max-correction 5") == CommandResult {
+      exit_code: 1,
+      stdout: """
+        A1 FAIL
+
+        0 passing, 1 failing, 0 to measure again
+        One shift explains every failure: each would pass if moved 15 to 45 nm toward shorter wavelengths.
+
+        A1 FAIL
+          band   limit        measured  worst case  verdict  worst reading
+          green  peak <= 0.5  0.7       0.75        FAIL     0.7 at 510 nm
+          A shift explains it: it would pass if moved 15 to 45 nm toward shorter wavelengths.
+
+        Next run: make every layer 4% thinner.
+        1 of 1 would pass with -5% to -3%. That gains 1 and loses 0.
+        That range reaches the end of the search.
+          position  now   next  passes with
+          A1        FAIL  pass  -5% to -3%, +3% to +5%
+
+        """,
+    }
+  })
+}
+
+test "the advice says so if no correction helps" with scenarios {
+  with_sheets(green_order, "uncertainty 0.05\nrow A1 A2\n", () => {
+    write_file("run/A1.csv", "nm,%R\n" + scan_of(440, 590, _ => false))
+    write_file("run/A2.csv", "nm,%R\n" + scan_of(490, 590, nm => nm <= 500))
+    expect run_command("order.txt run --next-run --max-correction 2.5") == CommandResult {
+      exit_code: 1,
+      stdout: """
+        A1 FAIL  A2 FAIL
+
+        0 passing, 2 failing, 0 to measure again
+        A shift of up to 50 nm explains 0 of 2 failures, and can't be ruled out for 1.
+
+        A1 FAIL
+          band   limit        measured  worst case  verdict  worst reading
+          green  peak <= 0.5  0.7       0.75        FAIL     0.7 at 500 nm
+          No shift of up to 50 nm explains it.
+
+        A2 FAIL
+          band   limit        measured  worst case  verdict  worst reading
+          green  peak <= 0.5  0.7       0.75        FAIL     0.7 at 510 nm
+          A shift can't be ruled out: none up to 50 nm passes, but some don't clearly fail.
+
+        Next run: no correction of up to 2.5% makes any position pass.
+        Scans that don't cover the search's 487.804 to 533.334 nm: 1.
+
+        """,
+    }
+  })
+}
+
+test "--max-correction takes any multiple of 0.1 from 0.1 to 50" with scenarios {
+  (given, shown) = each(("0.1", "0.1"), ("2.50", "2.5"), ("50", "50"))
+  with_chamber("row A1", () => {
+    result = run_command("order.txt run --next-run --max-correction {given}")
+    expect result.exit_code == 3
+    expect result.stdout.ends_with("no correction of up to {shown}% makes any position pass.\n")
+  })
+}
+
+test "--max-correction takes nothing else" with scenarios {
+  given = each("0.25", "0", "-5", "50.1", "5%", "five", "1e30")
+  with_sheets(green_order, "uncertainty 0.05\nrow A1\n", () => {
+    write_file("run/A1.csv", low_between(480, 530))
+    result = run_command("order.txt run --next-run --max-correction {given}")
+    expect result.exit_code == 2 and result.stdout == ""
+    expect result.stderr.contains("--max-correction")
+  })
+}
+
+test "--max-correction needs --next-run" with scenarios {
+  with_sheets(green_order, "uncertainty 0.05\nrow A1\n", () => {
+    write_file("run/A1.csv", low_between(480, 530))
+    expect run_command("order.txt run --max-correction {each(5, 10)}")
+      == refusal("--max-correction needs --next-run (see --help)")
+  })
+}
