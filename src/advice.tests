@@ -1,3 +1,4 @@
+import ./model
 import ./order
 import ./reader
 
@@ -14,6 +15,14 @@ test range_for {
   "220002200" => (1, 2)    // then the nearest,
   "022000220" => (-3, -2)  // and then the thinner.
   "111111111" => (-4, 4)
+}
+
+test "the range is the plain model's, for every pattern of 11 steps" {
+  for pattern in 0..1 << 11 {
+    counts = List.filled_by(11, at => 1 + (pattern >> at) % 2)
+    range = best_range(counts, 5)
+    expect (range.low, range.high) == model.plain_range(counts)
+  }
 }
 
 test "ranges have just the marked steps, and are as long as they can be" (marks: [Bool; 9]) {

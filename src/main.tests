@@ -679,3 +679,121 @@ test "--max-correction needs --next-run" with scenarios {
       == refusal("--max-correction needs --next-run (see --help)")
   })
 }
+
+// A chamber of one row. Some of its spectra are missing, and some are damaged.
+fn write_any_run(edit rng: random.Rng, case: model.Case) -> List<List<model.Point>?> {
+  var pieces = List<List<model.Point>?>(), row = "row"
+  for i in 0..=rng.below(5) {
+    points = model.points_of(model.any_case(edit rng, 50).spectrum)
+    kind = rng.below(10)
+    damage = if kind == 1 { "1,NaN\n" } else { "" }
+    if kind > 0 { write_file("run/P{i}.csv", model.file_text(points) + damage) }
+    pieces.push(if kind > 1 { points } else { none })
+    row.add(" P{i}")
+  }
+
+  write_file("order.txt", model.order_text(case.order))
+  write_file("run/run.txt", "uncertainty {units.percent(case.uncertainty)}\n{row}\n")
+  pieces
+}
+
+fn advice_in(result: CommandResult) -> Str {
+  result.stdout[result.stdout.find_bytes("\nNext run: ") else panic("there's no advice")..]
+}
+
+test "the advice leaves the report and the exit code alone, and ignores their options" (seed: u64)
+    with scenarios {
+  var rng = random.new(seed)
+  case = model.any_case(edit rng, 50)
+  with_chamber("", () => {
+    _ = write_any_run(edit rng, case)
+    below = "{advice_in(run_command("order.txt run --next-run"))}"
+    for options in ["", " --all", " --max-shift 0.3"] {
+      plain = run_command("order.txt run{options}")
+      expect run_command("order.txt run{options} --next-run")
+        == CommandResult { ..plain, stdout: plain.stdout + below }
+    }
+  })
+}
+
+fn unsigned(step: Int) -> Text {
+  "{step.abs() / 10}{if step % 10 == 0 { "" } else { ".{step.abs() % 10}" }}%"
+}
+
+fn signed(step: Int) -> Text { ["-", "", "+"][step.sign() + 1] + unsigned(step) }
+
+fn span(low: Int, high: Int) -> Text {
+  if low == high { signed(low) } else { "{signed(low)} to {signed(high)}" }
+}
+
+// The advice's lines as README.md describes them, with one space between columns.
+fn plain_advice(pieces: [List<model.Point>?], case: model.Case, reach: Int) -> List<Text> {
+  orders = List.filled_by(2 * reach + 1, at => model.divided(case.order, at - reach))
+  verdicts = pieces.map(piece => orders.map(wanted => {
+    points = piece else return Verdict.remeasure
+    model.plain_verdict(points, wanted, case.uncertainty)
+  }))
+
+  edges = orders.flat_map(wanted => wanted.bands.flat_map(band => [band.from, band.to]))
+  (from, to) = (edges.min() else 0, edges.max() else 0)
+  short = pieces.filter_map(piece => piece).count(points => {
+    not points.any(point => point.x <= from) or not points.any(point => point.x >= to)
+  })
+
+  var scans = List<Text>()
+  searched = "{units.nm(from)} to {units.nm(to)} nm"
+  if short > 0 {
+    scans.push("Scans that don't cover the search's {searched}: {short}.")
+  }
+
+  passes = List.filled_by(orders.size, at => verdicts.count(found => found[at] is :passing))
+  var lines = List<Text>()
+  if passes.all(count => count == 0) {
+    lines.push("Next run: no correction of up to {unsigned(reach)} makes any position pass.")
+    return lines + scans
+  }
+
+  (low, high) = model.plain_range(passes)
+  step = (low + high).sign() * (low + high).abs().floor_div(2)
+  next = reach + step
+  gains = verdicts.count(found => found[reach] is not :passing and found[next] is :passing)
+  losses = passes[reach] + gains - passes[next]
+  lines.push(match step.sign() {
+    0 => "Next run: keep the thickness."
+    1 => "Next run: make every layer {unsigned(step)} thicker."
+    else => "Next run: make every layer {unsigned(step)} thinner."
+  })
+
+  change = "That gains {gains} and loses {losses}."
+  lines.push("{passes[next]} of {pieces.size} would pass with {span(low, high)}. {change}")
+  if max(-low, high) == reach { lines.push("That range reaches the end of the search.") }
+  lines.append(scans)
+  lines.push("position now next passes with")
+  for i, found in verdicts {
+    words = "{word_for(found[reach])} {word_for(found[next]).replace("RETEST", "unsure")}"
+    lines.push("P{i} {words} {plain_spans(found)}")
+  }
+
+  lines
+}
+
+fn plain_spans(verdicts: [Verdict]) -> Text {
+  reach = verdicts.size / 2
+  passing = List.filled_by(verdicts.size, at => at).filter(at => verdicts[at] is :passing)
+  firsts = passing.filter(at => not passing.has(at - 1))
+  lasts = passing.filter(at => not passing.has(at + 1))
+  if passing.is_empty() { return "none" }
+  List.filled_by(firsts.size, i => span(firsts[i] - reach, lasts[i] - reach)).join(", ")
+}
+
+test "the advice on any chamber is the plain model's" (seed: u64) with scenarios {
+  var rng = random.new(seed)
+  case = model.any_case(edit rng, 50)
+  reach = [1, 25, 100, 300][rng.below(4)]
+  with_chamber("", () => {
+    pieces = write_any_run(edit rng, case)
+    result = run_command("order.txt run --next-run --max-correction {reach}e-1")
+    lines = advice_in(result).lines().map(line => line.words().list().join(" "))
+    expect lines[1..] == plain_advice(pieces, case, reach)
+  })
+}

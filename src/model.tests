@@ -84,6 +84,27 @@ pub fn divided(order: Order, step: Int) -> Order {
   Order { ..order, bands }
 }
 
+// Of the steps with the most passes, the unbroken range to advise from. Each item of `passes` is a
+// step's count, from the thinnest. This tries every pair of ends, and keeps the first of the best.
+pub fn plain_range(passes: [Int]) -> (Int, Int) {
+  (reach, most) = (passes.size / 2, passes.max() else 0)
+  var best: (Int, Int)? = none
+  for low in -reach..=reach {
+    for high in low..=reach {
+      if passes[reach + high] < most { break }
+      if passes[reach] == most and not (low <= 0 <= high) { continue }
+      if best is some((from, to)) {
+        if high - low < to - from { continue }
+        if high - low == to - from and (low + high).abs() >= (from + to).abs() { continue }
+      }
+
+      best = (low, high)
+    }
+  }
+
+  best else panic("some step has the most")
+}
+
 pub data Case { spectrum: Spectrum, order: Order, uncertainty: Percentage }
 
 // Wavelengths are multiples of `step`, and values are small, so that a reading often lands right on
