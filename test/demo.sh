@@ -8,3 +8,8 @@ code=0
 "$PROGRAM" "$demo/order.txt" run > report || code=$?
 [ "$code" = 1 ] || { echo "expected exit code 1, but got $code"; exit 1; }
 diff "$demo/report.txt" report
+
+code=0
+"$PROGRAM" "$demo/order.txt" run --next-run > advised || code=$?
+[ "$code" = 1 ] || { echo "expected exit code 1 with --next-run, but got $code"; exit 1; }
+{ cat "$demo/report.txt"; echo; cat "$demo/advice.txt"; } | diff - advised
