@@ -12,24 +12,74 @@ pub data Advice {
 
 fn passes_with(forecast: Forecast?, step: Int) -> Bool { verdict_at(forecast, step) is :passing }
 
-// There's one of `forecasts` for each position. Returns none if none of them passes at any step.
-pub fn advise(forecasts: [Forecast?], reach: Reach) -> Advice? {
-  counts = List.filled_by(2 * reach + 1, at => {
+spec fn passes_at(forecasts: [Forecast?], step: Int) -> Int {
+  forecasts.count(forecast => verdict_at(forecast, step) is :passing)
+}
+
+// How many positions would pass at each step, from the thinnest.
+fn count_passes(forecasts: [Forecast?], reach: Reach) -> List<Int> {
+  claim result.size == 2 * reach + 1
+  claim every step in -reach..reach + 1 { result[reach + step] == passes_at(forecasts, step) }
+
+  List.filled_by(2 * reach + 1, at => {
     forecasts.count(forecast => passes_with(forecast, at - reach))
   })
+}
 
+// There's one of `forecasts` for each position. Returns none if none of them passes at any step.
+pub fn advise(forecasts: [Forecast?], reach: Reach) -> Advice? {
+  claim (result is none) == every step in -reach..reach + 1 { passes_at(forecasts, step) == 0 }
+
+  // No correction that's tried passes more positions than the advised one.
+  claim if result is some(best) {
+    every step in -reach..reach + 1 { passes_at(forecasts, step) <= best.passes }
+  }
+
+  claim if result is some(best) {
+    -reach <= best.range.low <= best.step <= best.range.high <= reach
+      and every step in best.range.low..best.range.high + 1 {
+        passes_at(forecasts, step) == best.passes
+      }
+  }
+
+  // Following the advice never loses more positions than it gains.
+  claim if result is some(best) {
+    best.gains - best.losses == best.passes - passes_at(forecasts, 0) and best.losses <= best.gains
+  }
+
+  counts = count_passes(forecasts, reach)
   range = best_range(counts, reach)
   step = (range.low + range.high) / 2  // This rounds toward 0.
   passes = counts[reach + step]
   if passes == 0 { return none }
 
-  gains = forecasts.count(forecast => passes_with(forecast, step) and not passes_with(forecast, 0))
-  losses = forecasts.count(forecast => passes_with(forecast, 0) and not passes_with(forecast, step))
+  (gains, losses) = changes(forecasts, step)
   Advice { step, range, passes, gains, losses }
 }
 
-// `counts` has how many positions would pass at each step, from the thinnest.
+// How many positions would start to pass at this step, and how many would stop.
+fn changes(forecasts: [Forecast?], step: Int) -> (Int, Int) {
+  claim result.0 - result.1 == passes_at(forecasts, step) - passes_at(forecasts, 0)
+
+  var gains = 0, losses = 0
+  for at, forecast in forecasts {
+    invariant gains - losses == passes_at(forecasts[..at], step) - passes_at(forecasts[..at], 0)
+
+    (now, next) = (passes_with(forecast, 0), passes_with(forecast, step))
+    if next and not now { gains += 1 }
+    if now and not next { losses += 1 }
+  }
+
+  (gains, losses)
+}
+
 fn best_range(counts: [Int], reach: Reach) -> Bounds {
+  proved require counts.size == 2 * reach + 1
+  claim -reach <= result.low <= result.high <= reach
+  claim every step in result.low..result.high + 1 {
+    every count in counts { count <= counts[reach + step] }
+  }
+
   most = counts.max() else panic("step 0 is always tried")
   ranges = ranges_where(counts.map(count => count == most), reach)
   ranges.min_by(rank) else panic("some step has the most")
@@ -42,14 +92,29 @@ fn rank(range: Bounds) -> (Bool, Int, Int, Int) {
   (not holds_zero, range.low - range.high, (range.low + range.high).abs(), range.low)
 }
 
+pub spec fn has_step(ranges: [Bounds], step: Int) -> Bool {
+  any range in ranges { range.low <= step <= range.high }
+}
+
 pub fn passing_ranges(forecast: Forecast?, reach: Reach) -> List<Bounds> {
+  claim every range in result { -reach <= range.low <= range.high <= reach }
+  claim every step in -reach..reach + 1 {
+    has_step(result, step) == (verdict_at(forecast, step) is :passing)
+  }
+
   ranges_where(List.filled_by(2 * reach + 1, at => passes_with(forecast, at - reach)), reach)
 }
 
 // The unbroken ranges of the steps that are marked, in rising order. The first mark is for -reach.
 fn ranges_where(marks: [Bool], reach: Reach) -> List<Bounds> {
+  claim every range in result { -reach <= range.low <= range.high < marks.size - reach }
+  claim every at, is_marked in marks { has_step(result, at - reach) == is_marked }
+
   var ranges = List<Bounds>()
   for at, is_marked in marks {
+    invariant every range in ranges { -reach <= range.low <= range.high < at - reach }
+    invariant every i in 0..at { has_step(ranges, i - reach) == marks[i] }
+
     if not is_marked { continue }
     step = at - reach
     if edit ranges.last() is some(last) and last.high + 1 == step {

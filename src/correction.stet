@@ -1,7 +1,8 @@
 // How one piece would have been judged if every layer had been a little thicker or thinner.
+import ./curve
 import ./order { Band, Order }
 import ./spectrum { Spectrum }
-import ./survey { Window }
+import ./survey { Tolerances, Window }
 import ./units { Percentage }
 import ./verdict { Verdict }
 
@@ -13,9 +14,34 @@ pub type Reach = Int where 1 <= it <= 500
 
 const full_thickness = 1000  // 100%, in steps
 
+// These are the band's edges divided by 1 + step / 1000, and rounded outward.
+spec fn are_divided_edges(from: Int, to: Int, band: Band, step: Int) -> Bool {
+  opaque
+
+  from * (1000 + step) <= 1000 * band.from < (from + 1) * (1000 + step)
+    and (to - 1) * (1000 + step) < 1000 * band.to <= to * (1000 + step)
+}
+
+// `divided` is `order` with each band's edges divided.
+pub spec fn is_divided(divided: Order, order: Order, step: Int) -> Bool {
+  divided.max_gap == order.max_gap
+    and divided.bands.size == order.bands.size
+    and every i, band in divided.bands {
+      band.limits == order.bands[i].limits
+        and are_divided_edges(band.from, band.to, order.bands[i], step)
+    }
+}
+
 // Stretching a curve toward longer wavelengths is the same as dividing the band's edges. They're
 // rounded outward, and may end up beyond the longest wavelength that a Band can have.
 fn window_of(band: Band, step: Correction) -> Window {
+  claim are_divided_edges(result.from, result.to, band, step)
+  claim every from: Int {
+    every to: Int {
+      if are_divided_edges(from, to, band, step) { from == result.from and to == result.to }
+    }
+  }
+
   thickness = full_thickness + step
   Window {
     from: (Int(band.from) * full_thickness).floor_div(thickness),
@@ -23,12 +49,50 @@ fn window_of(band: Band, step: Correction) -> Window {
   }
 }
 
+fn judge_band(spectrum: Spectrum, band: Band, step: Correction, tolerances: Tolerances) -> Verdict {
+  claim every divided: Band {
+    if divided.limits == band.limits and are_divided_edges(divided.from, divided.to, band, step) {
+      (result is :passing) == verdict.passes_at(spectrum, divided, 0, tolerances)
+        and (result is :failing) == verdict.fails_at(spectrum, divided, 0, tolerances)
+    }
+  }
+
+  verdict.judge_band(spectrum, window_of(band, step), band.limits, tolerances)
+}
+
 fn judge(spectrum: Spectrum, order: Order, uncertainty: Percentage, step: Correction) -> Verdict {
+  spec allowed = verdict.tolerances_for(spectrum, order, uncertainty)
+  claim every divided: Order {
+    if is_divided(divided, order, step) {
+      result == verdict.deserved(spectrum, divided, uncertainty)
+    }
+  }
+
+  claim if step == 0 { result == verdict.deserved(spectrum, order, uncertainty) }
+
+  // No pass rests on wavelengths that weren't measured, or that an order couldn't ask for.
+  claim if result is :passing {
+    every band in order.bands {
+      every _ in band.limits {
+        curve.is_fully_measured(spectrum, window_of(band, step), allowed)
+          and window_of(band, step).to <= units.max_units
+      }
+    }
+  }
+
   tolerances = verdict.tolerances_for(spectrum, order, uncertainty)
   var overall = Verdict.passing
-  for band in order.bands {
-    found = verdict.judge_band(spectrum, window_of(band, step), band.limits, tolerances)
-    overall = verdict.worse(overall, found)
+  for at, band in order.bands {
+    invariant overall is not :failing
+    invariant every divided: Order {
+      if is_divided(divided, order, step) {
+        (every i in 0..at { not verdict.fails_at(spectrum, divided.bands[i], 0, allowed) })
+          and (overall is :passing)
+            == every i in 0..at { verdict.passes_at(spectrum, divided.bands[i], 0, allowed) }
+      }
+    }
+
+    overall = verdict.worse(overall, judge_band(spectrum, band, step, tolerances))
     if overall is :failing { break }
   }
 
@@ -56,12 +120,33 @@ pub type Forecast {
   pub readonly is_short: Bool,  // whether the scan doesn't cover the search
 }
 
+// At each step, it has the verdict that the piece would get from an order with the divided bands.
+pub spec fn Forecast.is_for(
+  self,
+  spectrum: Spectrum,
+  order: Order,
+  uncertainty: Percentage,
+  reach: Reach,
+) -> Bool {
+  @verdicts.size == 2 * reach + 1
+    and verdict_at(self, 0) == verdict.deserved(spectrum, order, uncertainty)
+    and every step in -reach..reach + 1 {
+      every divided: Order {
+        if is_divided(divided, order, step) {
+          verdict_at(self, step) == verdict.deserved(spectrum, divided, uncertainty)
+        }
+      }
+    }
+}
+
 pub fn forecast(
   spectrum: Spectrum,
   order: Order,
   uncertainty: Percentage,
   reach: Reach,
 ) -> Forecast {
+  claim result.is_for(spectrum, order, uncertainty, reach)
+
   Forecast {
     verdicts: List.filled_by(2 * reach + 1, at => judge(spectrum, order, uncertainty, at - reach)),
     is_short: not covers(spectrum, searched_window(order, reach)),
@@ -70,6 +155,8 @@ pub fn forecast(
 
 // The step has to be one that was tried. A missing or damaged spectrum has no forecast.
 pub fn verdict_at(forecast: Forecast?, step: Int) -> Verdict {
+  claim if forecast is none { result is :remeasure }
+
   known = forecast else return :remeasure
   known.verdicts[known.verdicts.size / 2 + step]
 }

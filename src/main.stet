@@ -205,6 +205,17 @@ fn check_position(folder: Path, name: Str, job: Job) -> Entry {
   claim if succeeds { read_spectrum returned _ or result.verdict is :remeasure }
   claim if succeeds { read_spectrum called or io.open failed _ }
 
+  // If advice was asked for, the forecast comes from those same readings.
+  claim if succeeds {
+    every read_spectrum(_, _) returned piece {
+      if job.reach is some(reach) {
+        result.forecast is some(known) and known.is_for(piece, job.wanted, job.uncertainty, reach)
+      }
+    }
+  }
+
+  claim if succeeds { read_spectrum returned _ or result.forecast is none }
+
   file = io.open(spectrum_path(folder, name)) catch io.Error { reason: :missing, .. } {
     return report.entry(name, :missing, job.max_shift)
   }
