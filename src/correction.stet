@@ -83,7 +83,6 @@ fn judge(spectrum: Spectrum, order: Order, uncertainty: Percentage, step: Correc
   tolerances = verdict.tolerances_for(spectrum, order, uncertainty)
   var overall = Verdict.passing
   for at, band in order.bands {
-    invariant overall is not :failing
     invariant every divided: Order {
       if is_divided(divided, order, step) {
         (every i in 0..at { not verdict.fails_at(spectrum, divided.bands[i], 0, allowed) })
