@@ -1,6 +1,6 @@
 # coatcheck
 
-Checks the spectra from a coating run against a customer's band limits, and maps which positions in the chamber made acceptable lenses. For each failure, it says whether a simple wavelength shift would explain it.
+Checks the spectra from a coating run against a customer's band limits, and maps which positions in the chamber made acceptable lenses. For each failure, it says whether a simple wavelength shift would explain it. It can also say how much thicker or thinner to coat the next run.
 
     stet build -o tmp/coatcheck
     python3 demo/make_run.py tmp/demo
@@ -23,7 +23,7 @@ The report ([in full](demo/report.txt)) has the map, and then the figures for ea
       green    ripple <= 0.2    0.0674    0.1074      pass     0.09 at 510.78 nm, 0.0226 at 568.7 nm
       A shift explains it: it would pass if moved 17.3 to 33.1 nm toward longer wavelengths.
 
-`--all` adds the figures for the passing positions, and `--max-shift NM` sets how far to look for a shift. The exit code is 0 if every position passes, 1 if any fails, 3 if none fails but some need another measurement, and 2 if the check couldn't be done.
+`--all` adds the figures for the passing positions, `--max-shift NM` sets how far to look for a shift, and `--next-run` adds [advice on the thickness](#the-next-run). The exit code is 0 if every position passes, 1 if any fails, 3 if none fails but some need another measurement, and 2 if the check couldn't be done.
 
 ## The files
 
@@ -60,6 +60,28 @@ The average is the area under the straight lines that join the readings, divided
 
 Shifts are tried every 0.1 nm. One explains a failure if the shifted spectrum would pass in full, so measure some way beyond the bands.
 
+## The next run
+
+`--next-run` prints the usual report, a blank line, and advice ([in full](demo/advice.txt)). The exit code stays the same, and `--all` and `--max-shift` don't affect the advice.
+
+    Next run: make every layer 0.3% thinner.
+    8 of 12 would pass with -0.5% to -0.2%. That gains 1 and loses 0.
+    Scans that don't cover the search's 390.909 to 744.445 nm: 1.
+      position  now     next    passes with
+      A2        pass    pass    -3.4% to +1.8%
+      A3        RETEST  unsure  none
+      ...
+      B4        FAIL    FAIL    +2.7% to +8.3%
+      C1        RETEST  pass    -5.3% to -0.2%
+
+**The advice is an estimate.** It supposes that the chamber repeats itself, that all layers change alike, and that refractive indexes don't vary with wavelength.
+
+Corrections are tried every 0.1%, from -10% to +10%. With `--next-run`, `--max-correction PERCENT` replaces the 10 with a multiple of 0.1 from 0.1 to 50. Thicker layers stretch the curve toward longer wavelengths. So at a correction of c percent, each band's edges are divided by 1 + c/100 and rounded outward to 0.001 nm, and every position is judged against those bands by the rules above. A missing or damaged spectrum is a RETEST at every step.
+
+Of the unbroken ranges of steps at which the most positions would pass, the advice takes the one that holds 0, or else the longest, then the one whose middle is nearest to 0, then the thinner. It advises that range's middle, rounded toward 0, and says so if the range reaches the end of the search. If no position passes at any step, it says that instead, with no table.
+
+Gains and losses count the positions that would start and stop passing. `next` is the verdict at the advised step, with `unsure` for RETEST, and `passes with` has all of a position's ranges. A piece can't pass with a correction that takes a band beyond its scan, so the advice also counts the scans that don't reach the lowest or the highest edge that was tried.
+
 ## Limits
 
 - **A last reading with no line ending is left out,** since the file may have been cut off in the middle of its number. If a band needs that reading, the piece is a RETEST, and the report says why.
@@ -67,7 +89,7 @@ Shifts are tried every 0.1 nm. One explains a failure if the shifted spectrum wo
 - **Wavelengths are rounded to 0.001 nm and then taken as exact.** A scan from 400.0004 nm counts as reaching 400. The uncertainty is only that of the reflectance, so where a band ends on a steep slope, widen the band by the instrument's wavelength error.
 - **Ripple is the highest reading less the lowest, so a slope counts,** however smooth it is.
 - **A shift is the same at every wavelength, and is tried only every 0.1 nm.** An error in thickness really scales wavelengths, so over far-apart bands it may go unexplained. So may a narrow filter that would only pass if moved 0.04 to 0.06 nm.
-- **The run's common shift explains the failures alone.** It isn't advice for the next run, since it could fail a piece that passes now.
+- **The run's common shift explains the failures alone.** It isn't advice for the next run, since it could fail a piece that passes now. Use `--next-run` for that.
 
 ## What's proved, and what's tested
 
@@ -82,6 +104,13 @@ The claims are stated in the terms of two files that are never built. src/curve.
 - The SIMD scans, and the blocks that bands share, give the same extremes, area and widest gap as a plain loop.
 
 **Shifts.** It's proved that the search finds exactly those steps up to `--max-shift` with which the piece would pass, that it rules a shift out only if every step would fail, and that it never changes a verdict. A run's common shift is among those of every search that it's given. That the range which is printed is the nearest, that no common shift is overlooked, and that "can't be ruled out" is only said when some step would be a RETEST are only tested.
+
+**The next run.** It's proved that:
+- At each step, a spectrum gets the verdict that an order with the divided bands would give it, and at 0% the one that it has now. It never passes on a divided band that wasn't fully measured. One that couldn't be read is a RETEST throughout.
+- Given those verdicts, no step that's tried passes more positions than the advised one, every step of its range passes as many, and the advice never loses more positions than it gains. There's no advice exactly when nothing passes at any step.
+- A position's ranges hold exactly the steps at which it would pass.
+
+The proofs of the verdicts hold with or without `--next-run`. Which of the best ranges is chosen, that ranges are as long as they can be, that the step is the middle, the gains and the losses themselves, the count of short scans, reading the options and handing the verdicts on to the printed advice are only tested. So is that the report above it and the exit code stay the same. The whole advice is compared with a plain model on random chambers, and test/next_run.py checks a full chamber's ranges against orders with the divided bands.
 
 **Reading a spectrum.** With and without SIMD, and wherever the chunks are cut, it's proved that:
 - The spectrum has exactly the readings that its file's ended lines spell, to the nearest 0.001 nm and 0.000001%, in rising order.
@@ -104,7 +133,7 @@ A claim is about the calls that return. Overflow and indexes are checked at run 
 
 ## Speed
 
-On four cores, 1,600 positions of 20,000 readings each (480 MB, a third of them failing) take about 50 ms and 5 MB, once the system has the files in memory. Half of that time is the system's, handing over the bytes. One failing spectrum of 5 million readings takes about 40 ms and 44 MB.
+On four cores, 1,600 positions of 20,000 readings each (480 MB, a third of them failing) take about 50 ms and 5 MB, once the system has the files in memory. Half of that time is the system's, handing over the bytes. One failing spectrum of 5 million readings takes about 40 ms and 44 MB. With `--next-run`, the 1,600 positions and their five bands take about 100 ms, or 180 ms with `--max-correction 50`.
 
     python3 bench/make_load.py tmp/load
     time tmp/coatcheck tmp/load/order.txt tmp/load > tmp/report.txt
@@ -112,3 +141,4 @@ On four cores, 1,600 positions of 20,000 readings each (480 MB, a third of them 
 - **Reading.** A file is read 32 KB at a time, and SIMD turns 16 lines into numbers at once. That's fastest when the digits are in the same columns line after line. Ragged lines take about twice as long. A line is read without SIMD if it's over 32 bytes, or has a minus, an exponent, a number that needs rounding, or a value from 100% or 100,000 nm up, and a run with only such lines takes about eight times as long.
 - **Measuring.** Each block of 256 readings is scanned once, and every band and shift reuses the result. All arithmetic is on whole numbers, so vectors and blocks add up to exactly what a plain loop does.
 - **Shifts.** The search bounds a band's figures over a whole range of shifts, and halves only the ranges that this leaves in doubt. Its answer is that of trying every step.
+- **Corrections.** Every step is judged while the spectrum is in memory, from the same blocks, and only its verdict is kept. The time grows with the steps and the bands: 50 bands take about a second, or four with `--max-correction 50`.
