@@ -1,12 +1,12 @@
 # Notes
 
 ## Open questions
-None.
+- Should the gap that `skip` leaves count toward `max-gap`? The ticket doesn't say. It does count, by rule 2, since otherwise a line in run.txt could pass a band that the customer's order calls unmeasured. So with `skip 859 861` and a reading at every nanometer, a band across 860 nm needs `max-gap 4` or more, or its good pieces are RETESTs.
 
 ## Rules that must always hold
 1. A piece passes only when every limit is met with the uncertainty counted against it.
 2. A band that wasn't fully measured never passes.
-3. The worst reading and its wavelength match a plain scan exactly.
+3. The worst reading and its wavelength exactly match a plain scan of the readings that weren't skipped.
 4. A piece is failed only when it misses a limit even with the uncertainty counted in its favor. Anything in between needs another measurement.
 5. Taking more readings in one part of a band doesn't give that part more weight in the average.
 6. A shift is said to explain a failure only if the shifted spectrum would pass, and it never changes a verdict.
@@ -18,6 +18,8 @@ None.
 12. No correction that's tried passes more positions than the advised one.
 13. A position is said to pass with a correction exactly when it would pass an order with those divided bands.
 14. The advice never changes a verdict, the report above it or the exit code.
+15. A skipped reading never counts in an average, a peak, a dip or a ripple, and is never a worst reading.
+16. `skip` never leaves out a reading that's outside all its stretches.
 
 ## Other rules
 - A spectrum is read to the nearest 0.001 nm and 0.000001%. If any reflectance had to be rounded, that piece's uncertainty grows by 0.000001.
@@ -33,12 +35,15 @@ None.
 - A lone CR beside a reading's separator is a blank, so `410,`, a CR and then `0.1` is one reading.
 - A band that wasn't fully measured can still fail on the peak, dip or ripple of the readings that it has, unless one of them is impossible. It never fails on its average.
 - When an edge falls between readings, the whole gap across it counts toward `max-gap`, and the reading just outside has to be possible too.
+- `skip` goes by a reading's wavelength once that's rounded, so `skip 859 861` leaves out one that's written as 858.9996.
+- A skipped reading measures nothing. A band isn't fully measured if skipping leaves it a gap wider than `max-gap`, no reading, or none at or beyond an edge.
+- The `skip` lines are printed as they're given, even if they repeat, overlap or hold no reading.
 - For a limit on the average, the worst reading is the highest under `<=` and the lowest under `>=`.
 - The shifts that are printed are the unbroken range nearest to zero, cut off at `--max-shift`. A tie goes to shorter wavelengths.
 - A shift "can't be ruled out" if none passes but one would be a RETEST.
 - A correction divides only the bands' edges. `max-gap`, the limits and the uncertainty stay as they are.
 - A band that a correction takes beyond 1,000,000 nm isn't fully measured at that step, since no reading can be there.
-- A spectrum with no readings counts among the scans that don't cover the search. A last reading that was left out covers nothing.
+- A spectrum with no readings counts among the scans that don't cover the search. A skipped reading covers nothing, and nor does a last reading that was left out.
 - A position's name has letters, digits, `-` and `_`, and can't differ from another only in case. A line that begins with `row#` is refused like a bad name.
 - A .csv file that belongs to no position gets a warning, and doesn't change the exit code.
 - A spectrum that exists but can't be opened, including a link that leaves the run's folder, stops the check with exit code 2.
