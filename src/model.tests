@@ -2,6 +2,7 @@
 // every reading, and calls none of the code that it checks.
 import random
 import ./order { Band, Direction, Limit, Order, Statistic }
+import ./skip { Stretch }
 import ./spectrum { Spectrum }
 import ./units { Percentage, Reflectance, Wavelength }
 import ./verdict { Verdict }
@@ -15,6 +16,10 @@ pub fn points_of(spectrum: Spectrum, shift: Int = 0) -> List<Point> {
     x: spectrum.wavelengths[i] + shift,
     y: spectrum.values[i],
   })
+}
+
+pub fn unskipped(points: [Point], stretches: [Stretch]) -> List<Point> {
+  points.filter(point => stretches.all(stretch => point.x < stretch.from or point.x > stretch.to))
 }
 
 pub fn plain_verdict(points: [Point], order: Order, uncertainty: Int) -> Verdict {
@@ -145,6 +150,18 @@ pub fn any_case(edit rng: random.Rng, step: Int) -> Case {
     order: Order { max_gap: Wavelength(4 * step), bands },
     uncertainty: Percentage(rng.below(3)),
   }
+}
+
+// Where `any_case` puts its bands. Most are narrow, so that a band can still be fully measured.
+pub fn any_stretches(edit rng: random.Rng, step: Int) -> List<Stretch> {
+  var stretches = List<Stretch>()
+  for _ in 0..rng.below(6) {
+    from = rng.below(100)
+    to = from + rng.below([1, 2, 3, 100][rng.below(4)])
+    stretches.push(Stretch { from: Wavelength(from * step), to: Wavelength(to * step) })
+  }
+
+  stretches
 }
 
 pub fn order_text(order: Order) -> Text {
