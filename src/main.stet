@@ -13,6 +13,7 @@ import ./reader { Damage, DecimalMark, Reader }
 import ./report { Entry }
 import ./run { Run }
 import ./sheet { Mistake }
+import ./skip { Skips }
 import ./spectrum { Spectrum }
 import ./units { Nanometers, Percentage, Tenths, Wavelength }
 import ./verdict { Verdict }
@@ -181,6 +182,7 @@ data Job {
   wanted: Order,
   uncertainty: Percentage,
   decimal_mark: DecimalMark,
+  skips: Skips,
   max_shift: Wavelength,
   lists_passes: Bool,
   reach: Reach?,  // of the corrections to try, if advice was asked for
@@ -195,10 +197,12 @@ fn check_position(folder: Path, name: Str, job: Job) -> Entry {
   claim before read_spectrum(opened, _) { opened.name == spectrum_path(folder, name).display() }
   claim before read_spectrum(_, mark) { mark == job.decimal_mark }
 
-  // The verdict is the one that its readings call for. With no readings, it's a RETEST.
+  // The verdict is the one that its readings call for, less the skipped ones. With no readings,
+  // it's a RETEST.
   claim if succeeds {
-    every read_spectrum(_, _) returned piece {
-      result.verdict == verdict.deserved(piece, job.wanted, job.uncertainty)
+    every read_spectrum(_, _) returned measured {
+      result.verdict
+        == verdict.deserved(skip.leave_out(measured, job.skips), job.wanted, job.uncertainty)
     }
   }
 
@@ -207,9 +211,10 @@ fn check_position(folder: Path, name: Str, job: Job) -> Entry {
 
   // If advice was asked for, the forecast comes from those same readings.
   claim if succeeds {
-    every read_spectrum(_, _) returned piece {
+    every read_spectrum(_, _) returned measured {
       if job.reach is some(reach) {
-        result.forecast is some(known) and known.is_for(piece, job.wanted, job.uncertainty, reach)
+        result.forecast is some(known)
+          and known.is_for(skip.leave_out(measured, job.skips), job.wanted, job.uncertainty, reach)
       }
     }
   }
@@ -220,10 +225,11 @@ fn check_position(folder: Path, name: Str, job: Job) -> Entry {
     return report.entry(name, :missing, job.max_shift)
   }
 
-  piece = read_spectrum(file, job.decimal_mark) catch Damage(damage) {
+  whole = read_spectrum(file, job.decimal_mark) catch Damage(damage) {
     return report.entry(name, :damaged(damage), job.max_shift)
   }
 
+  piece = skip.leave_out(whole, job.skips)
   outcome = verdict.judge(piece, job.wanted, job.uncertainty)
   forecast = job.reach.map(reach => correction.forecast(piece, job.wanted, job.uncertainty, reach))
   if outcome is :passing and not job.lists_passes { return report.unlisted_pass(name, forecast) }
@@ -282,6 +288,7 @@ fn check(options: Options) -> Verdict {
     wanted,
     uncertainty: chamber.uncertainty,
     decimal_mark: chamber.decimal_mark,
+    skips: Skips(chamber.skips),
     max_shift,
     lists_passes: options.all,
     reach: if options.next_run { Reach(max_correction.units) } else { none },

@@ -797,3 +797,195 @@ test "the advice on any chamber is the plain model's" (seed: u64) with scenarios
     expect lines[1..] == plain_advice(pieces, case, reach)
   })
 }
+
+const nir_order = "max-gap 10\nband nir 850 870\naverage <= 0.3\npeak <= 0.5\nripple <= 0.3\n"
+
+test "skipped readings don't count, and those just outside the stretch do" with scenarios {
+  with_sheets(nir_order, "uncertainty 0.02\nskip 859 861\nrow A1 A2\n", () => {
+    write_file(
+      "run/A1.csv",
+      "nm,%R\n850,0.1\n858,0.1\n859,0.9\n860,150\n861,-3\n862,0.2\n870,0.2\n",
+    )
+    write_file(
+      "run/A2.csv",
+      "nm,%R\n850,0.1\n858.999,0.1\n859,2\n861,2\n861.001,0.6\n862,0.1\n870,0.1\n",
+    )
+    expect run_command("order.txt run --all --max-shift 0") == CommandResult {
+      exit_code: 1,
+      stdout: """
+        A1 pass  A2 FAIL
+
+        1 passing, 1 failing, 0 to measure again
+        Readings from 859 to 861 nm were skipped.
+        A shift of up to 0 nm explains 0 of 1 failure.
+
+        A1 pass
+          band  limit           measured  worst case  verdict  worst reading
+          nir   average <= 0.3  0.15      0.17        pass     0.2 at 862 nm
+          nir   peak <= 0.5     0.2       0.22        pass     0.2 at 862 nm
+          nir   ripple <= 0.3   0.1       0.14        pass     0.2 at 862 nm, 0.1 at 850 nm
+
+        A2 FAIL
+          band  limit           measured  worst case  verdict  worst reading
+          nir   average <= 0.3  0.137513  0.157513    pass     0.6 at 861.001 nm
+          nir   peak <= 0.5     0.6       0.62        FAIL     0.6 at 861.001 nm
+          nir   ripple <= 0.3   0.5       0.54        FAIL     0.6 at 861.001 nm, 0.1 at 850 nm
+          No shift of up to 0 nm explains it.
+
+        """,
+    }
+  })
+}
+
+test "each skip line is printed, in the sheet's order" with scenarios {
+  chamber = """
+    skip 865 865.000 # the grating
+    uncertainty 0.02
+    row A1
+    skip 856 858.50
+    skip 855 857
+    skip 319 321
+
+    """
+  with_sheets(nir_order, chamber, () => {
+    write_file(
+      "run/A1.csv",
+      "nm,%R\n870,0.1\n866,0.1\n865,4\n864,0.1\n860,0.2\n858.5,3\n856.5,3\n855,3\n854,0.2\n850,0.2\n",
+    )
+    expect run_command("order.txt run --all") == CommandResult {
+      stdout: """
+        A1 pass
+
+        1 passing, 0 failing, 0 to measure again
+        Readings from 865 to 865 nm were skipped.
+        Readings from 856 to 858.5 nm were skipped.
+        Readings from 855 to 857 nm were skipped.
+        Readings from 319 to 321 nm were skipped.
+
+        A1 pass
+          band  limit           measured  worst case  verdict  worst reading
+          nir   average <= 0.3  0.16      0.18        pass     0.2 at 850 nm
+          nir   peak <= 0.5     0.2       0.22        pass     0.2 at 850 nm
+          nir   ripple <= 0.3   0.1       0.14        pass     0.2 at 850 nm, 0.1 at 864 nm
+
+        """,
+    }
+  })
+}
+
+test "shifts and corrections leave out the same readings" with scenarios {
+  wanted = "max-gap 4\nband nir 850 870\npeak <= 0.34\n"
+  with_sheets(wanted, "uncertainty 0.02\nskip 860 860\nrow A1\n", () => {
+    var readings = "nm,%R\n"
+    for nm in 830..=890 by 2 {
+      value = if nm == 860 { 5_000_000 } else { 100_000 + 20_000 * (nm - 864).abs() }
+      readings.add("{nm},{units.percent(value)}\n")
+    }
+
+    write_file("run/A1.csv", readings)
+    expect run_command("order.txt run --max-shift 10 --next-run --max-correction 1")
+      == CommandResult {
+        exit_code: 1,
+        stdout: """
+          A1 FAIL
+
+          0 passing, 1 failing, 0 to measure again
+          Readings from 860 to 860 nm were skipped.
+          One shift explains every failure: each would pass if moved 3 to 5 nm toward shorter wavelengths.
+
+          A1 FAIL
+            band  limit         measured  worst case  verdict  worst reading
+            nir   peak <= 0.34  0.38      0.4         FAIL     0.38 at 850 nm
+            A shift explains it: it would pass if moved 3 to 5 nm toward shorter wavelengths.
+
+          Next run: make every layer 0.4% thinner.
+          1 of 1 would pass with -0.5% to -0.4%. That gains 1 and loses 0.
+            position  now   next  passes with
+            A1        FAIL  pass  -0.5% to -0.4%
+
+          """,
+      }
+  })
+}
+
+test "the curve runs straight across a stretch that holds a band's edge" with scenarios {
+  wanted = "max-gap 10\nband nir 860 870\naverage <= 0.3\npeak <= 0.5\n"
+  with_sheets(wanted, "uncertainty 0.02\ndecimal comma\nskip 859.5 860.5\nrow A1\n", () => {
+    write_file("run/A1.csv", "nm;%R\n858;0,4\n859,5;7,5\n860,5;7,5\n862;0,2\n870;0,2\n")
+    expect run_command("order.txt run --all") == CommandResult {
+      stdout: """
+        A1 pass
+
+        1 passing, 0 failing, 0 to measure again
+        Readings from 859.5 to 860.5 nm were skipped.
+
+        A1 pass
+          band  limit           measured  worst case  verdict  worst reading
+          nir   average <= 0.3  0.21      0.23        pass     0.2 at 862 nm
+          nir   peak <= 0.5     0.2       0.32        pass     0.2 at 862 nm
+
+        """,
+    }
+  })
+}
+
+test "damage and rounding still count inside a stretch" with scenarios {
+  with_sheets(nir_order, "uncertainty 0.02\nskip 859 861\nrow A1 A2\n", () => {
+    write_file("run/A1.csv", "nm,%R\n850,0.1\n858,0.1\n860,NaN\n862,0.1\n870,0.1\n")
+    write_file("run/A2.csv", "nm,%R\n850,0.1\n858,0.1\n860,0.90000001\n862,0.1\n870,0.1\n")
+    expect run_command("order.txt run --all") == CommandResult {
+      exit_code: 3,
+      stdout: """
+        A1 RETEST  A2 pass
+
+        1 passing, 0 failing, 1 to measure again
+        Readings from 859 to 861 nm were skipped.
+
+        A1 RETEST
+          A1.csv, line 4: the reflectance isn't a number from -1000 to 1000.
+
+        A2 pass
+          band  limit           measured  worst case  verdict  worst reading
+          nir   average <= 0.3  0.1       0.120001    pass     0.1 at 850 nm
+          nir   peak <= 0.5     0.1       0.120001    pass     0.1 at 850 nm
+          nir   ripple <= 0.3   0         0.040002    pass     0.1 at 850 nm, 0.1 at 850 nm
+
+        """,
+    }
+  })
+}
+
+test "a bad skip line stops the check" with scenarios {
+  (line, message) = each(
+    ("skip 861 859", "a skip can't end below where it starts"),
+    ("skip 860", "expected skip FROM TO"),
+    ("skip 859 860.0005", "860.0005 isn't a number from 0 to 1000000, with at most 3 decimals"),
+  )
+  with_sheets(nir_order, "uncertainty 0.02\nrow A1\n{line}\n", () => {
+    write_file("run/A1.csv", "nm,%R\n850,0.1\n860,0.1\n870,0.1\n")
+    expect run_command("order.txt run") == refusal("run/run.txt:3: {message}")
+  })
+}
+
+test "a skip doesn't excuse a band from being fully measured" with scenarios {
+  (stretch, reason) = each(
+    ("855 860.001", "a gap of 10.001 nm is wider than the order allows"),
+    ("840 850", "the readings start at 854.999 nm"),
+    ("870 870", "the readings stop at 865 nm"),
+    ("0 1000000", "it has no readings"),
+  )
+  with_sheets(nir_order, "uncertainty 0.02\nrow A1\nskip {stretch}\n", () => {
+    write_file("run/A1.csv", "850,0.1\n854.999,0.1\n860,0.1\n865,0.1\n870,0.1\n")
+    result = run_command("order.txt run")
+    expect result.exit_code == 3
+    expect result.stdout.ends_with("wasn't fully measured: {reason}.\n")
+  })
+}
+
+test "a skip goes by the rounded wavelength" with scenarios {
+  (written, exit_code) = each(("858.9994", 1), ("858.9996", 0), ("861.0004", 0), ("861.0005", 1))
+  with_sheets(nir_order, "uncertainty 0.02\nrow A1\nskip 859 861\n", () => {
+    write_file("run/A1.csv", "850,0.1\n858,0.1\n{written},5\n862,0.1\n870,0.1\n")
+    expect run_command("order.txt run").exit_code == exit_code
+  })
+}

@@ -62,6 +62,10 @@ pub fn overview(run: Run, entries: [Entry], max_shift: Wavelength) -> Text {
 
   verdicts = entries.map(found => found.verdict)
   var out = "{unicode.format_table(map_cells(run, entries), [])}\n{tally(verdicts)}"
+  for stretch in run.skips {
+    out.add("Readings from {nm(stretch.from)} to {nm(stretch.to)} nm were skipped.\n")
+  }
+
   searches = entries.filter_map(found => found.shifts)
   if not searches.is_empty() { out.add("{shift_summary(searches, max_shift)}\n") }
   out

@@ -1,12 +1,14 @@
-// A run's own sheet: the instrument's uncertainty and decimal mark, and where each sample piece sat
-// in the chamber.
+// A run's own sheet: the instrument's uncertainty and decimal mark, the readings to skip, and where
+// each sample piece sat in the chamber.
 import ./reader { DecimalMark }
 import ./sheet { Line }
+import ./skip { Stretch }
 import ./units { Percentage }
 
 pub data Run {
   uncertainty: Percentage,
   decimal_mark: DecimalMark = :point,  // in the spectra, and nowhere else
+  skips: List<Stretch> = [],  // one for each line, in the sheet's order
   rows: List<List<Text?>>,  // The names of the positions. A none is a place that holds no piece.
 }
 
@@ -50,7 +52,7 @@ pub fn Run.positions(self) -> List<Str> {
 
 pub fn parse(text: Str) -> Run {
   var uncertainty: Percentage? = none, rows = List<List<Text?>>(), names = Set<Text>()
-  var decimal_mark = DecimalMark.point
+  var decimal_mark = DecimalMark.point, skips = List<Stretch>()
   for line in sheet.lines(text) {
     match line.words {
       ["uncertainty", amount] => {
@@ -62,6 +64,8 @@ pub fn parse(text: Str) -> Run {
         decimal_mark = :comma
       }
       ["decimal", ..] => fail line.mistake("expected decimal comma")
+      ["skip", from, to] => skips.push(read_stretch(line, from, to))
+      ["skip", ..] => fail line.mistake("expected skip FROM TO")
       ["row", ..] => rows.push(read_row(line, edit names))
       else => fail line.mistake("expected uncertainty PERCENT, or row and the names of positions")
     }
@@ -71,8 +75,16 @@ pub fn parse(text: Str) -> Run {
   Run {
     uncertainty: uncertainty else fail sheet.omission("uncertainty is missing"),
     decimal_mark,
+    skips,
     rows,
   }
+}
+
+fn read_stretch(line: Line, from_word: Str, to_word: Str) -> Stretch {
+  from = line.wavelength(from_word)
+  to = line.wavelength(to_word)
+  if from > to { fail line.mistake("a skip can't end below where it starts") }
+  Stretch { from, to }
 }
 
 // Here only a # by itself begins a comment, or a piece that's labelled #2 would go unjudged.

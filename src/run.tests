@@ -49,6 +49,13 @@ test "a mistake is named by its line" {
     ("decimal", "expected decimal comma"),
     ("decimal point", "expected decimal comma"),
     ("decimal comma please", "expected decimal comma"),
+    ("skip", "expected skip FROM TO"),
+    ("skip 859 860 861", "expected skip FROM TO"),
+    ("skip 859 # 861", "expected skip FROM TO"),
+    ("skip -1 861", "-1 isn't a number from 0 to 1000000, with at most 3 decimals"),
+    ("skip 859,5 861", "859,5 isn't a number from 0 to 1000000, with at most 3 decimals"),
+    ("skip 0 1000000.001", "1000000.001 isn't a number from 0 to 1000000, with at most 3 decimals"),
+    ("skip 860.001 860", "a skip can't end below where it starts"),
     ("B1 B2", "expected uncertainty PERCENT, or row and the names of positions"),
   )
   expect parse("uncertainty 0.02\nrow A1\n{line}") fails Mistake { line_number: 3, message }
@@ -67,6 +74,13 @@ test "decimal comma may be on any line, and the sheet keeps its own points" {
   )
   expect parse(text) == Run { uncertainty: 20_000, decimal_mark: :comma, rows: [["A1"]] }
   expect parse(text.replace("0.02", "0,02")) fails Mistake { .. }
+}
+
+test "skip may be on any lines, which keep their order" {
+  run = parse("skip 8.6e2 860.000#detector\nuncertainty 0.02\nrow skip\n\tskip  0 1000000")
+  expect run.skips
+    == [Stretch { from: 860_000, to: 860_000 }, Stretch { from: 0, to: 1_000_000_000 }]
+  expect run.positions() == ["skip"]
 }
 
 test "an empty chamber is refused" {
