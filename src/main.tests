@@ -989,3 +989,32 @@ test "a skip goes by the rounded wavelength" with scenarios {
     expect run_command("order.txt run").exit_code == exit_code
   })
 }
+
+test "a run with skips gets the report of that run without those readings" (seed: u64)
+    with scenarios {
+  var rng = random.new(seed)
+  case = model.any_case(edit rng, 50)
+  stretches = model.any_stretches(edit rng, 50)
+  pieces = List.filled_by(3, _ => model.points_of(model.any_case(edit rng, 50).spectrum))
+  command = "order.txt run --all --max-shift 1 --next-run"
+  chamber = "uncertainty {units.percent(case.uncertainty)}\nrow P0 P1 P2\n"
+  with_sheets(model.order_text(case.order), chamber, () => {
+    for i, points in pieces {
+      write_file("run/P{i}.csv", model.file_text(model.unskipped(points, stretches)))
+    }
+
+    plain = run_command(command)
+
+    var skips = "", notes = ""
+    for stretch in stretches {
+      (from, to) = (units.nm(stretch.from), units.nm(stretch.to))
+      skips.add("skip {from} {to}\n")
+      notes.add("Readings from {from} to {to} nm were skipped.\n")
+    }
+
+    write_file("run/run.txt", chamber + skips)
+    for i, points in pieces { write_file("run/P{i}.csv", model.file_text(points)) }
+    stdout = plain.stdout.replace("to measure again\n", "to measure again\n{notes}")
+    expect run_command(command) == CommandResult { ..plain, stdout }
+  })
+}
