@@ -221,6 +221,11 @@ fn check_position(folder: Path, name: Str, job: Job) -> Entry {
 
   claim if succeeds { read_spectrum returned _ or result.forecast is none }
 
+  // So do the figures, the worst readings and the shifts.
+  claim before assessment.assess(piece: used) {
+    any read_spectrum(_, _) returned measured { skip.is_rest_of(used, measured, job.skips) }
+  }
+
   file = io.open(spectrum_path(folder, name)) catch io.Error { reason: :missing, .. } {
     return report.entry(name, :missing, job.max_shift)
   }
@@ -265,11 +270,13 @@ fn worst_of(entries: [Entry]) -> Verdict {
 }
 
 fn check(options: Options) -> Verdict {
-  // Each position is judged by the order, the uncertainty and the decimal mark that were read.
+  // Each position is judged by the order, the uncertainty, decimal mark and skips that were read.
   claim before check_position(job: used) {
     (any read_order(_) returned asked { identical(asked, used.wanted) })
       and any read_run(_) returned given {
-        given.uncertainty == used.uncertainty and given.decimal_mark == used.decimal_mark
+        given.uncertainty == used.uncertainty
+          and given.decimal_mark == used.decimal_mark
+          and used.skips.is_for(given.skips)
       }
   }
 
