@@ -46,6 +46,13 @@ A limit is `average`, `peak` (the highest reading), `dip` (the lowest) or `rippl
 
 If the instrument writes decimal commas, as in `400,5;0,25`, add the line `decimal comma` anywhere in run.txt, once. It's never guessed. Each spectrum of that run then reads exactly as it would with a point in place of every comma, so its two numbers are separated by a semicolon or blanks. The order, run.txt and the report keep their points.
 
+If the readings spike where the instrument changes detectors, add a line such as `skip 859 861` anywhere in run.txt. Every reading from the first wavelength to the second, both included, is then left out of every spectrum, and the curve runs straight from the reading before to the reading after. **That gap still counts toward `max-gap`.** The wavelengths are written like a band's edges, and may be equal. They're as measured, so shifts and corrections leave out the same readings. There may be any number of these lines, in any order, and they may overlap. The report has a line for each, directly below the tally:
+
+    12 passing, 0 failing, 0 to measure again
+    Readings from 859 to 861 nm were skipped.
+
+A file is read in full before anything is skipped. So damage inside a stretch still makes the piece a RETEST, and a rounded reflectance there still adds to the uncertainty.
+
 **Each spectrum** is in that folder, named for its position, as in `A2.csv`. It has a wavelength and a reflectance on each line, separated by a comma, a semicolon or blanks. Wavelengths may rise or fall, with any spacing, and there may be headings at the top and a footer below the last reading. A footer is any lines that would count as headings, and is left out without remark. But the spectrum is a RETEST if that text has a reading below it, as when a file holds a second scan, or a damaged reading such as `420,NaN`, or a lone CR in the middle of a line. The report then names the first line below the headings that isn't a reading, a comment or blank.
 
 ## How a piece is judged
@@ -87,6 +94,7 @@ Gains and losses count the positions that would start and stop passing. `next` i
 - **A last reading with no line ending is left out,** since the file may have been cut off in the middle of its number. If a band needs that reading, the piece is a RETEST, and the report says why.
 - **Every value is a reflectance in percent, whatever the heading says.** Fractions of 1 and transmittances aren't recognized, so a bare surface's 0.04, meaning 4%, passes `peak <= 0.5`.
 - **Wavelengths are rounded to 0.001 nm and then taken as exact.** A scan from 400.0004 nm counts as reaching 400. The uncertainty is only that of the reflectance, so where a band ends on a steep slope, widen the band by the instrument's wavelength error.
+- **`skip` can't tell a spike from a real flaw in the coating,** so keep its stretches narrow.
 - **Ripple is the highest reading less the lowest, so a slope counts,** however smooth it is.
 - **A shift is the same at every wavelength, and is tried only every 0.1 nm.** An error in thickness really scales wavelengths, so over far-apart bands it may go unexplained. So may a narrow filter that would only pass if moved 0.04 to 0.06 nm.
 - **The run's common shift explains the failures alone.** It isn't advice for the next run, since it could fail a piece that passes now. Use `--next-run` for that.
@@ -121,8 +129,14 @@ The proofs of the verdicts hold with or without `--next-run`. Which of the best 
 
 That supposes that the file doesn't change as it's read, and has the size that the system reports. Parsing is proved to end. That the usual kinds of heading and footer are recognized, reading a changed file again, that the loop which fetches chunks ends, and the line number and reason that are given for damage are only tested.
 
+**Skipping.** For any spectrum and stretches, it's proved that:
+- What's left is exactly the readings that are outside every stretch, each with its own value. Whether the file had a rounded reflectance or an unended last line is kept. With no stretches, the spectrum is unchanged.
+- A position's verdict, figures, shifts and forecast come from just those readings, so a skipped one is never a worst reading. What's said here of verdicts, shifts, the next run and the report is said of those readings.
+
+Reading the `skip` lines and printing them are only tested. Random runs with skips, and a full chamber in test/skip.py, are compared with the same runs with those readings deleted from the files.
+
 **The report.** It's proved that:
-- Each position's verdict is the one that the spectrum in its own file calls for, or RETEST if none could be read, and its cell of the map has its name and that verdict. The run's verdict is the worst of them.
+- Each position's verdict is the one that the spectrum in its own file calls for, less any skipped readings, or RETEST if none could be read, and its cell of the map has its name and that verdict. The run's verdict is the worst of them.
 - Each limit's row has its own band's highest or lowest reading, or both, with the wavelength. Those are real readings, none in the band goes beyond them, and a tie goes to the shortest wavelength.
 
 These two proofs stop at the text of the cells. Lining those up and joining them into the report, writing numbers as decimals, the word for each verdict, the name of a position's file, the "measured" and "worst case" columns, the tally, the sentences and the exit code are only tested. Random chambers are compared with a plain model, printed shifts are tried on that model, and test/large.py checks a full chamber's printed figures in exact arithmetic.
@@ -140,5 +154,6 @@ On four cores, 1,600 positions of 20,000 readings each (480 MB, a third of them 
 
 - **Reading.** A file is read 32 KB at a time, and SIMD turns 16 lines into numbers at once. That's fastest when the digits are in the same columns line after line. Ragged lines take about twice as long. A line is read without SIMD if it's over 32 bytes, or has a minus, an exponent, a number that needs rounding, or a value from 100% or 100,000 nm up, and a run with only such lines takes about eight times as long.
 - **Measuring.** Each block of 256 readings is scanned once, and every band and shift reuses the result. All arithmetic is on whole numbers, so vectors and blocks add up to exactly what a plain loop does.
+- **Skipping.** The readings that are left are copied and scanned again. One `skip` line adds about 5 ms to the 1,600 positions, and 1,000 lines add about 35 ms. The spectrum of 5 million readings then takes twice the memory.
 - **Shifts.** The search bounds a band's figures over a whole range of shifts, and halves only the ranges that this leaves in doubt. Its answer is that of trying every step.
 - **Corrections.** Every step is judged while the spectrum is in memory, from the same blocks, and only its verdict is kept. The time grows with the steps and the bands: 50 bands take about a second, or four with `--max-correction 50`.
