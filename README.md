@@ -101,49 +101,67 @@ Gains and losses count the positions that would start and stop passing. `next` i
 
 ## What's proved, and what's tested
 
-The claims are stated in the terms of two files that are never built. src/curve.stet says what readings show about a band, and src/notation.stet says what a spectrum's text means. Longer lemmas are in src/proofs/. `stet prove --list-claims` prints the claims.
+Three things apply to every proof here:
+- **They start from the order, run.txt and the options as the program understood them.** It's only tested that those are read as they're written, including the limits, the uncertainty, the `skip` lines and every name on a row, and that the searches are given the `--max-shift` and `--max-correction` that you asked for. An order that's accepted is proved to have a band, and each band a limit.
+- **Skipped readings aren't judged.** What's said of verdicts, shifts, the next run and the report is about the readings that are left. A piece that passes may break a limit inside a skipped stretch.
+- **They're about a check that finishes.** The program could still stop with a panic, but it can't go on with a number that overflowed.
 
-**Verdicts.** For any spectrum and order, it's proved that:
+**Verdicts.** With or without `--next-run`, it's proved that:
 - A piece passes exactly when every band is fully measured, as defined above, and its readings meet every limit with the uncertainty against them.
-- It fails exactly when its readings miss a limit even with the uncertainty in their favor. A band that wasn't fully measured can only show that of `peak <=`, `dip >=` or `ripple <=`, and one with an impossible reading in it shows nothing.
-- In a piece that passes, no reading, moved by the uncertainty, breaks a `peak <=`, `dip >=` or `ripple <=` limit.
-- A fully measured band's average is the area under the lines divided by its width, with the values at its edges and the quotient rounded outward. It lies between the lowest and the highest that the lines get in the band.
-- One more reading, on the line between two of a band's readings, leaves its average exactly as it was. This leaves out a line that crosses an edge, where the rounding can differ.
-- The SIMD scans, and the blocks that bands share, give the same extremes, area and widest gap as a plain loop.
+- It fails exactly when its readings miss a limit even with the uncertainty in their favor. A band that wasn't fully measured can only fail on `peak <=`, `dip >=` or `ripple <=`, and one with an impossible reading in it can't fail.
+- In a piece that passes, no reading breaks its band's `peak <=`, `dip >=` or `ripple <=`, even if it's off by the whole uncertainty.
+- A fully measured band's average is the area under the lines divided by its width, rounded against the piece. It lies between the lowest and the highest points of the curve in that band.
+- Adding a reading on the line between two readings inside a band leaves its average exactly as it was.
+- The SIMD scans give the same highest and lowest readings, area and widest gap as a plain loop.
 
-**Shifts.** It's proved that the search finds exactly those steps up to `--max-shift` with which the piece would pass, that it rules a shift out only if every step would fail, and that it never changes a verdict. A run's common shift is among those of every search that it's given. That the range which is printed is the nearest, that no common shift is overlooked, and that "can't be ruled out" is only said when some step would be a RETEST are only tested.
+**Shifts.** It's proved that:
+- The search finds exactly those 0.1 nm steps, within its range, with which the piece would pass. It rules a shift out only if the piece would fail at every step.
+- A shift never changes a verdict.
+- A shift that's found to suit several failures suits each of them.
+
+It's only tested that the printed range is the nearest, that "one shift explains every failure" is said exactly when one does, and that "can't be ruled out" is only said when some step would be a RETEST.
 
 **The next run.** It's proved that:
-- At each step, a spectrum gets the verdict that an order with the divided bands would give it, and at 0% the one that it has now. It never passes on a divided band that wasn't fully measured. One that couldn't be read is a RETEST throughout.
-- Given those verdicts, no step that's tried passes more positions than the advised one, every step of its range passes as many, and the advice never loses more positions than it gains. There's no advice exactly when nothing passes at any step.
+- At each step, a spectrum gets the verdict that an order with the divided bands would give it, and at 0% the one that it has now. It never passes on a divided band that wasn't fully measured. A missing or damaged spectrum is a RETEST at every step.
+- No step that's tried passes more positions than the advised one, and every step in the advised range passes as many.
+- The advice never loses more positions than it gains. There's no advice exactly when nothing passes at any step.
 - A position's ranges hold exactly the steps at which it would pass.
 
-The proofs of the verdicts hold with or without `--next-run`. Which of the best ranges is chosen, that ranges are as long as they can be, that the step is the middle, the gains and the losses themselves, the count of short scans, reading the options and handing the verdicts on to the printed advice are only tested. So is that the report above it and the exit code stay the same. The whole advice is compared with a plain model on random chambers, and test/next_run.py checks a full chamber's ranges against orders with the divided bands.
+These are only tested:
+- that the advice is worked out from every position's verdicts, and printed as it was worked out
+- which of the best ranges is chosen, that no range is split or cut short, and that the advised step is the middle
+- the counts of gains, losses and short scans
+- that the report above the advice, and the exit code, stay the same
 
-**Reading a spectrum.** With and without SIMD, and wherever the chunks are cut, it's proved that:
-- The spectrum has exactly the readings that its file's ended lines spell, to the nearest 0.001 nm and 0.000001%, in rising order.
+**Reading a spectrum.** If the file doesn't change as it's read, and has the size that the system reports, it's proved that:
+- The spectrum has exactly the readings on the lines that end with LF or CR LF, to the nearest 0.001 nm and 0.000001%, in rising order.
 - A file that was cut short gives no reading that the whole file lacks.
-- Adding a line of footer leaves the spectrum as it was. A reading on an ended line is in the spectrum whatever text is above or below it, unless the file is called damaged.
+- Adding a line of footer leaves the spectrum as it was. No text above or below a reading's line can hide that reading, unless the file is called damaged.
 - A file is called damaged only if it has a bad line or a wavelength out of order. Text between two readings is a bad line, unless it's a comment.
-- With `decimal comma`, all this holds of the file with a point in place of every comma. That the whole report is then the same as with points is only tested.
+- With `decimal comma`, all this holds of the file with a point in place of every comma.
 
-That supposes that the file doesn't change as it's read, and has the size that the system reports. Parsing is proved to end. That the usual kinds of heading and footer are recognized, reading a changed file again, that the loop which fetches chunks ends, and the line number and reason that are given for damage are only tested.
+**To these proofs, a reading is any line of just two numbers, and nothing else is.** So a heading or a footer such as `845 0` counts as a reading. And above the first reading or below the last, readings that are written another way, such as `"850","9"`, can be left out without remark. So can readings that follow a heading with only CRs between them.
 
-**Skipping.** For any spectrum and stretches, it's proved that:
-- What's left is exactly the readings that are outside every stretch, each with its own value. Whether the file had a rounded reflectance or an unended last line is kept. With no stretches, the spectrum is unchanged.
-- A position's verdict, figures, shifts and forecast come from just those readings, so a skipped one is never a worst reading. What's said here of verdicts, shifts, the next run and the report is said of those readings.
+These are only tested:
+- that the usual kinds of heading and footer are recognized
+- the line number and the reason that are given for damage
+- that `decimal comma` gives the same whole report as points do
+- that a file which changed is read again, and that fetching a file comes to an end (parsing it is proved to end)
 
-Reading the `skip` lines and printing them are only tested. Random runs with skips, and a full chamber in test/skip.py, are compared with the same runs with those readings deleted from the files.
+**Skipping.** It's proved that:
+- What's left is exactly the readings that are outside every stretch, each with its own value. With no stretches, the spectrum is unchanged.
+- A position's verdict, figures, shifts and verdicts for the next run come from just those readings, so a skipped one is never a worst reading.
+- Skipping doesn't undo the extra uncertainty for a rounded reflectance, and doesn't forget that an unended last line was left out.
 
 **The report.** It's proved that:
-- Each position's verdict is the one that the spectrum in its own file calls for, less any skipped readings, or RETEST if none could be read, and its cell of the map has its name and that verdict. The run's verdict is the worst of them.
+- Each position gets the verdict on the spectrum in its own file, or RETEST if that's missing or damaged. Its cell of the map has its name and that verdict. The run's verdict is the worst of them.
 - Each limit's row has its own band's highest or lowest reading, or both, with the wavelength. Those are real readings, none in the band goes beyond them, and a tie goes to the shortest wavelength.
 
-These two proofs stop at the text of the cells. Lining those up and joining them into the report, writing numbers as decimals, the word for each verdict, the name of a position's file, the "measured" and "worst case" columns, the tally, the sentences and the exit code are only tested. Random chambers are compared with a plain model, printed shifts are tried on that model, and test/large.py checks a full chamber's printed figures in exact arithmetic.
+The rest of the report is only tested: laying out the cells, writing numbers as decimals, the word for each verdict, the "measured" and "worst case" columns, the tally, and the sentences, including those on skips and shifts. So are the name of a position's file and the exit code.
 
-**The order and run.txt.** An order that's accepted is proved to have a band, and each band a limit. That these two files are read as they're written is only tested, on examples, random orders and random rows. So it's only tested that every name before a row's comment is in the chamber, or else the check is refused.
+**The tests.** Since a claim can itself be wrong, verdicts, shifts, parsing and the advice are also compared with plain models on random cases. Runs with skips are compared with the same runs with those readings deleted from the files. test/large.py, test/next_run.py and test/skip.py check the figures, the advice and skipping on a full chamber.
 
-A claim is about the calls that return. Overflow and indexes are checked at run time where they aren't proved, so the program could stop with a panic, but not with a wrapped number. Since a claim can itself be wrong, verdicts, shifts and parsing are also compared with plain versions on random cases.
+`stet prove --list-claims` prints the claims. They use the definitions in src/curve.stet, of what readings show about a band, and in src/notation.stet, of what a spectrum's text means. Longer lemmas are in src/proofs/.
 
 ## Speed
 
