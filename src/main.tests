@@ -7,6 +7,7 @@ import ./samples
 
 const order_text = "max-gap 10\nband blue 400 420\naverage <= 0.5\npeak <= 1\n"
 const tight_order = "max-gap 10\nband blue 400 420\naverage <= 0.3\npeak <= 0.5\n"
+const peak_order = "max-gap 10\nband b 850 870\npeak <= 0.5\n"
 const good = "nm,%R\n400,0.2\n410,0.1\n420,0.3\n"
 const marginal = "nm,%R\n400,0.99\n410,0.1\n420,0.3\n"
 const bad = "nm,%R\n400,2\n410,2.5\n420,2\n"
@@ -237,6 +238,38 @@ test "text that could be hiding a reading isn't a footer" with scenarios {
           blue  average <= 0.3  -         -           RETEST   0.2 at 400 nm
           blue  peak <= 0.5     0.2       -           RETEST   0.2 at 400 nm
           Band blue (400 to 420 nm) wasn't fully measured: the readings stop at 410 nm.
+
+        """,
+    }
+  })
+}
+
+test "a scan with CR line endings isn't taken for a heading" with scenarios {
+  with_sheets(peak_order, "uncertainty 0.02\nrow A1 A2 A3 A4 A5\n", () => {
+    (high, low) = ("850,9\r860,9\r870,9\r", "850,0.1\n860,0.2\n870,0.1\n")
+    write_file("run/A1.csv", "nm,%R\r{high}nm,%R\n{low}")
+    write_file("run/A2.csv", "Sample 2\n# first try\r{high}nm,%R\n{low}")
+    write_file("run/A3.csv", "nm,%R\r830,0.1\r840,0.1\n{low}")
+    write_file("run/A4.csv", "nm,%R\r850,0.1\r860,0.2\r870,0.1\r")
+    write_file("run/A5.csv", "Sample 5\r45 deg\r# 850,9\rnm,%R\n{low}")
+    expect run_command("order.txt run") == CommandResult {
+      exit_code: 3,
+      stdout: """
+        A1 RETEST  A2 RETEST  A3 RETEST  A4 RETEST  A5 pass
+
+        1 passing, 0 failing, 4 to measure again
+
+        A1 RETEST
+          A1.csv, line 1: expected a wavelength and a reflectance.
+
+        A2 RETEST
+          A2.csv, line 2: expected a wavelength and a reflectance.
+
+        A3 RETEST
+          A3.csv, line 1: expected a wavelength and a reflectance.
+
+        A4 RETEST
+          A4.csv, line 1: expected a wavelength and a reflectance.
 
         """,
     }
