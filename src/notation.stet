@@ -103,6 +103,24 @@ pub spec fn could_be_footer(line: [u8]) -> Bool {
   not line.has('\r') and not resembles_reading((line.strip_prefix("\u{feff}") else line).trim())
 }
 
+// What lies between two CRs is a reading or begins like one, even behind a byte order mark.
+pub spec fn could_be_reading(part: [u8]) -> Bool {
+  opaque
+
+  line = (part.trim().strip_prefix("\u{feff}") else part).trim()
+  row_of(line) is not none or resembles_reading(line)
+}
+
+// A trimmed line that isn't a reading may be left out, if it's above the first one.
+pub spec fn could_be_heading(line: [u8]) -> Bool {
+  opaque
+
+  not resembles_reading(line)
+    and if line.has('\r') {
+      every part in line.parts('\r') { not could_be_reading(part) }
+    }
+}
+
 // This is one line with its line feed, and it gives this row wherever in a file it is.
 pub spec fn is_reading(line: [u8], row: Row) -> Bool {
   opaque
@@ -138,7 +156,7 @@ pub spec fn Table.with_line(self, untrimmed: [u8], is_first: Bool) -> Table {
   line = unmarked.trim()
   if line.size == 0 or (line[0] == '#' and not line.has('\r')) { return self }
   if row_of(line) is some(row) { return @with_row(row) }
-  if @readings.values.size == 0 and not resembles_reading(line) { return self }
+  if @readings.values.size == 0 and could_be_heading(line) { return self }
   if could_be_footer(line) { return Table { ..self, has_footer: true } }
   Table { ..self, has_bad_line: true }
 }

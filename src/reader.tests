@@ -150,6 +150,21 @@ test "a lone CR never hides a reading that's between two others" (seed: u64) {
   }
 }
 
+test "whichever lines end with a lone CR, a file keeps every reading or is damaged" (seed: u64) {
+  var rng = random.new(seed)
+  (scan_text, whole) = any_whole_scan(edit rng)
+  above = if rng.below(2) == 0 { samples.any_footer(edit rng) } else { "# first try\n" }
+  file = concat([above, scan_text.strip_prefix("\u{feff}") else scan_text])
+
+  // The CRs stop at each line in turn, as when a scan with LF was joined on.
+  var mixed = copy file
+  for at in 0..file.size - 1 {
+    if file[at] != '\n' or rng.below(8) == 0 { continue }
+    mixed[at] = '\r'
+    if outcome(() => parse(mixed)) is :sound(part) { expect part == whole }
+  }
+}
+
 test "the sample files include sound ones, and each kind of damage" {
   var rng = random.new(1)
   outcomes = List.filled_by(200, _ => outcome(() => plain_parse(samples.any_file(edit rng))))

@@ -117,3 +117,18 @@ pub proof fn no_reading_is_hidden(
   prove spectrum.wavelengths[at] == row.wavelength and spectrum.values[at] == row.value
     or spectrum.wavelengths[back] == row.wavelength and spectrum.values[back] == row.value
 }
+
+// Wherever a line has a reading before or behind a lone CR, the line is read as one reading or the
+// file is damaged. It's never left out.
+pub proof fn no_reading_is_behind_a_cr(above: [u8], line: [u8], part: [u8], file: [u8]) {
+  spec text = (if above.size == 0 { line.strip_prefix("\u{feff}") else line } else { line }).trim()
+
+  require ends_line(above), not line.has('\n')
+  require file == above + line or (above + line + ['\n']).is_prefix_of(file)
+  require text.has('\r'), text.parts('\r').has(part), notation.row_of(part.trim()) is not none
+
+  claim notation.row_of(text) is not none or not notation.is_sound(file)
+
+  one_more_line(above, line, file != above + line)
+  damage_stays(above + line + ['\n'], file)
+}
