@@ -20,6 +20,7 @@
 14. The advice never changes a verdict, the report above it or the exit code.
 15. A skipped reading never counts in an average, a peak, a dip or a ripple, and is never a worst reading.
 16. `skip` never leaves out a reading that's outside all its stretches.
+17. No reading behind a lone CR is left out without remark.
 
 ## Other rules
 - A spectrum is read to the nearest 0.001 nm and 0.000001%. If any reflectance had to be rounded, that piece's uncertainty grows by 0.000001.
@@ -29,7 +30,7 @@
 - Above the first reading, a line that can't be read is a heading, unless it begins with a wavelength and then a comma, a semicolon or another number. A heading of just two numbers is taken for a reading.
 - Between the headings and the footer, one bad line, repeated wavelength or change of direction makes the whole spectrum a RETEST. So does a wavelength above 1,000,000 nm, or a reflectance beyond ±1000%.
 - A last line that's too garbled to begin like a reading, such as `420 NaN`, `42`, `2000000,1` or zero bytes, is a footer, as it would be a heading. The readings stop above it, so a band that needed it isn't fully measured.
-- A reading behind a byte order mark, as when two files were joined, is never a footer.
+- A reading behind a byte order mark, as when two files were joined, is never a footer, and never part of a heading that has a lone CR.
 - With `decimal comma`, every comma is a point, even one that was meant to separate cells. So `400,0.2` is a heading or a footer there, and `400;0,2,` is a damaged reading.
 - A spectrum's lines end with LF or CR LF, and one that uses CR alone among its readings is a RETEST. In an order or run.txt, CR alone ends a line too.
 - A lone CR beside a reading's separator is a blank, so `410,`, a CR and then `0.1` is one reading.

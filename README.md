@@ -55,6 +55,8 @@ A file is read in full before anything is skipped. So damage inside a stretch st
 
 **Each spectrum** is in that folder, named for its position, as in `A2.csv`. It has a wavelength and a reflectance on each line, separated by a comma, a semicolon or blanks. Wavelengths may rise or fall, with any spacing, and there may be headings at the top and a footer below the last reading. A footer is any lines that would count as headings, and is left out without remark. But the spectrum is a RETEST if that text has a reading below it, as when a file holds a second scan, or a damaged reading such as `420,NaN`, or a lone CR in the middle of a line. The report then names the first line below the headings that isn't a reading, a comment or blank.
 
+A heading, or a comment above the first reading, is a bad line too if any of its parts, split at lone CRs, begins like a reading. So a scan with CR line endings is a RETEST wherever in the file it is.
+
 ## How a piece is judged
 
 - **pass:** every band was fully measured, and every limit is met with the uncertainty counted against the piece. A ripple takes the uncertainty twice.
@@ -137,10 +139,11 @@ These are only tested:
 - The spectrum has exactly the readings on the lines that end with LF or CR LF, to the nearest 0.001 nm and 0.000001%, in rising order.
 - A file that was cut short gives no reading that the whole file lacks.
 - Adding a line of footer leaves the spectrum as it was. No text above or below a reading's line can hide that reading, unless the file is called damaged.
+- A line with a reading before or behind a lone CR is never left out. Unless the whole line is one reading, the file is called damaged.
 - A file is called damaged only if it has a bad line or a wavelength out of order. Text between two readings is a bad line, unless it's a comment.
 - With `decimal comma`, all this holds of the file with a point in place of every comma.
 
-**To these proofs, a reading is any line of just two numbers, and nothing else is.** So a heading or a footer such as `845 0` counts as a reading. And above the first reading or below the last, readings that are written another way, such as `"850","9"`, can be left out without remark. So can readings that follow a heading with only CRs between them.
+**To these proofs, a reading is any line of just two numbers, and nothing else is.** So a heading or a footer such as `845 0` counts as a reading. And above the first reading or below the last, readings that are written another way, such as `"850","9"`, can be left out without remark.
 
 These are only tested:
 - that the usual kinds of heading and footer are recognized

@@ -217,6 +217,18 @@ test "a damaged first reading isn't taken for a heading" {
   expect parse("nm,%R\n{line}\n401,1\n") fails Damage { line_number: 2, .. }
 }
 
+test "a heading or a comment is damage if a part between CRs begins like a reading" {
+  start = each("nm,%R", "# first try")
+  part = each("399,9", " 399 9 ", "399,NaN", "399,", "\u{feff}399,9", "399\u{c},9")
+  line = each("{start}\r{part}", "{start}\r{part}\r\rnm,%R\r")
+  expect parse("Sample 7\n{line}\n400,1\n") fails Damage { line_number: 2, .. }
+}
+
+test "other headings with a CR are left out" {
+  heading = each("Sample 7\rnm,%R", "# 399,9\r# 398,9", "2048\r45 deg\r\r2027-01-07 14:32")
+  expect parse("{heading}\n400,1\n") == parse("400,1\n")
+}
+
 test "zero bytes, as a crash may leave, aren't a reading" {
   zeros = List.filled(each(16, 31, 600), u8(0))
   file = concat(["402,1\n401,1\n", zeros, "\n", zeros])

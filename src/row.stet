@@ -24,9 +24,25 @@ pub fn read_unless_ignored(line: [u8], is_at_top: Bool) -> Row? {
   // A comment with a CR in it could be hiding a reading.
   if line.is_empty() or (line[0] == '#' and not line.has('\r')) { return none }
   read(line) catch fault {
-    if is_at_top and not resembles_reading(line) { return none }
+    if is_at_top and could_be_heading(line) { return none }
     fail fault
   }
+}
+
+// Whether a line that can't be read may be left out, if it's above the first reading. A whole scan
+// whose lines end with CR alone is one line here.
+fn could_be_heading(line: [u8]) -> Bool {
+  claim result == notation.could_be_heading(line)
+
+  not resembles_reading(line) and not (line.has('\r') and line.split('\r').any(could_be_reading))
+}
+
+fn could_be_reading(part: [u8]) -> Bool {
+  claim result == notation.could_be_reading(part)
+
+  line = (part.trim().strip_prefix(byte_order_mark) else part).trim()
+  _ = read(line) catch _ { return resembles_reading(line) }
+  true
 }
 
 // Whether a line that can't be read may be left out, so long as no reading comes below it. There
