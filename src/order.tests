@@ -1,5 +1,6 @@
 import random
 import ./model
+import ./samples
 import ./sheet { Mistake }
 
 test "an order is read with its bands and limits" {
@@ -28,6 +29,15 @@ test "an order reads back with every limit under its own band" (seed: u64) {
   var rng = random.new(seed)
   written = model.any_case(edit rng, 1 + rng.below(10_000)).order
   expect parse(model.order_text(written)) == written
+}
+
+test "whatever ends its lines, an order keeps every limit or is refused" (seed: u64) {
+  var rng = random.new(seed)
+  written = model.any_case(edit rng, 50).order
+  for _ in 0..20 {
+    found = parse(samples.pasted(edit rng, model.order_text(written))) catch _ { continue }
+    expect found == written
+  }
 }
 
 test "a line that isn't understood is never skipped" {

@@ -1,4 +1,5 @@
 import random
+import ./samples
 import ./sheet { Mistake }
 
 test "a chamber keeps its shape" {
@@ -38,6 +39,17 @@ test "every name before a row's comment is in the chamber, or the sheet is refus
     expect parse(text) fails Mistake { line_number: line, message }
   } else {
     expect parse(text).positions().map(name => copy name) == labels.map(((label, _)) => label)
+  }
+}
+
+test "whatever ends its lines, a sheet keeps every name and setting or is refused" (seed: u64) {
+  var rng = random.new(seed)
+  text = "uncertainty 0.02\nrow A1 A2\nrow B1\nskip 859 861\ndecimal comma\n"
+  written = parse(text)
+  for _ in 0..20 {
+    found = parse(samples.pasted(edit rng, text)) catch _ { continue }
+    expect Run { ..found, rows: written.rows } == written
+    expect written.positions().all(name => found.positions().has(name))
   }
 }
 

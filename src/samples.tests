@@ -122,3 +122,30 @@ pub fn any_footer(edit rng: random.Rng) -> Text {
 
   footer
 }
+
+// Every character that Unicode says ends a line, and CR LF.
+const line_breaks: List<Text> = [
+  "\n",
+  "\r",
+  "\r\n",
+  "\u{b}",
+  "\u{c}",
+  "\u{85}",
+  "\u{2028}",
+  "\u{2029}",
+]
+
+// An order or a run.txt that looks the same in some editor, but for comments. Its lines may end
+// with any line break.
+pub fn pasted(edit rng: random.Rng, sheet: Str) -> Text {
+  var text = ""
+  for line in sheet.lines() {
+    for part in [line, ""] {
+      comment = if rng.below(2) == 0 { " # 0.85 µm …" } else { "" }
+      kinds = if rng.below(4) == 0 { line_breaks.size } else { 3 }
+      text.add("{part}{comment}{line_breaks[rng.below(kinds)]}")
+    }
+  }
+
+  text
+}
