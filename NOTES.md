@@ -20,7 +20,7 @@
 14. The advice never changes a verdict, the report above it or the exit code.
 15. A skipped reading never counts in an average, a peak, a dip or a ripple, and is never a worst reading.
 16. `skip` never leaves out a reading that's outside all its stretches.
-17. No reading behind a lone CR is left out without remark.
+17. No reading behind a lone CR, and no limit or row behind a line break, is left out without remark.
 
 ## Other rules
 - A spectrum is read to the nearest 0.001 nm and 0.000001%. If any reflectance had to be rounded, that piece's uncertainty grows by 0.000001.

@@ -27,7 +27,7 @@ The report ([in full](demo/report.txt)) has the map, and then the figures for ea
 
 ## The files
 
-Wavelengths are in nanometers. Reflectances, limits and the uncertainty are in **percent**, and not fractions of 1. A line that begins with `#` is a comment. In the order and run.txt, so is the rest of any line from a `#` on, except that on a `row` line the `#` has to be a word by itself, as in `row A1 # by the door`. Before that, a word such as `#2` or `A1#2` is a bad name, and stops the check.
+Wavelengths are in nanometers. Reflectances, limits and the uncertainty are in **percent**, and not fractions of 1. A line that begins with `#` is a comment. In the order and run.txt, so is the rest of any line from a `#` on, except that on a `row` line the `#` has to be a word by itself, as in `row A1 # by the door`. Before that, a word such as `#2` or `A1#2` is a bad name, and stops the check. A comment in those two files stops it too if it holds a vertical tab, a form feed, U+0085, U+2028 or U+2029, since only some editors end a line there.
 
 **The order** gives the widest gap that it allows between readings, and each band with its limits:
 
@@ -104,7 +104,7 @@ Gains and losses count the positions that would start and stop passing. `next` i
 ## What's proved, and what's tested
 
 Three things apply to every proof here:
-- **They start from the order, run.txt and the options as the program understood them.** It's only tested that those are read as they're written, including the limits, the uncertainty, the `skip` lines and every name on a row, and that the searches are given the `--max-shift` and `--max-correction` that you asked for. An order that's accepted is proved to have a band, and each band a limit.
+- **They start from the order, run.txt and the options as the program understood them.** It's only tested that those are read as they're written, including the limits, the uncertainty, the `skip` lines and every name on a row, that no comment swallows any of them, and that the searches are given the `--max-shift` and `--max-correction` that you asked for. An order that's accepted is proved to have a band, and each band a limit.
 - **Skipped readings aren't judged.** What's said of verdicts, shifts, the next run and the report is about the readings that are left. A piece that passes may break a limit inside a skipped stretch.
 - **They're about a check that finishes.** The program could still stop with a panic, but it can't go on with a number that overflowed.
 

@@ -27,7 +27,7 @@ pub fn parse(text: Str) -> Order {
   }
 
   var max_gap: Wavelength? = none, bands = List<Band>()
-  for line in sheet.lines(text) {
+  sheet.each_line(text, line => {
     match line.words {
       ["max-gap", gap] => {
         if max_gap is not none { fail line.mistake("max-gap is given twice") }
@@ -45,7 +45,7 @@ pub fn parse(text: Str) -> Order {
       }
       else => fail line.mistake("expected max-gap NM, band NAME FROM TO, or a limit like peak <= 1")
     }
-  }
+  })
 
   if bands.is_empty() { fail sheet.omission("the order has no bands") }
   if bands.first_where(band => band.limits.is_empty()) is some(band) {

@@ -53,7 +53,7 @@ pub fn Run.positions(self) -> List<Str> {
 pub fn parse(text: Str) -> Run {
   var uncertainty: Percentage? = none, rows = List<List<Text?>>(), names = Set<Text>()
   var decimal_mark = DecimalMark.point, skips = List<Stretch>()
-  for line in sheet.lines(text) {
+  sheet.each_line(text, line => {
     match line.words {
       ["uncertainty", amount] => {
         if uncertainty is not none { fail line.mistake("uncertainty is given twice") }
@@ -69,7 +69,7 @@ pub fn parse(text: Str) -> Run {
       ["row", ..] => rows.push(read_row(line, edit names))
       else => fail line.mistake("expected uncertainty PERCENT, or row and the names of positions")
     }
-  }
+  })
 
   if names.is_empty() { fail sheet.omission("the chamber has no positions") }
   Run {

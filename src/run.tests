@@ -58,6 +58,7 @@ test "a mistake is named by its line" {
     ("uncertainty 0.1", "uncertainty is given twice"),
     ("row a1", "two positions are named a1"),
     ("row ../B1", "../B1 isn't a name made of letters, digits, - and _"),
+    ("row B1#2\u{c}B2", "B1#2 isn't a name made of letters, digits, - and _"),
     ("decimal", "expected decimal comma"),
     ("decimal point", "expected decimal comma"),
     ("decimal comma please", "expected decimal comma"),

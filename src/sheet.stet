@@ -9,17 +9,19 @@ pub data Line {
 
 pub data Mistake { line_number: Int?, message: Text }
 
+// Only some editors end a line at these, so what follows one may or may not be meant as a comment.
+const doubtful_breaks: List<Text> = ["\u{b}", "\u{c}", "\u{85}", "\u{2028}", "\u{2029}"]
+
 // Leaves out the lines that have no words. A lone CR ends a line too, as it does in an editor.
-pub fn lines(text: Str) -> List<Line> {
-  var found = List<Line>()
-  for index, line in text.lines().flat_map(piece => piece.split('\r').list()) {
-    (code, _) = line.cut('#')
-    if not code.is_blank() {
-      found.push(Line { number: index + 1, words: code.words().list(), text: line })
+pub fn each_line(text: Str, handle: fn(Line) fails Mistake) {
+  for index, whole in text.lines().flat_map(piece => piece.split('\r').list()) {
+    (code, rest) = whole.cut('#')
+    line = Line { number: index + 1, words: code.words().list(), text: whole }
+    if not code.is_blank() { handle(line) }
+    if rest is some(comment) and doubtful_breaks.any(mark => comment.contains(mark)) {
+      fail line.mistake("a comment can't hold a line break other than CR or LF")
     }
   }
-
-  found
 }
 
 pub fn Line.mistake(self, message: Str) -> Mistake { Mistake { line_number: @number, message } }
