@@ -1,0 +1,56 @@
+#!/usr/bin/env python3
+"""Replaces a run of 1,600 positions of 20,000 readings with another during the check, which has to
+give one run's report or stop with exit code 2."""
+import os
+import pathlib
+import subprocess
+import time
+
+POSITIONS, READINGS = 1600, 20_000
+pathlib.Path("order.txt").write_text("max-gap 10\nband b 850 870\npeak <= 0.5\n")
+
+
+def make_run(name, failing):
+    folder = pathlib.Path(name)
+    folder.mkdir()
+    for kind, value in [("good", 0.1), ("bad", 9)]:
+        (folder / kind).write_text("".join(f"{200 + i / 10:.1f},{value}\n" for i in range(READINGS)))
+    names = [f"P{i + 1}" for i in range(POSITIONS)]
+    for position in names:
+        os.link(folder / ("bad" if position == failing else "good"), folder / f"{position}.csv")
+    (folder / "run.txt").write_text(f"uncertainty 0.02\nrow {' '.join(names)}\n")
+
+
+def start(folder):
+    return subprocess.Popen([os.environ["PROGRAM"], "order.txt", folder], text=True,
+                            stdout=open("report", "w"), stderr=subprocess.DEVNULL)
+
+
+def outcome(check):
+    return check.wait(timeout=60), pathlib.Path("report").read_text()
+
+
+def repoint():
+    os.symlink("new" if os.readlink("latest") == "old" else "old", "next")
+    os.rename("next", "latest")
+
+
+def rename():
+    for source, target in [("old", "aside"), ("new", "old"), ("aside", "new")]:
+        os.rename(source, target)
+
+
+make_run("old", f"P{POSITIONS}")
+make_run("new", "P1")
+os.symlink("old", "latest")
+reports = [outcome(start(name)) for name in ["old", "new"]]
+assert all(code == 1 and "1599 passing, 1 failing" in text for code, text in reports)
+
+for folder, swap in [("latest", repoint), ("old", rename)]:
+    for delay in [0.002, 0.005, 0.01, 0.015, 0.03]:
+        check = start(folder)
+        time.sleep(delay)
+        swap()
+        code, text = outcome(check)
+        assert (code, text) in reports + [(2, "")], (swap.__name__, code, text.splitlines()[2:3])
+        swap()
