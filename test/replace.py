@@ -3,6 +3,7 @@
 give one run's report or stop with exit code 2."""
 import os
 import pathlib
+import shutil
 import subprocess
 import time
 
@@ -10,14 +11,14 @@ POSITIONS, READINGS = 1600, 20_000
 pathlib.Path("order.txt").write_text("max-gap 10\nband b 850 870\npeak <= 0.5\n")
 
 
-def make_run(name, failing):
+def make_run(name, failing, link):
     folder = pathlib.Path(name)
     folder.mkdir()
     for kind, value in [("good", 0.1), ("bad", 9)]:
         (folder / kind).write_text("".join(f"{200 + i / 10:.1f},{value}\n" for i in range(READINGS)))
     names = [f"P{i + 1}" for i in range(POSITIONS)]
     for position in names:
-        os.link(folder / ("bad" if position == failing else "good"), folder / f"{position}.csv")
+        link(folder, "bad" if position == failing else "good", f"{position}.csv")
     (folder / "run.txt").write_text(f"uncertainty 0.02\nrow {' '.join(names)}\n")
 
 
@@ -40,17 +41,30 @@ def rename():
         os.rename(source, target)
 
 
-make_run("old", f"P{POSITIONS}")
-make_run("new", "P1")
-os.symlink("old", "latest")
-reports = [outcome(start(name)) for name in ["old", "new"]]
-assert all(code == 1 and "1599 passing, 1 failing" in text for code, text in reports)
+def check_swaps(link):
+    make_run("old", f"P{POSITIONS}", link)
+    make_run("new", "P1", link)
+    os.symlink("old", "latest")
+    reports = [outcome(start(name)) for name in ["old", "new"]]
+    assert all(code == 1 and "1599 passing, 1 failing" in text for code, text in reports)
 
-for folder, swap in [("latest", repoint), ("old", rename)]:
-    for delay in [0.002, 0.005, 0.01, 0.015, 0.03]:
-        check = start(folder)
-        time.sleep(delay)
-        swap()
-        code, text = outcome(check)
-        assert (code, text) in reports + [(2, "")], (swap.__name__, code, text.splitlines()[2:3])
-        swap()
+    # With no delay the runs keep changing places, so the first is often back by the end.
+    for folder, swap in [("latest", repoint), ("old", rename)]:
+        for delay in [0.002, 0.005, 0.01, 0.015, 0.03] + [None] * 15:
+            check = start(folder)
+            if delay:
+                time.sleep(delay)
+                swap()
+            deadline = time.monotonic() + 60
+            while not delay and check.poll() is None and time.monotonic() < deadline:
+                swap()
+            code, text = outcome(check)
+            assert (code, text) in reports + [(2, "")], (swap.__name__, code, text.split("\n")[2:3])
+
+
+for link in [lambda folder, target, name: os.link(folder / target, folder / name),
+             lambda folder, target, name: os.symlink(target, folder / name)]:
+    check_swaps(link)
+    os.remove("latest")
+    shutil.rmtree("old")
+    shutil.rmtree("new")
