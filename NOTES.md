@@ -21,6 +21,7 @@
 15. A skipped reading never counts in an average, a peak, a dip or a ripple, and is never a worst reading.
 16. `skip` never leaves out a reading that's outside all its stretches.
 17. No reading behind a lone CR, and no limit or row behind a line break, is left out without remark.
+18. A report's run.txt and spectra all come from one folder.
 
 ## Other rules
 - A spectrum is read to the nearest 0.001 nm and 0.000001%. If any reflectance had to be rounded, that piece's uncertainty grows by 0.000001.
@@ -48,3 +49,4 @@
 - A position's name has letters, digits, `-` and `_`, and can't differ from another only in case. A line that begins with `row#` is refused like a bad name.
 - A .csv file that belongs to no position gets a warning, and doesn't change the exit code.
 - A spectrum that exists but can't be opened, including a link that leaves the run's folder, stops the check with exit code 2.
+- A link in the run's folder may be absolute, if it begins with the folder's real path or with the one that was given. One that goes by a given relative path stops the check if it holds that path twice, as `/data/latest/latest/A1.csv` does `latest`.

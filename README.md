@@ -44,6 +44,8 @@ A limit is `average`, `peak` (the highest reading), `dip` (the lowest) or `rippl
     row .  A2 A3 .
     row B1 B2 B3 B4
 
+The folder is opened once, and run.txt and every spectrum are read from it. If its path leads somewhere else by the time they've been read, because a link was repointed or folders were renamed, the check stops with exit code 2.
+
 If the instrument writes decimal commas, as in `400,5;0,25`, add the line `decimal comma` anywhere in run.txt, once. It's never guessed. Each spectrum of that run then reads exactly as it would with a point in place of every comma, so its two numbers are separated by a semicolon or blanks. The order, run.txt and the report keep their points.
 
 If the readings spike where the instrument changes detectors, add a line such as `skip 859 861` anywhere in run.txt. Every reading from the first wavelength to the second, both included, is then left out of every spectrum, and the curve runs straight from the reading before to the reading after. **That gap still counts toward `max-gap`.** The wavelengths are written like a band's edges, and may be equal. They're as measured, so shifts and corrections leave out the same readings. There may be any number of these lines, in any order, and they may overlap. The report has a line for each, directly below the tally:
@@ -160,9 +162,9 @@ These are only tested:
 - Each position gets the verdict on the spectrum in its own file, or RETEST if that's missing or damaged. Its cell of the map has its name and that verdict. The run's verdict is the worst of them.
 - Each limit's row has its own band's highest or lowest reading, or both, with the wavelength. Those are real readings, none in the band goes beyond them, and a tie goes to the shortest wavelength.
 
-The rest of the report is only tested: laying out the cells, writing numbers as decimals, the word for each verdict, the "measured" and "worst case" columns, the tally, and the sentences, including those on skips and shifts. So are the name of a position's file and the exit code.
+It's only tested that run.txt and the spectra come from one folder when the run is replaced during the check, and that a link leads to the right file. The rest of the report is only tested too: laying out the cells, writing numbers as decimals, the word for each verdict, the "measured" and "worst case" columns, the tally, and the sentences, including those on skips and shifts. So are the name of a position's file and the exit code.
 
-**The tests.** Since a claim can itself be wrong, verdicts, shifts, parsing and the advice are also compared with plain models on random cases. Runs with skips are compared with the same runs with those readings deleted from the files. test/large.py, test/next_run.py and test/skip.py check the figures, the advice and skipping on a full chamber.
+**The tests.** Since a claim can itself be wrong, verdicts, shifts, parsing and the advice are also compared with plain models on random cases. Runs with skips are compared with the same runs with those readings deleted from the files. test/large.py, test/next_run.py and test/skip.py check the figures, the advice and skipping on a full chamber, and test/replace.py swaps two runs while one is checked.
 
 `stet prove --list-claims` prints the claims. They use the definitions in src/curve.stet, of what readings show about a band, and in src/notation.stet, of what a spectrum's text means. Longer lemmas are in src/proofs/.
 

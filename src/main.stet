@@ -1,4 +1,4 @@
-// The command line and the files. The other modules only compute.
+// The command line and the files. But for run_folder, the other modules only compute.
 import cli
 import cores
 import io
@@ -12,6 +12,7 @@ import ./proofs/tables
 import ./reader { Damage, DecimalMark, Reader }
 import ./report { Entry }
 import ./run { Run }
+import ./run_folder { RunFolder }
 import ./sheet { Mistake }
 import ./skip { Skips }
 import ./spectrum { Spectrum }
@@ -62,9 +63,9 @@ fn read_order(file: cli.File) -> Order {
   order.parse(text) catch mistake { fail bad_sheet(file.text(), mistake) }
 }
 
-fn read_run(folder: cli.File) -> Run {
-  text = io.read_text("{folder.path()}/run.txt")
-  run.parse(text) catch mistake { fail bad_sheet("{folder.text()}/run.txt", mistake) }
+fn read_run(folder: RunFolder, name: Str) -> Run {
+  text = folder.read_sheet()
+  run.parse(text) catch mistake { fail bad_sheet("{name}/run.txt", mistake) }
 }
 
 // Small enough to still be in the processor's nearest cache when it's parsed.
@@ -144,9 +145,9 @@ fn read_spectrum(file: io.File, mark: DecimalMark) -> Spectrum {
 }
 
 // Otherwise a piece that was left off the sheet would go unjudged, and nobody would be told.
-fn warn_of_unplaced_spectra(folder: Path, positions: [Str]) {
+fn warn_of_unplaced_spectra(folder: RunFolder, positions: [Str]) {
   placed = Set.of(positions)
-  for name in io.list_names(folder) {
+  for name in folder.list_names() {
     if name.strip_suffix(".csv") is some(position) and placed.has(position) { continue }
     if name.ends_with_no_case_ascii(".csv") {
       Log.line("coatcheck: warning: {name} isn't the file of any position in run.txt")
@@ -188,13 +189,13 @@ data Job {
   reach: Reach?,  // of the corrections to try, if advice was asked for
 }
 
-fn check_position(folder: Path, name: Str, job: Job) -> Entry {
+fn check_position(folder: RunFolder, name: Str, job: Job) -> Entry {
   claim if succeeds { result.position == name.bytes }
 
   // The only spectrum that's read is the one in this position's file.
-  claim never uses files except [io.open, read_spectrum]
-  claim before io.open(path) { path == spectrum_path(folder, name) }
-  claim before read_spectrum(opened, _) { opened.name == spectrum_path(folder, name).display() }
+  claim never uses files except [RunFolder.open, read_spectrum]
+  claim before RunFolder.open(_, wanted) { wanted == spectrum_name(name) }
+  claim before read_spectrum(opened, _) { opened.name == folder.name_of(spectrum_name(name)) }
   claim before read_spectrum(_, mark) { mark == job.decimal_mark }
 
   // The verdict is the one that its readings call for, less the skipped ones. With no readings,
@@ -207,7 +208,7 @@ fn check_position(folder: Path, name: Str, job: Job) -> Entry {
   }
 
   claim if succeeds { read_spectrum returned _ or result.verdict is :remeasure }
-  claim if succeeds { read_spectrum called or io.open failed _ }
+  claim if succeeds { read_spectrum called or RunFolder.open failed _ }
 
   // If advice was asked for, the forecast comes from those same readings.
   claim if succeeds {
@@ -226,7 +227,7 @@ fn check_position(folder: Path, name: Str, job: Job) -> Entry {
     any read_spectrum(_, _) returned measured { skip.is_rest_of(used, measured, job.skips) }
   }
 
-  file = io.open(spectrum_path(folder, name)) catch io.Error { reason: :missing, .. } {
+  file = folder.open(spectrum_name(name)) catch io.Error { reason: :missing, .. } {
     return report.entry(name, :missing, job.max_shift)
   }
 
@@ -242,9 +243,9 @@ fn check_position(folder: Path, name: Str, job: Job) -> Entry {
   report.entry(name, found, job.max_shift, forecast)
 }
 
-fn spectrum_path(folder: Path, name: Str) -> Path { "{folder}/{name}.csv" }
+fn spectrum_name(position: Str) -> Text { "{position}.csv" }
 
-fn check_positions(folder: Path, positions: [Str], job: Job) -> List<Entry> {
+fn check_positions(folder: RunFolder, positions: [Str], job: Job) -> List<Entry> {
   claim if succeeds {
     result.size == positions.size
       and every i, name in positions { result[i].position == name.bytes }
@@ -273,12 +274,24 @@ fn check(options: Options) -> Verdict {
   // Each position is judged by the order, the uncertainty, decimal mark and skips that were read.
   claim before check_position(job: used) {
     (any read_order(_) returned asked { identical(asked, used.wanted) })
-      and any read_run(_) returned given {
+      and any read_run(_, _) returned given {
         given.uncertainty == used.uncertainty
           and given.decimal_mark == used.decimal_mark
           and used.skips.is_for(given.skips)
       }
   }
+
+  // The run's folder is opened once, and its files are only reached through that.
+  claim RunFolder.new.calls.size <= 1
+  claim never uses files except [
+    read_order,
+    RunFolder.new,
+    RunFolder.read_sheet,
+    RunFolder.list_names,
+    RunFolder.open,
+    RunFolder.fail_if_replaced,
+    read_spectrum,
+  ]
 
   // Entries come from nowhere else, and the run's verdict is the worst of theirs.
   claim never uses report.entry except [check_position]
@@ -288,7 +301,8 @@ fn check(options: Options) -> Verdict {
   }
 
   wanted = read_order(options.order)
-  chamber = read_run(options.run)
+  folder = RunFolder(options.run.path())
+  chamber = read_run(folder, options.run.text())
   max_shift = Wavelength(options.max_shift.units)
   max_correction = options.max_correction else default_max_correction
   job = Job {
@@ -302,7 +316,8 @@ fn check(options: Options) -> Verdict {
   }
 
   positions = chamber.positions()
-  entries = check_positions(options.run.path(), positions, job)
+  entries = check_positions(folder, positions, job)
+  folder.fail_if_replaced()
   next_run = job.reach.map(reach => report.next_run(positions, entries, job.wanted, reach)) else ""
   print_report(report.overview(chamber, entries, max_shift), entries, next_run)
   worst_of(entries)

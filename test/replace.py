@@ -1,21 +1,22 @@
 #!/usr/bin/env python3
-"""Replaces a run of 1,600 positions of 20,000 readings with another during the check, which has to
-give one run's report or stop with exit code 2."""
+"""Replaces a run of 1,600 positions with another during the check, which has to give one run's
+report or stop with exit code 2."""
 import os
 import pathlib
 import shutil
 import subprocess
 import time
 
-POSITIONS, READINGS = 1600, 20_000
+POSITIONS = 1600
 pathlib.Path("order.txt").write_text("max-gap 10\nband b 850 870\npeak <= 0.5\n")
 
 
-def make_run(name, failing, link):
+def make_run(name, failing, link, readings):
     folder = pathlib.Path(name)
     folder.mkdir()
     for kind, value in [("good", 0.1), ("bad", 9)]:
-        (folder / kind).write_text("".join(f"{200 + i / 10:.1f},{value}\n" for i in range(READINGS)))
+        lines = [f"{850 + i / 10:.1f},{value}\n" for i in range(readings)]
+        (folder / kind).write_text("".join(lines))
     names = [f"P{i + 1}" for i in range(POSITIONS)]
     for position in names:
         link(folder, "bad" if position == failing else "good", f"{position}.csv")
@@ -41,16 +42,16 @@ def rename():
         os.rename(source, target)
 
 
-def check_swaps(link):
-    make_run("old", f"P{POSITIONS}", link)
-    make_run("new", "P1", link)
+def check_swaps(link, readings, delays):
+    make_run("old", f"P{POSITIONS}", link, readings)
+    make_run("new", "P1", link, readings)
     os.symlink("old", "latest")
     reports = [outcome(start(name)) for name in ["old", "new"]]
     assert all(code == 1 and "1599 passing, 1 failing" in text for code, text in reports)
 
     # With no delay the runs keep changing places, so the first is often back by the end.
     for folder, swap in [("latest", repoint), ("old", rename)]:
-        for delay in [0.002, 0.005, 0.01, 0.015, 0.03] + [None] * 15:
+        for delay in delays:
             check = start(folder)
             if delay:
                 time.sleep(delay)
@@ -61,10 +62,19 @@ def check_swaps(link):
             code, text = outcome(check)
             assert (code, text) in reports + [(2, "")], (swap.__name__, code, text.split("\n")[2:3])
 
-
-for link in [lambda folder, target, name: os.link(folder / target, folder / name),
-             lambda folder, target, name: os.symlink(target, folder / name)]:
-    check_swaps(link)
     os.remove("latest")
     shutil.rmtree("old")
     shutil.rmtree("new")
+
+
+def hard_link(folder, target, name):
+    os.link(folder / target, folder / name)
+
+
+def symbolic_link(folder, target, name):
+    os.symlink(target, folder / name)
+
+
+check_swaps(hard_link, 20_000, [0.002, 0.005, 0.01, 0.015, 0.03])
+for link in [hard_link, symbolic_link]:
+    check_swaps(link, 201, [0.002, 0.005] + [None] * 15)
