@@ -782,6 +782,80 @@ test "the advice says so if no correction helps" with scenarios {
   })
 }
 
+fn flat_scan(first: Int, last: Int, spacing: Int) -> Text {
+  var text = "nm,%R\n"
+  for nm in first..=last by spacing { text.add("{nm},0.1\n") }
+  text
+}
+
+test "where a scan ends doesn't move the advice" with scenarios {
+  with_sheets(peak_order, "uncertainty 0.02\nrow A1\n", () => {
+    write_file("run/A1.csv", flat_scan(700, 870, 10))
+    expect run_command("order.txt run --next-run") == CommandResult {
+      stdout: """
+        A1 pass
+
+        1 passing, 0 failing, 0 to measure again
+
+        Next run: keep the thickness.
+        1 of 1 would pass with 0% to +10%. That gains 0 and loses 0.
+        The scans can't show whether that range goes on beyond 0%.
+        That range reaches the end of the search.
+        Scans that don't cover the search's 772.727 to 966.667 nm: 1.
+          position  now   next  passes with
+          A1        pass  pass  0% to +10%
+
+        """,
+    }
+  })
+}
+
+test "the gap that a skip leaves doesn't move the advice" with scenarios {
+  wanted = "max-gap 2\nband b 870 900\npeak <= 0.5\n"
+  with_sheets(wanted, "uncertainty 0.02\nrow A1\nskip 859 861\n", () => {
+    write_file("run/A1.csv", flat_scan(780, 1010, 1))
+    expect run_command("order.txt run --next-run") == CommandResult {
+      stdout: """
+        A1 pass
+
+        1 passing, 0 failing, 0 to measure again
+        Readings from 859 to 861 nm were skipped.
+
+        Next run: keep the thickness.
+        1 of 1 would pass with -10% to +0.9%. That gains 0 and loses 0.
+        The scans can't show whether that range goes on beyond +0.9%.
+        That range reaches the end of the search.
+          position  now   next  passes with
+          A1        pass  pass  -10% to +0.9%, +4.9% to +10%
+
+        """,
+    }
+  })
+}
+
+test "one piece that was measured beyond the range's nearer end still moves it" with scenarios {
+  with_sheets(peak_order, "uncertainty 0.02\nrow A1 A2\n", () => {
+    write_file("run/A1.csv", flat_scan(810, 870, 10))
+    high = List.filled_by(13, i => "{880 + 10 * i},50\n").join("")
+    write_file("run/A2.csv", flat_scan(700, 870, 10) + high)
+    expect run_command("order.txt run --next-run") == CommandResult {
+      stdout: """
+        A1 pass  A2 pass
+
+        2 passing, 0 failing, 0 to measure again
+
+        Next run: make every layer 2.4% thicker.
+        2 of 2 would pass with 0% to +4.9%. That gains 0 and loses 0.
+        Scans that don't cover the search's 772.727 to 966.667 nm: 1.
+          position  now   next  passes with
+          A1        pass  pass  0% to +4.9%
+          A2        pass  pass  0% to +10%
+
+        """,
+    }
+  })
+}
+
 test "--max-correction takes any multiple of 0.1 from 0.1 to 50" with scenarios {
   (given, shown) = each(("0.1", "0.1"), ("2.50", "2.5"), ("50", "50"))
   with_chamber("row A1", () => {
