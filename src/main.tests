@@ -957,7 +957,16 @@ fn plain_advice(pieces: [List<model.Point>?], case: model.Case, reach: Int) -> L
   }
 
   (low, high) = model.plain_range(passes)
-  step = (low + high).sign() * (low + high).abs().floor_div(2)
+  middle = (low + high).sign() * (low + high).abs().floor_div(2)
+  (end, beyond) = if low.abs() < high.abs() { (low, low - 1) } else { (high, high + 1) }
+  is_open = low <= 0 <= high and middle != 0 and pieces.filter_map(piece => piece).all(points => {
+    (at_end, further) = (orders[reach + end], orders[reach + beyond])
+    model.plain_verdict(points, at_end, case.uncertainty) is not :passing
+      or model.plain_verdict(points, further, case.uncertainty) is :passing
+      or model.is_unmeasured(points, further, case.uncertainty)
+  })
+
+  step = if is_open { 0 } else { middle }
   next = reach + step
   gains = verdicts.count(found => found[reach] is not :passing and found[next] is :passing)
   losses = passes[reach] + gains - passes[next]
@@ -969,6 +978,10 @@ fn plain_advice(pieces: [List<model.Point>?], case: model.Case, reach: Int) -> L
 
   change = "That gains {gains} and loses {losses}."
   lines.push("{passes[next]} of {pieces.size} would pass with {span(low, high)}. {change}")
+  if is_open {
+    lines.push("The scans can't show whether that range goes on beyond {signed(end)}.")
+  }
+
   if max(-low, high) == reach { lines.push("That range reaches the end of the search.") }
   lines.append(scans)
   lines.push("position now next passes with")
@@ -998,6 +1011,24 @@ test "the advice on any chamber is the plain model's" (seed: u64) with scenarios
     result = run_command("order.txt run --next-run --max-correction {reach}e-1")
     lines = advice_in(result).lines().map(line => line.words().list().join(" "))
     expect lines[1..] == plain_advice(pieces, case, reach)
+  })
+}
+
+// Nothing in a flat curve says that another thickness would be better.
+test "flat pieces that pass keep their thickness, whatever wasn't measured" (seed: u64)
+    with scenarios {
+  var rng = random.new(seed)
+  skipped = if rng.below(2) == 0 { 780 + rng.below(70) } else { 871 + rng.below(70) }
+  chamber = "uncertainty 0.02\nrow A1 A2 A3\nskip {skipped} {skipped}\n"
+  with_sheets(peak_order.replace("max-gap 10", "max-gap 1"), chamber, () => {
+    for name in ["A1", "A2"] {
+      dropout = 871 + rng.below(200)
+      readings = flat_scan(850 - rng.below(100), 870 + rng.below(100), 1)
+      write_file("run/{name}.csv", readings.replace("\n{dropout},0.1", "\n{dropout},-999"))
+    }
+
+    below = advice_in(run_command("order.txt run --next-run"))
+    expect below.starts_with("\nNext run: keep the thickness.\n2 of 3 would pass")
   })
 }
 

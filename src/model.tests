@@ -74,6 +74,27 @@ fn limit_verdict(points: [Point], band: Band, limit: Limit, max_gap: Int, error:
   }
 }
 
+// Whatever their values, some readings are in the band, and short lines join them from edge to edge.
+pub fn spans(points: [Point], band: Band, max_gap: Int) -> Bool {
+  var covered = 0
+  for i in 1..points.size {
+    (a, b) = (points[i - 1].x, points[i].x)
+    if b - a <= max_gap { covered += max(min(b, Int(band.to)) - max(a, Int(band.from)), 0) }
+  }
+
+  covered == band.to - band.from and points.any(point => band.from <= point.x <= band.to)
+}
+
+// The piece is a RETEST, and has a band that isn't fully measured.
+pub fn is_unmeasured(points: [Point], order: Order, error: Int) -> Bool {
+  plain_verdict(points, order, error) is :remeasure and order.bands.any(band => {
+    if not spans(points, band, order.max_gap) { return true }
+    first = points.find_last_where(point => point.x <= band.from) else panic("it's spanned")
+    last = points.find_where(point => point.x >= band.to) else panic("it's spanned")
+    points[first..last + 1].any(point => not -error <= point.y <= everything + error)
+  })
+}
+
 // The order with each band's edges divided by 1 + step / 1000, and rounded outward.
 pub fn divided(order: Order, step: Int) -> Order {
   bands = order.bands.map(band => {
