@@ -91,6 +91,10 @@ Corrections are tried every 0.1%, from -10% to +10%. With `--next-run`, `--max-c
 
 Of the unbroken ranges of steps at which the most positions would pass, the advice takes the one that holds 0, or else the longest, then the one whose middle is nearest to 0, then the thinner. It advises that range's middle, rounded toward 0, and says so if the range reaches the end of the search. If no position passes at any step, it says that instead, with no table.
 
+A range can end just because the readings do. So if it holds 0 and its advised middle isn't 0, the advice looks one step beyond the end that's nearer to 0. If every position that stops passing there is a RETEST with a band that isn't fully measured, it advises keeping the thickness, and adds a line with that end:
+
+    The scans can't show whether that range goes on beyond +0.9%.
+
 Gains and losses count the positions that would start and stop passing. `next` is the verdict at the advised step, with `unsure` for RETEST, and `passes with` has all of a position's ranges. A piece can't pass with a correction that takes a band beyond its scan, so the advice also counts the scans that don't reach the lowest or the highest edge that was tried.
 
 ## Limits
@@ -129,11 +133,12 @@ It's only tested that the printed range is the nearest, that "one shift explains
 - At each step, a spectrum gets the verdict that an order with the divided bands would give it, and at 0% the one that it has now. It never passes on a divided band that wasn't fully measured. A missing or damaged spectrum is a RETEST at every step.
 - No step that's tried passes more positions than the advised one, and every step in the advised range passes as many.
 - The advice never loses more positions than it gains. There's no advice exactly when nothing passes at any step.
+- If the range holds 0, another thickness is only advised when some position stops passing one step beyond the range's end on the opposite side, and there fails or has every band fully measured.
 - A position's ranges hold exactly the steps at which it would pass.
 
 These are only tested:
 - that the advice is worked out from every position's verdicts, and printed as it was worked out
-- which of the best ranges is chosen, that no range is split or cut short, and that the advised step is the middle
+- which of the best ranges is chosen, that no range is split or cut short, that the advised step is otherwise the middle, and the line on what the scans can't show
 - the counts of gains, losses and short scans
 - that the report above the advice, and the exit code, stay the same
 

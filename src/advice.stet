@@ -1,13 +1,14 @@
 // Which correction of the thickness would suit the most positions in the next run.
-import ./correction { Forecast, Reach, verdict_at }
+import ./correction { Forecast, Reach, outlook_at, verdict_at }
 import ./survey { Bounds }
 
 pub data Advice {
   step: Int,
   range: Bounds,  // the unbroken steps around it, which all pass as many positions
   passes: Int,
-  gains: Int,   // positions that would start to pass
-  losses: Int,  // positions that would stop passing
+  gains: Int,      // positions that would start to pass
+  losses: Int,     // positions that would stop passing
+  open_end: Int?,  // The thickness is kept because the scans can't show what's beyond this end.
 }
 
 fn passes_with(forecast: Forecast?, step: Int) -> Bool { verdict_at(forecast, step) is :passing }
@@ -47,14 +48,42 @@ pub fn advise(forecasts: [Forecast?], reach: Reach) -> Advice? {
     best.gains - best.losses == best.passes - passes_at(forecasts, 0) and best.losses <= best.gains
   }
 
+  // It only moves away from a thickness that's as good if some piece was seen to stop passing on
+  // the near side, and not just to go unmeasured.
+  claim if result is some(best) and best.step != 0 and best.range.low <= 0 <= best.range.high {
+    (end, beyond) = if best.step > 0 {
+      (best.range.low, best.range.low - 1)
+    } else {
+      (best.range.high, best.range.high + 1)
+    }
+
+    any forecast in forecasts {
+      passes_with(forecast, end) and outlook_at(forecast, beyond) is :marginal | :failing
+    }
+  }
+
   counts = count_passes(forecasts, reach)
   range = best_range(counts, reach)
-  step = (range.low + range.high) / 2  // This rounds toward 0.
+  middle = (range.low + range.high) / 2  // This rounds toward 0.
+  open_end = find_open_end(forecasts, range, middle)
+  step = if open_end is none { middle } else { 0 }
   passes = counts[reach + step]
   if passes == 0 { return none }
 
   (gains, losses) = changes(forecasts, step)
-  Advice { step, range, passes, gains, losses }
+  Advice { step, range, passes, gains, losses, open_end }
+}
+
+// The end nearer to 0 of a range that holds 0, if it's only an end for want of readings. The other
+// end is further out, so the step beyond this one was tried.
+fn find_open_end(forecasts: [Forecast?], range: Bounds, middle: Int) -> Int? {
+  if middle == 0 or not range.low <= 0 <= range.high { return none }
+  (end, beyond) = if middle > 0 { (range.low, range.low - 1) } else { (range.high, range.high + 1) }
+  is_open = forecasts.all(forecast => {
+    not passes_with(forecast, end) or outlook_at(forecast, beyond) is :passing | :unmeasured
+  })
+
+  if is_open { end } else { none }
 }
 
 // How many positions would start to pass at this step, and how many would stop.

@@ -42,7 +42,7 @@ fn good_between(from: Int, to: Int) -> Forecast? {
 }
 
 fn advice_of(step: Int, low: Int, high: Int, passes: Int, gains: Int, losses: Int) -> Advice {
-  Advice { step, range: Bounds { low, high }, passes, gains, losses }
+  Advice { step, range: Bounds { low, high }, passes, gains, losses, open_end: none }
 }
 
 test "the advice is the middle of the range, rounded toward 0" {
@@ -58,6 +58,36 @@ test "the pieces that pass now count too" {
   (passing, thin) = (good_between(500, 520), good_between(480, 505))
   expect advise([passing, thin, none], 100) == advice_of(0, 0, 0, 1, 0, 0)
   expect advise([passing, thin, thin], 100) == advice_of(35, 30, 41, 2, 2, 1)
+}
+
+// The readings are 0 from one wavelength to another, and `beside` is what else the file has.
+fn scanned_between(from: Int, to: Int, beside: Str = "") -> Forecast? {
+  wanted = order.parse("max-gap 10\nband green 500 520\npeak <= 0.5")
+  lines = List.filled_by(to - from + 1, i => "{from + i},0\n")
+  correction.forecast(reader.parse(lines.join("") + beside), wanted, 20_000, 100)
+}
+
+fn step_and_end(forecasts: [Forecast?]) -> (Int, Int?) {
+  best = advise(forecasts, 100) else panic("something passes")
+  (best.step, best.open_end)
+}
+
+test "the thickness is kept only if the range's nearer end is where the readings give out" {
+  expect step_and_end([scanned_between(490, 521), none]) == (0, -1)
+  expect step_and_end([scanned_between(499, 530)]) == (0, 2)
+  expect step_and_end([scanned_between(490, 521, "522,-999\n")]) == (0, -1)
+
+  // It's 0 anyway, or isn't in the range.
+  expect step_and_end([scanned_between(499, 521)]) == (0, none)
+  expect step_and_end([scanned_between(480, 505)]) == (35, none)
+
+  // Beyond that end the piece is fully measured, but too close to its limit.
+  expect step_and_end([scanned_between(490, 521, "521.1,0.5\n530,0.5\n")]) == (9, none)
+
+  // What counts is the pieces that stop passing at that end.
+  expect step_and_end([scanned_between(490, 521, "521.1,0\n"), good_between(490, 521)]) == (9, none)
+  expect step_and_end([scanned_between(400, 521), good_between(490, 530)]) == (0, -1)
+  expect step_and_end([scanned_between(490, 530), good_between(400, 521)]) == (9, none)
 }
 
 test "there's no advice if nothing would pass" {

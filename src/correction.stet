@@ -14,6 +14,15 @@ pub type Reach = Int where 1 <= it <= 500
 
 const full_thickness = 1000  // 100%, in steps
 
+// A verdict that tells the two kinds of RETEST apart. A piece gets the last of its bands' outlooks
+// in this order.
+pub table Outlook | verdict: Verdict {
+  passing         | :passing
+  marginal        | :remeasure  // Every band is fully measured.
+  unmeasured      | :remeasure
+  failing         | :failing
+}
+
 // These are the band's edges divided by 1 + step / 1000, and rounded outward.
 spec fn are_divided_edges(from: Int, to: Int, band: Band, step: Int) -> Bool {
   opaque
@@ -49,7 +58,19 @@ fn window_of(band: Band, step: Correction) -> Window {
   }
 }
 
-fn judge_band(spectrum: Spectrum, band: Band, step: Correction, tolerances: Tolerances) -> Verdict {
+// The band asks for something, and isn't fully measured once it's divided.
+spec fn is_unmeasured(
+  spectrum: Spectrum,
+  band: Band,
+  step: Correction,
+  allowed: Tolerances,
+) -> Bool {
+  opaque
+
+  band.limits.size > 0 and not curve.is_fully_measured(spectrum, window_of(band, step), allowed)
+}
+
+fn judge_band(spectrum: Spectrum, band: Band, step: Correction, tolerances: Tolerances) -> Outlook {
   claim every divided: Band {
     if divided.limits == band.limits and are_divided_edges(divided.from, divided.to, band, step) {
       (result is :passing) == verdict.passes_at(spectrum, divided, 0, tolerances)
@@ -57,18 +78,34 @@ fn judge_band(spectrum: Spectrum, band: Band, step: Correction, tolerances: Tole
     }
   }
 
-  verdict.judge_band(spectrum, window_of(band, step), band.limits, tolerances)
+  claim result is :failing
+    or (result is :unmeasured) == is_unmeasured(spectrum, band, step, tolerances)
+
+  found = survey.measure(spectrum, window_of(band, step), tolerances)
+  outcome = verdict.judge_limits(found, band.limits, tolerances.uncertainty)
+  prove outcome == verdict.judge_band(spectrum, window_of(band, step), band.limits, tolerances)
+  match outcome {
+    :passing => :passing
+    :remeasure => if found.flaw is none { :marginal } else { :unmeasured }
+    :failing => :failing
+  }
 }
 
-fn judge(spectrum: Spectrum, order: Order, uncertainty: Percentage, step: Correction) -> Verdict {
+fn judge(spectrum: Spectrum, order: Order, uncertainty: Percentage, step: Correction) -> Outlook {
   spec allowed = verdict.tolerances_for(spectrum, order, uncertainty)
   claim every divided: Order {
     if is_divided(divided, order, step) {
-      result == verdict.deserved(spectrum, divided, uncertainty)
+      result.verdict == verdict.deserved(spectrum, divided, uncertainty)
     }
   }
 
-  claim if step == 0 { result == verdict.deserved(spectrum, order, uncertainty) }
+  claim if step == 0 {
+    result.verdict == verdict.deserved(spectrum, order, uncertainty)
+  }
+
+  claim result is :failing
+    or (result is :unmeasured)
+      == any band in order.bands { is_unmeasured(spectrum, band, step, allowed) }
 
   // No pass rests on wavelengths that weren't measured, or that an order couldn't ask for.
   claim if result is :passing {
@@ -81,7 +118,7 @@ fn judge(spectrum: Spectrum, order: Order, uncertainty: Percentage, step: Correc
   }
 
   tolerances = verdict.tolerances_for(spectrum, order, uncertainty)
-  var overall = Verdict.passing
+  var overall = Outlook.passing
   for at, band in order.bands {
     invariant every divided: Order {
       if is_divided(divided, order, step) {
@@ -91,7 +128,12 @@ fn judge(spectrum: Spectrum, order: Order, uncertainty: Percentage, step: Correc
       }
     }
 
-    overall = verdict.worse(overall, judge_band(spectrum, band, step, tolerances))
+    invariant overall is not :failing
+      and (overall is :unmeasured)
+        == any i in 0..at { is_unmeasured(spectrum, order.bands[i], step, allowed) }
+
+    outlook = judge_band(spectrum, band, step, tolerances)
+    if Int(outlook) > Int(overall) { overall = outlook }
     if overall is :failing { break }
   }
 
@@ -115,11 +157,12 @@ fn covers(spectrum: Spectrum, window: Window) -> Bool {
 
 // All that the advice needs to know of a spectrum, so that its readings needn't be kept.
 pub type Forecast {
-  verdicts: List<Verdict>,      // at each step, from the thinnest
+  outlooks: List<Outlook>,      // at each step, from the thinnest
   pub readonly is_short: Bool,  // whether the scan doesn't cover the search
 }
 
-// At each step, it has the verdict that the piece would get from an order with the divided bands.
+// At each step, it has the verdict that the piece would get from an order with the divided bands,
+// and knows whether a RETEST has a band that isn't fully measured.
 pub spec fn Forecast.is_for(
   self,
   spectrum: Spectrum,
@@ -127,8 +170,14 @@ pub spec fn Forecast.is_for(
   uncertainty: Percentage,
   reach: Reach,
 ) -> Bool {
-  @verdicts.size == 2 * reach + 1
+  allowed = verdict.tolerances_for(spectrum, order, uncertainty)
+  @outlooks.size == 2 * reach + 1
     and verdict_at(self, 0) == verdict.deserved(spectrum, order, uncertainty)
+    and (every step in -reach..reach + 1 {
+      (outlook_at(self, step) is :unmeasured)
+        == (verdict_at(self, step) is :remeasure
+          and any band in order.bands { is_unmeasured(spectrum, band, step, allowed) })
+    })
     and every step in -reach..reach + 1 {
       every divided: Order {
         if is_divided(divided, order, step) {
@@ -147,15 +196,19 @@ pub fn forecast(
   claim result.is_for(spectrum, order, uncertainty, reach)
 
   Forecast {
-    verdicts: List.filled_by(2 * reach + 1, at => judge(spectrum, order, uncertainty, at - reach)),
+    outlooks: List.filled_by(2 * reach + 1, at => judge(spectrum, order, uncertainty, at - reach)),
     is_short: not covers(spectrum, searched_window(order, reach)),
   }
 }
 
 // The step has to be one that was tried. A missing or damaged spectrum has no forecast.
+pub fn outlook_at(forecast: Forecast?, step: Int) -> Outlook {
+  known = forecast else return :unmeasured
+  known.outlooks[known.outlooks.size / 2 + step]
+}
+
 pub fn verdict_at(forecast: Forecast?, step: Int) -> Verdict {
   claim if forecast is none { result is :remeasure }
 
-  known = forecast else return :remeasure
-  known.verdicts[known.verdicts.size / 2 + step]
+  outlook_at(forecast, step).verdict
 }

@@ -24,8 +24,10 @@ test "each step's verdict is the plain model's, for an order with the divided ba
   found = forecast(case.spectrum, case.order, case.uncertainty, reach)
   points = model.points_of(case.spectrum)
   for step in -reach..=reach {
-    expect verdict_at(found, step)
-      == model.plain_verdict(points, model.divided(case.order, step), case.uncertainty)
+    divided = model.divided(case.order, step)
+    expect verdict_at(found, step) == model.plain_verdict(points, divided, case.uncertainty)
+    expect (outlook_at(found, step) is :unmeasured)
+      == model.is_unmeasured(points, divided, case.uncertainty)
   }
 }
 

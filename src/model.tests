@@ -74,12 +74,15 @@ fn limit_verdict(points: [Point], band: Band, limit: Limit, max_gap: Int, error:
   }
 }
 
-// Whatever their values, some readings are in the band, and short lines join them from edge to edge.
+// Whatever their values, some readings are in the band, and short lines join them from edge to
+// edge.
 pub fn spans(points: [Point], band: Band, max_gap: Int) -> Bool {
   var covered = 0
   for i in 1..points.size {
     (a, b) = (points[i - 1].x, points[i].x)
-    if b - a <= max_gap { covered += max(min(b, Int(band.to)) - max(a, Int(band.from)), 0) }
+    if b - a <= max_gap {
+      covered += max(min(b, Int(band.to)) - max(a, Int(band.from)), 0)
+    }
   }
 
   covered == band.to - band.from and points.any(point => band.from <= point.x <= band.to)

@@ -291,6 +291,10 @@ fn advice_lines(best: Advice, positions: Int, reach: Reach) -> Text {
   var text = "Next run: {instruction(best.step)}.\n"
   text.add("{best.passes} of {positions} would pass with {range_text(best.range)}. ")
   text.add("That gains {best.gains} and loses {best.losses}.\n")
+  if best.open_end is some(end) {
+    text.add("The scans can't show whether that range goes on beyond {step_text(end)}.\n")
+  }
+
   if best.range.low == -reach or best.range.high == reach {
     text.add("That range reaches the end of the search.\n")
   }

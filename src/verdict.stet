@@ -211,9 +211,19 @@ pub fn judge_band(
     figures_decide(found, spectrum, window, limit, tolerances)
   }
 
+  judge_limits(found, limits, tolerances.uncertainty)
+}
+
+pub fn judge_limits(found: Survey, limits: [Limit], uncertainty: Size) -> Verdict {
+  claim (result is :passing)
+    == every limit in limits { judge_limit(found, limit, uncertainty) is :passing }
+
+  claim (result is :failing)
+    == any limit in limits { judge_limit(found, limit, uncertainty) is :failing }
+
   var verdict = Verdict.passing
   for limit in limits {
-    verdict = worse(verdict, judge_limit(found, limit, tolerances.uncertainty))
+    verdict = worse(verdict, judge_limit(found, limit, uncertainty))
   }
 
   verdict
