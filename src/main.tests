@@ -1212,7 +1212,39 @@ test "a skip doesn't excuse a band from being fully measured" with scenarios {
     write_file("run/A1.csv", "850,0.1\n854.999,0.1\n860,0.1\n865,0.1\n870,0.1\n")
     result = run_command("order.txt run")
     expect result.exit_code == 3
-    expect result.stdout.ends_with("wasn't fully measured: {reason}.\n")
+    expect result.stdout.ends_with("wasn't fully measured: {reason}. A skip caused that.\n")
+  })
+}
+
+test "a band's line says if a skip is all that left it unmeasured" with scenarios {
+  wanted = "max-gap 2\nband b 850 870\npeak <= 0.5\nband line 859.5 860.5\npeak <= 0.5\n"
+  with_sheets(wanted, "uncertainty 0.02\nrow A1 A2\nskip 859 861\n", () => {
+    write_file("run/A1.csv", flat_scan(850, 870, 1).replace("860,0.1", "860,150"))
+    write_file("run/A2.csv", flat_scan(850, 866, 1))
+    expect run_command("order.txt run") == CommandResult {
+      exit_code: 3,
+      stdout: """
+        A1 RETEST  A2 RETEST
+
+        0 passing, 0 failing, 2 to measure again
+        Readings from 859 to 861 nm were skipped.
+
+        A1 RETEST
+          band  limit        measured  worst case  verdict  worst reading
+          b     peak <= 0.5  0.1       -           RETEST   0.1 at 850 nm
+          line  peak <= 0.5  -         -           RETEST   -
+          Band b (850 to 870 nm) wasn't fully measured: a gap of 4 nm is wider than the order allows. A skip caused that.
+          Band line (859.5 to 860.5 nm) wasn't fully measured: it has no readings. A skip caused that.
+
+        A2 RETEST
+          band  limit        measured  worst case  verdict  worst reading
+          b     peak <= 0.5  0.1       -           RETEST   0.1 at 850 nm
+          line  peak <= 0.5  -         -           RETEST   -
+          Band b (850 to 870 nm) wasn't fully measured: the readings stop at 866 nm.
+          Band line (859.5 to 860.5 nm) wasn't fully measured: it has no readings. A skip caused that.
+
+        """,
+    }
   })
 }
 
