@@ -1248,6 +1248,21 @@ test "a band's line says if a skip is all that left it unmeasured" with scenario
   })
 }
 
+test "a skipped value makes no difference to whether the skip is blamed" with scenarios {
+  value = each("0.1", "150", "-999")
+  (last, ending) = each(
+    ("865,0.1\n870,0.1\n", "a gap of 15 nm is wider than the order allows. A skip caused that."),
+    ("865,0.1\n876,0.1\n", "a gap of 15 nm is wider than the order allows."),
+    ("865,0.1\n", "the readings stop at 865 nm."),
+    ("865,0.1\n870,0.1", "the readings stop at 865 nm."),
+    ("865,150\n870,0.1\n", "a reading of 150% is impossible."),
+  )
+  with_sheets(peak_order, "uncertainty 0.02\nrow A1\nskip 860 860\n", () => {
+    write_file("run/A1.csv", "850,0.1\n860,{value}\n{last}")
+    expect run_command("order.txt run").stdout.contains("wasn't fully measured: {ending}\n")
+  })
+}
+
 test "a skip goes by the rounded wavelength" with scenarios {
   (written, exit_code) = each(("858.9994", 1), ("858.9996", 0), ("861.0004", 0), ("861.0005", 1))
   with_sheets(nir_order, "uncertainty 0.02\nrow A1\nskip 859 861\n", () => {
@@ -1256,7 +1271,24 @@ test "a skip goes by the rounded wavelength" with scenarios {
   })
 }
 
-test "a run with skips gets the report of that run without those readings" (seed: u64)
+// Adds the sentence to the line of each band that lacks readings, but was scanned from edge to
+// edge.
+fn blaming_skips(plain: Str, pieces: [List<model.Point>], wanted: Order) -> Text {
+  var text = "", position = -1
+  for line in plain.lines() {
+    if line.starts_with("P{position + 1} ") and line.words().count() == 2 { position += 1 }
+    is_blamed = not line.ends_with("is impossible.") and wanted.bands.any(band => {
+      line.starts_with("  Band {band.name} ")
+        and model.spans(pieces[position], band, wanted.max_gap)
+    })
+
+    text.add(if is_blamed { "{line} A skip caused that.\n" } else { "{line}\n" })
+  }
+
+  text
+}
+
+test "a run with skips gets the report of that run without those readings, and says why" (seed: u64)
     with scenarios {
   var rng = random.new(seed)
   case = model.any_case(edit rng, 50)
@@ -1280,7 +1312,8 @@ test "a run with skips gets the report of that run without those readings" (seed
 
     write_file("run/run.txt", chamber + skips)
     for i, points in pieces { write_file("run/P{i}.csv", model.file_text(points)) }
-    stdout = plain.stdout.replace("to measure again\n", "to measure again\n{notes}")
+    stdout = blaming_skips(plain.stdout, pieces, case.order)
+      .replace("to measure again\n", "to measure again\n{notes}")
     expect run_command(command) == CommandResult { ..plain, stdout }
   })
 }
