@@ -1,7 +1,7 @@
 # Notes
 
 ## Open questions
-- Should the gap that `skip` leaves count toward `max-gap`? The ticket doesn't say. It does count, by rule 2, since otherwise a line in run.txt could pass a band that the customer's order calls unmeasured. So with `skip 859 861` and a reading at every nanometer, a band across 860 nm needs `max-gap 4` or more, or its good pieces are RETESTs.
+None.
 
 ## Rules that must always hold
 1. A piece passes only when every limit is met with the uncertainty counted against it.
@@ -39,6 +39,7 @@
 - When an edge falls between readings, the whole gap across it counts toward `max-gap`, and the reading just outside has to be possible too.
 - `skip` goes by a reading's wavelength once that's rounded, so `skip 859 861` leaves out one that's written as 858.9996.
 - A skipped reading measures nothing. A band isn't fully measured if skipping leaves it a gap wider than `max-gap`, no reading, or none at or beyond an edge.
+- A skip isn't blamed for a band that also needs a last reading which was left out for having no line ending.
 - The `skip` lines are printed as they're given, even if they repeat, overlap or hold no reading.
 - For a limit on the average, the worst reading is the highest under `<=` and the lowest under `>=`.
 - The shifts that are printed are the unbroken range nearest to zero, cut off at `--max-shift`. A tie goes to shorter wavelengths.

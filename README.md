@@ -53,6 +53,8 @@ If the readings spike where the instrument changes detectors, add a line such as
     12 passing, 0 failing, 0 to measure again
     Readings from 859 to 861 nm were skipped.
 
+If a band's reason for not being fully measured is a gap, no readings, or where the readings start or stop, and it would have none of those flaws with the skipped readings put back, its line ends with `A skip caused that.` Measuring it again the same way won't help.
+
 A file is read in full before anything is skipped. So damage inside a stretch still makes the piece a RETEST, and a rounded reflectance there still adds to the uncertainty.
 
 **Each spectrum** is in that folder, named for its position, as in `A2.csv`. It has a wavelength and a reflectance on each line, separated by a comma, a semicolon or blanks. Wavelengths may rise or fall, with any spacing, and there may be headings at the top and a footer below the last reading. A footer is any lines that would count as headings, and is left out without remark. But the spectrum is a RETEST if that text has a reading below it, as when a file holds a second scan, or a damaged reading such as `420,NaN`, or a lone CR in the middle of a line. The report then names the first line below the headings that isn't a reading, a comment or blank.
@@ -161,6 +163,7 @@ These are only tested:
 **Skipping.** It's proved that:
 - What's left is exactly the readings that are outside every stretch, each with its own value. With no stretches, the spectrum is unchanged.
 - A position's verdict, figures, shifts and verdicts for the next run come from just those readings, so a skipped one is never a worst reading.
+- A skip is blamed exactly when the band's reason is a gap, no readings, or where they start or stop, and the readings, with the skipped ones put back, include one in the band and span it with no gap wider than `max-gap`. So it's never blamed if it left out nothing. Adding the sentence to the band's line is only tested.
 - Skipping doesn't undo the extra uncertainty for a rounded reflectance, and doesn't forget that an unended last line was left out.
 
 **The report.** It's proved that:

@@ -1,4 +1,5 @@
 // Everything that the report says about one position. The readings themselves aren't kept.
+import ./curve
 import ./order { Band, Order }
 import ./shift { Search }
 import ./reader { Damage }
@@ -7,7 +8,12 @@ import ./survey { Extremes, Survey, Tolerances }
 import ./units { Percentage, Wavelength }
 import ./verdict { Verdict }
 
-pub data BandResult { band: Band, survey: Survey, extremes: Extremes? }
+pub data BandResult {
+  band: Band,
+  survey: Survey,
+  extremes: Extremes?,
+  blames_skip: Bool,  // whether the band only lacks readings because some were skipped
+}
 
 pub data Findings {
   verdict: Verdict,
@@ -32,27 +38,45 @@ pub fn Assessment.shifts(self) -> Search? {
   if self is :measured(findings) { findings.shifts } else { none }
 }
 
-spec fn BandResult.is_for(self, piece: Spectrum, band: Band, allowed: Tolerances) -> Bool {
+spec fn BandResult.is_for(
+  self,
+  piece: Spectrum,
+  whole: Spectrum,
+  band: Band,
+  allowed: Tolerances,
+) -> Bool {
   opaque
 
   @band == band
     and survey.is_survey_of(@survey, piece, verdict.moved(band, 0), allowed)
     and survey.matches_scan(@extremes, piece, verdict.moved(band, 0))
+    and @blames_skip
+      == (survey.lacks_readings(@survey.flaw)
+        and curve.is_spanned(whole, verdict.moved(band, 0), allowed.max_gap))
 }
 
-fn assess_band(piece: Spectrum, band: Band, tolerances: Tolerances) -> BandResult {
-  claim result.is_for(piece, band, tolerances)
+fn assess_band(piece: Spectrum, whole: Spectrum, band: Band, tolerances: Tolerances) -> BandResult {
+  claim result.is_for(piece, whole, band, tolerances)
 
+  // A skip that left out nothing is never blamed, or a scan that's really short wouldn't be redone.
+  claim if whole.wavelengths == piece.wavelengths { not result.blames_skip }
+
+  window = verdict.window_of(band)
+  found = survey.measure(piece, window, tolerances)
   BandResult {
     band,
-    survey: survey.measure(piece, verdict.window_of(band), tolerances),
-    extremes: survey.extremes(piece, verdict.window_of(band)),
+    survey: found,
+    extremes: survey.extremes(piece, window),
+    blames_skip: survey.lacks_readings(found.flaw)
+      and survey.is_spanned(whole, window, tolerances.max_gap),
   }
 }
 
-// Works out the figures behind `outcome`, which is what `verdict.judge` said of the piece.
+// Works out the figures behind `outcome`, which is what `verdict.judge` said of the piece. `whole`
+// is its spectrum with the skipped readings still in.
 pub fn assess(
   piece: Spectrum,
+  whole: Spectrum,
   outcome: Verdict,
   order: Order,
   uncertainty: Percentage,
@@ -69,7 +93,7 @@ pub fn assess(
     and found.uncertainty == allowed.uncertainty
     and found.omits_last == piece.omits_last
     and found.bands.size == order.bands.size
-    and every i, band in order.bands { found.bands[i].is_for(piece, band, allowed) }
+    and every i, band in order.bands { found.bands[i].is_for(piece, whole, band, allowed) }
 
   // Every failure gets a search, and the piece would pass with each shift that it offers.
   claim (result.shifts() is not none) == (outcome is :failing)
@@ -82,7 +106,7 @@ pub fn assess(
   }
 
   tolerances = verdict.tolerances_for(piece, order, uncertainty)
-  bands = order.bands.map(band => assess_band(piece, band, tolerances))
+  bands = order.bands.map(band => assess_band(piece, whole, band, tolerances))
   shifts = if outcome is :failing {
     shift.search(piece, order, uncertainty, max_shift)
   } else {

@@ -44,6 +44,17 @@ pub spec fn is_fully_measured(spectrum: Spectrum, window: Window, allowed: Toler
     }
 }
 
+// Whatever their values, the window has a reading, they reach both edges, and no gap is too wide.
+pub spec fn is_spanned(spectrum: Spectrum, window: Window, max_gap: Int) -> Bool {
+  wavelengths = spectrum.wavelengths
+  (any i in 0..wavelengths.size { is_inside(spectrum, window, i) })
+    and wavelengths[0] <= window.from
+    and wavelengths[wavelengths.size - 1] >= window.to
+    and every i in 1..wavelengths.size {
+      if crosses(spectrum, window, i) { wavelengths[i] - wavelengths[i - 1] <= max_gap }
+    }
+}
+
 pub spec data Line { x0: Int, y0: Int, x1: Int, y1: Int }
 
 pub spec fn line(spectrum: Spectrum, i: Int) -> Line {

@@ -202,8 +202,8 @@ fn check_position(folder: RunFolder, name: Str, job: Job) -> Entry {
   // it's a RETEST.
   claim if succeeds {
     every read_spectrum(_, _) returned measured {
-      result.verdict
-        == verdict.deserved(skip.leave_out(measured, job.skips), job.wanted, job.uncertainty)
+      left = skip.leave_out(measured, job.skips) else measured
+      result.verdict == verdict.deserved(left, job.wanted, job.uncertainty)
     }
   }
 
@@ -213,9 +213,9 @@ fn check_position(folder: RunFolder, name: Str, job: Job) -> Entry {
   // If advice was asked for, the forecast comes from those same readings.
   claim if succeeds {
     every read_spectrum(_, _) returned measured {
+      left = skip.leave_out(measured, job.skips) else measured
       if job.reach is some(reach) {
-        result.forecast is some(known)
-          and known.is_for(skip.leave_out(measured, job.skips), job.wanted, job.uncertainty, reach)
+        result.forecast is some(known) and known.is_for(left, job.wanted, job.uncertainty, reach)
       }
     }
   }
@@ -223,8 +223,10 @@ fn check_position(folder: RunFolder, name: Str, job: Job) -> Entry {
   claim if succeeds { read_spectrum returned _ or result.forecast is none }
 
   // So do the figures, the worst readings and the shifts.
-  claim before assessment.assess(piece: used) {
-    any read_spectrum(_, _) returned measured { skip.is_rest_of(used, measured, job.skips) }
+  claim before assessment.assess(piece: used, whole: unskipped) {
+    any read_spectrum(_, _) returned measured {
+      skip.is_rest_of(used, measured, job.skips) and unskipped == measured
+    }
   }
 
   file = folder.open(spectrum_name(name)) catch io.Error { reason: :missing, .. } {
@@ -235,11 +237,12 @@ fn check_position(folder: RunFolder, name: Str, job: Job) -> Entry {
     return report.entry(name, :damaged(damage), job.max_shift)
   }
 
-  piece = skip.leave_out(whole, job.skips)
+  rest = skip.leave_out(whole, job.skips)
+  piece = rest else whole
   outcome = verdict.judge(piece, job.wanted, job.uncertainty)
   forecast = job.reach.map(reach => correction.forecast(piece, job.wanted, job.uncertainty, reach))
   if outcome is :passing and not job.lists_passes { return report.unlisted_pass(name, forecast) }
-  found = assessment.assess(piece, outcome, job.wanted, job.uncertainty, job.max_shift)
+  found = assessment.assess(piece, whole, outcome, job.wanted, job.uncertainty, job.max_shift)
   report.entry(name, found, job.max_shift, forecast)
 }
 

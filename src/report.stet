@@ -222,7 +222,8 @@ fn flaw_line(found: BandResult) -> Text? {
   reason = flaw_text(try found.survey.flaw)
   band = found.band
   name = printf.replace_control_chars(band.name)
-  "Band {name} ({nm(band.from)} to {nm(band.to)} nm) wasn't fully measured: {reason}.\n"
+  cause = if found.blames_skip { " A skip caused that." } else { "" }
+  "Band {name} ({nm(band.from)} to {nm(band.to)} nm) wasn't fully measured: {reason}.{cause}\n"
 }
 
 fn flaw_text(flaw: Flaw) -> Text {

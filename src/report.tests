@@ -9,7 +9,7 @@ fn details_of(limits: Str, readings: Str) -> Text {
   }
 
   outcome = verdict.judge(piece, wanted, 20_000)
-  details("A1", assessment.assess(piece, outcome, wanted, 20_000, 0)).trim_end()
+  details("A1", assessment.assess(piece, piece, outcome, wanted, 20_000, 0)).trim_end()
 }
 
 test "each limit has its figures and its worst reading" {
@@ -93,7 +93,8 @@ test "moving a failed piece's readings as its report says would pass it" {
   for _ in 0..400 {
     case = model.any_case(edit rng, 50)
     outcome = verdict.judge(case.spectrum, case.order, case.uncertainty)
-    found = assessment.assess(case.spectrum, outcome, case.order, case.uncertainty, 2000)
+    found =
+      assessment.assess(case.spectrum, case.spectrum, outcome, case.order, case.uncertainty, 2000)
     for distance in shifts_offered(entry("A1", found, 2000).text) {
       moved = model.points_of(case.spectrum, distance)
       expect model.plain_verdict(moved, case.order, case.uncertainty) is :passing

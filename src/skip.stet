@@ -55,11 +55,12 @@ pub spec fn is_rest_of(kept: Spectrum, whole: Spectrum, skips: Skips) -> Bool {
     and kept.omits_last == whole.omits_last
 }
 
-pub fn leave_out(take whole: Spectrum, skips: Skips) -> Spectrum {
-  claim is_rest_of(result, old whole, skips)
-  claim if skips.is_for([]) { result == old whole }
+// Returns none if there are no stretches, so that the readings needn't be copied.
+pub fn leave_out(whole: Spectrum, skips: Skips) -> Spectrum? {
+  claim is_rest_of(result else whole, whole, skips)
+  claim if skips.is_for([]) { result is none }
 
-  if skips.by_start.is_empty() { return whole }
+  if skips.by_start.is_empty() { return none }
   prove skips.has(skips.by_start[0].from)
 
   var wavelengths = List<Wavelength>(), values = List<Reflectance>(), at = 0

@@ -3,7 +3,7 @@ import ./model
 
 fn kept_by(ends: [(Wavelength, Wavelength)]) -> List<Wavelength> {
   whole = Spectrum([10, 20, 30, 40, 50], [1, 2, 3, 4, 5])
-  leave_out(whole, Skips(ends.map(((from, to)) => Stretch { from, to }))).wavelengths
+  (leave_out(whole, Skips(ends.map(((from, to)) => Stretch { from, to }))) else whole).wavelengths
 }
 
 test "a stretch includes both its ends, and nothing beyond them" {
@@ -34,6 +34,6 @@ test "the readings that are left are the plain model's" (seed: u64) {
   var rng = random.new(seed)
   whole = model.any_case(edit rng, 1).spectrum
   stretches = model.any_stretches(edit rng, 1)
-  expect model.points_of(leave_out(whole, Skips(stretches)))
+  expect model.points_of(leave_out(whole, Skips(stretches)) else whole)
     == model.unskipped(model.points_of(whole), stretches)
 }

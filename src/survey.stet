@@ -24,6 +24,10 @@ pub type Flaw =
   | gap(width: Int)
   | impossible(Reflectance)
 
+pub fn lacks_readings(flaw: Flaw?) -> Bool {
+  flaw is some(:no_readings | :starts_at(_) | :stops_at(_) | :gap(_))
+}
+
 pub data Bounds { low: Int, high: Int }
 
 // Each figure is a range, since the readings leave some things open: the parts of the band that
@@ -188,6 +192,10 @@ pub fn measure(spectrum: Spectrum, window: Window, tolerances: Tolerances) -> Su
   claim (result.flaw is none) == curve.is_fully_measured(spectrum, window, tolerances)
   claim if result.flaw is none { is_average(result.average, spectrum, window) }
   claim is_survey_of(result, spectrum, window, tolerances)
+  claim if lacks_readings(result.flaw) {
+    not curve.is_spanned(spectrum, window, tolerances.max_gap)
+  }
+
   claim if result.flaw is none { result.ripple.high == result.peak.high - result.dip.low }
   claim every i, value in spectrum.values {
     if result.flaw is none and is_inside(spectrum, window, i) {
@@ -228,6 +236,19 @@ pub fn measure(spectrum: Spectrum, window: Window, tolerances: Tolerances) -> Su
   }
 
   complete(inside, left, right, window)
+}
+
+// This goes by wavelengths alone, whereas in `measure` an impossible value hides any other flaw.
+pub fn is_spanned(spectrum: Spectrum, window: Window, max_gap: Wavelength) -> Bool {
+  claim result == curve.is_spanned(spectrum, window, max_gap)
+
+  wavelengths = spectrum.wavelengths
+  (first, end) = indexes_inside(wavelengths, window)
+  if first >= end { return false }
+  before = if wavelengths[first] == window.from { first } else { first - 1 }
+  after = if wavelengths[end - 1] == window.to { end - 1 } else { end }
+  if before < 0 or after == wavelengths.size { return false }
+  spectrum.summarize(before, after + 1).widest_gap <= max_gap
 }
 
 // No surface reflects less than nothing, or more than everything. A dropout that's logged as -999
