@@ -102,6 +102,8 @@ Gains and losses count the positions that would start and stop passing. `next` i
 ## Limits
 
 - **A last reading with no line ending is left out,** since the file may have been cut off in the middle of its number. If a band needs that reading, the piece is a RETEST, and the report says why.
+- **An order or a run.txt that was cut short is taken as whole,** if what's left makes sense. It may have lost limits or rows, and `average >= 99.5` cut to `average >= 9` passes a 50% piece.
+- **A spectrum that's overwritten in place during the check can be judged half old and half new,** and so pass though both scans fail. Let the instrument finish first, or write the file under another name and rename it.
 - **Every value is a reflectance in percent, whatever the heading says.** Fractions of 1 and transmittances aren't recognized, so a bare surface's 0.04, meaning 4%, passes `peak <= 0.5`.
 - **Wavelengths are rounded to 0.001 nm and then taken as exact.** A scan from 400.0004 nm counts as reaching 400. The uncertainty is only that of the reflectance, so where a band ends on a steep slope, widen the band by the instrument's wavelength error.
 - **`skip` can't tell a spike from a real flaw in the coating,** so keep its stretches narrow.
