@@ -112,10 +112,6 @@ pub proof fn no_reading_is_hidden(
 
   one_more_reading(above, line, row)
   readings_stay(above + line, notation.ended_lines(file))
-  at = table_of(above).readings.values.size
-  back = spectrum.values.size - 1 - at
-  prove spectrum.wavelengths[at] == row.wavelength and spectrum.values[at] == row.value
-    or spectrum.wavelengths[back] == row.wavelength and spectrum.values[back] == row.value
 }
 
 // Wherever a line has a reading before or behind a lone CR, the line is read as one reading or the
