@@ -28,7 +28,7 @@ None.
 - Numbers in an order or in run.txt are never rounded: one with more decimals than that is refused.
 - A figure that lands exactly on its limit, with the uncertainty counted, meets it. An average is rounded against the piece.
 - A band has to have some width. For a laser line, give a narrow band that holds at least one reading.
-- Above the first reading, a line that can't be read is a heading, unless it begins with a wavelength and then a comma, a semicolon or another number. A heading of just two numbers is taken for a reading.
+- Above the first reading, a line that can't be read is a heading, unless it or a part of it between lone CRs begins like a reading, with a wavelength and then a comma, a semicolon or another number. A heading of just two numbers is taken for a reading.
 - Between the headings and the footer, one bad line, repeated wavelength or change of direction makes the whole spectrum a RETEST. So does a wavelength above 1,000,000 nm, or a reflectance beyond ±1000%.
 - A last line that's too garbled to begin like a reading, such as `420 NaN`, `42`, `2000000,1` or zero bytes, is a footer, as it would be a heading. The readings stop above it, so a band that needed it isn't fully measured.
 - A reading behind a byte order mark, as when two files were joined, is never a footer, and never part of a heading that has a lone CR.
