@@ -34,6 +34,7 @@ None.
 - A reading behind a byte order mark, as when two files were joined, is never a footer, and never part of a heading that has a lone CR.
 - With `decimal comma`, every comma is a point, even one that was meant to separate cells. So `400,0.2` is a heading or a footer there, and `400;0,2,` is a damaged reading.
 - A spectrum's lines end with LF or CR LF, and one that uses CR alone among its readings is a RETEST. In an order or run.txt, CR alone ends a line too.
+- Outside a comment, a form feed in an order or run.txt is a blank. So the words after one on a `row` line are more positions, even `row` or `skip`.
 - A lone CR beside a reading's separator is a blank, so `410,`, a CR and then `0.1` is one reading.
 - A band that wasn't fully measured can still fail on the peak, dip or ripple of the readings that it has, unless one of them is impossible. It never fails on its average.
 - When an edge falls between readings, the whole gap across it counts toward `max-gap`, and the reading just outside has to be possible too.

@@ -48,9 +48,22 @@ test "whatever ends its lines, a sheet keeps every name and setting or is refuse
   written = parse(text)
   for _ in 0..20 {
     found = parse(samples.pasted(edit rng, text)) catch _ { continue }
-    expect Run { ..found, rows: written.rows } == written
-    expect written.positions().all(name => found.positions().has(name))
+    names = found.positions()
+    expect written.positions().all(name => names.has(name))
+
+    // A setting that a form feed joins to a row is on the map instead, as in the next test.
+    expect found == Run {
+      uncertainty: written.uncertainty,
+      decimal_mark: if names.has("decimal") { :point } else { written.decimal_mark },
+      skips: if names.has("skip") { [] } else { written.skips },
+      rows: found.rows,
+    }
   }
+}
+
+test "outside a comment a form feed is a blank, so what follows it on a row is on the map" {
+  expect parse("uncertainty 0.02\nrow B1\u{c}skip 859 861\n")
+    == Run { uncertainty: 20_000, rows: [["B1", "skip", "859", "861"]] }
 }
 
 test "a mistake is named by its line" {
