@@ -1,6 +1,8 @@
 import ./model
 import ./order
 import ./reader
+import ./scans
+import ./units { Percentage }
 
 // Each digit is how many positions pass at a step, and the middle one is for step 0.
 fn range_for(digits: Str) -> (Int, Int) {
@@ -34,11 +36,14 @@ test "ranges have just the marked steps, and are as long as they can be" (marks:
   for i in 1..ranges.size { expect ranges[i - 1].high + 1 < ranges[i].low }
 }
 
+fn forecast_of(readings: Str, uncertainty: Percentage) -> Forecast? {
+  wanted = order.parse("max-gap 10\nband green 500 520\npeak <= 0.5")
+  correction.forecast(reader.parse(readings), wanted, uncertainty, 100)
+}
+
 // A piece that's good from one wavelength to another, and bad right beside those.
 fn good_between(from: Int, to: Int) -> Forecast? {
-  wanted = order.parse("max-gap 10\nband green 500 520\npeak <= 0.5")
-  lines = List.filled_by(200, i => "{400 + i},{if from <= 400 + i <= to { 0 } else { 9 }}\n")
-  correction.forecast(reader.parse(lines.join("")), wanted, 0, 100)
+  forecast_of(scans.lines(400, 599, 1, nm => if from <= nm <= to { "0" } else { "9" }), 0)
 }
 
 fn advice_of(step: Int, low: Int, high: Int, passes: Int, gains: Int, losses: Int) -> Advice {
@@ -62,9 +67,7 @@ test "the pieces that pass now count too" {
 
 // The readings are 0 from one wavelength to another, and `beside` is what else the file has.
 fn scanned_between(from: Int, to: Int, beside: Str = "") -> Forecast? {
-  wanted = order.parse("max-gap 10\nband green 500 520\npeak <= 0.5")
-  lines = List.filled_by(to - from + 1, i => "{from + i},0\n")
-  correction.forecast(reader.parse(lines.join("") + beside), wanted, 20_000, 100)
+  forecast_of(scans.lines(from, to, 1, _ => "0") + beside, 20_000)
 }
 
 fn step_and_end(forecasts: [Forecast?]) -> (Int, Int?) {

@@ -1,6 +1,6 @@
 import random
 import ./model
-import ./reader
+import ./scans
 import ./units { Wavelength }
 
 fn edges_of(from: Wavelength, to: Wavelength, step: Correction) -> (Int, Int) {
@@ -32,8 +32,7 @@ test "each step's verdict is the plain model's, for an order with the divided ba
 }
 
 fn forecast_of(bands: Str, readings: Str, reach: Reach) -> Forecast {
-  piece = reader.parse("{readings} ".replace(" ", "\n"))
-  forecast(piece, order.parse("max-gap 1000000\n{bands}"), 0, reach)
+  forecast(scans.parse(readings), order.parse("max-gap 1000000\n{bands}"), 0, reach)
 }
 
 test "readings that were rounded are less certain at every step" {

@@ -6,6 +6,7 @@ import system { FakeDisk }
 import server/scenarios { CommandResult, main_host, run_command, start_command, write_file }
 import ./model
 import ./samples
+import ./scans
 
 const order_text = "max-gap 10\nband blue 400 420\naverage <= 0.5\npeak <= 1\n"
 const tight_order = "max-gap 10\nband blue 400 420\naverage <= 0.3\npeak <= 0.5\n"
@@ -587,14 +588,14 @@ test "a report that was lost doesn't look like a pass" with scenarios {
 
 const green_order = "max-gap 10\nband green 500 520\npeak <= 0.5\n"
 
-// A reading every 10 nm, which is 0.2 where `is_low` says so and 0.7 elsewhere.
-fn scan_of(first: Int, last: Int, is_low: fn(Int) -> Bool) -> Text {
-  var text = ""
-  for nm in first..=last by 10 { text.add("{nm},{if is_low(nm) { "0.2" } else { "0.7" }}\n") }
-  text
+// The first of these meets the green order, and the second doesn't.
+fn level(is_low: Bool) -> Text {
+  if is_low { "0.2" } else { "0.7" }
 }
 
-fn low_between(from: Int, to: Int) -> Text { "nm,%R\n" + scan_of(440, 590, nm => from <= nm <= to) }
+fn low_between(from: Int, to: Int) -> Text {
+  scans.file(440, 590, 10, nm => level(from <= nm <= to))
+}
 
 test "the advice weighs what a correction gains against what it loses" with scenarios {
   with_sheets(green_order, "uncertainty 0.05\nrow A1 A2\nrow B1 B2\n", () => {
@@ -698,8 +699,8 @@ const far_apart_order =
 
 test "a correction explains far-apart bands, which no shift does" with scenarios {
   with_sheets(far_apart_order, "uncertainty 0.05\ndecimal comma\nrow A1\n", () => {
-    blue = scan_of(360, 470, nm => 380 <= nm <= 400)
-    infrared = scan_of(900, 1170, nm => 950 <= nm <= 1000)
+    blue = scans.lines(360, 470, 10, nm => level(380 <= nm <= 400))
+    infrared = scans.lines(900, 1170, 10, nm => level(950 <= nm <= 1000))
     write_file("run/A1.csv", (blue + infrared).replace(",", ";").replace(".", ","))
     expect run_command("order.txt run --next-run") == CommandResult {
       exit_code: 1,
@@ -727,7 +728,7 @@ test "a correction explains far-apart bands, which no shift does" with scenarios
 
 test "--max-correction sets where the search ends" with scenarios {
   with_sheets(green_order, "uncertainty 0.05\nrow A1\n", () => {
-    write_file("run/A1.csv", "nm,%R\n" + scan_of(440, 590, nm => 460 <= nm <= 560 and nm != 510))
+    write_file("run/A1.csv", scans.file(440, 590, 10, nm => level(460 <= nm <= 560 and nm != 510)))
     expect run_command("order.txt run --next-run --max-correction 5") == CommandResult {
       exit_code: 1,
       stdout: """
@@ -754,8 +755,8 @@ test "--max-correction sets where the search ends" with scenarios {
 
 test "the advice says so if no correction helps" with scenarios {
   with_sheets(green_order, "uncertainty 0.05\nrow A1 A2\n", () => {
-    write_file("run/A1.csv", "nm,%R\n" + scan_of(440, 590, _ => false))
-    write_file("run/A2.csv", "nm,%R\n" + scan_of(490, 590, nm => nm <= 500))
+    write_file("run/A1.csv", scans.file(440, 590, 10, _ => level(false)))
+    write_file("run/A2.csv", scans.file(490, 590, 10, nm => level(nm <= 500)))
     expect run_command("order.txt run --next-run --max-correction 2.5") == CommandResult {
       exit_code: 1,
       stdout: """
@@ -782,15 +783,9 @@ test "the advice says so if no correction helps" with scenarios {
   })
 }
 
-fn flat_scan(first: Int, last: Int, spacing: Int) -> Text {
-  var text = "nm,%R\n"
-  for nm in first..=last by spacing { text.add("{nm},0.1\n") }
-  text
-}
-
 test "where a scan ends doesn't move the advice" with scenarios {
   with_sheets(peak_order, "uncertainty 0.02\nrow A1\n", () => {
-    write_file("run/A1.csv", flat_scan(700, 870, 10))
+    write_file("run/A1.csv", scans.file(700, 870, 10, _ => "0.1"))
     expect run_command("order.txt run --next-run") == CommandResult {
       stdout: """
         A1 pass
@@ -813,7 +808,7 @@ test "where a scan ends doesn't move the advice" with scenarios {
 test "the gap that a skip leaves doesn't move the advice" with scenarios {
   wanted = "max-gap 2\nband b 870 900\npeak <= 0.5\n"
   with_sheets(wanted, "uncertainty 0.02\nrow A1\nskip 859 861\n", () => {
-    write_file("run/A1.csv", flat_scan(780, 1010, 1))
+    write_file("run/A1.csv", scans.file(780, 1010, 1, _ => "0.1"))
     expect run_command("order.txt run --next-run") == CommandResult {
       stdout: """
         A1 pass
@@ -835,9 +830,9 @@ test "the gap that a skip leaves doesn't move the advice" with scenarios {
 
 test "one piece that was measured beyond the range's nearer end still moves it" with scenarios {
   with_sheets(peak_order, "uncertainty 0.02\nrow A1 A2\n", () => {
-    write_file("run/A1.csv", flat_scan(810, 870, 10))
-    high = List.filled_by(13, i => "{880 + 10 * i},50\n").join("")
-    write_file("run/A2.csv", flat_scan(700, 870, 10) + high)
+    write_file("run/A1.csv", scans.file(810, 870, 10, _ => "0.1"))
+    high = scans.lines(880, 1000, 10, _ => "50")
+    write_file("run/A2.csv", scans.file(700, 870, 10, _ => "0.1") + high)
     expect run_command("order.txt run --next-run") == CommandResult {
       stdout: """
         A1 pass  A2 pass
@@ -943,17 +938,17 @@ fn plain_advice(pieces: [List<model.Point>?], case: model.Case, reach: Int) -> L
     not points.any(point => point.x <= from) or not points.any(point => point.x >= to)
   })
 
-  var scans = List<Text>()
+  var short_line = List<Text>()
   searched = "{units.nm(from)} to {units.nm(to)} nm"
   if short > 0 {
-    scans.push("Scans that don't cover the search's {searched}: {short}.")
+    short_line.push("Scans that don't cover the search's {searched}: {short}.")
   }
 
   passes = List.filled_by(orders.size, at => verdicts.count(found => found[at] is :passing))
   var lines = List<Text>()
   if passes.all(count => count == 0) {
     lines.push("Next run: no correction of up to {unsigned(reach)} makes any position pass.")
-    return lines + scans
+    return lines + short_line
   }
 
   (low, high) = model.plain_range(passes)
@@ -983,7 +978,7 @@ fn plain_advice(pieces: [List<model.Point>?], case: model.Case, reach: Int) -> L
   }
 
   if max(-low, high) == reach { lines.push("That range reaches the end of the search.") }
-  lines.append(scans)
+  lines.append(short_line)
   lines.push("position now next passes with")
   for i, found in verdicts {
     words = "{word_for(found[reach])} {word_for(found[next]).replace("RETEST", "unsure")}"
@@ -1023,7 +1018,7 @@ test "flat pieces that pass keep their thickness, whatever wasn't measured" (see
   with_sheets(peak_order.replace("max-gap 10", "max-gap 1"), chamber, () => {
     for name in ["A1", "A2"] {
       dropout = 871 + rng.below(200)
-      readings = flat_scan(850 - rng.below(100), 870 + rng.below(100), 1)
+      readings = scans.file(850 - rng.below(100), 870 + rng.below(100), 1, _ => "0.1")
       write_file("run/{name}.csv", readings.replace("\n{dropout},0.1", "\n{dropout},-999"))
     }
 
@@ -1110,11 +1105,9 @@ test "each skip line is printed, in the sheet's order" with scenarios {
 test "shifts and corrections leave out the same readings" with scenarios {
   wanted = "max-gap 4\nband nir 850 870\npeak <= 0.34\n"
   with_sheets(wanted, "uncertainty 0.02\nskip 860 860\nrow A1\n", () => {
-    var readings = "nm,%R\n"
-    for nm in 830..=890 by 2 {
-      value = if nm == 860 { 5_000_000 } else { 100_000 + 20_000 * (nm - 864).abs() }
-      readings.add("{nm},{units.percent(value)}\n")
-    }
+    readings = scans.file(830, 890, 2, nm => {
+      units.percent(if nm == 860 { 5_000_000 } else { 100_000 + 20_000 * (nm - 864).abs() })
+    })
 
     write_file("run/A1.csv", readings)
     expect run_command("order.txt run --max-shift 10 --next-run --max-correction 1")
@@ -1219,8 +1212,8 @@ test "a skip doesn't excuse a band from being fully measured" with scenarios {
 test "a band's line says if a skip is all that left it unmeasured" with scenarios {
   wanted = "max-gap 2\nband b 850 870\npeak <= 0.5\nband line 859.5 860.5\npeak <= 0.5\n"
   with_sheets(wanted, "uncertainty 0.02\nrow A1 A2\nskip 859 861\n", () => {
-    write_file("run/A1.csv", flat_scan(850, 870, 1).replace("860,0.1", "860,150"))
-    write_file("run/A2.csv", flat_scan(850, 866, 1))
+    write_file("run/A1.csv", scans.file(850, 870, 1, _ => "0.1").replace("860,0.1", "860,150"))
+    write_file("run/A2.csv", scans.file(850, 866, 1, _ => "0.1"))
     expect run_command("order.txt run") == CommandResult {
       exit_code: 3,
       stdout: """

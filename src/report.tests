@@ -1,12 +1,10 @@
 import random
 import ./model
-import ./reader
+import ./scans
 
 fn details_of(limits: Str, readings: Str) -> Text {
   wanted = order.parse("max-gap 10\nband blue 400 420\n{limits}")
-  piece = reader.parse("{readings} ".replace(" ", "\n")) catch damage {
-    return details("A1", :damaged(damage))
-  }
+  piece = scans.parse(readings) catch damage { return details("A1", :damaged(damage)) }
 
   outcome = verdict.judge(piece, wanted, 20_000)
   details("A1", assessment.assess(piece, piece, outcome, wanted, 20_000, 0)).trim_end()

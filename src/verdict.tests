@@ -1,11 +1,10 @@
 import random
 import ./model
-import ./reader
+import ./scans
 
 // Judges readings against one limit on the band from 400 to 420 nm, with an uncertainty of 0.02.
 fn verdict_on(limit: Str, readings: Str) -> Verdict {
-  piece = reader.parse("{readings} ".replace(" ", "\n"))
-  judge(piece, order.parse("max-gap 10\nband blue 400 420\n{limit}"), 20_000)
+  judge(scans.parse(readings), order.parse("max-gap 10\nband blue 400 420\n{limit}"), 20_000)
 }
 
 test verdict_on {
