@@ -1,4 +1,4 @@
-import ./model
+import ./advice_model
 import ./order
 import ./reader
 import ./scans
@@ -23,7 +23,7 @@ test "the range is the plain model's, for every pattern of 11 steps" {
   for pattern in 0..1 << 11 {
     counts = List.filled_by(11, at => 1 + (pattern >> at) % 2)
     range = best_range(counts, 5)
-    expect (range.low, range.high) == model.plain_range(counts)
+    expect (range.low, range.high) == advice_model.plain_range(counts)
   }
 }
 

@@ -1,4 +1,5 @@
 import random
+import ./advice_model
 import ./model
 import ./scans
 import ./units { Wavelength }
@@ -24,10 +25,10 @@ test "each step's verdict is the plain model's, for an order with the divided ba
   found = forecast(case.spectrum, case.order, case.uncertainty, reach)
   points = model.points_of(case.spectrum)
   for step in -reach..=reach {
-    divided = model.divided(case.order, step)
+    divided = advice_model.divided(case.order, step)
     expect verdict_at(found, step) == model.plain_verdict(points, divided, case.uncertainty)
     expect (outlook_at(found, step) is :unmeasured)
-      == model.is_unmeasured(points, divided, case.uncertainty)
+      == advice_model.is_unmeasured(points, divided, case.uncertainty)
   }
 }
 

@@ -4,6 +4,7 @@ import random
 import sim
 import system { FakeDisk }
 import server/scenarios { CommandResult, main_host, run_command, start_command, write_file }
+import ./advice_model
 import ./model
 import ./samples
 import ./scans
@@ -72,7 +73,7 @@ test "a chamber of any shape is mapped as the plain model judges it" (seed: u64)
 
         verdicts.push(found)
         places.push(name)
-        cells.push("{name} {word_for(found)}")
+        cells.push("{name} {model.word_for(found)}")
       }
 
       sheet_text.add("row {places.join(" ")}\n")
@@ -91,12 +92,6 @@ test "a chamber of any shape is mapped as the plain model judges it" (seed: u64)
     expect lines[map.size + 1] == "{passing} passing, {failing} failing, {others} to measure again"
     expect result.exit_code == if failing > 0 { 1 } else if others > 0 { 3 } else { 0 }
   })
-}
-
-table word_for(found: Verdict) -> Str {
-  :passing   => "pass"
-  :remeasure => "RETEST"
-  :failing   => "FAIL"
 }
 
 test "--all adds the figures of the pieces that pass" with scenarios {
@@ -914,89 +909,6 @@ test "the advice leaves the report and the exit code alone, and ignores their op
   })
 }
 
-fn unsigned(step: Int) -> Text {
-  "{step.abs() / 10}{if step % 10 == 0 { "" } else { ".{step.abs() % 10}" }}%"
-}
-
-fn signed(step: Int) -> Text { ["-", "", "+"][step.sign() + 1] + unsigned(step) }
-
-fn span(low: Int, high: Int) -> Text {
-  if low == high { signed(low) } else { "{signed(low)} to {signed(high)}" }
-}
-
-// The advice's lines as README.md describes them, with one space between columns.
-fn plain_advice(pieces: [List<model.Point>?], case: model.Case, reach: Int) -> List<Text> {
-  orders = List.filled_by(2 * reach + 1, at => model.divided(case.order, at - reach))
-  verdicts = pieces.map(piece => orders.map(wanted => {
-    points = piece else return Verdict.remeasure
-    model.plain_verdict(points, wanted, case.uncertainty)
-  }))
-
-  edges = orders.flat_map(wanted => wanted.bands.flat_map(band => [band.from, band.to]))
-  (from, to) = (edges.min() else 0, edges.max() else 0)
-  short = pieces.filter_map(piece => piece).count(points => {
-    not points.any(point => point.x <= from) or not points.any(point => point.x >= to)
-  })
-
-  var short_line = List<Text>()
-  searched = "{units.nm(from)} to {units.nm(to)} nm"
-  if short > 0 {
-    short_line.push("Scans that don't cover the search's {searched}: {short}.")
-  }
-
-  passes = List.filled_by(orders.size, at => verdicts.count(found => found[at] is :passing))
-  var lines = List<Text>()
-  if passes.all(count => count == 0) {
-    lines.push("Next run: no correction of up to {unsigned(reach)} makes any position pass.")
-    return lines + short_line
-  }
-
-  (low, high) = model.plain_range(passes)
-  middle = (low + high).sign() * (low + high).abs().floor_div(2)
-  (end, beyond) = if low.abs() < high.abs() { (low, low - 1) } else { (high, high + 1) }
-  is_open = low <= 0 <= high and middle != 0 and pieces.filter_map(piece => piece).all(points => {
-    (at_end, further) = (orders[reach + end], orders[reach + beyond])
-    model.plain_verdict(points, at_end, case.uncertainty) is not :passing
-      or model.plain_verdict(points, further, case.uncertainty) is :passing
-      or model.is_unmeasured(points, further, case.uncertainty)
-  })
-
-  step = if is_open { 0 } else { middle }
-  next = reach + step
-  gains = verdicts.count(found => found[reach] is not :passing and found[next] is :passing)
-  losses = passes[reach] + gains - passes[next]
-  lines.push(match step.sign() {
-    0 => "Next run: keep the thickness."
-    1 => "Next run: make every layer {unsigned(step)} thicker."
-    else => "Next run: make every layer {unsigned(step)} thinner."
-  })
-
-  change = "That gains {gains} and loses {losses}."
-  lines.push("{passes[next]} of {pieces.size} would pass with {span(low, high)}. {change}")
-  if is_open {
-    lines.push("The scans can't show whether that range goes on beyond {signed(end)}.")
-  }
-
-  if max(-low, high) == reach { lines.push("That range reaches the end of the search.") }
-  lines.append(short_line)
-  lines.push("position now next passes with")
-  for i, found in verdicts {
-    words = "{word_for(found[reach])} {word_for(found[next]).replace("RETEST", "unsure")}"
-    lines.push("P{i} {words} {plain_spans(found)}")
-  }
-
-  lines
-}
-
-fn plain_spans(verdicts: [Verdict]) -> Text {
-  reach = verdicts.size / 2
-  passing = List.filled_by(verdicts.size, at => at).filter(at => verdicts[at] is :passing)
-  firsts = passing.filter(at => not passing.has(at - 1))
-  lasts = passing.filter(at => not passing.has(at + 1))
-  if passing.is_empty() { return "none" }
-  List.filled_by(firsts.size, i => span(firsts[i] - reach, lasts[i] - reach)).join(", ")
-}
-
 test "the advice on any chamber is the plain model's" (seed: u64) with scenarios {
   var rng = random.new(seed)
   case = model.any_case(edit rng, 50)
@@ -1005,7 +917,7 @@ test "the advice on any chamber is the plain model's" (seed: u64) with scenarios
     pieces = write_any_run(edit rng, case)
     result = run_command("order.txt run --next-run --max-correction {reach}e-1")
     lines = advice_in(result).lines().map(line => line.words().list().join(" "))
-    expect lines[1..] == plain_advice(pieces, case, reach)
+    expect lines[1..] == advice_model.plain_advice(pieces, case, reach)
   })
 }
 

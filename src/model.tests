@@ -7,7 +7,7 @@ import ./spectrum { Spectrum }
 import ./units { Percentage, Reflectance, Wavelength }
 import ./verdict { Verdict }
 
-const everything = 100_000_000
+pub const everything = 100_000_000
 
 pub data Point { x: Int, y: Int }
 
@@ -29,6 +29,12 @@ pub fn plain_verdict(points: [Point], order: Order, uncertainty: Int) -> Verdict
 
   if verdicts.has(:failing) { return :failing }
   if verdicts.has(:remeasure) { :remeasure } else { :passing }
+}
+
+pub table word_for(found: Verdict) -> Str {
+  :passing   => "pass"
+  :remeasure => "RETEST"
+  :failing   => "FAIL"
 }
 
 fn limit_verdict(points: [Point], band: Band, limit: Limit, max_gap: Int, error: Int) -> Verdict {
@@ -86,52 +92,6 @@ pub fn spans(points: [Point], band: Band, max_gap: Int) -> Bool {
   }
 
   covered == band.to - band.from and points.any(point => band.from <= point.x <= band.to)
-}
-
-// The piece is a RETEST, and has a band that isn't fully measured.
-pub fn is_unmeasured(points: [Point], order: Order, error: Int) -> Bool {
-  plain_verdict(points, order, error) is :remeasure and order.bands.any(band => {
-    if not spans(points, band, order.max_gap) { return true }
-    first = points.find_last_where(point => point.x <= band.from) else panic("it's spanned")
-    last = points.find_where(point => point.x >= band.to) else panic("it's spanned")
-    points[first..last + 1].any(point => not -error <= point.y <= everything + error)
-  })
-}
-
-// The order with each band's edges divided by 1 + step / 1000, and rounded outward.
-pub fn divided(order: Order, step: Int) -> Order {
-  bands = order.bands.map(band => {
-    (from, to) = (Int(band.from) * 1000, Int(band.to) * 1000)
-    is_exact = to % (1000 + step) == 0
-    Band {
-      ..band,
-      from: Wavelength(from / (1000 + step)),
-      to: Wavelength(to / (1000 + step) + if is_exact { 0 } else { 1 }),
-    }
-  })
-
-  Order { ..order, bands }
-}
-
-// Of the steps with the most passes, the unbroken range to advise from. Each item of `passes` is a
-// step's count, from the thinnest. This tries every pair of ends, and keeps the first of the best.
-pub fn plain_range(passes: [Int]) -> (Int, Int) {
-  (reach, most) = (passes.size / 2, passes.max() else 0)
-  var best: (Int, Int)? = none
-  for low in -reach..=reach {
-    for high in low..=reach {
-      if passes[reach + high] < most { break }
-      if passes[reach] == most and not (low <= 0 <= high) { continue }
-      if best is some((from, to)) {
-        if high - low < to - from { continue }
-        if high - low == to - from and (low + high).abs() >= (from + to).abs() { continue }
-      }
-
-      best = (low, high)
-    }
-  }
-
-  best else panic("some step has the most")
 }
 
 pub data Case { spectrum: Spectrum, order: Order, uncertainty: Percentage }
