@@ -5,14 +5,7 @@ import ../advice_model
 import ../model
 import ../scans
 import ../units
-import ./setup { peak_order, refusal, with_chamber, with_sheets }
-
-const green_order = "max-gap 10\nband green 500 520\npeak <= 0.5\n"
-
-// The first of these meets the green order, and the second doesn't.
-fn level(is_low: Bool) -> Text {
-  if is_low { "0.2" } else { "0.7" }
-}
+import ./setup { green_order, level, peak_order, refusal, with_chamber, with_sheets }
 
 fn low_between(from: Int, to: Int) -> Text {
   scans.file(440, 590, 10, nm => level(from <= nm <= to))
@@ -239,6 +232,30 @@ test "one piece that was measured beyond the range's nearer end still moves it" 
           position  now   next  passes with
           A1        pass  pass  0% to +4.9%
           A2        pass  pass  0% to +10%
+
+        """,
+    }
+  })
+}
+
+test "a piece that's measured but too close to its limit beyond the range also moves it"
+    with scenarios {
+  with_sheets(green_order, "uncertainty 0.02\nrow A1\n", () => {
+    write_file(
+      "run/A1.csv",
+      "nm,%R\n490,0.1\n500,0.1\n510,0.1\n520,0.1\n521,0.1\n521.1,0.5\n530,0.5\n",
+    )
+    expect run_command("order.txt run --next-run") == CommandResult {
+      stdout: """
+        A1 pass
+
+        1 passing, 0 failing, 0 to measure again
+
+        Next run: make every layer 0.9% thicker.
+        1 of 1 would pass with -0.2% to +2%. That gains 0 and loses 0.
+        Scans that don't cover the search's 454.545 to 577.778 nm: 1.
+          position  now   next  passes with
+          A1        pass  pass  -0.2% to +2%
 
         """,
     }

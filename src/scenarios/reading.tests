@@ -138,3 +138,20 @@ test "a last line that no band needs can do without a line ending" with scenario
     expect run_command("order.txt run").exit_code == 0
   })
 }
+
+test "a byte order mark may come before the first reading, and before a footer" with scenarios {
+  wanted = "max-gap 10\nband blue 400 420\npeak <= 0.5\n"
+  with_sheets(wanted, "uncertainty 0.02\nrow A1\n", () => {
+    write_file("run/A1.csv", "\u{feff}400,0.2\n410,0.1\n420,0.3\n\u{feff}End of scan\n")
+    write_file("run/B7.csv", "400,9\n410,9\n420,9\n")
+    expect run_command("order.txt run") == CommandResult {
+      stdout: """
+        A1 pass
+
+        1 passing, 0 failing, 0 to measure again
+
+        """,
+      stderr: "coatcheck: warning: B7.csv isn't the file of any position in run.txt\n",
+    }
+  })
+}

@@ -60,3 +60,11 @@ test "a name with # in it is refused, and not taken for a comment" with scenario
       == refusal("run/run.txt:2: {word} isn't a name made of letters, digits, - and _")
   })
 }
+
+test "two names can't differ only in case" with scenarios {
+  wanted = "max-gap 10\nband blue 400 420\npeak <= 0.5\n"
+  with_sheets(wanted, "uncertainty 0.02\nrow A1\nrow a1\n", () => {
+    write_file("run/A1.csv", "400,0.2\n410,0.1\n420,0.3\n")
+    expect run_command("order.txt run") == refusal("run/run.txt:3: two positions are named a1")
+  })
+}

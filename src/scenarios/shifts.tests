@@ -1,6 +1,7 @@
 // What the report says of shifts.
 import server/scenarios { CommandResult, run_command, write_file }
-import ./setup { with_chamber }
+import ../scans
+import ./setup { green_order, level, with_chamber, with_sheets }
 
 test "a failure that a shift explains is still a failure" with scenarios {
   with_chamber("row A1", () => {
@@ -24,5 +25,32 @@ test "a failure that a shift explains is still a failure" with scenarios {
 
     expect run_command("order.txt run --max-shift 3.4").stdout.contains("explains 0 of 1")
     expect run_command("order.txt run --max-shift -1").exit_code == 2
+  })
+}
+
+test "two failures may need shifts in opposite directions" with scenarios {
+  with_sheets(green_order, "uncertainty 0.05\nrow A1 A2\n", () => {
+    write_file("run/A1.csv", scans.file(460, 560, 10, nm => level(480 <= nm <= 500)))
+    write_file("run/A2.csv", scans.file(460, 560, 10, nm => level(520 <= nm <= 540)))
+    expect run_command("order.txt run --max-shift 30") == CommandResult {
+      exit_code: 1,
+      stdout: """
+        A1 FAIL  A2 FAIL
+
+        0 passing, 2 failing, 0 to measure again
+        A shift explains each failure, but no one shift suits all.
+
+        A1 FAIL
+          band   limit        measured  worst case  verdict  worst reading
+          green  peak <= 0.5  0.7       0.75        FAIL     0.7 at 510 nm
+          A shift explains it: it would pass if moved 15 to 25 nm toward longer wavelengths.
+
+        A2 FAIL
+          band   limit        measured  worst case  verdict  worst reading
+          green  peak <= 0.5  0.7       0.75        FAIL     0.7 at 500 nm
+          A shift explains it: it would pass if moved 15 to 25 nm toward shorter wavelengths.
+
+        """,
+    }
   })
 }

@@ -244,6 +244,34 @@ test "a skipped value makes no difference to whether the skip is blamed" with sc
   })
 }
 
+test "a skip isn't blamed for a band that also needs an unended last line" with scenarios {
+  with_sheets(peak_order, "uncertainty 0.02\nskip 850 850\nrow A1 A2\n", () => {
+    write_file("run/A1.csv", "nm,%R\n850,9\n855,0.1\n860,0.1\n870,0.1\n")
+    write_file("run/A2.csv", "nm,%R\n850,9\n855,0.1\n860,0.1\n870,0.1")
+    expect run_command("order.txt run") == CommandResult {
+      exit_code: 3,
+      stdout: """
+        A1 RETEST  A2 RETEST
+
+        0 passing, 0 failing, 2 to measure again
+        Readings from 850 to 850 nm were skipped.
+
+        A1 RETEST
+          band  limit        measured  worst case  verdict  worst reading
+          b     peak <= 0.5  0.1       -           RETEST   0.1 at 855 nm
+          Band b (850 to 870 nm) wasn't fully measured: the readings start at 855 nm. A skip caused that.
+
+        A2 RETEST
+          band  limit        measured  worst case  verdict  worst reading
+          b     peak <= 0.5  0.1       -           RETEST   0.1 at 855 nm
+          Band b (850 to 870 nm) wasn't fully measured: the readings start at 855 nm.
+          The last line of A2.csv was left out: it has no line ending, so it may be cut.
+
+        """,
+    }
+  })
+}
+
 // Adds the sentence to the line of each band that lacks readings, but was scanned from edge to
 // edge.
 fn blaming_skips(plain: Str, pieces: [List<model.Point>], wanted: Order) -> Text {
