@@ -1,14 +1,13 @@
 #!/usr/bin/env python3
 """Runs the built program on a full chamber, where its real vector code does the work, and checks
 every average, worst reading and verdict against a plain scan in exact arithmetic."""
-import os
 import pathlib
 import random
 import re
-import subprocess
-import time
 from decimal import Decimal
 from fractions import Fraction
+
+import harness
 
 SIDE, READINGS, UNCERTAINTY = 14, 10_000, 20_000
 AVERAGE_LIMIT, PEAK_LIMIT = 600_000, 1_000_000
@@ -74,11 +73,8 @@ for name in sum(rows, []):
     (folder / f"{name}.csv").write_text("nm,%R\n" + "".join(lines[::rng.choice([1, -1])]))
     expected[name] = list(expected_rows(values))
 
-start = time.monotonic()
-done = subprocess.run([os.environ["PROGRAM"], "order.txt", "run", "--all"],
-                      capture_output=True, text=True, timeout=60)
-print(f"{len(expected)} positions of {READINGS} readings took {time.monotonic() - start:.3f} s")
-assert (done.returncode, done.stderr) == (1, ""), done.stderr
+done = harness.timed_check(f"{len(expected)} positions of {READINGS} readings", "run", "--all")
+assert done.returncode == 1
 
 chamber_map, _, *sections = done.stdout.split("\n\n")
 mapped = dict(re.findall(r"(\w+) (pass|FAIL|RETEST)", chamber_map))
@@ -95,6 +91,6 @@ for path in folder.glob("*.csv"):
     path.write_text(f"{text}\n{path.stem}\n07.01.2027 10:00\nSpalt (nm);2,0")
 with (folder / "run.txt").open("a") as file:
     file.write("decimal comma\n")
-again = subprocess.run(done.args, capture_output=True, text=True, timeout=60)
-assert (again.returncode, again.stderr) == (1, ""), again.stderr
+again = harness.check("run", "--all")
+assert again.returncode == 1
 assert again.stdout == done.stdout, "decimal commas or a footer changed the report"

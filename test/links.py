@@ -2,8 +2,9 @@
 """Checks which links in a run's folder are followed, and what's said of the others."""
 import os
 import pathlib
-import subprocess
 import threading
+
+import harness
 
 HERE = os.path.realpath(".")
 SHEET = "uncertainty 0.02\nrow A1\n"
@@ -22,8 +23,7 @@ os.mkfifo("run/pipe")
 
 
 def expect(folder, code, text):
-    done = subprocess.run([os.environ["PROGRAM"], "order.txt", folder],
-                          capture_output=True, text=True, timeout=60)
+    done = harness.Check(folder).finish()
     assert done.returncode == code and text in done.stdout + done.stderr, done
 
 

@@ -4,8 +4,9 @@ report or stop with exit code 2."""
 import os
 import pathlib
 import shutil
-import subprocess
 import time
+
+import harness
 
 POSITIONS = 1600
 pathlib.Path("order.txt").write_text("max-gap 10\nband b 850 870\npeak <= 0.5\n")
@@ -23,13 +24,9 @@ def make_run(name, failing, link, readings):
     (folder / "run.txt").write_text(f"uncertainty 0.02\nrow {' '.join(names)}\n")
 
 
-def start(folder):
-    return subprocess.Popen([os.environ["PROGRAM"], "order.txt", folder], text=True,
-                            stdout=open("report", "w"), stderr=subprocess.DEVNULL)
-
-
 def outcome(check):
-    return check.wait(timeout=60), pathlib.Path("report").read_text()
+    done = check.finish()
+    return done.returncode, done.stdout
 
 
 def repoint():
@@ -46,18 +43,17 @@ def check_swaps(link, readings, delays):
     make_run("old", f"P{POSITIONS}", link, readings)
     make_run("new", "P1", link, readings)
     os.symlink("old", "latest")
-    reports = [outcome(start(name)) for name in ["old", "new"]]
+    reports = [outcome(harness.Check(name)) for name in ["old", "new"]]
     assert all(code == 1 and "1599 passing, 1 failing" in text for code, text in reports)
 
     # With no delay the runs keep changing places, so the first is often back by the end.
     for folder, swap in [("latest", repoint), ("old", rename)]:
         for delay in delays:
-            check = start(folder)
+            check = harness.Check(folder)
             if delay:
                 time.sleep(delay)
                 swap()
-            deadline = time.monotonic() + 60
-            while not delay and check.poll() is None and time.monotonic() < deadline:
+            while not delay and check.is_running():
                 swap()
             code, text = outcome(check)
             assert (code, text) in reports + [(2, "")], (swap.__name__, code, text.split("\n")[2:3])

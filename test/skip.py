@@ -2,13 +2,12 @@
 """Skips 1,000 stretches of spikes in 1,600 positions of 20,000 readings. It checks the report and
 the advice against those on the same run with those readings deleted from the files."""
 import math
-import os
 import pathlib
 import random
-import subprocess
-import time
 
-SIDE, READINGS, KINDS, STRETCHES = 40, 20_000, 7, 1000
+import harness
+
+POSITIONS, READINGS, KINDS, STRETCHES = 1600, 20_000, 7, 1000
 rng = random.Random(3)
 
 # Wavelengths count thousandths of a nanometer. Half of the stretches begin right on a reading.
@@ -25,29 +24,19 @@ def line(kind, nm):
     return f"{nm / 1000:.3f},{rng.choice([-3, 0.9, 150]) if nm in skipped else value:.4f}\n"
 
 
-# There are only a few different spectra, which the positions are links to.
-def check(name, measured, sheet):
-    folder = pathlib.Path(name)
-    folder.mkdir()
-    for kind in range(KINDS):
-        (folder / f"P{kind}.csv").write_text("".join(line(kind, nm) for nm in measured))
-    for i in range(KINDS, SIDE * SIDE):
-        os.link(folder / f"P{i % KINDS}.csv", folder / f"P{i}.csv")
-    rows = [" ".join(f"P{y * SIDE + x}" for x in range(SIDE)) for y in range(SIDE)]
-    (folder / "run.txt").write_text(sheet + "".join(f"row {row}\n" for row in rows))
-
-    start = time.monotonic()
-    done = subprocess.run([os.environ["PROGRAM"], "order.txt", name, "--all", "--next-run"],
-                          capture_output=True, text=True, timeout=60)
-    print(f"{SIDE * SIDE} {name} positions took {time.monotonic() - start:.3f} s")
-    assert (done.returncode, done.stderr) == (1, ""), done.stderr
+def report_on(name, measured, settings):
+    spectra = ["".join(line(kind, nm) for nm in measured) for kind in range(KINDS)]
+    harness.make_chamber(name, spectra, POSITIONS, settings)
+    done = harness.timed_check(f"{POSITIONS} {name} positions", name, "--all", "--next-run")
+    assert done.returncode == 1
     return done.stdout
 
 
 ends = [(f"{low / 1000:.10g}", f"{high / 1000:.10g}") for low, high in stretches]
 skips = "".join(f"skip {low} {high}\n" for low, high in ends)
 notes = "".join(f"Readings from {low} to {high} nm were skipped.\n" for low, high in ends)
-spiked = check("spiked", wavelengths, f"uncertainty 0.02\n{skips}")
-trimmed = check("trimmed", [nm for nm in wavelengths if nm not in skipped], "uncertainty 0.02\n")
+spiked = report_on("spiked", wavelengths, f"uncertainty 0.02\n{skips}")
+unskipped = [nm for nm in wavelengths if nm not in skipped]
+trimmed = report_on("trimmed", unskipped, "uncertainty 0.02\n")
 assert "P3 pass" in trimmed and "P0 FAIL" in trimmed
 assert spiked == trimmed.replace("to measure again\n", f"to measure again\n{notes}")
