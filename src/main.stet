@@ -6,16 +6,14 @@ import system
 import tasks
 import ./assessment
 import ./correction { Reach }
-import ./notation { is_sound, is_spectrum_of, with_points }
 import ./order { Order }
-import ./proofs/tables
-import ./reader { Damage, DecimalMark, Reader }
+import ./output
+import ./reader { Damage, DecimalMark }
 import ./report { Entry }
 import ./run { Run }
-import ./run_folder { RunFolder }
+import ./run_folder { RunFolder, read_spectrum }
 import ./sheet { Mistake }
 import ./skip { Skips }
-import ./spectrum { Spectrum }
 import ./units { Nanometers, Percentage, Tenths, Wavelength }
 import ./verdict { Verdict }
 
@@ -68,82 +66,6 @@ fn read_run(folder: RunFolder, name: Str) -> Run {
   run.parse(text) catch mistake { fail bad_sheet("{name}/run.txt", mistake) }
 }
 
-// Small enough to still be in the processor's nearest cache when it's parsed.
-const chunk_size = 32 * 1024
-
-fn read_in_chunks(file: io.File, size: Size, mark: DecimalMark) -> Spectrum {
-  claim never uses files except [files.read]
-  claim every contents: List<u8> {
-    if io.holds(file.name, contents) and contents.size == size {
-      (if succeeds { is_spectrum_of(result, with_points(contents, mark)) })
-        and if fails Damage(_) { not is_sound(with_points(contents, mark)) }
-    }
-  }
-
-  var readings = Reader(size), buffer = List.filled(min(size, chunk_size), u8(0)), at = 0
-  loop {
-    invariant readings.taken.size == at <= size
-    invariant every contents: List<u8> {
-      if io.holds(file.name, contents) { readings.taken.is_prefix_of(with_points(contents, mark)) }
-    }
-
-    wanted = min(buffer.size, size - at)
-    count = file.read_at(at, edit buffer[..wanted])
-    reader.use_points(edit buffer[..count], mark)
-    is_last = count < wanted or at + count == size
-    spec seen = readings.taken + buffer[..count]
-    prove every contents: List<u8> {
-      if io.holds(file.name, contents) {
-        text = with_points(contents, mark)
-        seen.is_prefix_of(text) and if is_last and contents.size == size { seen == text }
-      }
-    }
-
-    used = readings.add(buffer[..count], is_last) catch damage {
-      prove every contents: List<u8> {
-        if io.holds(file.name, contents) and contents.size == size {
-          not is_sound(with_points(contents, mark))
-        }
-      } by {
-        tables.damage_stays(readings.taken, with_points(contents, mark))
-      }
-
-      fail damage
-    }
-
-    if is_last { return readings.finish() }
-    if used == 0 { buffer.grow_by(buffer.size, 0) }  // The line is longer than the buffer.
-    at += used
-  }
-}
-
-fn read_spectrum(file: io.File, mark: DecimalMark) -> Spectrum {
-  // If the file stays as it is, the spectrum has exactly its readings, or it's really damaged.
-  claim never uses files except [files.read]
-  claim every contents: List<u8> {
-    if io.holds(file.name, contents)
-        and (every io.File.stat(_) returned stat { stat.size == contents.size }) {
-      (if succeeds { is_spectrum_of(result, with_points(contents, mark)) })
-        and if fails Damage(_) { not is_sound(with_points(contents, mark)) }
-    }
-  }
-
-  before = file.stat()
-  if before.kind is :file and before.size > 0 {
-    {
-      piece = read_in_chunks(file, before.size, mark)
-      if file.stat() == before { return piece }
-    } catch Damage(damage) {
-      if file.stat() == before { fail damage }
-    }
-  }
-
-  // This copes with a file that's being rewritten, or that doesn't know its size.
-  var text = file.read_all()
-  reader.use_points(edit text, mark)
-  reader.parse(text)
-}
-
 // Otherwise a piece that was left off the sheet would go unjudged, and nobody would be told.
 fn warn_of_unplaced_spectra(folder: RunFolder, positions: [Str]) {
   placed = Set.of(positions)
@@ -153,30 +75,6 @@ fn warn_of_unplaced_spectra(folder: RunFolder, positions: [Str]) {
       Log.line("coatcheck: warning: {name} isn't the file of any position in run.txt")
     }
   }
-}
-
-// Writes a little at a time, so that the whole report is never in memory twice.
-fn print_report(take overview: Text, entries: [Entry], next_run: Str) {
-  claim if succeeds {
-    io.printed()
-      == (old overview).bytes + entries.flat_map(found => found.text.bytes) + next_run.bytes
-  }
-
-  var pending = overview
-  for at, found in entries {
-    invariant io.printed() is some(out)
-      and out + pending.bytes
-        == (old overview).bytes + entries[..at].flat_map(done => done.text.bytes)
-
-    pending.add(found.text)
-    if pending.size >= chunk_size {
-      io.write_stdout(pending)
-      pending.clear()
-    }
-  }
-
-  pending.add(next_run)
-  io.write_stdout(pending)
 }
 
 data Job {
@@ -322,7 +220,7 @@ fn check(options: Options) -> Verdict {
   entries = check_positions(folder, positions, job)
   folder.fail_if_replaced()
   next_run = job.reach.map(reach => report.next_run(positions, entries, job.wanted, reach)) else ""
-  print_report(report.overview(chamber, entries, max_shift), entries, next_run)
+  output.print_report(report.overview(chamber, entries, max_shift), entries, next_run)
   worst_of(entries)
 }
 

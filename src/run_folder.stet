@@ -1,8 +1,14 @@
 // A run's folder, which is held open so that all its files come from that one folder. Its path may
 // come to lead to another run, as when a link is repointed or folders are renamed.
+part spectrum_file
+
 import file_details
 import io
 import system
+import ./notation { is_sound, is_spectrum_of, with_points }
+import ./proofs/tables
+import ./reader { Damage, DecimalMark, Reader }
+import ./spectrum { Spectrum }
 
 const max_links = 40  // as in Linux
 
