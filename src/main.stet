@@ -10,7 +10,7 @@ import ./order { Order }
 import ./output
 import ./reader { Damage, DecimalMark }
 import ./report { Entry }
-import ./run { Run }
+import ./run { Run, spectrum_name }
 import ./run_folder { RunFolder, read_spectrum }
 import ./sheet { Mistake }
 import ./skip { Skips }
@@ -61,19 +61,15 @@ fn read_order(file: cli.File) -> Order {
   order.parse(text) catch mistake { fail bad_sheet(file.text(), mistake) }
 }
 
-fn read_run(folder: RunFolder, name: Str) -> Run {
+fn read_run(folder: RunFolder) -> Run {
   text = folder.read_sheet()
-  run.parse(text) catch mistake { fail bad_sheet("{name}/run.txt", mistake) }
+  run.parse(text) catch mistake { fail bad_sheet(folder.sheet_name(), mistake) }
 }
 
 // Otherwise a piece that was left off the sheet would go unjudged, and nobody would be told.
 fn warn_of_unplaced_spectra(folder: RunFolder, positions: [Str]) {
-  placed = Set.of(positions)
-  for name in folder.list_names() {
-    if name.strip_suffix(".csv") is some(position) and placed.has(position) { continue }
-    if name.ends_with_no_case_ascii(".csv") {
-      Log.line("coatcheck: warning: {name} isn't the file of any position in run.txt")
-    }
+  for name in run.unplaced_spectra(folder.list_names(), positions) {
+    Log.line("coatcheck: warning: {name} isn't the file of any position in run.txt")
   }
 }
 
@@ -144,8 +140,6 @@ fn check_position(folder: RunFolder, name: Str, job: Job) -> Entry {
   report.entry(name, found, job.max_shift, forecast)
 }
 
-fn spectrum_name(position: Str) -> Text { "{position}.csv" }
-
 fn check_positions(folder: RunFolder, positions: [Str], job: Job) -> List<Entry> {
   claim if succeeds {
     result.size == positions.size
@@ -175,7 +169,7 @@ fn check(options: Options) -> Verdict {
   // Each position is judged by the order, the uncertainty, decimal mark and skips that were read.
   claim before check_position(job: used) {
     (any read_order(_) returned asked { identical(asked, used.wanted) })
-      and any read_run(_, _) returned given {
+      and any read_run(_) returned given {
         given.uncertainty == used.uncertainty
           and given.decimal_mark == used.decimal_mark
           and used.skips.is_for(given.skips)
@@ -202,8 +196,8 @@ fn check(options: Options) -> Verdict {
   }
 
   wanted = read_order(options.order)
-  folder = RunFolder(options.run.path())
-  chamber = read_run(folder, options.run.text())
+  folder = RunFolder(options.run)
+  chamber = read_run(folder)
   max_shift = Wavelength(options.max_shift.units)
   max_correction = options.max_correction else default_max_correction
   job = Job {

@@ -21,6 +21,12 @@ test "bad input stops the check, with no verdicts" with scenarios {
   })
 }
 
+test "a mistake in run.txt names the folder as it was typed" with scenarios {
+  with_chamber("row A1 A1", () => {
+    expect run_command("order.txt run/.") == refusal("run/./run.txt:2: two positions are named A1")
+  })
+}
+
 test "a report that was lost doesn't look like a pass" with scenarios {
   with_chamber("row A1", () => {
     write_file("run/A1.csv", good)

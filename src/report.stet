@@ -5,7 +5,7 @@ import ./advice { Advice }
 import ./assessment { Assessment, BandResult, Findings }
 import ./correction { Forecast, Reach }
 import ./order { Limit, Order }
-import ./run { Run, position_is_listed }
+import ./run { Run, position_is_listed, spectrum_name }
 import ./shift { Search }
 import ./survey { Bounds, Extremes, Flaw, Reading }
 import ./units { Wavelength, nm, percent, tenths }
@@ -42,7 +42,7 @@ pub fn entry(
   claim result.text.starts_with("\n{name} {label(result.verdict)}\n")
 
   var text = "\n{name} {label(found.verdict())}\n"
-  for line in details(name, found).lines() { text.add("  {line}\n") }
+  for line in details(spectrum_name(name), found).lines() { text.add("  {line}\n") }
   shifts = found.shifts()
   if shifts is some(search) { text.add("  {shift_line(search, max_shift)}\n") }
   text.shrink_to_fit()
@@ -121,22 +121,22 @@ fn tally(verdicts: [Verdict]) -> Text {
   "{passing} passing, {failing} failing, {remeasure} to measure again\n"
 }
 
-fn details(name: Str, found: Assessment) -> Text {
+fn details(file: Str, found: Assessment) -> Text {
   claim if found is :measured(findings) {
     result.starts_with(unicode.format_table(limit_rows(findings), []))
   }
 
   match found {
-    :missing => "{name}.csv is missing."
-    :damaged(damage) => "{name}.csv, line {damage.line_number}: {damage.fault.message}."
-    :measured(findings) => limits_table(findings) + remarks(name, findings)
+    :missing => "{file} is missing."
+    :damaged(damage) => "{file}, line {damage.line_number}: {damage.fault.message}."
+    :measured(findings) => limits_table(findings) + remarks(file, findings)
   }
 }
 
-fn remarks(name: Str, findings: Findings) -> Text {
+fn remarks(file: Str, findings: Findings) -> Text {
   var text = findings.bands.filter_map(flaw_line).join("")
   if findings.omits_last {
-    text.add("The last line of {name}.csv was left out: it has no line ending, so it may be cut.\n")
+    text.add("The last line of {file} was left out: it has no line ending, so it may be cut.\n")
   }
 
   text

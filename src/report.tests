@@ -4,10 +4,10 @@ import ./scans
 
 fn details_of(limits: Str, readings: Str) -> Text {
   wanted = order.parse("max-gap 10\nband blue 400 420\n{limits}")
-  piece = scans.parse(readings) catch damage { return details("A1", :damaged(damage)) }
+  piece = scans.parse(readings) catch damage { return details("A1.csv", :damaged(damage)) }
 
   outcome = verdict.judge(piece, wanted, 20_000)
-  details("A1", assessment.assess(piece, piece, outcome, wanted, 20_000, 0)).trim_end()
+  details("A1.csv", assessment.assess(piece, piece, outcome, wanted, 20_000, 0)).trim_end()
 }
 
 test "each limit has its figures and its worst reading" {
@@ -47,7 +47,7 @@ test "the report says why to measure again" {
     ("400,1 400,1", "A1.csv, line 2: the wavelength is repeated or out of order."),
   )
   expect details_of("peak <= 5", readings).ends_with(reason)
-  expect details("A1", :missing) == "A1.csv is missing."
+  expect details("A1.csv", :missing) == "A1.csv is missing."
 }
 
 fn passes_at(low: Int, high: Int) -> Search {

@@ -12,6 +12,20 @@ pub data Run {
   rows: List<List<Text?>>,  // The names of the positions. A none is a place that holds no piece.
 }
 
+// A position's spectrum is in the file that's named for it.
+const spectrum_ending = ".csv"
+
+pub fn spectrum_name(position: Str) -> Text { position + spectrum_ending }
+
+// The files that look like spectra, in any case, but aren't those of these positions.
+pub fn unplaced_spectra(files: [Text], positions: [Str]) -> List<Text> {
+  placed = Set.of(positions)
+  files.filter(file => {
+    is_placed = file.strip_suffix(spectrum_ending) is some(position) and placed.has(position)
+    not is_placed and file.ends_with_no_case_ascii(spectrum_ending)
+  })
+}
+
 spec fn names_in(places: [Text?]) -> [Text] { places.filter_map(place => place) }
 
 // The positions that come before a place, in reading order.

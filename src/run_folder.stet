@@ -2,6 +2,7 @@
 // come to lead to another run, as when a link is repointed or folders are renamed.
 part spectrum_file
 
+import cli
 import file_details
 import io
 import system
@@ -12,12 +13,19 @@ import ./spectrum { Spectrum }
 
 const max_links = 40  // as in Linux
 
-pub type RunFolder { path: Path, held: io.Folder }
-
-pub fn RunFolder.new(path: Path) -> RunFolder {
-  held = io.Folder.open_to_read(path) catch e { fail io.error("{path}/run.txt", e.reason) }
-  RunFolder { path, held }
+pub type RunFolder {
+  path: Path,
+  typed_name: Text,  // as it was on the command line, which a Path would tidy
+  held: io.Folder,
 }
+
+pub fn RunFolder.new(given: cli.File) -> RunFolder {
+  path = given.path()
+  held = io.Folder.open_to_read(path) catch e { fail io.error("{path}/run.txt", e.reason) }
+  RunFolder { path, typed_name: given.text(), held }
+}
+
+pub fn RunFolder.sheet_name(self) -> Text { "{@typed_name}/run.txt" }
 
 pub fn RunFolder.name_of(self, name: Str) -> Text { @held.name_of(name) }
 
