@@ -1,20 +1,18 @@
-// The command line and the files. But for run_folder, the other modules only compute.
+// The command line, and the steps of a check from the order to the exit code.
 import cli
-import cores
 import io
 import system
 import tasks
-import ./assessment
 import ./correction { Reach }
 import ./order { Order }
 import ./output
-import ./reader { Damage, DecimalMark }
+import ./positions { Job, check_positions }
 import ./report { Entry }
-import ./run { Run, spectrum_name }
+import ./run { Run }
 import ./run_folder { RunFolder, read_spectrum }
 import ./sheet { Mistake }
 import ./skip { Skips }
-import ./units { Nanometers, Percentage, Tenths, Wavelength }
+import ./units { Nanometers, Tenths, Wavelength }
 import ./verdict { Verdict }
 
 // Checks a coating run's spectra against an order's limits, and maps the chamber.
@@ -66,93 +64,14 @@ fn read_run(folder: RunFolder) -> Run {
   run.parse(text) catch mistake { fail bad_sheet(folder.sheet_name(), mistake) }
 }
 
-// Otherwise a piece that was left off the sheet would go unjudged, and nobody would be told.
-fn warn_of_unplaced_spectra(folder: RunFolder, positions: [Str]) {
-  for name in run.unplaced_spectra(folder.list_names(), positions) {
-    Log.line("coatcheck: warning: {name} isn't the file of any position in run.txt")
-  }
-}
-
-data Job {
-  wanted: Order,
-  uncertainty: Percentage,
-  decimal_mark: DecimalMark,
-  skips: Skips,
-  max_shift: Wavelength,
-  lists_passes: Bool,
-  reach: Reach?,  // of the corrections to try, if advice was asked for
-}
-
-fn check_position(folder: RunFolder, name: Str, job: Job) -> Entry {
-  claim if succeeds { result.position == name.bytes }
-
-  // The only spectrum that's read is the one in this position's file.
-  claim never uses files except [RunFolder.open, read_spectrum]
-  claim before RunFolder.open(_, wanted) { wanted == spectrum_name(name) }
-  claim before read_spectrum(opened, _) { opened.name == folder.name_of(spectrum_name(name)) }
-  claim before read_spectrum(_, mark) { mark == job.decimal_mark }
-
-  // The verdict is the one that its readings call for, less the skipped ones. With no readings,
-  // it's a RETEST.
-  claim if succeeds {
-    every read_spectrum(_, _) returned measured {
-      left = skip.leave_out(measured, job.skips) else measured
-      result.verdict == verdict.deserved(left, job.wanted, job.uncertainty)
+// Otherwise a piece that was left off the sheet would go unjudged, and nobody would be told. This
+// runs beside the check of the positions, and finishes even if that fails.
+fn warn_of_unplaced_spectra(folder: RunFolder, names: [Str]) {
+  tasks.uncanceled(forever, () => {
+    _ = tasks.sleep(0s)  // The other cores start first, so that they needn't wait for the listing.
+    for file in run.unplaced_spectra(folder.list_names(), names) {
+      Log.line("coatcheck: warning: {file} isn't the file of any position in run.txt")
     }
-  }
-
-  claim if succeeds { read_spectrum returned _ or result.verdict is :remeasure }
-  claim if succeeds { read_spectrum called or RunFolder.open failed _ }
-
-  // If advice was asked for, the forecast comes from those same readings.
-  claim if succeeds {
-    every read_spectrum(_, _) returned measured {
-      left = skip.leave_out(measured, job.skips) else measured
-      if job.reach is some(reach) {
-        result.forecast is some(known) and known.is_for(left, job.wanted, job.uncertainty, reach)
-      }
-    }
-  }
-
-  claim if succeeds { read_spectrum returned _ or result.forecast is none }
-
-  // So do the figures, the worst readings and the shifts.
-  claim before assessment.assess(piece: used, whole: unskipped) {
-    any read_spectrum(_, _) returned measured {
-      skip.is_rest_of(used, measured, job.skips) and unskipped == measured
-    }
-  }
-
-  file = folder.open(spectrum_name(name)) catch io.Error { reason: :missing, .. } {
-    return report.entry(name, :missing, job.max_shift)
-  }
-
-  whole = read_spectrum(file, job.decimal_mark) catch Damage(damage) {
-    return report.entry(name, :damaged(damage), job.max_shift)
-  }
-
-  rest = skip.leave_out(whole, job.skips)
-  piece = rest else whole
-  outcome = verdict.judge(piece, job.wanted, job.uncertainty)
-  forecast = job.reach.map(reach => correction.forecast(piece, job.wanted, job.uncertainty, reach))
-  if outcome is :passing and not job.lists_passes { return report.unlisted_pass(name, forecast) }
-  found = assessment.assess(piece, whole, outcome, job.wanted, job.uncertainty, job.max_shift)
-  report.entry(name, found, job.max_shift, forecast)
-}
-
-fn check_positions(folder: RunFolder, positions: [Str], job: Job) -> List<Entry> {
-  claim if succeeds {
-    result.size == positions.size
-      and every i, name in positions { result[i].position == name.bytes }
-  }
-
-  cores.map(positions, name => {
-    // This goes with the first position, so that the other cores needn't wait for it.
-    if name == positions[0] {
-      tasks.uncanceled(forever, () => warn_of_unplaced_spectra(folder, positions))
-    }
-
-    check_position(folder, name, job)
   })
 }
 
@@ -167,7 +86,7 @@ fn worst_of(entries: [Entry]) -> Verdict {
 
 fn check(options: Options) -> Verdict {
   // Each position is judged by the order, the uncertainty, decimal mark and skips that were read.
-  claim before check_position(job: used) {
+  claim before positions.check_position(job: used) {
     (any read_order(_) returned asked { identical(asked, used.wanted) })
       and any read_run(_) returned given {
         given.uncertainty == used.uncertainty
@@ -189,8 +108,8 @@ fn check(options: Options) -> Verdict {
   ]
 
   // Entries come from nowhere else, and the run's verdict is the worst of theirs.
-  claim never uses report.entry except [check_position]
-  claim never uses report.unlisted_pass except [check_position]
+  claim never uses report.entry except [positions.check_position]
+  claim never uses report.unlisted_pass except [positions.check_position]
   claim if succeeds {
     any check_positions(_, _, _) returned judged { result == worst_of(judged) }
   }
@@ -210,10 +129,14 @@ fn check(options: Options) -> Verdict {
     reach: if options.next_run { Reach(max_correction.units) } else { none },
   }
 
-  positions = chamber.positions()
-  entries = check_positions(folder, positions, job)
+  names = chamber.positions()
+  (entries, _) = tasks.all(
+    () => check_positions(folder, names, job),
+    () => warn_of_unplaced_spectra(folder, names),
+  )
+
   folder.fail_if_replaced()
-  next_run = job.reach.map(reach => report.next_run(positions, entries, job.wanted, reach)) else ""
+  next_run = job.reach.map(reach => report.next_run(names, entries, job.wanted, reach)) else ""
   output.print_report(report.overview(chamber, entries, max_shift), entries, next_run)
   worst_of(entries)
 }
