@@ -103,6 +103,14 @@ fn indexes_inside(wavelengths: [Wavelength], window: Window) -> (Int, Int) {
   (first, end)
 }
 
+// The nearest readings that are at or beyond the window's edges, given the first and the last that
+// are inside it. Where the scan stops short of an edge, that index is outside the list.
+fn indexes_around(wavelengths: [Wavelength], window: Window, first: Int, last: Int) -> (Int, Int) {
+  before = if wavelengths[first] == window.from { first } else { first - 1 }
+  after = if wavelengths[last] == window.to { last } else { last + 1 }
+  (before, after)
+}
+
 // The average is the area under the curve, divided by the window's width and rounded outward.
 pub spec fn is_average(average: Bounds, spectrum: Spectrum, window: Window) -> Bool {
   area = curve.area(spectrum, window, spectrum.values.size)
@@ -213,10 +221,8 @@ pub fn measure(spectrum: Spectrum, window: Window, tolerances: Tolerances) -> Su
     if is_impossible(value, tolerances) { return unknown(:impossible(value)) }
   }
 
-  // These are the nearest readings that are at or beyond the band's edges.
   last = end - 1
-  before = if wavelengths[first] == window.from { first } else { first - 1 }
-  after = if wavelengths[last] == window.to { last } else { last + 1 }
+  (before, after) = indexes_around(wavelengths, window, first, last)
   if before < 0 { return partial(inside, :starts_at(wavelengths[first])) }
   if after == wavelengths.size { return partial(inside, :stops_at(wavelengths[last])) }
 
@@ -245,8 +251,7 @@ pub fn is_spanned(spectrum: Spectrum, window: Window, max_gap: Wavelength) -> Bo
   wavelengths = spectrum.wavelengths
   (first, end) = indexes_inside(wavelengths, window)
   if first >= end { return false }
-  before = if wavelengths[first] == window.from { first } else { first - 1 }
-  after = if wavelengths[end - 1] == window.to { end - 1 } else { end }
+  (before, after) = indexes_around(wavelengths, window, first, end - 1)
   if before < 0 or after == wavelengths.size { return false }
   spectrum.summarize(before, after + 1).widest_gap <= max_gap
 }
