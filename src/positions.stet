@@ -44,7 +44,7 @@ fn check_position(folder: RunFolder, name: Str, job: Job) -> Entry {
   // it's a RETEST.
   claim if succeeds {
     every read_spectrum(_, _) returned measured {
-      left = skip.leave_out(measured, job.skips) else measured
+      left = skip.leave_out(measured, job.skips).kept
       result.verdict == verdict.deserved(left, job.wanted, job.uncertainty)
     }
   }
@@ -55,7 +55,7 @@ fn check_position(folder: RunFolder, name: Str, job: Job) -> Entry {
   // If advice was asked for, the forecast comes from those same readings.
   claim if succeeds {
     every read_spectrum(_, _) returned measured {
-      left = skip.leave_out(measured, job.skips) else measured
+      left = skip.leave_out(measured, job.skips).kept
       if job.reach is some(reach) {
         result.forecast is some(known) and known.is_for(left, job.wanted, job.uncertainty, reach)
       }
@@ -65,9 +65,9 @@ fn check_position(folder: RunFolder, name: Str, job: Job) -> Entry {
   claim if succeeds { read_spectrum returned _ or result.forecast is none }
 
   // So do the figures, the worst readings and the shifts.
-  claim before assessment.assess(piece: used, whole: unskipped) {
+  claim before assessment.assess(piece: used) {
     any read_spectrum(_, _) returned measured {
-      skip.is_rest_of(used, measured, job.skips) and unskipped == measured
+      skip.is_rest_of(used.kept, measured, job.skips) and used.whole() == measured
     }
   }
 
@@ -79,11 +79,11 @@ fn check_position(folder: RunFolder, name: Str, job: Job) -> Entry {
     return report.entry(name, :damaged(damage), job.max_shift)
   }
 
-  rest = skip.leave_out(whole, job.skips)
-  piece = rest else whole
-  outcome = verdict.judge(piece, job.wanted, job.uncertainty)
-  forecast = job.reach.map(reach => correction.forecast(piece, job.wanted, job.uncertainty, reach))
+  piece = skip.leave_out(whole, job.skips)
+  outcome = verdict.judge(piece.kept, job.wanted, job.uncertainty)
+  forecast =
+    job.reach.map(reach => correction.forecast(piece.kept, job.wanted, job.uncertainty, reach))
   if outcome is :passing and not job.lists_passes { return report.unlisted_pass(name, forecast) }
-  found = assessment.assess(piece, whole, outcome, job.wanted, job.uncertainty, job.max_shift)
+  found = assessment.assess(piece, outcome, job.wanted, job.uncertainty, job.max_shift)
   report.entry(name, found, job.max_shift, forecast)
 }

@@ -1,13 +1,15 @@
 import random
 import ./model
 import ./scans
+import ./skip { Skips }
 
 fn details_of(limits: Str, readings: Str) -> Text {
   wanted = order.parse("max-gap 10\nband blue 400 420\n{limits}")
   piece = scans.parse(readings) catch damage { return details("A1.csv", :damaged(damage)) }
 
   outcome = verdict.judge(piece, wanted, 20_000)
-  details("A1.csv", assessment.assess(piece, piece, outcome, wanted, 20_000, 0)).trim_end()
+  details("A1.csv", assessment.assess(skip.leave_out(piece, Skips([])), outcome, wanted, 20_000, 0))
+    .trim_end()
 }
 
 test "each limit has its figures and its worst reading" {
@@ -91,8 +93,13 @@ test "moving a failed piece's readings as its report says would pass it" {
   for _ in 0..400 {
     case = model.any_case(edit rng, 50)
     outcome = verdict.judge(case.spectrum, case.order, case.uncertainty)
-    found =
-      assessment.assess(case.spectrum, case.spectrum, outcome, case.order, case.uncertainty, 2000)
+    found = assessment.assess(
+      skip.leave_out(case.spectrum, Skips([])),
+      outcome,
+      case.order,
+      case.uncertainty,
+      2000,
+    )
     for distance in shifts_offered(entry("A1", found, 2000).text) {
       moved = model.points_of(case.spectrum, distance)
       expect model.plain_verdict(moved, case.order, case.uncertainty) is :passing

@@ -55,13 +55,27 @@ pub spec fn is_rest_of(kept: Spectrum, whole: Spectrum, skips: Skips) -> Bool {
     and kept.omits_last == whole.omits_last
 }
 
-// Returns none if there are no stretches, so that the readings needn't be copied.
-pub fn leave_out(whole: Spectrum, skips: Skips) -> Spectrum? {
-  claim is_rest_of(result else whole, whole, skips)
-  claim if skips.is_for([]) { result is none }
+// A spectrum once the skipped readings have been left out.
+pub type Trimmed {
+  pub readonly kept: Spectrum,  // the readings that are judged
+  original: Spectrum?,          // With no stretches that's `kept`, which needn't be copied.
+}
 
-  if skips.by_start.is_empty() { return none }
+// The spectrum with the skipped readings still in.
+pub fn Trimmed.whole(self) -> read Spectrum { @original else @kept }
+
+pub fn leave_out(take whole: Spectrum, skips: Skips) -> Trimmed {
+  claim is_rest_of(result.kept, old whole, skips) and result.whole() == old whole
+  claim if skips.is_for([]) { result.kept == old whole }
+
+  if skips.by_start.is_empty() { return Trimmed { kept: whole, original: none } }
   prove skips.has(skips.by_start[0].from)
+  kept = rest_of(whole, skips)
+  Trimmed { kept, original: whole }
+}
+
+fn rest_of(whole: Spectrum, skips: Skips) -> Spectrum {
+  claim is_rest_of(result, whole, skips)
 
   var wavelengths = List<Wavelength>(), values = List<Reflectance>(), at = 0
   wavelengths.reserve(whole.values.size)

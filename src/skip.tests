@@ -3,7 +3,7 @@ import ./model
 
 fn kept_by(ends: [(Wavelength, Wavelength)]) -> List<Wavelength> {
   whole = Spectrum([10, 20, 30, 40, 50], [1, 2, 3, 4, 5])
-  (leave_out(whole, Skips(ends.map(((from, to)) => Stretch { from, to }))) else whole).wavelengths
+  leave_out(whole, Skips(ends.map(((from, to)) => Stretch { from, to }))).kept.wavelengths
 }
 
 test "a stretch includes both its ends, and nothing beyond them" {
@@ -26,7 +26,7 @@ test "stretches may be in any order, overlap, or be inside one another" {
 test "what was noticed in reading the file is kept" {
   (is_rounded, omits_last) = (each(false, true), each(false, true))
   whole = Spectrum([10, 20], [1, 2], is_rounded, omits_last)
-  expect leave_out(whole, Skips([Stretch { from: 20, to: 30 }]))
+  expect leave_out(whole, Skips([Stretch { from: 20, to: 30 }])).kept
     == Spectrum([10], [1], is_rounded, omits_last)
 }
 
@@ -34,6 +34,7 @@ test "the readings that are left are the plain model's" (seed: u64) {
   var rng = random.new(seed)
   whole = model.any_case(edit rng, 1).spectrum
   stretches = model.any_stretches(edit rng, 1)
-  expect model.points_of(leave_out(whole, Skips(stretches)) else whole)
-    == model.unskipped(model.points_of(whole), stretches)
+  piece = leave_out(whole, Skips(stretches))
+  expect model.points_of(piece.kept) == model.unskipped(model.points_of(whole), stretches)
+  expect piece.whole() == whole
 }
