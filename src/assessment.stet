@@ -1,11 +1,12 @@
 // Everything that the report says about one position. The readings themselves aren't kept.
+import ./correction { Forecast }
 import ./curve
-import ./order { Band, Order }
+import ./job { Job }
+import ./order { Band }
 import ./shift { Search }
 import ./reader { Damage }
 import ./skip { Trimmed }
 import ./survey { Extremes, Survey, Tolerances }
-import ./units { Percentage, Wavelength }
 import ./verdict { Verdict }
 
 pub data BandResult {
@@ -15,12 +16,17 @@ pub data BandResult {
   blames_skip: Bool,  // whether the band only lacks readings because some were skipped
 }
 
-pub data Findings {
-  verdict: Verdict,
+pub data Figures {
   uncertainty: Size,
   bands: List<BandResult>,
   omits_last: Bool,  // whether the file's last reading was left out
-  shifts: Search?,   // only for a piece that fails
+}
+
+pub data Findings {
+  verdict: Verdict,
+  figures: Figures?,    // for a piece that passes, only if passes are listed
+  shifts: Search?,      // only for a piece that fails
+  forecast: Forecast?,  // only if advice was asked for
 }
 
 pub type Assessment = missing | damaged(Damage) | measured(Findings)
@@ -37,6 +43,13 @@ pub fn Assessment.verdict(self) -> Verdict {
 pub fn Assessment.shifts(self) -> Search? {
   if self is :measured(findings) { findings.shifts } else { none }
 }
+
+pub fn Assessment.forecast(self) -> Forecast? {
+  if self is :measured(findings) { findings.forecast } else { none }
+}
+
+// Whether the position has a section of its own below the map.
+pub fn Assessment.is_listed(self) -> Bool { self is not :measured(Findings { figures: none, .. }) }
 
 spec fn BandResult.is_for(self, piece: Trimmed, band: Band, allowed: Tolerances) -> Bool {
   opaque
@@ -66,51 +79,57 @@ fn assess_band(piece: Trimmed, band: Band, tolerances: Tolerances) -> BandResult
   }
 }
 
-// Works out the figures behind `outcome`, which is what `verdict.judge` said of the piece.
-pub fn assess(
-  piece: Trimmed,
-  outcome: Verdict,
-  order: Order,
-  uncertainty: Percentage,
-  max_shift: Wavelength,
-) -> Assessment {
-  spec allowed = verdict.tolerances_for(piece.kept, order, uncertainty)
-  proved require outcome == verdict.deserved(piece.kept, order, uncertainty)
+fn figures_of(piece: Trimmed, job: Job) -> Figures {
+  tolerances = verdict.tolerances_for(piece.kept, job.wanted, job.uncertainty)
+  Figures {
+    uncertainty: tolerances.uncertainty,
+    bands: job.wanted.bands.map(band => assess_band(piece, band, tolerances)),
+    omits_last: piece.kept.omits_last,
+  }
+}
 
-  // No shift changes the verdict.
-  claim result is :measured(found)
-    and found.verdict == verdict.deserved(piece.kept, order, uncertainty)
+pub fn assess(piece: Trimmed, job: Job) -> Findings {
+  spec allowed = verdict.tolerances_for(piece.kept, job.wanted, job.uncertainty)
 
-  // Each band has this piece's own figures and worst readings.
-  claim result is :measured(found)
-    and found.uncertainty == allowed.uncertainty
-    and found.omits_last == piece.kept.omits_last
-    and found.bands.size == order.bands.size
-    and every i, band in order.bands { found.bands[i].is_for(piece, band, allowed) }
+  // No shift or correction changes the verdict.
+  claim result.verdict == verdict.deserved(piece.kept, job.wanted, job.uncertainty)
+
+  // Each band has this piece's own figures and worst readings, unless it's a pass that isn't
+  // listed.
+  claim (result.figures is none) == (result.verdict is :passing and not job.lists_passes)
+  claim if result.figures is some(found) {
+    found.uncertainty == allowed.uncertainty
+      and found.omits_last == piece.kept.omits_last
+      and found.bands.size == job.wanted.bands.size
+      and every i, band in job.wanted.bands { found.bands[i].is_for(piece, band, allowed) }
+  }
 
   // Every failure gets a search, and the piece would pass with each shift that it offers.
-  claim (result.shifts() is not none) == (outcome is :failing)
-  claim if result.shifts() is some(search) {
+  claim (result.shifts is not none) == (result.verdict is :failing)
+  claim if result.shifts is some(search) {
     every distance: Int {
       if shift.is_step(distance) and shift.has_shift(search.passing, distance) {
-        every band in order.bands { verdict.passes_at(piece.kept, band, distance, allowed) }
+        every band in job.wanted.bands { verdict.passes_at(piece.kept, band, distance, allowed) }
       }
     }
   }
 
-  tolerances = verdict.tolerances_for(piece.kept, order, uncertainty)
-  bands = order.bands.map(band => assess_band(piece, band, tolerances))
-  shifts = if outcome is :failing {
-    shift.search(piece.kept, order, uncertainty, max_shift)
-  } else {
-    none
+  // If advice was asked for, the forecast comes from the same readings.
+  claim if job.reach is some(reach) {
+    result.forecast is some(known) and known.is_for(piece.kept, job.wanted, job.uncertainty, reach)
   }
 
-  :measured(Findings {
+  (readings, wanted, uncertainty) = (piece.kept, job.wanted, job.uncertainty)
+  outcome = verdict.judge(readings, wanted, uncertainty)
+  is_listed = outcome is not :passing or job.lists_passes
+  Findings {
     verdict: outcome,
-    uncertainty: tolerances.uncertainty,
-    bands,
-    omits_last: piece.kept.omits_last,
-    shifts,
-  })
+    figures: if is_listed { figures_of(piece, job) } else { none },
+    shifts: if outcome is :failing {
+      shift.search(readings, wanted, uncertainty, job.max_shift)
+    } else {
+      none
+    },
+    forecast: job.reach.map(reach => correction.forecast(readings, wanted, uncertainty, reach)),
+  }
 }

@@ -4,9 +4,10 @@ import io
 import system
 import tasks
 import ./correction { Reach }
+import ./job { Job }
 import ./order { Order }
 import ./output
-import ./positions { Job, check_positions }
+import ./positions { check_positions }
 import ./report { Entry }
 import ./run { Run }
 import ./run_folder { RunFolder, read_spectrum }
@@ -109,7 +110,6 @@ fn check(options: Options) -> Verdict {
 
   // Entries come from nowhere else, and the run's verdict is the worst of theirs.
   claim never uses report.entry except [positions.check_position]
-  claim never uses report.unlisted_pass except [positions.check_position]
   claim if succeeds {
     any check_positions(_, _, _) returned judged { result == worst_of(judged) }
   }

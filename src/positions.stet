@@ -2,25 +2,13 @@
 import cores
 import io
 import ./assessment
-import ./correction { Reach }
-import ./order { Order }
-import ./reader { Damage, DecimalMark }
+import ./job { Job }
+import ./reader { Damage }
 import ./report { Entry }
 import ./run { spectrum_name }
 import ./run_folder { RunFolder, read_spectrum }
-import ./skip { Skips }
-import ./units { Percentage, Wavelength }
+import ./skip
 import ./verdict
-
-pub data Job {
-  wanted: Order,
-  uncertainty: Percentage,
-  decimal_mark: DecimalMark,
-  skips: Skips,
-  max_shift: Wavelength,
-  lists_passes: Bool,
-  reach: Reach?,  // of the corrections to try, if advice was asked for
-}
 
 pub fn check_positions(folder: RunFolder, positions: [Str], job: Job) -> List<Entry> {
   claim if succeeds {
@@ -79,11 +67,6 @@ fn check_position(folder: RunFolder, name: Str, job: Job) -> Entry {
     return report.entry(name, :damaged(damage), job.max_shift)
   }
 
-  piece = skip.leave_out(whole, job.skips)
-  outcome = verdict.judge(piece.kept, job.wanted, job.uncertainty)
-  forecast =
-    job.reach.map(reach => correction.forecast(piece.kept, job.wanted, job.uncertainty, reach))
-  if outcome is :passing and not job.lists_passes { return report.unlisted_pass(name, forecast) }
-  found = assessment.assess(piece, outcome, job.wanted, job.uncertainty, job.max_shift)
-  report.entry(name, found, job.max_shift, forecast)
+  found = assessment.assess(skip.leave_out(whole, job.skips), job)
+  report.entry(name, :measured(found), job.max_shift)
 }

@@ -2,7 +2,7 @@
 import printf
 import unicode
 import ./advice { Advice }
-import ./assessment { Assessment, BandResult, Findings }
+import ./assessment { Assessment, BandResult, Figures, Findings }
 import ./correction { Forecast, Reach }
 import ./order { Limit, Order }
 import ./run { Run, position_is_listed, spectrum_name }
@@ -27,26 +27,30 @@ pub type Entry {
   pub readonly forecast: Forecast?,  // only if advice was asked for, and the spectrum could be read
 }
 
-pub fn unlisted_pass(name: Str, take forecast: Forecast?) -> Entry {
-  Entry { position: proof_only(name.bytes), verdict: :passing, shifts: none, text: "", forecast }
+pub fn entry(name: Str, found: Assessment, max_shift: Wavelength) -> Entry {
+  claim result.position == name.bytes and result.verdict == found.verdict()
+  claim result.shifts == found.shifts() and result.forecast == found.forecast()
+  claim if found.is_listed() {
+    result.text.starts_with("\n{name} {label(result.verdict)}\n")
+  } else {
+    result.text == ""
+  }
+
+  Entry {
+    position: proof_only(name.bytes),
+    verdict: found.verdict(),
+    shifts: found.shifts(),
+    text: if found.is_listed() { section(name, found, max_shift) } else { "" },
+    forecast: found.forecast(),
+  }
 }
 
-pub fn entry(
-  name: Str,
-  found: Assessment,
-  max_shift: Wavelength,
-  take forecast: Forecast? = none,
-) -> Entry {
-  claim result.position == name.bytes and result.verdict == found.verdict()
-  claim result.shifts == found.shifts()
-  claim result.text.starts_with("\n{name} {label(result.verdict)}\n")
-
+fn section(name: Str, found: Assessment, max_shift: Wavelength) -> Text {
   var text = "\n{name} {label(found.verdict())}\n"
   for line in details(spectrum_name(name), found).lines() { text.add("  {line}\n") }
-  shifts = found.shifts()
-  if shifts is some(search) { text.add("  {shift_line(search, max_shift)}\n") }
+  if found.shifts() is some(search) { text.add("  {shift_line(search, max_shift)}\n") }
   text.shrink_to_fit()
-  Entry { position: proof_only(name.bytes), verdict: found.verdict(), shifts, text, forecast }
+  text
 }
 
 // There's one entry for each of the run's positions, in order.
@@ -122,39 +126,40 @@ fn tally(verdicts: [Verdict]) -> Text {
 }
 
 fn details(file: Str, found: Assessment) -> Text {
-  claim if found is :measured(findings) {
-    result.starts_with(unicode.format_table(limit_rows(findings), []))
+  claim if found is :measured(Findings { figures: some(figures), .. }) {
+    result.starts_with(unicode.format_table(limit_rows(figures), []))
   }
 
   match found {
     :missing => "{file} is missing."
     :damaged(damage) => "{file}, line {damage.line_number}: {damage.fault.message}."
-    :measured(findings) => limits_table(findings) + remarks(file, findings)
+    :measured(findings) =>
+      findings.figures.map(figures => limits_table(figures) + remarks(file, figures)) else ""
   }
 }
 
-fn remarks(file: Str, findings: Findings) -> Text {
-  var text = findings.bands.filter_map(flaw_line).join("")
-  if findings.omits_last {
+fn remarks(file: Str, figures: Figures) -> Text {
+  var text = figures.bands.filter_map(flaw_line).join("")
+  if figures.omits_last {
     text.add("The last line of {file} was left out: it has no line ending, so it may be cut.\n")
   }
 
   text
 }
 
-fn limits_table(findings: Findings) -> Text { unicode.format_table(limit_rows(findings), []) }
+fn limits_table(figures: Figures) -> Text { unicode.format_table(limit_rows(figures), []) }
 
-fn limit_rows(findings: Findings) -> List<List<Text>> {
+fn limit_rows(figures: Figures) -> List<List<Text>> {
   // Under the heading, each limit has a row that's made from its own band's findings.
   claim result.size > 0
-    and result[1..] == findings.bands.flat_map(found => {
-      found.band.limits.map(limit => limit_row(found, limit, findings.uncertainty))
+    and result[1..] == figures.bands.flat_map(found => {
+      found.band.limits.map(limit => limit_row(found, limit, figures.uncertainty))
     })
 
   heading: List<Text> = ["band", "limit", "measured", "worst case", "verdict", "worst reading"]
   var rows: List<List<Text>> = [heading]
-  for found in findings.bands {
-    for limit in found.band.limits { rows.push(limit_row(found, limit, findings.uncertainty)) }
+  for found in figures.bands {
+    for limit in found.band.limits { rows.push(limit_row(found, limit, figures.uncertainty)) }
   }
 
   rows

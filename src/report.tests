@@ -1,15 +1,34 @@
 import random
+import ./job { Job }
 import ./model
 import ./scans
 import ./skip { Skips }
+import ./spectrum { Spectrum }
+import ./units { Percentage }
+
+fn assess(
+  readings: Spectrum,
+  wanted: Order,
+  uncertainty: Percentage,
+  max_shift: Wavelength,
+) -> Assessment {
+  job = Job {
+    wanted,
+    uncertainty,
+    decimal_mark: :point,
+    skips: Skips([]),
+    max_shift,
+    lists_passes: true,
+    reach: none,
+  }
+
+  :measured(assessment.assess(skip.leave_out(readings, job.skips), job))
+}
 
 fn details_of(limits: Str, readings: Str) -> Text {
   wanted = order.parse("max-gap 10\nband blue 400 420\n{limits}")
   piece = scans.parse(readings) catch damage { return details("A1.csv", :damaged(damage)) }
-
-  outcome = verdict.judge(piece, wanted, 20_000)
-  details("A1.csv", assessment.assess(skip.leave_out(piece, Skips([])), outcome, wanted, 20_000, 0))
-    .trim_end()
+  details("A1.csv", assess(piece, wanted, 20_000, 0)).trim_end()
 }
 
 test "each limit has its figures and its worst reading" {
@@ -92,14 +111,7 @@ test "moving a failed piece's readings as its report says would pass it" {
   var rng = random.new(1), tried = List<Int>()
   for _ in 0..400 {
     case = model.any_case(edit rng, 50)
-    outcome = verdict.judge(case.spectrum, case.order, case.uncertainty)
-    found = assessment.assess(
-      skip.leave_out(case.spectrum, Skips([])),
-      outcome,
-      case.order,
-      case.uncertainty,
-      2000,
-    )
+    found = assess(case.spectrum, case.order, case.uncertainty, 2000)
     for distance in shifts_offered(entry("A1", found, 2000).text) {
       moved = model.points_of(case.spectrum, distance)
       expect model.plain_verdict(moved, case.order, case.uncertainty) is :passing
