@@ -13,14 +13,14 @@ pub data Advice {
 
 fn passes_with(forecast: Forecast?, step: Int) -> Bool { verdict_at(forecast, step) is :passing }
 
-spec fn passes_at(forecasts: [Forecast?], step: Int) -> Int {
+spec fn number_passing(forecasts: [Forecast?], step: Int) -> Int {
   forecasts.count(forecast => verdict_at(forecast, step) is :passing)
 }
 
 // How many positions would pass at each step, from the thinnest.
 fn count_passes(forecasts: [Forecast?], reach: Reach) -> List<Int> {
   claim result.size == 2 * reach + 1
-  claim every step in -reach..reach + 1 { result[reach + step] == passes_at(forecasts, step) }
+  claim every step in -reach..reach + 1 { result[reach + step] == number_passing(forecasts, step) }
 
   List.filled_by(2 * reach + 1, at => {
     forecasts.count(forecast => passes_with(forecast, at - reach))
@@ -29,23 +29,24 @@ fn count_passes(forecasts: [Forecast?], reach: Reach) -> List<Int> {
 
 // There's one of `forecasts` for each position. Returns none if none of them passes at any step.
 pub fn advise(forecasts: [Forecast?], reach: Reach) -> Advice? {
-  claim (result is none) == every step in -reach..reach + 1 { passes_at(forecasts, step) == 0 }
+  claim (result is none) == every step in -reach..reach + 1 { number_passing(forecasts, step) == 0 }
 
   // No correction that's tried passes more positions than the advised one.
   claim if result is some(best) {
-    every step in -reach..reach + 1 { passes_at(forecasts, step) <= best.passes }
+    every step in -reach..reach + 1 { number_passing(forecasts, step) <= best.passes }
   }
 
   claim if result is some(best) {
     -reach <= best.range.low <= best.step <= best.range.high <= reach
       and every step in best.range.low..best.range.high + 1 {
-        passes_at(forecasts, step) == best.passes
+        number_passing(forecasts, step) == best.passes
       }
   }
 
   // Following the advice never loses more positions than it gains.
   claim if result is some(best) {
-    best.gains - best.losses == best.passes - passes_at(forecasts, 0) and best.losses <= best.gains
+    best.gains - best.losses == best.passes - number_passing(forecasts, 0)
+      and best.losses <= best.gains
   }
 
   // It only moves away from a thickness that's as good if some piece was seen to stop passing on
@@ -88,11 +89,12 @@ fn find_open_end(forecasts: [Forecast?], range: Bounds, middle: Int) -> Int? {
 
 // How many positions would start to pass at this step, and how many would stop.
 fn changes(forecasts: [Forecast?], step: Int) -> (Int, Int) {
-  claim result.0 - result.1 == passes_at(forecasts, step) - passes_at(forecasts, 0)
+  claim result.0 - result.1 == number_passing(forecasts, step) - number_passing(forecasts, 0)
 
   var gains = 0, losses = 0
   for at, forecast in forecasts {
-    invariant gains - losses == passes_at(forecasts[..at], step) - passes_at(forecasts[..at], 0)
+    invariant gains - losses
+      == number_passing(forecasts[..at], step) - number_passing(forecasts[..at], 0)
 
     (now, next) = (passes_with(forecast, 0), passes_with(forecast, step))
     if next and not now { gains += 1 }

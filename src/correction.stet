@@ -14,13 +14,21 @@ pub type Reach = Int where 1 <= it <= 500
 
 const full_thickness = 1000  // 100%, in steps
 
-// A verdict that tells the two kinds of RETEST apart. A piece gets the last of its bands' outlooks
-// in this order.
+// A verdict that tells the two kinds of RETEST apart.
 pub table Outlook | verdict: Verdict {
   passing         | :passing
   marginal        | :remeasure  // Every band is fully measured.
   unmeasured      | :remeasure
   failing         | :failing
+}
+
+table worse(a: Outlook, b: Outlook) -> Outlook {
+  :failing    | _           => :failing
+  _           | :failing    => :failing
+  :unmeasured | _           => :unmeasured
+  _           | :unmeasured => :unmeasured
+  :passing    | :passing    => :passing
+  _           | _           => :marginal
 }
 
 // These are the band's edges divided by 1 + step / 1000, and rounded outward.
@@ -43,7 +51,7 @@ pub spec fn is_divided(divided: Order, order: Order, step: Int) -> Bool {
 
 // Stretching a curve toward longer wavelengths is the same as dividing the band's edges. They're
 // rounded outward, and may end up beyond the longest wavelength that a Band can have.
-fn window_of(band: Band, step: Correction) -> Window {
+fn divided_window(band: Band, step: Correction) -> Window {
   claim are_divided_edges(result.from, result.to, band, step)
   claim every from: Int {
     every to: Int {
@@ -67,10 +75,16 @@ spec fn is_unmeasured(
 ) -> Bool {
   opaque
 
-  band.limits.size > 0 and not curve.is_fully_measured(spectrum, window_of(band, step), allowed)
+  band.limits.size > 0
+    and not curve.is_fully_measured(spectrum, divided_window(band, step), allowed)
 }
 
-fn judge_band(spectrum: Spectrum, band: Band, step: Correction, tolerances: Tolerances) -> Outlook {
+fn band_outlook(
+  spectrum: Spectrum,
+  band: Band,
+  step: Correction,
+  tolerances: Tolerances,
+) -> Outlook {
   claim every divided: Band {
     if divided.limits == band.limits and are_divided_edges(divided.from, divided.to, band, step) {
       (result is :passing) == verdict.passes_at(spectrum, divided, 0, tolerances)
@@ -81,9 +95,9 @@ fn judge_band(spectrum: Spectrum, band: Band, step: Correction, tolerances: Tole
   claim result is :failing
     or (result is :unmeasured) == is_unmeasured(spectrum, band, step, tolerances)
 
-  found = survey.measure(spectrum, window_of(band, step), tolerances)
+  found = survey.measure(spectrum, divided_window(band, step), tolerances)
   outcome = verdict.judge_limits(found, band.limits, tolerances.uncertainty)
-  prove outcome == verdict.judge_band(spectrum, window_of(band, step), band.limits, tolerances)
+  prove outcome == verdict.judge_band(spectrum, divided_window(band, step), band.limits, tolerances)
   match outcome {
     :passing => :passing
     :remeasure => if found.flaw is none { :marginal } else { :unmeasured }
@@ -91,7 +105,12 @@ fn judge_band(spectrum: Spectrum, band: Band, step: Correction, tolerances: Tole
   }
 }
 
-fn judge(spectrum: Spectrum, order: Order, uncertainty: Percentage, step: Correction) -> Outlook {
+fn piece_outlook(
+  spectrum: Spectrum,
+  order: Order,
+  uncertainty: Percentage,
+  step: Correction,
+) -> Outlook {
   spec allowed = verdict.tolerances_for(spectrum, order, uncertainty)
   claim every divided: Order {
     if is_divided(divided, order, step) {
@@ -111,8 +130,8 @@ fn judge(spectrum: Spectrum, order: Order, uncertainty: Percentage, step: Correc
   claim if result is :passing {
     every band in order.bands {
       every _ in band.limits {
-        curve.is_fully_measured(spectrum, window_of(band, step), allowed)
-          and window_of(band, step).to <= units.max_units
+        curve.is_fully_measured(spectrum, divided_window(band, step), allowed)
+          and divided_window(band, step).to <= units.max_units
       }
     }
   }
@@ -132,8 +151,7 @@ fn judge(spectrum: Spectrum, order: Order, uncertainty: Percentage, step: Correc
       and (overall is :unmeasured)
         == any i in 0..at { is_unmeasured(spectrum, order.bands[i], step, allowed) }
 
-    outlook = judge_band(spectrum, band, step, tolerances)
-    if Int(outlook) > Int(overall) { overall = outlook }
+    overall = worse(overall, band_outlook(spectrum, band, step, tolerances))
     if overall is :failing { break }
   }
 
@@ -142,8 +160,8 @@ fn judge(spectrum: Spectrum, order: Order, uncertainty: Percentage, step: Correc
 
 // From the lowest band edge that's tried to the highest.
 pub fn searched_window(order: Order, reach: Reach) -> Window {
-  lowest = order.bands.map(band => window_of(band, reach).from).min()
-  highest = order.bands.map(band => window_of(band, -reach).to).max()
+  lowest = order.bands.map(band => divided_window(band, reach).from).min()
+  highest = order.bands.map(band => divided_window(band, -reach).to).max()
   (some(from), some(to)) = (lowest, highest) else panic("an order has a band")
   Window { from, to }
 }
@@ -196,7 +214,10 @@ pub fn forecast(
   claim result.is_for(spectrum, order, uncertainty, reach)
 
   Forecast {
-    outlooks: List.filled_by(2 * reach + 1, at => judge(spectrum, order, uncertainty, at - reach)),
+    outlooks: List.filled_by(
+      2 * reach + 1,
+      at => piece_outlook(spectrum, order, uncertainty, at - reach),
+    ),
     is_short: not covers(spectrum, searched_window(order, reach)),
   }
 }

@@ -5,7 +5,7 @@ import ./scans
 import ./units { Wavelength }
 
 fn edges_of(from: Wavelength, to: Wavelength, step: Correction) -> (Int, Int) {
-  window = window_of(Band { name: "band", from, to, limits: [] }, step)
+  window = divided_window(Band { name: "band", from, to, limits: [] }, step)
   (window.from, window.to)
 }
 
