@@ -4,11 +4,15 @@ import ./reader
 import ./scans
 import ./units { Percentage }
 
-// Each digit is how many positions pass at a step, and the middle one is for step 0.
-fn range_for(digits: Str) -> (Int, Int) {
-  range = best_range(digits.bytes.map(digit => Int(digit) - '0'), digits.size / 2)
+// The middle one of `counts` is for step 0.
+fn best_of(counts: [Int]) -> (Int, Int) {
+  reach = counts.size / 2
+  range = best_range(ByStep(reach, step => counts[reach + step]))
   (range.low, range.high)
 }
+
+// Each digit is how many positions pass at a step.
+fn range_for(digits: Str) -> (Int, Int) { best_of(digits.bytes.map(digit => Int(digit) - '0')) }
 
 test range_for {
   "111111112" => (4, 4)    // The most passes come first,
@@ -22,18 +26,8 @@ test range_for {
 test "the range is the plain model's, for every pattern of 11 steps" {
   for pattern in 0..1 << 11 {
     counts = List.filled_by(11, at => 1 + (pattern >> at) % 2)
-    range = best_range(counts, 5)
-    expect (range.low, range.high) == advice_model.plain_range(counts)
+    expect best_of(counts) == advice_model.plain_range(counts)
   }
-}
-
-test "ranges have just the marked steps, and are as long as they can be" (marks: [Bool; 9]) {
-  ranges = ranges_where(marks, 4)
-  for at, is_marked in marks {
-    expect ranges.count(range => range.low <= at - 4 <= range.high) == Int(is_marked)
-  }
-
-  for i in 1..ranges.size { expect ranges[i - 1].high + 1 < ranges[i].low }
 }
 
 fn forecast_of(readings: Str, uncertainty: Percentage) -> Forecast? {
@@ -47,7 +41,7 @@ fn good_between(from: Int, to: Int) -> Forecast? {
 }
 
 fn advice_of(step: Int, low: Int, high: Int, passes: Int, gains: Int, losses: Int) -> Advice {
-  Advice { step, range: Bounds { low, high }, passes, gains, losses, open_end: none }
+  Advice { step, range: Range { low, high }, passes, gains, losses, open_end: none }
 }
 
 test "the advice is the middle of the range, rounded toward 0" {

@@ -2,6 +2,7 @@
 import ./curve
 import ./order { Band, Order }
 import ./spectrum { Spectrum }
+import ./steps { ByStep }
 import ./survey { Tolerances, Window }
 import ./units { Percentage }
 import ./verdict { Verdict }
@@ -175,7 +176,7 @@ fn covers(spectrum: Spectrum, window: Window) -> Bool {
 
 // All that the advice needs to know of a spectrum, so that its readings needn't be kept.
 pub type Forecast {
-  outlooks: List<Outlook>,      // at each step, from the thinnest
+  outlooks: ByStep<Outlook>,
   pub readonly is_short: Bool,  // whether the scan doesn't cover the search
 }
 
@@ -189,7 +190,7 @@ pub spec fn Forecast.is_for(
   reach: Reach,
 ) -> Bool {
   allowed = verdict.tolerances_for(spectrum, order, uncertainty)
-  @outlooks.size == 2 * reach + 1
+  @outlooks.reach == reach
     and verdict_at(self, 0) == verdict.deserved(spectrum, order, uncertainty)
     and (every step in -reach..reach + 1 {
       (outlook_at(self, step) is :unmeasured)
@@ -214,10 +215,7 @@ pub fn forecast(
   claim result.is_for(spectrum, order, uncertainty, reach)
 
   Forecast {
-    outlooks: List.filled_by(
-      2 * reach + 1,
-      at => piece_outlook(spectrum, order, uncertainty, at - reach),
-    ),
+    outlooks: ByStep(reach, step => piece_outlook(spectrum, order, uncertainty, step)),
     is_short: not covers(spectrum, searched_window(order, reach)),
   }
 }
@@ -225,7 +223,7 @@ pub fn forecast(
 // The step has to be one that was tried. A missing or damaged spectrum has no forecast.
 pub fn outlook_at(forecast: Forecast?, step: Int) -> Outlook {
   known = forecast else return :unmeasured
-  known.outlooks[known.outlooks.size / 2 + step]
+  known.outlooks.at(step)
 }
 
 pub fn verdict_at(forecast: Forecast?, step: Int) -> Verdict {

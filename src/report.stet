@@ -7,6 +7,7 @@ import ./correction { Forecast, Reach }
 import ./order { Limit, Order }
 import ./run { Run, position_is_listed, spectrum_name }
 import ./shift { Search }
+import ./steps { Range }
 import ./survey { Bounds, Extremes, Flaw, Reading }
 import ./units { Wavelength, nm, percent, tenths }
 import ./verdict { Verdict }
@@ -335,7 +336,7 @@ fn forecast_row(name: Str, found: Entry, step: Int, reach: Reach) -> List<Text> 
   ]
 }
 
-fn range_text(range: Bounds) -> Text {
+fn range_text(range: Range) -> Text {
   if range.low == range.high { return step_text(range.low) }
   "{step_text(range.low)} to {step_text(range.high)}"
 }
