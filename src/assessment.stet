@@ -6,6 +6,7 @@ import ./order { Band }
 import ./shift { Search }
 import ./reader { Damage }
 import ./skip { Trimmed }
+import ./steps
 import ./survey { Extremes, Survey, Tolerances }
 import ./verdict { Verdict }
 
@@ -107,9 +108,11 @@ pub fn assess(piece: Trimmed, job: Job) -> Findings {
   // Every failure gets a search, and the piece would pass with each shift that it offers.
   claim (result.shifts is not none) == (result.verdict is :failing)
   claim if result.shifts is some(search) {
-    every distance: Int {
-      if shift.is_step(distance) and shift.has_shift(search.passing, distance) {
-        every band in job.wanted.bands { verdict.passes_at(piece.kept, band, distance, allowed) }
+    every step: Int {
+      if steps.has_step(search.passing, step) {
+        every band in job.wanted.bands {
+          verdict.passes_at(piece.kept, band, step * shift.step_size, allowed)
+        }
       }
     }
   }

@@ -243,8 +243,8 @@ fn flaw_text(flaw: Flaw) -> Text {
 }
 
 fn shift_summary(searches: [Search], max_shift: Wavelength) -> Text {
-  if shift.nearest_run(shift.common(searches)) is some(shifts) {
-    return "One shift explains every failure: each would pass if moved {movement(shifts)}."
+  if steps.nearest(shift.common(searches)) is some(range) {
+    return "One shift explains every failure: each would pass if moved {movement(range)}."
   }
 
   explained = searches.count(search => not search.passing.is_empty())
@@ -259,8 +259,8 @@ fn shift_summary(searches: [Search], max_shift: Wavelength) -> Text {
 }
 
 fn shift_line(search: Search, max_shift: Wavelength) -> Text {
-  if shift.nearest_run(search.passing) is some(shifts) {
-    "A shift explains it: it would pass if moved {movement(shifts)}."
+  if steps.nearest(search.passing) is some(range) {
+    "A shift explains it: it would pass if moved {movement(range)}."
   } else if search.is_unclear {
     "A shift can't be ruled out: none up to {nm(max_shift)} nm passes, but some don't clearly fail."
   } else {
@@ -269,7 +269,8 @@ fn shift_line(search: Search, max_shift: Wavelength) -> Text {
 }
 
 // The shifts are all on one side of zero, since the piece fails as it is.
-fn movement(shifts: Bounds) -> Text {
+fn movement(range: Range) -> Text {
+  shifts = shift.distances(range)
   (least, most, side) = if shifts.low > 0 {
     (shifts.low, shifts.high, "longer")
   } else {

@@ -71,17 +71,18 @@ test "the report says why to measure again" {
   expect details("A1.csv", :missing) == "A1.csv is missing."
 }
 
+// The ends are in steps of 0.1 nm.
 fn explained_by(low: Int, high: Int) -> Search {
-  Search { passing: [Bounds { low, high }], is_unclear: false }
+  Search { passing: [Range { low, high }], is_unclear: false }
 }
 
 const unclear = Search { passing: [], is_unclear: true }
 const ruled_out = Search { passing: [], is_unclear: false }
 
 test "each failure says whether a shift explains it" {
-  expect shift_line(explained_by(-700, -500), 5000)
+  expect shift_line(explained_by(-7, -5), 5000)
     == "A shift explains it: it would pass if moved 0.5 to 0.7 nm toward shorter wavelengths."
-  expect shift_line(explained_by(1200, 1200), 5000)
+  expect shift_line(explained_by(12, 12), 5000)
     == "A shift explains it: it would pass if moved 1.2 nm toward longer wavelengths."
   expect shift_line(unclear, 5000)
     == "A shift can't be ruled out: none up to 5 nm passes, but some don't clearly fail."
@@ -89,11 +90,11 @@ test "each failure says whether a shift explains it" {
 }
 
 test "the summary says whether one shift explains the whole run" {
-  expect shift_summary([explained_by(100, 200), explained_by(200, 300)], 5000)
+  expect shift_summary([explained_by(1, 2), explained_by(2, 3)], 5000)
     == "One shift explains every failure: each would pass if moved 0.2 nm toward longer wavelengths."
-  expect shift_summary([explained_by(100, 100), explained_by(-100, -100)], 5000)
+  expect shift_summary([explained_by(1, 1), explained_by(-1, -1)], 5000)
     == "A shift explains each failure, but no one shift suits all."
-  expect shift_summary([explained_by(100, 100), unclear, ruled_out], 5000)
+  expect shift_summary([explained_by(1, 1), unclear, ruled_out], 5000)
     == "A shift of up to 5 nm explains 1 of 3 failures, and can't be ruled out for 1."
   expect shift_summary([ruled_out], 5000) == "A shift of up to 5 nm explains 0 of 1 failure."
 }

@@ -2,26 +2,18 @@
 // out a little too thick or too thin. A positive shift moves the curve to longer wavelengths.
 import ./order { Band, Order }
 import ./spectrum { Spectrum }
+import ./steps { Range, has_step, is_within, stay_within }
 import ./survey { Bounds, Tolerances }
 import ./sweep
 import ./units { Percentage, Wavelength, max_units }
-import ./verdict { fails_at, passes_at }
+import ./verdict { Verdict, fails_at, passes_at }
 
-pub const step = 100  // 0.1 nm
+pub const step_size = 100  // 0.1 nm
+const max_steps = max_units / step_size
 
 pub data Search {
-  passing: List<Bounds>,  // the unbroken runs of shifts with which the piece would pass, in order
-  is_unclear: Bool,       // whether none passes, but some shift would need another measurement
-}
-
-pub spec fn has_shift(runs: [Bounds], shift: Int) -> Bool {
-  any run in runs { run.low <= shift <= run.high }
-}
-
-pub spec fn is_step(shift: Int) -> Bool { shift % step == 0 and -max_units <= shift <= max_units }
-
-pub spec fn is_run(run: Bounds) -> Bool {
-  is_step(run.low) and is_step(run.high) and run.low <= run.high
+  passing: List<Range>,  // the steps with which the piece would pass, in order
+  is_unclear: Bool,      // whether none passes, but some shift would need another measurement
 }
 
 // Accounts for every step, since a curve with ripples can pass at one shift and fail on both sides
@@ -35,52 +27,47 @@ pub fn search(
   spec allowed = verdict.tolerances_for(spectrum, order, uncertainty)
 
   // The piece would pass with each shift that's found.
-  claim every run in result.passing {
-    every index in run.low / step..run.high / step + 1 {
-      -max_shift <= index * step <= max_shift
-        and verdict.judge(spectrum, order, uncertainty, index * step) is :passing
+  claim every range in result.passing {
+    every step in range.low..range.high + 1 {
+      -max_shift <= step * step_size <= max_shift
+        and verdict.judge(spectrum, order, uncertainty, step * step_size) is :passing
     }
   }
 
   // None is missed, either.
-  claim every run in result.passing { is_run(run) }
-  claim every shift: Int {
-    if is_step(shift) {
-      has_shift(result.passing, shift)
-        == (-max_shift <= shift <= max_shift
-          and every band in order.bands { passes_at(spectrum, band, shift, allowed) })
-    }
+  claim every step: Int {
+    has_step(result.passing, step)
+      == (-max_shift <= step * step_size <= max_shift
+        and every band in order.bands { passes_at(spectrum, band, step * step_size, allowed) })
   }
 
   // A shift is only ruled out if the piece would fail with each one.
   claim if result.passing.is_empty() and not result.is_unclear {
-    every shift in -Int(max_shift)..max_shift + 1 {
-      if is_step(shift) {
-        any band in order.bands { fails_at(spectrum, band, shift, allowed) }
+    every step: Int {
+      if -max_shift <= step * step_size <= max_shift {
+        any band in order.bands { fails_at(spectrum, band, step * step_size, allowed) }
       }
     }
   }
 
   tolerances = verdict.tolerances_for(spectrum, order, uncertainty)
-  furthest = Int(max_shift) / step * step
-  all_shifts = Bounds { low: -furthest, high: furthest }
+  reach = Int(max_shift) / step_size
+  all_steps = Range { low: -reach, high: reach }
 
   bands = hardest_first(spectrum, order.bands, tolerances)
-  var passing: List<Bounds> = [all_shifts]
+  var passing: List<Range> = [all_steps]
   for at, band in bands {
-    invariant every run in passing { is_run(run) }
-    invariant every shift: Int {
-      if is_step(shift) {
-        has_shift(passing, shift)
-          == (-furthest <= shift <= furthest
-            and every i in 0..at { passes_at(spectrum, bands[i], shift, tolerances) })
-      }
+    invariant stay_within(passing, max_steps)
+    invariant every step: Int {
+      has_step(passing, step)
+        == (-reach <= step <= reach
+          and every i in 0..at { passes_at(spectrum, bands[i], step * step_size, tolerances) })
     }
 
     passing = keep_passing(spectrum, band, passing, tolerances)
   }
 
-  is_unclear = passing.is_empty() and not fails_throughout(spectrum, bands, all_shifts, tolerances)
+  is_unclear = passing.is_empty() and not fails_throughout(spectrum, bands, all_steps, tolerances)
   Search { passing, is_unclear }
 }
 
@@ -103,123 +90,96 @@ fn hardest_first(spectrum: Spectrum, bands: [Band], tolerances: Tolerances) -> L
   sorted
 }
 
-// The parts of `runs` with which the band would pass.
+// The parts of `ranges` with which the band would pass.
 fn keep_passing(
   spectrum: Spectrum,
   band: Band,
-  runs: [Bounds],
+  ranges: [Range],
   tolerances: Tolerances,
-) -> List<Bounds> {
-  proved require every run in runs { is_run(run) }
-  claim every run in result { is_run(run) }
-  claim every shift: Int {
-    if is_step(shift) {
-      has_shift(result, shift)
-        == (has_shift(runs, shift) and passes_at(spectrum, band, shift, tolerances))
-    }
+) -> List<Range> {
+  proved require stay_within(ranges, max_steps)
+  claim stay_within(result, max_steps)
+  claim every step: Int {
+    has_step(result, step)
+      == (has_step(ranges, step) and passes_at(spectrum, band, step * step_size, tolerances))
   }
 
-  var kept = List<Bounds>()
-  for shifts in runs { add_passing(spectrum, band, shifts, tolerances, edit kept) }
+  var kept = List<Range>()
+  for range in ranges { add_passing(spectrum, band, range, tolerances, edit kept) }
   kept
 }
 
-fn judge_at(spectrum: Spectrum, band: Band, shift: Int, tolerances: Tolerances) -> verdict.Verdict {
-  proved require -max_units <= shift <= max_units
-  claim (result is :passing) == passes_at(spectrum, band, shift, tolerances)
-  claim (result is :failing) == fails_at(spectrum, band, shift, tolerances)
+fn judge_at(spectrum: Spectrum, band: Band, step: Int, tolerances: Tolerances) -> Verdict {
+  proved require -max_steps <= step <= max_steps
+  claim (result is :passing) == passes_at(spectrum, band, step * step_size, tolerances)
+  claim (result is :failing) == fails_at(spectrum, band, step * step_size, tolerances)
 
-  verdict.judge_band(spectrum, verdict.window_of(band, shift), band.limits, tolerances)
+  verdict.judge_band(spectrum, verdict.window_of(band, step * step_size), band.limits, tolerances)
+}
+
+// The least and the most that these steps move a curve.
+pub fn distances(range: Range) -> Bounds {
+  Bounds { low: range.low * step_size, high: range.high * step_size }
 }
 
 // A sweep costs as much as judging two shifts and may settle nothing, so a few are judged singly.
-fn is_short(shifts: Bounds) -> Bool { shifts.high - shifts.low < 4 * step }
+fn is_short(range: Range) -> Bool { range.high - range.low < 4 }
 
-fn halves(shifts: Bounds) -> [Bounds; 2] {
-  proved require is_run(shifts), shifts.low < shifts.high
-  claim is_run(result[0]) and is_run(result[1]) and result[0].high + step == result[1].low
-  claim result[0].low == shifts.low and result[1].high == shifts.high
-
-  middle = shifts.low + (shifts.high - shifts.low) / (2 * step) * step
-  [Bounds { ..shifts, high: middle }, Bounds { ..shifts, low: middle + step }]
-}
-
-// Adds those of `shifts` with which the band would pass.
+// Adds the steps of `range` with which the band would pass.
 fn add_passing(
   spectrum: Spectrum,
   band: Band,
-  shifts: Bounds,
+  range: Range,
   tolerances: Tolerances,
-  edit runs: List<Bounds>,
+  edit passing: List<Range>,
 ) {
-  proved require is_run(shifts), every run in runs { is_run(run) }
-  claim every run in runs { is_run(run) }
-  claim every other: Int {
-    if is_step(other) {
-      has_shift(runs, other)
-        == (has_shift(old runs, other)
-          or shifts.low <= other <= shifts.high and passes_at(spectrum, band, other, tolerances))
-    }
+  proved require -max_steps <= range.low, range.high <= max_steps, stay_within(passing, max_steps)
+  claim stay_within(passing, max_steps)
+  claim every step: Int {
+    has_step(passing, step)
+      == (has_step(old passing, step)
+        or range.low <= step <= range.high
+          and passes_at(spectrum, band, step * step_size, tolerances))
   }
 
-  if is_short(shifts) {
-    for shift in shifts.low..=shifts.high by step {
-      if judge_at(spectrum, band, shift, tolerances) is :passing {
-        add_run(edit runs, Bounds { low: shift, high: shift })
+  if is_short(range) {
+    for step in range.low..range.high + 1 {
+      if judge_at(spectrum, band, step, tolerances) is :passing {
+        steps.add(edit passing, Range { low: step, high: step })
       }
     }
 
     return
   }
 
-  swept = sweep.measure(spectrum, band, shifts, tolerances)
+  swept = sweep.measure(spectrum, band, distances(range), tolerances)
   if swept.always_passes(band.limits) {
-    add_run(edit runs, shifts)
+    steps.add(edit passing, range)
   } else if not swept.never_passes(band.limits) {
-    for half in halves(shifts) { add_passing(spectrum, band, half, tolerances, edit runs) }
-  }
-}
-
-fn add_run(edit runs: List<Bounds>, shifts: Bounds) {
-  proved require is_run(shifts), every run in runs { is_run(run) }
-  claim every run in runs { is_run(run) }
-  claim every shift: Int {
-    if is_step(shift) {
-      has_shift(runs, shift) == (has_shift(old runs, shift) or shifts.low <= shift <= shifts.high)
-    }
-  }
-
-  if edit runs.last() is some(last) and last.high + step == shifts.low {
-    last.high = shifts.high
-  } else {
-    runs.push(shifts)
+    for half in range.halves() { add_passing(spectrum, band, half, tolerances, edit passing) }
   }
 }
 
 fn fails_throughout(
   spectrum: Spectrum,
   bands: [read Band],
-  shifts: Bounds,
+  range: Range,
   tolerances: Tolerances,
 ) -> Bool {
-  proved require is_run(shifts)
+  proved require -max_steps <= range.low, range.high <= max_steps
   claim if result {
-    every other in shifts.low..shifts.high + 1 {
-      if is_step(other) {
-        any band in bands { fails_at(spectrum, band, other, tolerances) }
-      }
+    every step in range.low..range.high + 1 {
+      any band in bands { fails_at(spectrum, band, step * step_size, tolerances) }
     }
   }
 
-  if is_short(shifts) {
-    for shift in shifts.low..=shifts.high by step {
-      invariant is_step(shift) and every other in shifts.low..shift {
-        if is_step(other) {
-          any band in bands { fails_at(spectrum, band, other, tolerances) }
-        }
+  if is_short(range) {
+    for step in range.low..range.high + 1 {
+      invariant every earlier in range.low..step {
+        any band in bands { fails_at(spectrum, band, earlier * step_size, tolerances) }
       }
 
-      if not bands.any(band => judge_at(spectrum, band, shift, tolerances) is :failing) {
+      if not bands.any(band => judge_at(spectrum, band, step, tolerances) is :failing) {
         return false
       }
     }
@@ -227,43 +187,19 @@ fn fails_throughout(
     return true
   }
 
+  shifts = distances(range)
   bands.any(band => sweep.measure(spectrum, band, shifts, tolerances).always_fails(band.limits))
-    or halves(shifts).all(half => fails_throughout(spectrum, bands, half, tolerances))
+    or range.halves().all(half => fails_throughout(spectrum, bands, half, tolerances))
 }
 
-// The run that has the smallest shift. A tie goes to shorter wavelengths.
-pub fn nearest_run(runs: [Bounds]) -> Bounds? {
-  claim if result is some(run) { runs.has(run) } else { runs.is_empty() }
-
-  runs.min_by(run => max(run.low, -run.high))
-}
-
-pub spec fn is_within(part: Bounds, runs: [Bounds]) -> Bool {
-  any run in runs { run.low <= part.low and part.high <= run.high }
-}
-
-// The shifts with which all of these pieces would pass.
-pub fn common(searches: [Search]) -> List<Bounds> {
-  claim every run in result {
-    every found in searches { is_within(run, found.passing) }
+// The steps with which all of these pieces would pass.
+pub fn common(searches: [Search]) -> List<Range> {
+  claim every range in result {
+    every found in searches { is_within(range, found.passing) }
   }
 
   first = searches.first() else return []
-  var runs = copy first.passing
-  for other in searches[1..] { runs = overlap(runs, other.passing) }
-  runs
-}
-
-fn overlap(these: [Bounds], those: [Bounds]) -> List<Bounds> {
-  claim every run in result { is_within(run, these) and is_within(run, those) }
-
-  var both = List<Bounds>(), i = 0, j = 0
-  while i < these.size and j < those.size {
-    (this, that) = (these[i], those[j])
-    shared = Bounds { low: max(this.low, that.low), high: min(this.high, that.high) }
-    if shared.low <= shared.high { both.push(shared) }
-    if this.high < that.high { i += 1 } else { j += 1 }
-  }
-
-  both
+  var ranges = copy first.passing
+  for other in searches[1..] { ranges = steps.overlap(ranges, other.passing) }
+  ranges
 }

@@ -13,13 +13,13 @@ fn search_valley(bottom_nm: Int, floor: Int, max_shift: Wavelength) -> Search {
 }
 
 test "a curve in the wrong place is moved back" {
-  expect nearest_run(search_valley(508, 0, 20_000).passing) == Bounds { low: -10_000, high: -6000 }
-  expect nearest_run(search_valley(492, 0, 20_000).passing) == Bounds { low: 6000, high: 10_000 }
+  expect steps.nearest(search_valley(508, 0, 20_000).passing) == Range { low: -100, high: -60 }
+  expect steps.nearest(search_valley(492, 0, 20_000).passing) == Range { low: 60, high: 100 }
 }
 
 test "the search reaches its limit and no further" {
-  expect search_valley(508, 0, 6000).passing == runs_of([-6000])
-  expect search_valley(492, 0, 6000).passing == runs_of([6000])
+  expect search_valley(508, 0, 6000).passing == ranges_of([-60])
+  expect search_valley(492, 0, 6000).passing == ranges_of([60])
   expect search_valley(492, 0, 5999) == Search { passing: [], is_unclear: true }
 }
 
@@ -33,51 +33,53 @@ test "a shift can't explain a failure by moving it where nothing was measured" {
     == Search { passing: [], is_unclear: true }
 }
 
-fn runs_of(shifts: [Int]) -> List<Bounds> {
-  firsts = shifts.filter(shift => not shifts.has(shift - 100))
-  lasts = shifts.filter(shift => not shifts.has(shift + 100))
-  List.filled_by(firsts.size, i => Bounds { low: firsts[i], high: lasts[i] })
+// The shifts are in steps of 0.1 nm.
+fn ranges_of(shifts: [Int]) -> List<Range> {
+  firsts = shifts.filter(shift => not shifts.has(shift - 1))
+  lasts = shifts.filter(shift => not shifts.has(shift + 1))
+  List.filled_by(firsts.size, i => Range { low: firsts[i], high: lasts[i] })
 }
 
-fn nearest_of(shifts: [Int]) -> Bounds? { nearest_run(runs_of(shifts)) }
+fn nearest_of(shifts: [Int]) -> Range? { steps.nearest(ranges_of(shifts)) }
 
 test nearest_of {
-  []                               => none
-  [-900, -800, 300, 400, 500, 700] => Bounds { low: 300, high: 500 }
-  [-600, -400, -300, 300]          => Bounds { low: -400, high: -300 }
+  []                   => none
+  [-9, -8, 3, 4, 5, 7] => Range { low: 3, high: 5 }
+  [-6, -4, -3, 3]      => Range { low: -4, high: -3 }
 }
 
-fn search_with(shifts: [Int]) -> Search { Search { passing: runs_of(shifts), is_unclear: false } }
+fn search_with(shifts: [Int]) -> Search { Search { passing: ranges_of(shifts), is_unclear: false } }
 
 test "a common shift has to suit every piece" {
-  a = search_with([100, 200, 300])
-  expect common([a, search_with([200, 300]), search_with([100, 200])]) == runs_of([200])
+  a = search_with([1, 2, 3])
+  expect common([a, search_with([2, 3]), search_with([1, 2])]) == ranges_of([2])
   expect common([a, search_with([])]).is_empty()
 }
 
 test "the common shifts are those that are in both searches" (a: u16, b: u16) {
-  expect common([search_with(shifts_in(a)), search_with(shifts_in(b))]) == runs_of(shifts_in(a & b))
+  expect common([search_with(shifts_in(a)), search_with(shifts_in(b))])
+    == ranges_of(shifts_in(a & b))
 }
 
 fn shifts_in(mask: u16) -> List<Int> {
-  List.filled_by(16, bit => bit).filter(bit => (mask >> bit) % 2 == 1).map(bit => (bit - 8) * 100)
+  List.filled_by(16, bit => bit).filter(bit => (mask >> bit) % 2 == 1).map(bit => bit - 8)
 }
 
 // The plain version, which asks for the verdict at every step.
-fn plain_search(max_shift: Int, verdict_at: fn(Int) -> verdict.Verdict) -> Search {
+fn plain_search(max_shift: Int, verdict_at: fn(Int) -> Verdict) -> Search {
   var passing = List<Int>(), has_undecided = false
   for index in -max_shift / 100..=max_shift / 100 {
     found = verdict_at(index * 100)
-    if found is :passing { passing.push(index * 100) }
+    if found is :passing { passing.push(index) }
     if found is :remeasure { has_undecided = true }
   }
 
-  Search { passing: runs_of(passing), is_unclear: passing.is_empty() and has_undecided }
+  Search { passing: ranges_of(passing), is_unclear: passing.is_empty() and has_undecided }
 }
 
 test "the search agrees with moving the readings in the plain model" (seed: u64) {
   var rng = random.new(seed)
-  case = model.any_case(edit rng, step / 2)
+  case = model.any_case(edit rng, step_size / 2)
   expect search(case.spectrum, case.order, case.uncertainty, 850) == plain_search(850, shift => {
     model.plain_verdict(model.points_of(case.spectrum, shift), case.order, case.uncertainty)
   })
@@ -96,5 +98,5 @@ test "the search agrees with judging every step, however far apart the readings 
 }
 
 test "the longest search is quick" {
-  expect search_valley(508, 0, 1_000_000_000).passing == [Bounds { low: -10_000, high: -6000 }]
+  expect search_valley(508, 0, 1_000_000_000).passing == [Range { low: -100, high: -60 }]
 }

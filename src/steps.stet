@@ -5,6 +5,14 @@ pub data Range { low: Int, high: Int } where low <= high
 
 pub fn Range.has(self, step: Int) -> Bool { @low <= step <= @high }
 
+pub fn Range.halves(self) -> [Range; 2] {
+  proved require @low < @high
+  claim result[0].low == @low and result[0].high + 1 == result[1].low and result[1].high == @high
+
+  middle = @low + (@high - @low) / 2
+  [Range { low: @low, high: middle }, Range { low: middle + 1, high: @high }]
+}
+
 pub spec fn has_step(ranges: [Range], step: Int) -> Bool {
   any range in ranges { range.low <= step <= range.high }
 }
@@ -47,6 +55,32 @@ pub inline fn ranges_where(reach: Size, is_wanted: pure fn(Int) -> Bool) -> List
   }
 
   ranges
+}
+
+// The range that comes nearest to 0. In a tie, the earlier one.
+pub fn nearest(ranges: [Range]) -> Range? {
+  claim if result is some(range) { ranges.has(range) } else { ranges.is_empty() }
+
+  ranges.min_by(range => max(range.low, -range.high))
+}
+
+pub spec fn is_within(part: Range, ranges: [Range]) -> Bool {
+  any range in ranges { range.low <= part.low and part.high <= range.high }
+}
+
+// The steps that are in both lists, which are in rising order.
+pub fn overlap(these: [Range], those: [Range]) -> List<Range> {
+  claim every range in result { is_within(range, these) and is_within(range, those) }
+
+  var both = List<Range>(), i = 0, j = 0
+  while i < these.size and j < those.size {
+    (this, that) = (these[i], those[j])
+    (low, high) = (max(this.low, that.low), min(this.high, that.high))
+    if low <= high { both.push(Range { low, high }) }
+    if this.high < that.high { i += 1 } else { j += 1 }
+  }
+
+  both
 }
 
 // A value for each step from -reach to reach.
