@@ -6,9 +6,9 @@ import masks
 import ./batch
 import ./notation { Readings }
 import ./proofs/columns as digit_columns { Model }
-import ./proofs/rows { adds }
+import ./proofs/records { adds }
 import ./proofs/shape { Numeral, Shape }
-import ./row { Row }
+import ./record { Record }
 import ./units { Places, Reflectance, Wavelength }
 
 pub const max_width = 32  // bytes in a line
@@ -53,7 +53,7 @@ spec fn is_source(source: Int, most: [u8; 16], column: Int) -> Bool {
 const numeral = ascii_set("0123456789.")
 const unsupported = ascii_set("-eE")
 
-// `line` has to be one that `row.read_first` took. Returns none if it's too long, or a number is
+// `line` has to be one that `record.read_first` took. Returns none if it's too long, or a number is
 // negative, has an exponent, needs rounding or has more than 8 digits in its units.
 fn of_line(line: [u8], shape: ProofOnly<Shape>) -> Layout? {
   proved require shape.fits(line), shape.size == line.size
@@ -195,7 +195,7 @@ pub type Layouts { slots: List<Layout?> } where slots.size == slot_count
 
 pub fn Layouts.new() -> Layouts { Layouts { slots: List.filled(slot_count, none) } }
 
-// `line` has to be one that `row.read_first` took.
+// `line` has to be one that `record.read_first` took.
 pub fn Layouts.learn(edit self, line: [u8], shape: ProofOnly<Shape>) {
   proved require shape.fits(line), shape.size == line.size
 
@@ -232,10 +232,10 @@ pub fn Layouts.read(
     spec earlier = Readings { wavelengths, values }
     count = layout.read_batches(text[done.bytes..], edit wavelengths, edit values)
     spec then = Readings { wavelengths, values }
-    proof rows.rest_joins(text, done.bytes, count * layout.width, was, earlier, then)
+    proof records.rest_joins(text, done.bytes, count * layout.width, was, earlier, then)
     done.bytes += count * layout.width
     ragged = @read_ragged(text[done.bytes..], edit wavelengths, edit values)
-    proof rows.rest_joins(text, done.bytes, ragged.bytes, was, then, Readings {
+    proof records.rest_joins(text, done.bytes, ragged.bytes, was, then, Readings {
       wavelengths,
       values,
     })
@@ -338,7 +338,7 @@ inline fn push_lines(
   claim values.size == old values.size + count
 
   batch.push(digits, edit wavelengths, edit values)
-  proof rows.adds_lines(origin.text, starts, count, was, Readings { wavelengths, values })
+  proof records.adds_lines(origin.text, starts, count, was, Readings { wavelengths, values })
   unused = batch.size - count
   wavelengths.truncate(wavelengths.size - unused)
   values.truncate(values.size - unused)
@@ -457,7 +457,7 @@ inline fn read_all(
       edit values,
       proof_only(Origin { text, starts }),
     )
-    proof rows.additions_join(text, 0, at, at + batch.size * width, was, then, Readings {
+    proof records.additions_join(text, 0, at, at + batch.size * width, was, then, Readings {
       wavelengths,
       values,
     })

@@ -1,18 +1,18 @@
 import random
-import ./row { Row }
+import ./record { Record }
 import ./samples
 
 fn layout_of(line: [u8]) -> Layout? {
-  found = row.read_first(line) else return none
+  found = record.read_first(line) else return none
   of_line(line, found.shape)
 }
 
-// The rows that vectors read from `text`, once they've been shown `model`.
-fn rows_like(model: [u8], text: [u8]) -> List<Row> {
+// The records that vectors read from `text`, once they've been shown `model`.
+fn records_like(model: [u8], text: [u8]) -> List<Record> {
   known = layout_of(model) else return []
   var wavelengths = List<Wavelength>(), values = List<Reflectance>()
   count = known.read_batches(concat([text, "#".repeat(max_width)]), edit wavelengths, edit values)
-  List.filled_by(count, i => Row {
+  List.filled_by(count, i => Record {
     wavelength: wavelengths[i],
     value: values[i],
     is_rounded: false,
@@ -27,18 +27,18 @@ test "ordinary lines are read with vectors" {
     "532.1040;+.18730000,\n",
     "       532.104\t       0.187300\r\n",
   )
-  expected = Row { wavelength: 532_104, value: 187_300, is_rounded: false }
-  expect rows_like(line, line.repeat(2 * batch.size)) == List.filled(2 * batch.size, expected)
+  expected = Record { wavelength: 532_104, value: 187_300, is_rounded: false }
+  expect records_like(line, line.repeat(2 * batch.size)) == List.filled(2 * batch.size, expected)
 }
 
 test "every digit counts for its own place" {
-  expect rows_like("00000.000,00.000000\n", "12345.678,98.765432\n".repeat(batch.size))[0]
-    == Row { wavelength: 12_345_678, value: 98_765_432, is_rounded: false }
+  expect records_like("00000.000,00.000000\n", "12345.678,98.765432\n".repeat(batch.size))[0]
+    == Record { wavelength: 12_345_678, value: 98_765_432, is_rounded: false }
 }
 
 test "a line that vectors can't read has no layout" {
   line = each("400,-1", "4e2,1", "400,100", "100000,1", "400.0001,1", "400,0.1234567")
-  expect row.read_first("{line}\n") is not none
+  expect record.read_first("{line}\n") is not none
   expect layout_of("{line}\n") is none
   expect layout_of("400{" ".repeat(28)}1\n") is none
 }
@@ -48,7 +48,7 @@ test "a stray byte anywhere in a batch stops it" {
   for at in 0..batch.size * line.size {
     var text = copy line.repeat(2 * batch.size).bytes
     text[batch.size * line.size + at] = ':'
-    expect rows_like(line, text).size == batch.size
+    expect records_like(line, text).size == batch.size
   }
 }
 
@@ -67,23 +67,23 @@ test "lines that vectors read are read as the rule says" (seed: u64) {
   var text = lines[1..].flatten()
   for _ in 0..rng.below(3) { samples.spoil(edit rng, edit text) }
   plain_lines = text.split('\n').list()
-  for i, found in rows_like(lines[0], text) {
+  for i, found in records_like(lines[0], text) {
     expect plain_lines[i].size + 1 == lines[0].size
-    expect row.read(plain_lines[i].trim()) == found
+    expect record.read(plain_lines[i].trim()) == found
   }
 }
 
-// The rows that vectors read from `text`, once they've been shown each of `models`.
-fn ragged_rows(models: [List<u8>], text: [u8]) -> List<Row> {
+// The records that vectors read from `text`, once they've been shown each of `models`.
+fn ragged_records(models: [List<u8>], text: [u8]) -> List<Record> {
   var known = Layouts(), wavelengths = List<Wavelength>(), values = List<Reflectance>()
   for model in models {
-    if row.read_first(model) is some(line) { known.learn(model, line.shape) }
+    if record.read_first(model) is some(line) { known.learn(model, line.shape) }
   }
 
   done = known.read(concat([text, "#".repeat(max_width)]), edit wavelengths, edit values)
   expect values.size == done.lines and text[..done.bytes].count(c => c == '\n') == done.lines
   expect done.bytes == 0 or text[done.bytes - 1] == '\n'
-  List.filled_by(done.lines, i => Row {
+  List.filled_by(done.lines, i => Record {
     wavelength: wavelengths[i],
     value: values[i],
     is_rounded: false,
@@ -93,7 +93,7 @@ fn ragged_rows(models: [List<u8>], text: [u8]) -> List<Row> {
 test "lines whose last zeros are left off are read with vectors" {
   forms = ["532.104,0.1873\n", "532.11,0.1873\n", "532.104,0.187\n", "532.104,10.187301\n"]
   lines = List.filled_by(each(1, 15, 16, 17, 300), i => copy forms[i % 7 % 4].bytes)
-  expect ragged_rows(lines, lines.flatten()) == lines.map(line => row.read(line.trim()))
+  expect ragged_records(lines, lines.flatten()) == lines.map(line => record.read(line.trim()))
 }
 
 test "ragged lines that vectors read are read as the rule says" (seed: u64) {
@@ -106,5 +106,5 @@ test "ragged lines that vectors read are read as the rule says" (seed: u64) {
   var text = lines.flatten()
   for _ in 0..rng.below(3) { samples.spoil(edit rng, edit text) }
   plain_lines = text.split('\n').list()
-  for i, found in ragged_rows(lines, text) { expect row.read(plain_lines[i].trim()) == found }
+  for i, found in ragged_records(lines, text) { expect record.read(plain_lines[i].trim()) == found }
 }

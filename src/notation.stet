@@ -1,7 +1,7 @@
 // What the text of a spectrum's file means. The claims on reading one are stated with these. None
 // of it is built, and it calls nothing that is.
 import ./reader { DecimalMark }
-import ./row { Row }
+import ./record { Record }
 import ./spectrum { Spectrum }
 import ./units { Reflectance, Wavelength }
 
@@ -71,14 +71,18 @@ pub spec fn cells_of(line: [u8]) -> ([u8], [u8])? {
 }
 
 // The reading on a trimmed line, or none if it's damaged.
-pub spec fn row_of(line: [u8]) -> Row? {
+pub spec fn record_of(line: [u8]) -> Record? {
   opaque
 
   (first, second) = try cells_of(line)
   wavelength = try amount_of(first, 3)
   value = try amount_of(second, 6)
   if not 0 <= wavelength.units <= 1_000_000_000 or value.units.abs() > 1_000_000_000 { return none }
-  Row { wavelength: i32(wavelength.units), value: i32(value.units), is_rounded: value.is_rounded }
+  Record {
+    wavelength: i32(wavelength.units),
+    value: i32(value.units),
+    is_rounded: value.is_rounded,
+  }
 }
 
 pub spec fn starts_with_number(line: [u8]) -> Bool {
@@ -108,7 +112,7 @@ pub spec fn could_be_reading(part: [u8]) -> Bool {
   opaque
 
   line = (part.trim().strip_prefix("\u{feff}") else part).trim()
-  row_of(line) is not none or resembles_reading(line)
+  record_of(line) is not none or resembles_reading(line)
 }
 
 // A trimmed line that isn't a reading may be left out, if it's above the first one.
@@ -121,31 +125,31 @@ pub spec fn could_be_heading(line: [u8]) -> Bool {
     }
 }
 
-// This is one line with its line feed, and it gives this row wherever in a file it is.
-pub spec fn is_reading(line: [u8], row: Row) -> Bool {
+// This is one line with its line feed, and it gives this record wherever in a file it is.
+pub spec fn is_reading(line: [u8], record: Record) -> Bool {
   opaque
 
   line.find('\n') == line.size - 1
     and line[0] < 128  // It has no byte order mark.
     and starts_with_number(line[..line.size - 1].trim())
-    and row_of(line[..line.size - 1].trim()) == row
+    and record_of(line[..line.size - 1].trim()) == record
 }
 
 pub spec data Readings { wavelengths: List<Wavelength>, values: List<Reflectance> }
 
-pub spec fn Readings.and_then(self, row: Row) -> Readings {
-  Readings { wavelengths: @wavelengths + [row.wavelength], values: @values + [row.value] }
+pub spec fn Readings.and_then(self, record: Record) -> Readings {
+  Readings { wavelengths: @wavelengths + [record.wavelength], values: @values + [record.value] }
 }
 
 // What a file's lines come to, in the order that they're written.
 pub spec data Table { readings: Readings, is_rounded: Bool, has_footer: Bool, has_bad_line: Bool }
 
 // Text with a reading below it wasn't a footer after all.
-pub spec fn Table.with_row(self, row: Row) -> Table {
+pub spec fn Table.with_record(self, record: Record) -> Table {
   Table {
     ..self,
-    readings: @readings.and_then(row),
-    is_rounded: @is_rounded or row.is_rounded,
+    readings: @readings.and_then(record),
+    is_rounded: @is_rounded or record.is_rounded,
     has_bad_line: @has_bad_line or @has_footer,
   }
 }
@@ -155,7 +159,7 @@ pub spec fn Table.with_line(self, untrimmed: [u8], is_first: Bool) -> Table {
   unmarked = if is_first { untrimmed.strip_prefix("\u{feff}") else untrimmed } else { untrimmed }
   line = unmarked.trim()
   if line.size == 0 or (line[0] == '#' and not line.has('\r')) { return self }
-  if row_of(line) is some(row) { return @with_row(row) }
+  if record_of(line) is some(record) { return @with_record(record) }
   if @readings.values.size == 0 and could_be_heading(line) { return self }
   if could_be_footer(line) { return Table { ..self, has_footer: true } }
   Table { ..self, has_bad_line: true }

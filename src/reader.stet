@@ -2,7 +2,7 @@
 import ./layout { Layouts }
 import ./notation { Readings, Table, ends_line, is_sound }
 import ./proofs/tables
-import ./row { Fault, Row, byte_order_mark }
+import ./record { Fault, Record, byte_order_mark }
 import ./scan
 import ./spectrum { Spectrum }
 import ./units { Reflectance, Wavelength }
@@ -162,12 +162,12 @@ inline fn Reader.add_line(edit self, text: [u8], is_last: Bool) -> Size? {
   claim if fails { @has_found_damage(old @taken + text, is_last) }
 
   if @footer is not none { return @add_unusual_line(text, is_last) }
-  line = row.read_first(text) else return @add_unusual_line(text, is_last)
+  line = record.read_first(text) else return @add_unusual_line(text, is_last)
 
-  // The file's table gains just this row.
-  proof tables.one_more_reading(@taken, text[..line.size], line.row)
+  // The file's table gains just this record.
+  proof tables.one_more_reading(@taken, text[..line.size], line.record)
   @taken = proof_only(@taken + text[..line.size])
-  @push(line.row)
+  @push(line.record)
   @lines_to_wait -= 1
   if @lines_to_wait == 0 { @layouts.learn(text[..line.size], line.shape) }
   line.size
@@ -189,9 +189,9 @@ fn Reader.add_unusual_line(edit self, text: [u8], is_last: Bool) -> Size? {
   @taken = proof_only(@taken + text[..size])
   unmarked = if @lines_read == 0 { whole.strip_prefix(byte_order_mark) else whole } else { whole }
   line = unmarked.trim()
-  found = row.read_unless_ignored(line, is_at_top: @values.is_empty()) catch fault {
+  found = record.read_unless_ignored(line, is_at_top: @values.is_empty()) catch fault {
     damage = @footer else Damage { line_number: @lines_read + 1, fault }
-    if not row.could_be_footer(line) { fail damage }
+    if not record.could_be_footer(line) { fail damage }
     @footer = damage
     none
   }
@@ -207,7 +207,7 @@ fn Reader.add_unusual_line(edit self, text: [u8], is_last: Bool) -> Size? {
   size
 }
 
-inline fn Reader.push(edit self, found: Row) {
+inline fn Reader.push(edit self, found: Record) {
   @wavelengths.push(found.wavelength)
   @values.push(found.value)
   if found.is_rounded { @is_rounded = true }

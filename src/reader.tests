@@ -9,7 +9,10 @@ fn plain_parse(file: [u8]) -> Spectrum {
   lines = text.split('\n').list()
   for at, untrimmed in lines {
     line_number = at + 1
-    reading = row.read_unless_ignored(untrimmed.trim(), is_at_top: values.is_empty()) catch fault {
+    reading = record.read_unless_ignored(
+      untrimmed.trim(),
+      is_at_top: values.is_empty(),
+    ) catch fault {
       if lines[at..].all(suits_a_footer) { break }
       fail Damage { line_number, fault }
     }
@@ -43,7 +46,7 @@ fn plain_parse(file: [u8]) -> Spectrum {
 fn suits_a_footer(untrimmed: [u8]) -> Bool {
   line = untrimmed.trim()
   unmarked = (line.strip_prefix("\u{feff}") else line).trim()
-  found = row.read_unless_ignored(unmarked, is_at_top: true) catch _ { return false }
+  found = record.read_unless_ignored(unmarked, is_at_top: true) catch _ { return false }
   found is none and not line.has('\r')
 }
 

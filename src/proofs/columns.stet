@@ -1,7 +1,7 @@
 // Which columns of a line hold which digits, and why they alone give the numbers of any line that
 // differs from it only in those.
 import ../notation { digit, leading }
-import ../row { Row }
+import ../record { Record }
 import ./shape { Numeral, Shape, shape_reads }
 
 // The power of ten, in units, of the digit in a column.
@@ -93,13 +93,13 @@ pub spec fn Model.is_like(self, line: [u8]) -> Bool {
   }
 }
 
-pub proof fn likeness_reads(model: Model, line: [u8], row: Row) {
-  require model.is_simple(), model.is_like(line), not row.is_rounded
-  require row.wavelength == number_in(model.shape.first, 3, line)
-  require row.value == number_in(model.shape.second, 6, line)
-  claim notation.is_reading(line, row)
+pub proof fn likeness_reads(model: Model, line: [u8], record: Record) {
+  require model.is_simple(), model.is_like(line), not record.is_rounded
+  require record.wavelength == number_in(model.shape.first, 3, line)
+  require record.value == number_in(model.shape.second, 6, line)
+  claim notation.is_reading(line, record)
 
   columns_give_number(model.shape.first, 3, line)
   columns_give_number(model.shape.second, 6, line)
-  shape_reads(model.shape, line, row)
+  shape_reads(model.shape, line, record)
 }

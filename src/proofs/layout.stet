@@ -72,7 +72,7 @@ spec fn has_digits(digits: batch.Digits, line: Int, text: [u8], from: Int, to: I
   value = Reflectance.of(batch.number_of_line(digits, line, 1)) else return false
   0 <= from < to <= text.size
     and (every place in 0..16 { batch.digit_of_line(digits, line, place) <= 9 })
-    and notation.is_reading(text[from..to], Row { wavelength, value, is_rounded: false })
+    and notation.is_reading(text[from..to], Record { wavelength, value, is_rounded: false })
 }
 
 proof fn layout_reads(layout: Layout, text: [u8], at: Int, digits: batch.Digits, line: Int) {
@@ -93,8 +93,8 @@ proof fn layout_reads(layout: Layout, text: [u8], at: Int, digits: batch.Digits,
 
   (wavelength, value) =
     (batch.number_of_line(digits, line, 0), batch.number_of_line(digits, line, 1))
-  row = Row { wavelength: i32(wavelength), value: i32(value), is_rounded: false }
-  digit_columns.likeness_reads(model, written, row)
+  record = Record { wavelength: i32(wavelength), value: i32(value), is_rounded: false }
+  digit_columns.likeness_reads(model, written, record)
 }
 
 proof fn line_ends_at_feed(digits: batch.Digits, line: Int, text: [u8], from: Int, to: Int) {

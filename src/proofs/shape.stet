@@ -1,7 +1,7 @@
 // Where the parts of an ordinary line are. Both fast readers are proved by showing that the line
 // that they took has a shape, since any line that has one means what its digits say.
 import ../notation { Amount }
-import ../row { Row }
+import ../record { Record }
 import ./digits { are_digits }
 
 // Where each part of a number starts. A part that's left out starts where the next one does.
@@ -75,11 +75,11 @@ pub spec fn Shape.fits(self, text: [u8]) -> Bool {
     and text[@size - 1] == '\n'
 }
 
-pub spec fn Shape.gives(self, text: [u8], row: Row) -> Bool {
+pub spec fn Shape.gives(self, text: [u8], record: Record) -> Bool {
   @fits(text)
-    and @first.amount(text, 3).units == row.wavelength
-    and @second.amount(text, 6).units == row.value
-    and @second.amount(text, 6).is_rounded == row.is_rounded
+    and @first.amount(text, 3).units == record.wavelength
+    and @second.amount(text, 6).units == record.value
+    and @second.amount(text, 6).is_rounded == record.is_rounded
 }
 
 proof fn exponent_reads(numeral: Numeral, text: [u8]) {
@@ -128,12 +128,12 @@ proof fn cells_are_numerals(shape: Shape, text: [u8]) {
   prove text[second.start..second.end].find_in(notation.punctuation) is none
 }
 
-pub proof fn shape_reads(shape: Shape, text: [u8], row: Row) {
-  require shape.gives(text, row)
-  claim notation.is_reading(text[..shape.size], row)
+pub proof fn shape_reads(shape: Shape, text: [u8], record: Record) {
+  require shape.gives(text, record)
+  claim notation.is_reading(text[..shape.size], record)
 
   cells_are_numerals(shape, text)
   numeral_reads(shape.first, text, 3)
   numeral_reads(shape.second, text, 6)
-  prove notation.row_of(text[shape.first.start..shape.trimmed_end()]) == row
+  prove notation.record_of(text[shape.first.start..shape.trimmed_end()]) == record
 }

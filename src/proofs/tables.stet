@@ -1,8 +1,8 @@
 // How a file's table grows as more of the file is read.
 import ../notation { Readings, Table, ends_line, is_reading, table_of }
-import ../row { Row }
+import ../record { Record }
 import ../spectrum { Spectrum }
-import ./rows
+import ./records
 
 pub proof fn one_more_line(taken: [u8], line: [u8], has_feed: Bool) {
   require ends_line(taken), not line.has('\n'), has_feed or line.size > 0
@@ -11,15 +11,15 @@ pub proof fn one_more_line(taken: [u8], line: [u8], has_feed: Bool) {
   claim table_of(file) == table_of(taken).with_line(line, taken.size == 0)
 }
 
-pub proof fn one_more_reading(taken: [u8], line: [u8], row: Row) {
-  require ends_line(taken), is_reading(line, row)
-  claim table_of(taken + line) == table_of(taken).with_row(row)
+pub proof fn one_more_reading(taken: [u8], line: [u8], record: Record) {
+  require ends_line(taken), is_reading(line, record)
+  claim table_of(taken + line) == table_of(taken).with_record(record)
   claim ends_line(taken + line) and line.size > 0
 }
 
 proof fn spelled_readings(taken: [u8], text: [u8], more: Readings) {
   require ends_line(taken), not table_of(taken).has_footer
-  require rows.spells(text, more.wavelengths, more.values)
+  require records.spells(text, more.wavelengths, more.values)
   decreases more.values.size
 
   spec was = table_of(taken)
@@ -32,9 +32,9 @@ proof fn spelled_readings(taken: [u8], text: [u8], more: Readings) {
   claim ends_line(taken + text) and (text.size == 0) == (more.values.size == 0)
 
   if more.values.size > 0 and text.find('\n') is some(feed) {
-    row = Row { wavelength: more.wavelengths[0], value: more.values[0], is_rounded: false }
+    record = Record { wavelength: more.wavelengths[0], value: more.values[0], is_rounded: false }
     rest = Readings { wavelengths: more.wavelengths[1..], values: more.values[1..] }
-    one_more_reading(taken, text[..feed + 1], row)
+    one_more_reading(taken, text[..feed + 1], record)
     spelled_readings(taken + text[..feed + 1], text[feed + 1..], rest)
   }
 }
@@ -42,7 +42,7 @@ proof fn spelled_readings(taken: [u8], text: [u8], more: Readings) {
 pub proof fn more_readings(taken: [u8], text: [u8], bytes: Int, now: Readings) {
   spec was = table_of(taken)
 
-  require ends_line(taken), not was.has_footer, rows.adds(text, 0, bytes, was.readings, now)
+  require ends_line(taken), not was.has_footer, records.adds(text, 0, bytes, was.readings, now)
 
   claim 0 <= bytes <= text.size
     and table_of(taken + text[..bytes]) == Table { ..was, readings: now }
@@ -87,7 +87,7 @@ pub proof fn cutting_invents_no_reading(spectrum: Spectrum, left: [u8], file: [u
 // Each line of a footer leaves the spectrum as it was, with or without a line feed.
 pub proof fn footer_changes_nothing(spectrum: Spectrum, file: [u8], line: [u8]) {
   require notation.is_spectrum_of(spectrum, file), ends_line(file), file.size > 0
-  require not line.has('\n'), notation.row_of(line.trim()) is none
+  require not line.has('\n'), notation.record_of(line.trim()) is none
   require notation.could_be_footer(line.trim()), spectrum.values.size > 0
   claim notation.is_spectrum_of(spectrum, file + line + ['\n'])
   claim notation.is_spectrum_of(spectrum, file + line)
@@ -101,16 +101,16 @@ pub proof fn no_reading_is_hidden(
   spectrum: Spectrum,
   above: [u8],
   line: [u8],
-  row: Row,
+  record: Record,
   file: [u8],
 ) {
-  require ends_line(above), is_reading(line, row), (above + line).is_prefix_of(file)
+  require ends_line(above), is_reading(line, record), (above + line).is_prefix_of(file)
   require notation.is_spectrum_of(spectrum, file)
   claim any i in 0..spectrum.values.size {
-    spectrum.wavelengths[i] == row.wavelength and spectrum.values[i] == row.value
+    spectrum.wavelengths[i] == record.wavelength and spectrum.values[i] == record.value
   }
 
-  one_more_reading(above, line, row)
+  one_more_reading(above, line, record)
   readings_stay(above + line, notation.ended_lines(file))
 }
 
@@ -121,9 +121,9 @@ pub proof fn no_reading_is_behind_a_cr(above: [u8], line: [u8], part: [u8], file
 
   require ends_line(above), not line.has('\n')
   require file == above + line or (above + line + ['\n']).is_prefix_of(file)
-  require text.has('\r'), text.parts('\r').has(part), notation.row_of(part.trim()) is not none
+  require text.has('\r'), text.parts('\r').has(part), notation.record_of(part.trim()) is not none
 
-  claim notation.row_of(text) is not none or not notation.is_sound(file)
+  claim notation.record_of(text) is not none or not notation.is_sound(file)
 
   one_more_line(above, line, file != above + line)
   damage_stays(above + line + ['\n'], file)

@@ -1,6 +1,6 @@
 // Runs of lines that are all readings, which is what vectors read.
 import ../notation { Readings, is_reading }
-import ../row { Row }
+import ../record { Record }
 import ../units { Reflectance, Wavelength }
 
 // `text` has one line for each of these readings, and nothing else.
@@ -10,7 +10,7 @@ pub spec fn spells(text: [u8], wavelengths: [Wavelength], values: [Reflectance])
   if wavelengths.size != values.size { return false }
   if values.size == 0 { return text.size == 0 }
   feed = text.find('\n') else return false
-  is_reading(text[..feed + 1], Row {
+  is_reading(text[..feed + 1], Record {
     wavelength: wavelengths[0],
     value: values[0],
     is_rounded: false,
@@ -36,9 +36,9 @@ pub proof fn adds_nothing(text: [u8], at: Int, readings: Readings) {
   claim adds(text, at, at, readings, readings)
 }
 
-pub proof fn adds_line(text: [u8], from: Int, to: Int, was: Readings, row: Row) {
-  require 0 <= from <= to <= text.size, is_reading(text[from..to], row), not row.is_rounded
-  claim adds(text, from, to, was, was.and_then(row))
+pub proof fn adds_line(text: [u8], from: Int, to: Int, was: Readings, record: Record) {
+  require 0 <= from <= to <= text.size, is_reading(text[from..to], record), not record.is_rounded
+  claim adds(text, from, to, was, was.and_then(record))
 }
 
 proof fn spellings_join(text: [u8], these: Readings, more: [u8], those: Readings) {
@@ -93,8 +93,8 @@ pub proof fn rest_joins(
   additions_join(text, 0, at, at + bytes, was, then, now)
 }
 
-pub spec fn row_after(was: Readings, now: Readings, line: Int) -> Row {
-  Row {
+pub spec fn record_after(was: Readings, now: Readings, line: Int) -> Record {
+  Record {
     wavelength: now.wavelengths.get(was.wavelengths.size + line) else 0,
     value: now.values.get(was.values.size + line) else 0,
     is_rounded: false,
@@ -118,15 +118,23 @@ pub proof fn adds_lines(text: [u8], starts: [Int], count: Int, was: Readings, no
     count <= now.values.size - was.values.size
   require every line in 0..count {
     0 <= starts[line] <= starts[line + 1] <= text.size
-      and is_reading(text[starts[line]..starts[line + 1]], row_after(was, now, line))
+      and is_reading(text[starts[line]..starts[line + 1]], record_after(was, now, line))
   }
 
   decreases count
   claim adds(text, starts[0], starts[count], was, first_after(was, now, count))
 
   if count > 0 {
-    (then, row) = (first_after(was, now, count - 1), row_after(was, now, count - 1))
+    (then, record) = (first_after(was, now, count - 1), record_after(was, now, count - 1))
     adds_lines(text, starts, count - 1, was, now)
-    additions_join(text, starts[0], starts[count - 1], starts[count], was, then, then.and_then(row))
+    additions_join(
+      text,
+      starts[0],
+      starts[count - 1],
+      starts[count],
+      was,
+      then,
+      then.and_then(record),
+    )
   }
 }

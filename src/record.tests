@@ -9,7 +9,7 @@ test "ordinary lines are read in one pass" {
     "400.50000000000006 , .25\n",
   )
   found = read_first("{line}401,1\n")
-  expect found?.row == Row { wavelength: 400_500, value: 250_000, is_rounded: false }
+  expect found?.record == Record { wavelength: 400_500, value: 250_000, is_rounded: false }
   expect found?.size == line.size
 }
 
@@ -20,7 +20,7 @@ test "a line that's read in one pass is read as the rule says" (seed: u64) {
     var text = samples.line_in(style, rng.below(1_100_000), samples.any_value(edit rng))
     for _ in 0..rng.below(3) { samples.spoil(edit rng, edit text) }
     line = read_first(text) else continue
-    (found, size) = (line.row, line.size)
+    (found, size) = (line.record, line.size)
     expect text.find('\n') == size - 1
     expect read_unless_ignored(text[..size].trim(), is_at_top: true) == found
   }
@@ -53,5 +53,5 @@ test "numbers at the limits are read as the rule says, or left to it" {
     "-+1",
   )
   line = each("{number},1", "1,{number}", "{number} {number}")
-  if read_first("{line}\n") is some(found) { expect read(line) == found.row }
+  if read_first("{line}\n") is some(found) { expect read(line) == found.record }
 }

@@ -11,7 +11,7 @@ pub table Fault   | message: Str {
   out_of_order    | "the wavelength is repeated or out of order"
 }
 
-pub data Row { wavelength: Wavelength, value: Reflectance, is_rounded: Bool }
+pub data Record { wavelength: Wavelength, value: Reflectance, is_rounded: Bool }
 
 const punctuation = ascii_set(",;")
 const blanks = ascii_set(" \t")
@@ -20,7 +20,7 @@ const separators = ascii_set(",; \t")
 pub const byte_order_mark = "\u{feff}"
 
 // Blank lines and comments can be anywhere, but headings only above the first reading.
-pub fn read_unless_ignored(line: [u8], is_at_top: Bool) -> Row? {
+pub fn read_unless_ignored(line: [u8], is_at_top: Bool) -> Record? {
   // A comment with a CR in it could be hiding a reading.
   if line.is_empty() or (line[0] == '#' and not line.has('\r')) { return none }
   read(line) catch fault {
@@ -65,8 +65,8 @@ fn resembles_reading(line: [u8]) -> Bool {
 
 // This is the rule for a line, once it's trimmed. The faster ways to read one only take lines that
 // they're sure of, and leave the rest to it.
-pub fn read(line: [u8]) -> Row {
-  claim if succeeds { notation.row_of(line) == result } else { notation.row_of(line) is none }
+pub fn read(line: [u8]) -> Record {
+  claim if succeeds { notation.record_of(line) == result } else { notation.record_of(line) is none }
 
   cells = line.strip_suffix(",") else line  // Some instruments end each line with a comma.
   at = cells.find_in(punctuation) else cells.find_in(blanks) else fail Fault.not_two_columns
@@ -77,18 +77,18 @@ pub fn read(line: [u8]) -> Row {
     units.read_number(cells[..at].trim(), units.wavelength_places) else fail Fault.bad_wavelength
   wavelength = Wavelength.of(position.units) else fail Fault.bad_wavelength
   value = units.read_number(second, units.reflectance_places) else fail Fault.bad_reflectance
-  Row { wavelength, value: value.units, is_rounded: value.is_rounded }
+  Record { wavelength, value: value.units, is_rounded: value.is_rounded }
 }
 
 // The size includes the line feed.
-pub data OrdinaryLine { row: Row, size: Size, shape: ProofOnly<Shape> }
+pub data OrdinaryLine { record: Record, size: Size, shape: ProofOnly<Shape> }
 
 // Reads the first line of `text` in one pass. Returns none unless it's an ordinary reading, and the
 // line feed is there.
 pub inline fn read_first(text: [u8]) -> OrdinaryLine? {
   claim if result is some(line) {
     0 < line.size <= text.size
-      and notation.is_reading(text[..line.size], line.row)
+      and notation.is_reading(text[..line.size], line.record)
       and line.shape.size == line.size
       and line.shape.fits(text[..line.size])
   }
@@ -113,10 +113,10 @@ pub inline fn read_first(text: [u8]) -> OrdinaryLine? {
   }
 
   wavelength = try Wavelength.of(position.units)
-  row = Row { wavelength, value: value.units, is_rounded: value.is_rounded }
+  record = Record { wavelength, value: value.units, is_rounded: value.is_rounded }
   spec parts = Shape { first, separator, second, comma, size: cursor.at }
-  proof shape_reads(parts, text, row)
-  OrdinaryLine { row, size: cursor.at, shape: proof_only(parts) }
+  proof shape_reads(parts, text, record)
+  OrdinaryLine { record, size: cursor.at, shape: proof_only(parts) }
 }
 
 type Cursor { text: [u8], at: Size = 0 }
