@@ -53,8 +53,8 @@ spec fn is_source(source: Int, most: [u8; 16], column: Int) -> Bool {
 const numeral = ascii_set("0123456789.")
 const unsupported = ascii_set("-eE")
 
-// `line` has to be one that `record.read_first` took. Returns none if it's too long, or a number is
-// negative, has an exponent, needs rounding or has more than 8 digits in its units.
+// `line` has to be one that `ordinary_line.read_first` took. Returns none if it's too long, or a
+// number is negative, has an exponent, needs rounding or has more than 8 digits in its units.
 fn of_line(line: [u8], shape: ProofOnly<Shape>) -> Layout? {
   proved require shape.fits(line), shape.size == line.size
   claim if result is some(layout) { layout.model.line == line }
@@ -195,7 +195,7 @@ pub type Layouts { slots: List<Layout?> } where slots.size == slot_count
 
 pub fn Layouts.new() -> Layouts { Layouts { slots: List.filled(slot_count, none) } }
 
-// `line` has to be one that `record.read_first` took.
+// `line` has to be one that `ordinary_line.read_first` took.
 pub fn Layouts.learn(edit self, line: [u8], shape: ProofOnly<Shape>) {
   proved require shape.fits(line), shape.size == line.size
 

@@ -1,9 +1,10 @@
 import random
+import ./ordinary_line
 import ./record { Record }
 import ./samples
 
 fn layout_of(line: [u8]) -> Layout? {
-  found = record.read_first(line) else return none
+  found = ordinary_line.read_first(line) else return none
   of_line(line, found.shape)
 }
 
@@ -38,7 +39,7 @@ test "every digit counts for its own place" {
 
 test "a line that vectors can't read has no layout" {
   line = each("400,-1", "4e2,1", "400,100", "100000,1", "400.0001,1", "400,0.1234567")
-  expect record.read_first("{line}\n") is not none
+  expect ordinary_line.read_first("{line}\n") is not none
   expect layout_of("{line}\n") is none
   expect layout_of("400{" ".repeat(28)}1\n") is none
 }
@@ -77,7 +78,7 @@ test "lines that vectors read are read as the rule says" (seed: u64) {
 fn ragged_records(models: [List<u8>], text: [u8]) -> List<Record> {
   var known = Layouts(), wavelengths = List<Wavelength>(), values = List<Reflectance>()
   for model in models {
-    if record.read_first(model) is some(line) { known.learn(model, line.shape) }
+    if ordinary_line.read_first(model) is some(line) { known.learn(model, line.shape) }
   }
 
   done = known.read(concat([text, "#".repeat(max_width)]), edit wavelengths, edit values)

@@ -1,6 +1,7 @@
 // Reads the two-column file that an instrument writes a spectrum in, a chunk at a time.
 import ./layout { Layouts }
 import ./notation { Readings, Table, ends_line, is_sound }
+import ./ordinary_line
 import ./proofs/tables
 import ./record { Fault, Record, byte_order_mark }
 import ./scan
@@ -162,7 +163,7 @@ inline fn Reader.add_line(edit self, text: [u8], is_last: Bool) -> Size? {
   claim if fails { @has_found_damage(old @taken + text, is_last) }
 
   if @footer is not none { return @add_unusual_line(text, is_last) }
-  line = record.read_first(text) else return @add_unusual_line(text, is_last)
+  line = ordinary_line.read_first(text) else return @add_unusual_line(text, is_last)
 
   // The file's table gains just this record.
   proof tables.one_more_reading(@taken, text[..line.size], line.record)

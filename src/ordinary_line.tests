@@ -22,7 +22,7 @@ test "a line that's read in one pass is read as the rule says" (seed: u64) {
     line = read_first(text) else continue
     (found, size) = (line.record, line.size)
     expect text.find('\n') == size - 1
-    expect read_unless_ignored(text[..size].trim(), is_at_top: true) == found
+    expect record.read_unless_ignored(text[..size].trim(), is_at_top: true) == found
   }
 }
 
@@ -53,5 +53,5 @@ test "numbers at the limits are read as the rule says, or left to it" {
     "-+1",
   )
   line = each("{number},1", "1,{number}", "{number} {number}")
-  if read_first("{line}\n") is some(found) { expect read(line) == found.record }
+  if read_first("{line}\n") is some(found) { expect record.read(line) == found.record }
 }
