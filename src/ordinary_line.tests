@@ -1,5 +1,8 @@
 import random
+import ./line_rules { Place }
 import ./samples
+
+const at_top = Place { is_first_line: false, is_below_reading: false, footer: none }
 
 test "ordinary lines are read in one pass" {
   line = each(
@@ -22,7 +25,7 @@ test "a line that's read in one pass is read as the rule says" (seed: u64) {
     line = read_first(text) else continue
     (found, size) = (line.record, line.size)
     expect text.find('\n') == size - 1
-    expect record.read_unless_ignored(text[..size].trim(), is_at_top: true) == found
+    expect line_rules.kind_of(text[..size], at_top) == :reading(found)
   }
 }
 

@@ -1,9 +1,10 @@
 // Reads the two-column file that an instrument writes a spectrum in, a chunk at a time.
 import ./layout { Layouts }
+import ./line_rules { Place }
 import ./notation { Readings, Table, ends_line, is_sound }
 import ./ordinary_line
 import ./proofs/tables
-import ./record { Fault, Record, byte_order_mark }
+import ./record { Fault, Record }
 import ./scan
 import ./spectrum { Spectrum }
 import ./units { Reflectance, Wavelength }
@@ -188,24 +189,31 @@ fn Reader.add_unusual_line(edit self, text: [u8], is_last: Bool) -> Size? {
   prove if rest is none { notation.ended_lines(@taken + whole) == @taken }
   prove @taken + text[..size] == if rest is none { @taken + whole } else { @taken + whole + ['\n'] }
   @taken = proof_only(@taken + text[..size])
-  unmarked = if @lines_read == 0 { whole.strip_prefix(byte_order_mark) else whole } else { whole }
-  line = unmarked.trim()
-  found = record.read_unless_ignored(line, is_at_top: @values.is_empty()) catch fault {
-    damage = @footer else Damage { line_number: @lines_read + 1, fault }
-    if not record.could_be_footer(line) { fail damage }
-    @footer = damage
-    none
+  place = Place {
+    is_first_line: @lines_read == 0,
+    is_below_reading: not @values.is_empty(),
+    footer: @footer?.fault,
   }
 
-  if found is some(reading) {
-    if @footer is some(damage) { fail damage }
-    @push(reading)
-    @is_last_unended = rest is none
-  } else {
-    @lines_read += 1
+  match line_rules.kind_of(whole, place) {
+    :reading(found) => {
+      @push(found)
+      @is_last_unended = rest is none
+    }
+    :ignored => @lines_read += 1
+    :footer(fault) => {
+      @footer = @first_damage(fault)
+      @lines_read += 1
+    }
+    :damaged(fault) => fail @first_damage(fault)
   }
 
   size
+}
+
+// If the next line has this fault, the damage begins there, or with a footer above it.
+fn Reader.first_damage(self, fault: Fault) -> Damage {
+  @footer else Damage { line_number: @lines_read + 1, fault }
 }
 
 inline fn Reader.push(edit self, found: Record) {

@@ -1,6 +1,17 @@
 import random
 import ./samples
 
+// The plain version only asks whether one line is a reading, or is blank, a comment or a heading.
+// It has its own rules for footers and for the byte order mark.
+fn read_unless_ignored(line: [u8], is_at_top: Bool) -> Record? {
+  place = Place { is_first_line: false, is_below_reading: not is_at_top, footer: none }
+  match line_rules.kind_of(line, place) {
+    :reading(found) => found
+    :ignored => none
+    :footer(fault) | :damaged(fault) => fail fault
+  }
+}
+
 // The plain version, which takes the whole file and checks each line as it comes.
 fn plain_parse(file: [u8]) -> Spectrum {
   text = file.strip_prefix("\u{feff}") else file
@@ -9,10 +20,7 @@ fn plain_parse(file: [u8]) -> Spectrum {
   lines = text.split('\n').list()
   for at, untrimmed in lines {
     line_number = at + 1
-    reading = record.read_unless_ignored(
-      untrimmed.trim(),
-      is_at_top: values.is_empty(),
-    ) catch fault {
+    reading = read_unless_ignored(untrimmed.trim(), is_at_top: values.is_empty()) catch fault {
       if lines[at..].all(suits_a_footer) { break }
       fail Damage { line_number, fault }
     }
@@ -46,7 +54,7 @@ fn plain_parse(file: [u8]) -> Spectrum {
 fn suits_a_footer(untrimmed: [u8]) -> Bool {
   line = untrimmed.trim()
   unmarked = (line.strip_prefix("\u{feff}") else line).trim()
-  found = record.read_unless_ignored(unmarked, is_at_top: true) catch _ { return false }
+  found = read_unless_ignored(unmarked, is_at_top: true) catch _ { return false }
   found is none and not line.has('\r')
 }
 

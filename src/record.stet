@@ -1,4 +1,4 @@
-// One line of a spectrum's file.
+// The reading on one line of a spectrum's file.
 import ./notation
 import ./units { Reflectance, Wavelength }
 
@@ -13,53 +13,6 @@ pub data Record { wavelength: Wavelength, value: Reflectance, is_rounded: Bool }
 
 const punctuation = ascii_set(",;")
 const blanks = ascii_set(" \t")
-const separators = ascii_set(",; \t")
-
-pub const byte_order_mark = "\u{feff}"
-
-// Blank lines and comments can be anywhere, but headings only above the first reading.
-pub fn read_unless_ignored(line: [u8], is_at_top: Bool) -> Record? {
-  // A comment with a CR in it could be hiding a reading.
-  if line.is_empty() or (line[0] == '#' and not line.has('\r')) { return none }
-  read(line) catch fault {
-    if is_at_top and could_be_heading(line) { return none }
-    fail fault
-  }
-}
-
-// Whether a line that can't be read may be left out, if it's above the first reading. A whole scan
-// whose lines end with CR alone is one line here.
-fn could_be_heading(line: [u8]) -> Bool {
-  claim result == notation.could_be_heading(line)
-
-  not resembles_reading(line) and not (line.has('\r') and line.split('\r').any(could_be_reading))
-}
-
-fn could_be_reading(part: [u8]) -> Bool {
-  claim result == notation.could_be_reading(part)
-
-  line = (part.trim().strip_prefix(byte_order_mark) else part).trim()
-  _ = read(line) catch _ { return resembles_reading(line) }
-  true
-}
-
-// Whether a line that can't be read may be left out, so long as no reading comes below it. There
-// could be one after a CR, or after the byte order mark of a file that was joined on.
-pub fn could_be_footer(line: [u8]) -> Bool {
-  claim result == notation.could_be_footer(line)
-
-  not line.has('\r')
-    and not resembles_reading((line.strip_prefix(byte_order_mark) else line).trim())
-}
-
-// Tells a damaged reading, such as 400,NaN or 400 0,5, from a heading, such as 45 deg or a date.
-fn resembles_reading(line: [u8]) -> Bool {
-  claim result == notation.resembles_reading(line)
-
-  at = line.find_in(separators) else return false
-  units.read_number(line[..at], units.wavelength_places) is not none
-    and line[at..].trim().first() is some(',' | ';' | '0'..='9' | '+' | '-' | '.')
-}
 
 // This is the rule for a line, once it's trimmed. The faster ways to read one only take lines that
 // they're sure of, and leave the rest to it.
