@@ -98,6 +98,9 @@ fn band_outlook(
 
   found = survey.measure(spectrum, divided_window(band, step), tolerances)
   outcome = verdict.judge_limits(found, band.limits, tolerances.uncertainty)
+
+  // This needs the survey's flaw, so it can't just call `verdict.judge_band`. Its verdict is the
+  // same, and saying so lets the proof use that function's claims.
   prove outcome == verdict.judge_band(spectrum, divided_window(band, step), band.limits, tolerances)
   match outcome {
     :passing => :passing

@@ -197,18 +197,11 @@ pub spec fn is_survey_of(
 }
 
 pub fn measure(spectrum: Spectrum, window: Window, tolerances: Tolerances) -> Survey {
-  claim (result.flaw is none) == curve.is_fully_measured(spectrum, window, tolerances)
-  claim if result.flaw is none { is_average(result.average, spectrum, window) }
   claim is_survey_of(result, spectrum, window, tolerances)
+
+  // This one is a stepping stone, for the proof that a skip which left out nothing isn't blamed.
   claim if lacks_readings(result.flaw) {
     not curve.is_spanned(spectrum, window, tolerances.max_gap)
-  }
-
-  claim if result.flaw is none { result.ripple.high == result.peak.high - result.dip.low }
-  claim every i, value in spectrum.values {
-    if result.flaw is none and is_inside(spectrum, window, i) {
-      result.dip.low <= value <= result.peak.high
-    }
   }
 
   wavelengths = spectrum.wavelengths

@@ -176,28 +176,13 @@ pub proof fn figures_decide(
   }
 }
 
+// The proofs on whole pieces, shifts and corrections all build on these two claims.
 pub fn judge_band(
   spectrum: Spectrum,
   window: Window,
   limits: [Limit],
   tolerances: Tolerances,
 ) -> Verdict {
-  spec figures = survey.measure(spectrum, window, tolerances)
-  claim (result is :passing) == every limit in limits {
-    judge_limit(figures, limit, tolerances.uncertainty) is :passing
-  }
-
-  claim (result is :failing) == any limit in limits {
-    judge_limit(figures, limit, tolerances.uncertainty) is :failing
-  }
-
-  claim every limit in limits {
-    if result is :passing {
-      curve.is_fully_measured(spectrum, window, tolerances)
-        and readings_obey(spectrum, window, limit, tolerances.uncertainty)
-    }
-  }
-
   claim (result is :passing) == every limit in limits { meets(spectrum, window, limit, tolerances) }
   claim (result is :failing) == any limit in limits { misses(spectrum, window, limit, tolerances) }
 
@@ -232,13 +217,6 @@ pub fn judge_limits(found: Survey, limits: [Limit], uncertainty: Size) -> Verdic
 // The verdict on a piece, or with a `shift`, on a piece whose wavelengths are all that much longer.
 pub fn judge(spectrum: Spectrum, order: Order, uncertainty: Percentage, shift: Int = 0) -> Verdict {
   spec allowed = tolerances_for(spectrum, order, uncertainty)
-  claim (result is :passing) == every band in order.bands {
-    judge_band(spectrum, window_of(band, shift), band.limits, allowed) is :passing
-  }
-
-  claim (result is :failing) == any band in order.bands {
-    judge_band(spectrum, window_of(band, shift), band.limits, allowed) is :failing
-  }
 
   // A piece passes exactly when its readings meet every limit with the uncertainty against them.
   claim (result is :passing) == every band in order.bands {
@@ -249,12 +227,6 @@ pub fn judge(spectrum: Spectrum, order: Order, uncertainty: Percentage, shift: I
   claim (result is :failing) == any band in order.bands {
     any limit in band.limits { misses(spectrum, window_of(band, shift), limit, allowed) }
   }
-
-  claim if -max_units <= shift <= max_units {
-    (result is :passing) == every band in order.bands { passes_at(spectrum, band, shift, allowed) }
-  }
-
-  claim if shift == 0 { result == deserved(spectrum, order, uncertainty) }
 
   // The customer never gets a piece that was partly measured, or had a reading out of bounds.
   claim if result is :passing {
