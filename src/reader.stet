@@ -175,7 +175,8 @@ inline fn Reader.add_line(edit self, text: [u8], is_last: Bool) -> Size? {
   line.size
 }
 
-fn Reader.add_unusual_line(edit self, text: [u8], is_last: Bool) -> Size? {
+// Without `inline`, a file that has a comment after every reading takes about 5% longer.
+inline fn Reader.add_unusual_line(edit self, text: [u8], is_last: Bool) -> Size? {
   proved require @is_up_to_date(), ends_line(@taken), text.size > 0
   claim if succeeds { @has_added_line(old @taken, text, is_last, result) }
   claim if fails { @has_found_damage(old @taken + text, is_last) }
