@@ -1,4 +1,4 @@
-// A slow, plain version of the advice that README.md describes. Like the model of verdicts that it
+// A slow, plain version of the advice in README.md and NOTES.md. Like the model of verdicts that it
 // builds on, it calls none of the code that it checks.
 import ./model { Case, Point, everything, plain_verdict, word_for }
 import ./order { Band, Order }
@@ -51,7 +51,7 @@ pub fn plain_range(passes: [Int]) -> (Int, Int) {
   best else panic("some step has the most")
 }
 
-// The advice's lines as README.md describes them, with one space between columns.
+// The advice's lines, with one space between columns.
 pub fn plain_advice(pieces: [List<Point>?], case: Case, reach: Int) -> List<Text> {
   orders = List.filled_by(2 * reach + 1, at => divided(case.order, at - reach))
   verdicts = pieces.map(piece => orders.map(wanted => {
