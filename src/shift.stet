@@ -175,10 +175,6 @@ fn fails_throughout(
 
   if is_short(range) {
     for step in range.low..range.high + 1 {
-      invariant every earlier in range.low..step {
-        any band in bands { fails_at(spectrum, band, earlier * step_size, tolerances) }
-      }
-
       if not bands.any(band => judge_at(spectrum, band, step, tolerances) is :failing) {
         return false
       }

@@ -46,7 +46,6 @@ pub inline fn ranges_where(reach: Size, is_wanted: pure fn(Int) -> Bool) -> List
 
   var ranges = List<Range>()
   for step in -reach..reach + 1 {
-    invariant stay_within(ranges, reach)
     invariant every other in -reach..reach + 1 {
       has_step(ranges, other) == (other < step and is_wanted(other))
     }

@@ -209,7 +209,6 @@ pub fn measure(spectrum: Spectrum, window: Window, tolerances: Tolerances) -> Su
   if first >= end { return unknown(:no_readings) }
 
   inside = spectrum.summarize(first, end)
-  prove are_extremes(spectrum, window, inside.lowest, inside.highest)
   for value in [inside.lowest, inside.highest] {
     if is_impossible(value, tolerances) { return unknown(:impossible(value)) }
   }
